@@ -1,0 +1,22 @@
+# Notes
+
+## Open questions about the spec
+- **Does a priority belong to a client or to a task?** The spec speaks of "clients of the top
+  priority" and of "urgent tasks". Both work here. A task has its client's priority unless it names
+  its own, and a client competes at the priority of its most urgent task that's ready or running.
+- **Does anyone earn while the worker idles?** No, since shares have to add up to the service
+  actually given. So needless idling shows as idle gaps and in waits, and never as lag.
+- **Does "ready" mean ready in the trace, or in the ideal?** In the trace. The ideal divides the
+  service that was given among the clients that really had work. It doesn't replay the tasks and
+  finish them at other times.
+- **Is a lag ever forgiven?** No. A client keeps its lag or its lead while it has nothing ready.
+
+## Rules that must always hold
+1. A client earns no entitlement while it has nothing ready to run, or while a more urgent client
+   has.
+2. Ready clients of the top priority earn in exact proportion to their weights.
+3. The clients' shares add up to exactly the service that was given.
+4. A client's worst lag is the furthest that it ever fell behind, even if it caught up later.
+5. Every wait is divided among its causes, with no time missing or counted twice.
+6. Every wait and every needless idle gap is reported, including one that the trace ends in.
+7. A trace that contradicts itself is refused, with the place, and never audited on a guess.
