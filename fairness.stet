@@ -2,6 +2,7 @@
 
 pub module
 
+import ./span
 import ./trace
 
 pub type Trace = trace.Trace
@@ -10,3 +11,6 @@ pub type Task = trace.Task
 pub type Event = trace.Event
 pub type State = trace.State
 pub type Problem = trace.Problem
+
+pub type Span = span.Span
+pub type Ticks = span.Ticks

@@ -22,6 +22,12 @@ pub type Problem =
   | weights_too_large
   | duplicate_task(task: Text)
   | unknown_client(task: Text)
+  | unknown_task(event: Int)
+  | out_of_order(event: Int)
+  | ran_while_blocked(event: Int)
+  | after_finish(event: Int)
+  | ends_before_last_event
+  | too_long
 
 Problem is Shown {
   fn text(self) -> Text {
@@ -31,6 +37,12 @@ Problem is Shown {
       :weights_too_large => "the weights add up to more than {Int.max_value()}"
       :duplicate_task(task) => "two tasks are named {task}"
       :unknown_client(task) => "task {task} belongs to a client that isn't listed"
+      :unknown_task(event) => "events[{event}] is about a task that isn't listed"
+      :out_of_order(event) => "events[{event}] is earlier than the event before it"
+      :ran_while_blocked(event) => "events[{event}] runs a task that hasn't become ready"
+      :after_finish(event) => "events[{event}] is about a task that has already finished"
+      :ends_before_last_event => "the trace's end is earlier than its last event"
+      :too_long => "the trace lasts more than {Int.max_value()} ticks"
     }
   }
 }

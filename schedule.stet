@@ -1,0 +1,104 @@
+// Replays a trace's events, and cuts its time into phases in which nothing changes.
+//
+// Only the states after the last event of an instant count. So a task that runs for no time at all
+// neither ends its wait nor is served, and the rest of the audit never sees it.
+
+import ./roster { Job, Roster }
+import ./span { Span }
+import ./trace { Event, Problem, State, Trace }
+
+// A task whose state differs from the phase before. Tasks are indexes into the schedule's `jobs`.
+pub data Change { task: Size, from: State, to: State }
+
+// A stretch of at least one tick. Its changes happen at its start.
+pub data Phase { span: Span, changes: List<Change>, running: Size? }
+
+// The phases cover the span, in order. The final states include the events at its very end.
+pub data Schedule { roster: Roster, span: Span, phases: List<Phase>, final_states: List<State> }
+
+pub fn Schedule.new(trace: Trace) -> Schedule {
+  roster = Roster(trace.clients, trace.tasks)
+  span = span_of(trace)
+
+  var worker = Worker(roster.jobs.size), phases = List<Phase>(), now = span.start
+  for index, event in trace.events {
+    if event.at > now {
+      phases.push(worker.close_phase(Span { start: now, end: event.at }))
+      now = event.at
+    }
+
+    task = roster.find_job(event.task) else fail Problem.unknown_task(index)
+    if refusal(worker.states[task], event.state, index) is some(problem) { fail problem }
+    worker.apply(task, event.state)
+  }
+
+  if span.end > now {
+    phases.push(worker.close_phase(Span { start: now, end: span.end }))
+  }
+
+  Schedule { roster, span, phases, final_states: worker.states }
+}
+
+pub fn Schedule.job(self, task: Size) -> read Job { @roster.jobs[task] }
+
+// Returns true if a task in this state could use the worker.
+pub fn has_work(state: State) -> Bool { state is :ready | :running }
+
+// Returns the time that the trace covers, after checking that its times are in order.
+fn span_of(trace: Trace) -> Span {
+  start = trace.events.first()?.at else trace.end else 0
+  var last = start
+  for index, event in trace.events {
+    if event.at < last { fail Problem.out_of_order(index) }
+    last = event.at
+  }
+
+  end = trace.end else last
+  if end < last { fail Problem.ends_before_last_event }
+  if end.checked_sub(start) is none { fail Problem.too_long }
+  Span { start, end }
+}
+
+// A task that runs straight from `blocked` is refused, since the missing event could hide any wait.
+table refusal(from: State, to: State, event: Int) -> Problem? {
+  :finished | _        | _ => :after_finish(event)
+  :blocked  | :running | _ => :ran_while_blocked(event)
+  _         | _        | _ => none
+}
+
+// `settled` has the states of the last phase, and `touched` has every task that may differ from it.
+type Worker { states: List<State>, running: Size?, settled: List<State>, touched: List<Size> }
+
+fn Worker.new(task_count: Size) -> Worker {
+  states = List.filled(task_count, State.blocked)
+  Worker { states, running: none, settled: states, touched: [] }
+}
+
+// There's only one worker, so a task that starts running preempts any other.
+fn Worker.apply(edit self, task: Size, state: State) {
+  if state is :running {
+    if @running is some(preempted) { @set_state(preempted, :ready) }
+    @running = task
+  } else if @running == task {
+    @running = none
+  }
+
+  @set_state(task, state)
+}
+
+fn Worker.set_state(edit self, task: Size, state: State) {
+  @states[task] = state
+  @touched.push(task)
+}
+
+fn Worker.close_phase(edit self, span: Span) -> Phase {
+  var changes = List<Change>()
+  for task in @touched {
+    if @settled[task] == @states[task] { continue }
+    changes.push(Change { task, from: @settled[task], to: @states[task] })
+    @settled[task] = @states[task]
+  }
+
+  @touched.clear()
+  Phase { span, changes, running: @running }
+}
