@@ -2,6 +2,7 @@
 
 pub module
 
+import ./fraction
 import ./span
 import ./trace
 
@@ -14,3 +15,4 @@ pub type Problem = trace.Problem
 
 pub type Span = span.Span
 pub type Ticks = span.Ticks
+pub type Fraction = fraction.Fraction

@@ -1,0 +1,30 @@
+type Denominator = u8 where it > 0
+
+test "a fraction is kept in lowest terms" {
+  expect Fraction(6, 4) == Fraction(3, 2)
+  expect Fraction(0, 9) == Fraction(0)
+  expect "{Fraction(-14, 6)} {Fraction(8, 4)} {Fraction(0, 5)}" == "-7/3 2 0"
+}
+
+test "arithmetic agrees with cross-multiplying" (a: i8, b: Denominator, c: i8, d: Denominator) {
+  (x, y) = (Fraction(a, b), Fraction(c, d))
+  (left, right, below) = (Int(a) * d, Int(c) * b, Int(b) * d)
+  expect x.add(y) == Fraction(left + right, below)
+  expect x.sub(y) == Fraction(left - right, below)
+  expect x.compare(y) == (left - right).sign()
+  expect x.is_zero() == (a == 0)
+}
+
+test "a sum stays exact past the size of an Int" {
+  var total = Fraction(0)
+  for n in 1..=50 { total = total.add(Fraction(1, n)) }
+  expect "{total}" == "13943237577224054960759/3099044504245996706400"
+  expect total.to_fixed(6) == "4.499205"
+}
+
+expect Fraction(-1, 4).to_float() == -0.25
+expect Fraction(-2, 3).to_fixed(2) == "-0.67"
+expect Fraction(-1, 1000).to_fixed(2) == "0.00"
+expect Fraction(1, 20).to_fixed(2) == "0.05"
+expect Fraction(5, 2).to_fixed(0) == "2"
+expect Fraction(Int.min_value()).to_fixed(1) == "-9223372036854775808.0"
