@@ -1,0 +1,50 @@
+import ./tests/helpers { span }
+
+fn Ledger.entitlements(self) -> Text {
+  List.filled_by(@accounts.size, client => "{@share(client).entitlement}").join(" ")
+}
+
+test "service is owed in proportion to the weights, whoever got it" {
+  var ledger = Ledger([1, 2])
+  for client in 0..2 { ledger.set_priority(client, 0) }
+  ledger.serve(0, span(0, 10))
+  expect ledger.share(0)
+    == Share { service: 10, entitlement: Fraction(10, 3), lag: Fraction(-20, 3) }
+  expect ledger.share(1) == Share { service: 0, entitlement: Fraction(20, 3), lag: Fraction(20, 3) }
+}
+
+test "a client earns nothing before it has work, or after" {
+  var ledger = Ledger([1, 1, 1])
+  for client in 0..2 { ledger.set_priority(client, 0) }
+  ledger.serve(0, span(0, 1))
+  expect ledger.entitlements() == "1/2 1/2 0"
+
+  ledger.set_priority(2, 0)
+  ledger.serve(0, span(1, 2))
+  expect ledger.entitlements() == "5/6 5/6 1/3"
+
+  ledger.set_priority(1, none)
+  ledger.serve(0, span(2, 3))
+  expect ledger.entitlements() == "4/3 5/6 5/6"
+}
+
+test "only the top priority earns, even while a lower one is served" {
+  var ledger = Ledger([100, 1])
+  ledger.set_priority(0, -5)
+  ledger.set_priority(1, 3)
+  ledger.serve(0, span(0, 4))
+  expect ledger.entitlements() == "0 4"
+
+  ledger.set_priority(1, -6)
+  ledger.serve(0, span(4, 5))
+  expect ledger.entitlements() == "1 4"
+}
+
+test "the largest weights and times stay exact" {
+  most = Int.max_value()
+  var ledger = Ledger([most - 1, 1])
+  for client in 0..2 { ledger.set_priority(client, 0) }
+  ledger.serve(0, span(0, most - 1))
+  expect ledger.share(1).lag == Fraction(most - 1, most)
+  expect ledger.share(0).lag == Fraction(1 - most, most)
+}
