@@ -3,16 +3,26 @@
 pub module
 
 import ./fraction
+import ./report
+import ./schedule { Schedule }
 import ./span
 import ./trace
 
+// What goes in.
 pub type Trace = trace.Trace
 pub type Client = trace.Client
 pub type Task = trace.Task
 pub type Event = trace.Event
 pub type State = trace.State
-pub type Problem = trace.Problem
 
+// What comes out.
+pub type Problem = trace.Problem
+pub type Report = report.Report
+pub type ClientReport = report.ClientReport
+pub type Fraction = fraction.Fraction
 pub type Span = span.Span
 pub type Ticks = span.Ticks
-pub type Fraction = fraction.Fraction
+
+// Compares a trace with the ideal. It fails only if the trace is malformed, and an unfair schedule
+// gets a report like any other.
+pub fn audit(recorded: Trace) -> Report fails Problem { Report(Schedule(recorded)) }

@@ -1,0 +1,53 @@
+import ./tests/helpers { among_equals, events, span, trace_of }
+
+fn entitlements(found: Report) -> Text {
+  found.clients.map(client => "{client.entitlement}").join(" ")
+}
+
+test "a schedule that follows the weights leaves no lag" {
+  clients = [Client { name: "a", weight: 2 }, Client { name: "b" }]
+  found = audit(trace_of(clients, "0 a ready, 0 b ready, 0 a running, 4 b running", end: 6))
+  expect found.span == span(0, 6) and found.service() == 6
+  expect entitlements(found) == "4 2"
+  expect found.clients.all(client => client.lag.is_zero())
+  expect found.client("b")?.service == 2
+  expect found.client("z") is none
+}
+
+test "a client earns nothing while it's blocked" {
+  found = audit(among_equals("0 a ready, 0 a running, 90 b ready, 95 b blocked", end: 200))
+  expect entitlements(found) == "395/2 5/2 0"
+}
+
+test "nobody earns while the worker idles" {
+  found = audit(among_equals("0 a ready, 0 b ready, 50 a running", end: 52))
+  expect entitlements(found) == "1 1 0"
+}
+
+test "more tasks don't earn a client a larger share" {
+  even = among_equals("0 a ready, 0 a2 ready, 0 b ready, 0 a running, 5 a finished", end: 5)
+  found = audit(Trace { ..even, tasks: even.tasks + [Task { name: "a2", client: "a" }] })
+  expect entitlements(found) == "5/2 5/2 0"
+}
+
+test "a client competes at the priority of its most urgent task" {
+  found = audit(Trace {
+    clients: [Client { name: "ann" }, Client { name: "bob" }],
+    tasks: [
+      Task { name: "usual", client: "ann" },
+      Task { name: "rush", client: "ann", priority: 9 },
+      Task { name: "other", client: "bob" },
+    ],
+    events: events("0 usual ready, 0 other ready, 0 other running, 2 rush ready, 7 rush blocked"),
+    end: 9,
+  })
+
+  expect entitlements(found) == "7 2"
+}
+
+test "an empty trace has an empty report" {
+  found = audit(Trace { clients: [], tasks: [], events: [] })
+  expect found.clients.is_empty() and found.service() == 0
+}
+
+expect audit(among_equals("0 a running")) fails :ran_while_blocked(0)

@@ -1,0 +1,54 @@
+// What an audit found.
+
+import ./fraction { Fraction }
+import ./schedule { Schedule }
+import ./shares { find_shares }
+import ./span { Span, Ticks }
+
+pub data ClientReport {
+  name: Text,
+  weight: Int,
+
+  // The time that its tasks ran for.
+  service: Ticks,
+
+  // The time that the ideal would have given it.
+  entitlement: Fraction,
+
+  // Its entitlement less its service, at the end of the trace. A negative lag is a lead.
+  lag: Fraction,
+}
+
+pub type Report {
+  // The time that the trace covers.
+  pub readonly span: Span,
+
+  // The clients, in the trace's order.
+  pub readonly clients: List<ClientReport>,
+}
+
+internal fn Report.new(schedule: Schedule) -> Report {
+  Report { span: schedule.span, clients: client_reports(schedule) }
+}
+
+// Returns the time that the worker spent running tasks, which the entitlements add up to.
+pub fn Report.service(self) -> Ticks { @clients.sum(client => client.service) }
+
+pub fn Report.client(self, name: Str) -> read ClientReport? {
+  @clients.first_where(client => client.name == name)
+}
+
+fn client_reports(schedule: Schedule) -> List<ClientReport> {
+  var reports = List<ClientReport>()
+  for client, share in find_shares(schedule) {
+    reports.push(ClientReport {
+      name: schedule.roster.client_names[client],
+      weight: schedule.roster.weights[client],
+      service: share.service,
+      entitlement: share.entitlement,
+      lag: share.lag,
+    })
+  }
+
+  reports
+}
