@@ -1,0 +1,119 @@
+// Compares the package with a slow model that walks through a trace one tick at a time. The model
+// is written from the spec's words, and does none of its work with the package's code.
+
+import fairness { Client, Event, Fraction, State, Task, Trace, audit }
+import random
+
+// The weights add up to at most 12, and this is a multiple of every number up to that.
+const parts_per_tick = 27_720
+
+type SmallWeight = Int where 1 <= it <= 4
+type SmallPriority = Int where -1 <= it <= 1
+type ClientIndex = Int where 0 <= it < 3
+type TaskIndex = Int where 0 <= it < 5
+type Pause = Int where 0 <= it <= 3
+
+data Move { pause: Pause, task: TaskIndex, state: State }
+
+data Plan {
+  clients: [(SmallWeight, SmallPriority); 3],
+  tasks: [(ClientIndex, SmallPriority?); 5],
+  start: i8,
+  moves: List<Move>,
+  last_pause: Pause,
+}
+
+// A trace, and every task's state in each of its ticks.
+data World { plan: Plan, trace: Trace, ticks: List<List<State>>, final_states: List<State> }
+
+// Makes a plan's moves, leaving out those that no trace may have.
+fn World.new(take plan: Plan) -> World {
+  var states = List.filled(5, State.blocked), ticks = List<List<State>>(), events = List<Event>()
+  for move in plan.moves {
+    if states[move.task] == :finished { continue }
+    if states[move.task] == :blocked and move.state == :running { continue }
+    if not events.is_empty() { ticks.grow_by(move.pause, states) }
+    if move.state == :running and states.find(:running) is some(other) { states[other] = :ready }
+    states[move.task] = move.state
+    events.push(Event { at: plan.start + ticks.size, task: "t{move.task}", state: move.state })
+  }
+
+  if not events.is_empty() { ticks.grow_by(plan.last_pause, states) }
+  trace = Trace {
+    clients: List.filled_by(3, i => {
+      Client { name: "c{i}", weight: plan.clients[i].0, priority: plan.clients[i].1 }
+    }),
+    tasks: List.filled_by(5, i => {
+      Task { name: "t{i}", client: "c{plan.tasks[i].0}", priority: plan.tasks[i].1 }
+    }),
+    events,
+    end: plan.start + ticks.size,
+  }
+
+  World { plan, trace, ticks, final_states: states }
+}
+
+fn World.owner(self, task: Int) -> Int { @plan.tasks[task].0 }
+
+fn World.priority(self, task: Int) -> Int { @plan.tasks[task].1 else @plan.clients[@owner(task)].1 }
+
+fn World.is_served(self, client: Int, states: [State]) -> Bool {
+  states.find(:running) is some(task) and @owner(task) == client
+}
+
+fn tasks_with_work(states: [State]) -> List<Int> {
+  List.filled_by(states.size, task => task).filter(task => states[task] is :ready | :running)
+}
+
+// Returns the parts of one tick that the ideal gives to a client.
+fn World.earned(self, client: Int, states: [State]) -> Int {
+  if not states.has(:running) { return 0 }
+  tasks = tasks_with_work(states)
+  urgent = tasks.filter(task => tasks.all(other => @priority(other) <= @priority(task)))
+  sharers = Set.of(urgent.map(task => @owner(task))).keys()
+  if not sharers.has(client) { return 0 }
+  parts_per_tick * @plan.clients[client].0 / sharers.sum(sharer => Int(@plan.clients[sharer].0))
+}
+
+// Returns an amount in parts, which has to be a whole number of them.
+fn parts(amount: Fraction) -> Int {
+  numerator = amount.numerator.to_int() else panic("a small numerator")
+  denominator = amount.denominator.to_int() else panic("a small denominator")
+  expect parts_per_tick % denominator == 0
+  numerator * (parts_per_tick / denominator)
+}
+
+fn World.expect_shares(self, report: fairness.Report) {
+  for client, found in report.clients {
+    service = @ticks.count(states => @is_served(client, states))
+    earned = @ticks.sum(states => @earned(client, states))
+    expect found.service == service
+    expect parts(found.entitlement) == earned
+    expect parts(found.lag) == earned - service * parts_per_tick
+  }
+
+  given = @ticks.count(states => states.has(:running))
+  expect report.service() == given
+  expect report.clients.sum(found => parts(found.entitlement)) == given * parts_per_tick
+}
+
+fn expect_agreement(plan: Plan) {
+  world = World(plan)
+  report = audit(world.trace)
+  expect (report.span.start, report.span.length()) == (Int(plan.start), world.ticks.size)
+  expect report.clients.map(found => found.name) == ["c0", "c1", "c2"]
+  world.expect_shares(report)
+}
+
+test "a report agrees with the model" (plan: Plan) { expect_agreement(plan) }
+
+// Generated plans are short, and their tasks finish early. These keep the tasks competing.
+test "a report on a long, busy trace agrees with the model" (plan: Plan, seed: u32) {
+  var rng = random.new(seed), moves = List<Move>()
+  common: List<State> = [:ready, :ready, :running, :running, :blocked]
+  for _ in 0..80 {
+    moves.push(Move { pause: rng.below(4), task: rng.below(5), state: common[rng.below(5)] })
+  }
+
+  expect_agreement(Plan { ..plan, moves: moves + plan.moves })
+}
