@@ -3,6 +3,7 @@
 pub module
 
 import ./fraction
+import ./ledger
 import ./report
 import ./schedule { Schedule }
 import ./span
@@ -19,6 +20,7 @@ pub type State = trace.State
 pub type Problem = trace.Problem
 pub type Report = report.Report
 pub type ClientReport = report.ClientReport
+pub type Peak = ledger.Peak
 pub type Fraction = fraction.Fraction
 pub type Span = span.Span
 pub type Ticks = span.Ticks

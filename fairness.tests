@@ -45,6 +45,27 @@ test "a client competes at the priority of its most urgent task" {
   expect entitlements(found) == "7 2"
 }
 
+test "the worst lag is kept after a client catches up" {
+  found = audit(among_equals("0 a ready, 0 b ready, 0 a running, 7 b running", end: 14))
+  expect found.clients.all(client => client.lag.is_zero())
+  expect found.clients[1].worst_lag == Peak { amount: Fraction(7, 2), at: 7 }
+  expect found.clients[0].worst_lead == Peak { amount: Fraction(7, 2), at: 7 }
+  expect found.clients[0].worst_lag == Peak { amount: Fraction(0), at: 0 }
+}
+
+test "a lag is dated to when it stopped growing" {
+  script = "0 a ready, 0 b ready, 0 a running, 4 a ready, 50 b running, 51 b blocked"
+  expect audit(among_equals(script)).clients[1].worst_lag == Peak { amount: Fraction(2), at: 4 }
+}
+
+test "the clients that fell behind are ranked, with ties in the trace's order" {
+  weight = each(1, 2)
+  clients = [Client { name: "a" }, Client { name: "b" }, Client { name: "c", weight }]
+  found = audit(trace_of(clients, "0 a ready, 0 b ready, 0 c ready, 0 a running", end: 5))
+  names = found.worst_lags().map(client => client.name).join(" ")
+  expect names == if weight == 1 { "b c" } else { "c b" }
+}
+
 test "an empty trace has an empty report" {
   found = audit(Trace { clients: [], tasks: [], events: [] })
   expect found.clients.is_empty() and found.service() == 0

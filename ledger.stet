@@ -13,14 +13,38 @@ import ./fraction { Fraction }
 import ./roster { Weight }
 import ./span { Span, Ticks }
 
+// The furthest that a client was behind or ahead, and the first time that it was that far.
+pub data Peak { amount: Fraction, at: Int }
+
 // How a client fared. Its lag is its entitlement less its service, so a negative lag is a lead.
-pub data Share { service: Ticks, entitlement: Fraction, lag: Fraction }
+pub data Share {
+  service: Ticks,
+  entitlement: Fraction,
+  lag: Fraction,
+  worst_lag: Peak,
+  worst_lead: Peak,
+}
 
-// `priority` is none while the client has no work, and then `base` is its whole lag.
-type Account { weight: Weight, priority: Int? = none, base: Integer = zero(), service: Ticks = 0 }
+type Account {
+  weight: Weight,
+  service: Ticks = 0,
 
-// The clients that have work at one priority. `weight` is their total.
-type Level { weight: Int = 0, clock: Integer = zero() }
+  // `priority` is none while the client has no work, and then `base` is its whole lag.
+  priority: Int? = none,
+  base: Integer = zero(),
+
+  // A lag only falls while its client is served, so `highest` needn't be brought up to date until
+  // the client is served or leaves its level.
+  highest: Mark,
+  lowest: Mark,
+}
+
+// A lag that a client had, and when.
+type Mark { lag: Integer = zero(), at: Int }
+
+// The clients that have work at one priority. `weight` is their total, and `ticked_at` is the time
+// when the clock last stopped advancing.
+type Level { weight: Int = 0, clock: Integer = zero(), ticked_at: Int? = none }
 
 // `priorities` has the keys of `levels`, in order.
 pub type Ledger {
@@ -30,11 +54,12 @@ pub type Ledger {
   priorities: SortedSet<Int>,
 }
 
-// Clients are indexes into `weights`. At first, none of them has work.
-pub fn Ledger.new(weights: [Weight]) -> Ledger {
+// Clients are indexes into `weights`. At `start`, none of them has work.
+pub fn Ledger.new(weights: [Weight], start: Int) -> Ledger {
+  even = Mark { at: start }
   Ledger {
     scale: Integer.from_int(1),
-    accounts: weights.map(weight => Account { weight }),
+    accounts: weights.map(weight => Account { weight, highest: even, lowest: even }),
     levels: Map(),
     priorities: SortedSet.new(),
   }
@@ -43,6 +68,7 @@ pub fn Ledger.new(weights: [Weight]) -> Ledger {
 // Records the priority that a client now competes at, or none if it has no work.
 pub fn Ledger.set_priority(edit self, client: Size, priority: Int?) {
   if @accounts[client].priority == priority { return }
+  @mark_highest(client)
   @leave(client)
   if priority is some(joined) { @join(client, joined) }
 }
@@ -53,23 +79,49 @@ pub fn Ledger.serve(edit self, client: Size, span: Span) {
 
   top = @priorities.last() else panic("a client with work is at some level")
   part = @make_divisible(@levels[top].weight)
+  @mark_highest(client)
   @share_out(client, span, top, part)
+  @mark_lowest(client, span.end)
 }
 
 pub fn Ledger.share(self, client: Size) -> Share {
-  service = @accounts[client].service
+  account = @accounts[client]
   lag = @scaled_lag(client)
+  highest = @new_highest(client) else account.highest
   Share {
-    service,
-    entitlement: Fraction.of_integers(lag.add(@scale.mul_int(service)), @scale),
+    service: account.service,
+    entitlement: Fraction.of_integers(lag.add(@scale.mul_int(account.service)), @scale),
     lag: Fraction.of_integers(lag, @scale),
+    worst_lag: @peak(highest.lag, highest.at),
+    worst_lead: @peak(account.lowest.lag.neg(), account.lowest.at),
   }
+}
+
+fn Ledger.peak(self, amount: Integer, at: Int) -> Peak {
+  Peak { amount: Fraction.of_integers(amount, @scale), at }
 }
 
 fn Ledger.scaled_lag(self, client: Size) -> Integer {
   account = @accounts[client]
   priority = account.priority else return account.base
   account.base.add(@levels[priority].clock.mul_int(account.weight))
+}
+
+// Returns a mark for the client's lag, if that has risen past its `highest`.
+fn Ledger.new_highest(self, client: Size) -> Mark? {
+  account = @accounts[client]
+  at = try @levels[try account.priority].ticked_at
+  lag = @scaled_lag(client)
+  if lag.compare(account.highest.lag) > 0 { Mark { lag, at } } else { none }
+}
+
+fn Ledger.mark_highest(edit self, client: Size) {
+  if @new_highest(client) is some(mark) { @accounts[client].highest = mark }
+}
+
+fn Ledger.mark_lowest(edit self, client: Size, at: Int) {
+  lag = @scaled_lag(client)
+  if lag.compare(@accounts[client].lowest.lag) < 0 { @accounts[client].lowest = Mark { lag, at } }
 }
 
 fn Ledger.leave(edit self, client: Size) {
@@ -114,14 +166,19 @@ fn Ledger.make_divisible(edit self, weight: Int) -> Integer {
 
 fn Ledger.rescale(edit self, factor: Int) {
   @scale = @scale.mul_int(factor)
-  for edit account in @accounts { account.base = account.base.mul_int(factor) }
   for _, edit level in @levels { level.clock = level.clock.mul_int(factor) }
+  for edit account in @accounts {
+    account.base = account.base.mul_int(factor)
+    account.highest.lag = account.highest.lag.mul_int(factor)
+    account.lowest.lag = account.lowest.lag.mul_int(factor)
+  }
 }
 
 // `part` is what one unit of weight at the top level earns in a tick.
 fn Ledger.share_out(edit self, client: Size, span: Span, top: Int, part: Integer) {
   edit level = @levels[top]
   level.clock = level.clock.add(part.mul_int(span.length()))
+  level.ticked_at = span.end
 
   edit account = @accounts[client]
   account.base = account.base.sub(@scale.mul_int(span.length()))

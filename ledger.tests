@@ -5,16 +5,17 @@ fn Ledger.entitlements(self) -> Text {
 }
 
 test "service is owed in proportion to the weights, whoever got it" {
-  var ledger = Ledger([1, 2])
+  var ledger = Ledger([1, 2], 0)
   for client in 0..2 { ledger.set_priority(client, 0) }
   ledger.serve(0, span(0, 10))
-  expect ledger.share(0)
-    == Share { service: 10, entitlement: Fraction(10, 3), lag: Fraction(-20, 3) }
-  expect ledger.share(1) == Share { service: 0, entitlement: Fraction(20, 3), lag: Fraction(20, 3) }
+  (served, passed_over) = (ledger.share(0), ledger.share(1))
+  expect (served.service, served.entitlement, served.lag) == (10, Fraction(10, 3), Fraction(-20, 3))
+  expect passed_over.service == 0
+  expect passed_over.entitlement == Fraction(20, 3) and passed_over.lag == Fraction(20, 3)
 }
 
 test "a client earns nothing before it has work, or after" {
-  var ledger = Ledger([1, 1, 1])
+  var ledger = Ledger([1, 1, 1], 0)
   for client in 0..2 { ledger.set_priority(client, 0) }
   ledger.serve(0, span(0, 1))
   expect ledger.entitlements() == "1/2 1/2 0"
@@ -29,7 +30,7 @@ test "a client earns nothing before it has work, or after" {
 }
 
 test "only the top priority earns, even while a lower one is served" {
-  var ledger = Ledger([100, 1])
+  var ledger = Ledger([100, 1], 0)
   ledger.set_priority(0, -5)
   ledger.set_priority(1, 3)
   ledger.serve(0, span(0, 4))
@@ -42,7 +43,7 @@ test "only the top priority earns, even while a lower one is served" {
 
 test "the largest weights and times stay exact" {
   most = Int.max_value()
-  var ledger = Ledger([most - 1, 1])
+  var ledger = Ledger([most - 1, 1], 0)
   for client in 0..2 { ledger.set_priority(client, 0) }
   ledger.serve(0, span(0, most - 1))
   expect ledger.share(1).lag == Fraction(most - 1, most)

@@ -1,6 +1,7 @@
 // What an audit found.
 
 import ./fraction { Fraction }
+import ./ledger { Peak }
 import ./schedule { Schedule }
 import ./shares { find_shares }
 import ./span { Span, Ticks }
@@ -17,6 +18,10 @@ pub data ClientReport {
 
   // Its entitlement less its service, at the end of the trace. A negative lag is a lead.
   lag: Fraction,
+
+  // The furthest that it was ever behind and ahead. If it never was, that's 0 at the trace's start.
+  worst_lag: Peak,
+  worst_lead: Peak,
 }
 
 pub type Report {
@@ -38,6 +43,13 @@ pub fn Report.client(self, name: Str) -> read ClientReport? {
   @clients.first_where(client => client.name == name)
 }
 
+// Returns the clients that ever fell behind, with the one that fell furthest first.
+pub fn Report.worst_lags(self) -> List<ClientReport> {
+  var behind = @clients.filter(client => not client.worst_lag.amount.is_zero())
+  behind.sort_with((a, b) => a.worst_lag.amount.compare(b.worst_lag.amount) > 0)
+  behind
+}
+
 fn client_reports(schedule: Schedule) -> List<ClientReport> {
   var reports = List<ClientReport>()
   for client, share in find_shares(schedule) {
@@ -47,6 +59,8 @@ fn client_reports(schedule: Schedule) -> List<ClientReport> {
       service: share.service,
       entitlement: share.entitlement,
       lag: share.lag,
+      worst_lag: share.worst_lag,
+      worst_lead: share.worst_lead,
     })
   }
 

@@ -7,7 +7,7 @@ import ./schedule { Schedule, has_work }
 // Returns each client's share, in the roster's order.
 pub fn find_shares(schedule: Schedule) -> List<Share> {
   weights = schedule.roster.weights
-  var ledger = Ledger(weights)
+  var ledger = Ledger(weights, schedule.span.start)
   var backlogs = List.filled_by(weights.size, _ => Backlog { counts: SortedMap.new() })
 
   for phase in schedule.phases {

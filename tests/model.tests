@@ -97,12 +97,27 @@ fn World.expect_shares(self, report: fairness.Report) {
   expect report.clients.sum(found => parts(found.entitlement)) == given * parts_per_tick
 }
 
+fn World.expect_peaks(self, report: fairness.Report) {
+  for client, found in report.clients {
+    var lag = 0, behind = (0, Int(@plan.start)), ahead = (0, Int(@plan.start))
+    for tick, states in @ticks {
+      lag += @earned(client, states) - if @is_served(client, states) { parts_per_tick } else { 0 }
+      if lag > behind.0 { behind = (lag, @plan.start + tick + 1) }
+      if -lag > ahead.0 { ahead = (-lag, @plan.start + tick + 1) }
+    }
+
+    expect (parts(found.worst_lag.amount), found.worst_lag.at) == behind
+    expect (parts(found.worst_lead.amount), found.worst_lead.at) == ahead
+  }
+}
+
 fn expect_agreement(plan: Plan) {
   world = World(plan)
   report = audit(world.trace)
   expect (report.span.start, report.span.length()) == (Int(plan.start), world.ticks.size)
   expect report.clients.map(found => found.name) == ["c0", "c1", "c2"]
   world.expect_shares(report)
+  world.expect_peaks(report)
 }
 
 test "a report agrees with the model" (plan: Plan) { expect_agreement(plan) }
