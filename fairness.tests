@@ -66,6 +66,18 @@ test "the clients that fell behind are ranked, with ties in the trace's order" {
   expect names == if weight == 1 { "b c" } else { "c b" }
 }
 
+test "idle gaps are ranked by length" {
+  found = audit(among_equals("0 a ready, 1 a running, 2 a ready, 6 a running, 7 a ready", end: 8))
+  expect found.worst_idle_gaps() == [span(2, 6), span(0, 1), span(7, 8)]
+}
+
+test "a client that urgent work shuts out starves without lagging" {
+  clients = [Client { name: "a", priority: 1 }, Client { name: "b" }]
+  found = audit(trace_of(clients, "0 a ready, 0 b ready, 0 a running", end: 500))
+  expect found.worst_lags().is_empty()
+  expect found.clients[1].longest_starvation == span(0, 500)
+}
+
 test "an empty trace has an empty report" {
   found = audit(Trace { clients: [], tasks: [], events: [] })
   expect found.clients.is_empty() and found.service() == 0

@@ -1,6 +1,7 @@
 // What an audit found.
 
 import ./fraction { Fraction }
+import ./gaps { find_idle_gaps, find_starvation }
 import ./ledger { Peak }
 import ./schedule { Schedule }
 import ./shares { find_shares }
@@ -22,6 +23,10 @@ pub data ClientReport {
   // The furthest that it was ever behind and ahead. If it never was, that's 0 at the trace's start.
   worst_lag: Peak,
   worst_lead: Peak,
+
+  // The longest stretch in which it had a task ready and got no service, whatever the reason. A
+  // client that more urgent work shuts out has no lag, so this is where that shows.
+  longest_starvation: Span?,
 }
 
 pub type Report {
@@ -30,10 +35,17 @@ pub type Report {
 
   // The clients, in the trace's order.
   pub readonly clients: List<ClientReport>,
+
+  // The stretches in which the worker was idle while a task was ready, in order of time.
+  pub readonly idle_gaps: List<Span>,
 }
 
 internal fn Report.new(schedule: Schedule) -> Report {
-  Report { span: schedule.span, clients: client_reports(schedule) }
+  Report {
+    span: schedule.span,
+    clients: client_reports(schedule),
+    idle_gaps: find_idle_gaps(schedule),
+  }
 }
 
 // Returns the time that the worker spent running tasks, which the entitlements add up to.
@@ -50,7 +62,11 @@ pub fn Report.worst_lags(self) -> List<ClientReport> {
   behind
 }
 
+// Returns the idle gaps, with the longest first.
+pub fn Report.worst_idle_gaps(self) -> List<Span> { @idle_gaps.sorted_by(gap => -gap.length()) }
+
 fn client_reports(schedule: Schedule) -> List<ClientReport> {
+  starvation = find_starvation(schedule)
   var reports = List<ClientReport>()
   for client, share in find_shares(schedule) {
     reports.push(ClientReport {
@@ -61,6 +77,7 @@ fn client_reports(schedule: Schedule) -> List<ClientReport> {
       lag: share.lag,
       worst_lag: share.worst_lag,
       worst_lead: share.worst_lead,
+      longest_starvation: starvation[client],
     })
   }
 

@@ -1,7 +1,7 @@
 // Compares the package with a slow model that walks through a trace one tick at a time. The model
 // is written from the spec's words, and does none of its work with the package's code.
 
-import fairness { Client, Event, Fraction, State, Task, Trace, audit }
+import fairness { Client, Event, Fraction, Span, State, Task, Trace, audit }
 import random
 
 // The weights add up to at most 12, and this is a multiple of every number up to that.
@@ -111,6 +111,33 @@ fn World.expect_peaks(self, report: fairness.Report) {
   }
 }
 
+// Returns the unbroken runs of ticks that pass a test.
+fn World.spans_where(self, holds: fn([State]) -> Bool) -> List<Span> {
+  var spans = List<Span>()
+  for tick, states in @ticks {
+    if not holds(states) { continue }
+    now = @plan.start + tick
+    if spans.last()?.end == now {
+      spans[spans.size - 1].end += 1
+    } else {
+      spans.push(Span { start: now, end: now + 1 })
+    }
+  }
+
+  spans
+}
+
+fn World.expect_gaps(self, report: fairness.Report) {
+  expect report.idle_gaps == @spans_where(states => states.has(:ready) and not states.has(:running))
+  for client, found in report.clients {
+    starved = @spans_where(states => {
+      tasks_with_work(states).any(task => @owner(task) == client) and not @is_served(client, states)
+    })
+
+    expect found.longest_starvation == starved.sorted_by(span => span.start - span.end).first()
+  }
+}
+
 fn expect_agreement(plan: Plan) {
   world = World(plan)
   report = audit(world.trace)
@@ -118,6 +145,7 @@ fn expect_agreement(plan: Plan) {
   expect report.clients.map(found => found.name) == ["c0", "c1", "c2"]
   world.expect_shares(report)
   world.expect_peaks(report)
+  world.expect_gaps(report)
 }
 
 test "a report agrees with the model" (plan: Plan) { expect_agreement(plan) }
