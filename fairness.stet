@@ -8,6 +8,7 @@ import ./report
 import ./schedule { Schedule }
 import ./span
 import ./trace
+import ./waits
 
 // What goes in.
 pub type Trace = trace.Trace
@@ -21,6 +22,8 @@ pub type Problem = trace.Problem
 pub type Report = report.Report
 pub type ClientReport = report.ClientReport
 pub type Peak = ledger.Peak
+pub type Wait = waits.Wait
+pub type Causes = waits.Causes
 pub type Fraction = fraction.Fraction
 pub type Span = span.Span
 pub type Ticks = span.Ticks

@@ -78,6 +78,20 @@ test "a client that urgent work shuts out starves without lagging" {
   expect found.clients[1].longest_starvation == span(0, 500)
 }
 
+test "inversions are ranked by the time lost to less urgent work, and not by length" {
+  clients = [
+    Client { name: "low" },
+    Client { name: "mid", priority: 1 },
+    Client { name: "top", priority: 2 },
+  ]
+
+  first = "0 low ready, 0 mid ready, 20 low running, 21 mid running, 22 mid finished"
+  second = "22 low running, 23 top ready, 27 top running"
+  found = audit(trace_of(clients, "{first}, {second}", end: 30))
+  expect found.worst_inversions().map(wait => "{wait.task} {wait.span}")
+    == ["top 23..27", "mid 0..21"]
+}
+
 test "an empty trace has an empty report" {
   found = audit(Trace { clients: [], tasks: [], events: [] })
   expect found.clients.is_empty() and found.service() == 0

@@ -6,6 +6,7 @@ import ./ledger { Peak }
 import ./schedule { Schedule }
 import ./shares { find_shares }
 import ./span { Span, Ticks }
+import ./waits { Wait, find_waits }
 
 pub data ClientReport {
   name: Text,
@@ -38,6 +39,9 @@ pub type Report {
 
   // The stretches in which the worker was idle while a task was ready, in order of time.
   pub readonly idle_gaps: List<Span>,
+
+  // Every wait, in the order that they began, and then in the order of the trace's tasks.
+  pub readonly waits: List<Wait>,
 }
 
 internal fn Report.new(schedule: Schedule) -> Report {
@@ -45,6 +49,7 @@ internal fn Report.new(schedule: Schedule) -> Report {
     span: schedule.span,
     clients: client_reports(schedule),
     idle_gaps: find_idle_gaps(schedule),
+    waits: find_waits(schedule),
   }
 }
 
@@ -64,6 +69,13 @@ pub fn Report.worst_lags(self) -> List<ClientReport> {
 
 // Returns the idle gaps, with the longest first.
 pub fn Report.worst_idle_gaps(self) -> List<Span> { @idle_gaps.sorted_by(gap => -gap.length()) }
+
+// Returns the waits in which less urgent work ran, with the one that lost most time to it first.
+pub fn Report.worst_inversions(self) -> List<Wait> {
+  var inverted = @waits.filter(wait => wait.causes.lower_priority > 0)
+  inverted.sort_by(wait => -wait.causes.lower_priority)
+  inverted
+}
 
 fn client_reports(schedule: Schedule) -> List<ClientReport> {
   starvation = find_starvation(schedule)

@@ -1,7 +1,7 @@
 // Compares the package with a slow model that walks through a trace one tick at a time. The model
 // is written from the spec's words, and does none of its work with the package's code.
 
-import fairness { Client, Event, Fraction, Span, State, Task, Trace, audit }
+import fairness { Causes, Client, Event, Fraction, Span, State, Task, Trace, audit }
 import random
 
 // The weights add up to at most 12, and this is a multiple of every number up to that.
@@ -138,6 +138,35 @@ fn World.expect_gaps(self, report: fairness.Report) {
   }
 }
 
+fn World.causes(self, task: Int, span: Span) -> Causes {
+  var causes = Causes {}
+  for states in @ticks[span.start - @plan.start..span.end - @plan.start] {
+    match states.find(:running) {
+      none => causes.idle += 1
+      some(other) if @priority(other) < @priority(task) => causes.lower_priority += 1
+      some(other) if @priority(other) > @priority(task) => causes.higher_priority += 1
+      some(other) if @owner(other) == @owner(task) => causes.own_client += 1
+      some(_) => causes.other_client += 1
+    }
+  }
+
+  causes
+}
+
+fn World.expect_waits(self, report: fairness.Report) {
+  for task in 0..5 {
+    waits = report.waits.filter(wait => wait.task == "t{task}")
+    expect waits.map(wait => wait.span) == @spans_where(states => states[task] == :ready)
+    for wait in waits {
+      expect wait.client == "c{@owner(task)}" and wait.priority == @priority(task)
+      expect wait.causes == @causes(task, wait.span)
+      expect wait.outcome == (@ticks.get(wait.span.end - @plan.start) else @final_states)[task]
+    }
+  }
+
+  expect report.waits.map(wait => (wait.span.start, wait.task)).is_sorted()
+}
+
 fn expect_agreement(plan: Plan) {
   world = World(plan)
   report = audit(world.trace)
@@ -146,6 +175,7 @@ fn expect_agreement(plan: Plan) {
   world.expect_shares(report)
   world.expect_peaks(report)
   world.expect_gaps(report)
+  world.expect_waits(report)
 }
 
 test "a report agrees with the model" (plan: Plan) { expect_agreement(plan) }
