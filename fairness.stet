@@ -7,6 +7,7 @@ import ./ledger
 import ./report
 import ./schedule { Schedule }
 import ./span
+import ./timeline
 import ./trace
 import ./waits
 
@@ -24,6 +25,8 @@ pub type ClientReport = report.ClientReport
 pub type Peak = ledger.Peak
 pub type Wait = waits.Wait
 pub type Causes = waits.Causes
+pub type Delay = timeline.Delay
+pub type Cause = timeline.Cause
 pub type Fraction = fraction.Fraction
 pub type Span = span.Span
 pub type Ticks = span.Ticks

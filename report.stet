@@ -6,6 +6,7 @@ import ./ledger { Peak }
 import ./schedule { Schedule }
 import ./shares { find_shares }
 import ./span { Span, Ticks }
+import ./timeline { Delay, Timeline }
 import ./waits { Wait, find_waits }
 
 pub data ClientReport {
@@ -42,6 +43,8 @@ pub type Report {
 
   // Every wait, in the order that they began, and then in the order of the trace's tasks.
   pub readonly waits: List<Wait>,
+
+  timeline: Timeline,
 }
 
 internal fn Report.new(schedule: Schedule) -> Report {
@@ -50,6 +53,7 @@ internal fn Report.new(schedule: Schedule) -> Report {
     clients: client_reports(schedule),
     idle_gaps: find_idle_gaps(schedule),
     waits: find_waits(schedule),
+    timeline: Timeline(schedule),
   }
 }
 
@@ -75,6 +79,13 @@ pub fn Report.worst_inversions(self) -> List<Wait> {
   var inverted = @waits.filter(wait => wait.causes.lower_priority > 0)
   inverted.sort_by(wait => -wait.causes.lower_priority)
   inverted
+}
+
+// Lists what the worker did during one of this report's waits, in order of time.
+pub fn Report.explain(self, wait: Wait) -> List<Delay> {
+  require @span.start <= wait.span.start, wait.span.end <= @span.end
+
+  @timeline.explain(wait)
 }
 
 fn client_reports(schedule: Schedule) -> List<ClientReport> {

@@ -161,10 +161,33 @@ fn World.expect_waits(self, report: fairness.Report) {
       expect wait.client == "c{@owner(task)}" and wait.priority == @priority(task)
       expect wait.causes == @causes(task, wait.span)
       expect wait.outcome == (@ticks.get(wait.span.end - @plan.start) else @final_states)[task]
+      @expect_explanation(task, wait, report.explain(wait))
     }
   }
 
   expect report.waits.map(wait => (wait.span.start, wait.task)).is_sorted()
+}
+
+fn World.expect_explanation(self, task: Int, wait: fairness.Wait, delays: [fairness.Delay]) {
+  var now = wait.span.start
+  for delay in delays {
+    expect delay.span.start == now and delay.span.length() > 0
+    now = delay.span.end
+    for states in @ticks[delay.span.start - @plan.start..now - @plan.start] {
+      expect delay.behind == states.find(:running).map(other => "t{other}")
+    }
+
+    ticks = delay.span.length()
+    expect @causes(task, delay.span) == match delay.cause {
+      :idle => Causes { idle: ticks }
+      :lower_priority => Causes { lower_priority: ticks }
+      :other_client => Causes { other_client: ticks }
+      :own_client => Causes { own_client: ticks }
+      :higher_priority => Causes { higher_priority: ticks }
+    }
+  }
+
+  expect now == wait.span.end
 }
 
 fn expect_agreement(plan: Plan) {
