@@ -7,6 +7,7 @@ import ./ledger
 import ./report
 import ./schedule { Schedule }
 import ./span
+import ./summary
 import ./timeline
 import ./trace
 import ./waits
@@ -34,3 +35,7 @@ pub type Ticks = span.Ticks
 // Compares a trace with the ideal. It fails only if the trace is malformed, and an unfair schedule
 // gets a report like any other.
 pub fn audit(recorded: Trace) -> Report fails Problem { Report(Schedule(recorded)) }
+
+// Returns a report as text: its worst lags, starvation, idle gaps and waits behind lower-priority
+// work, with at most `rows` of each.
+pub fn summarize(found: Report, rows: Size = 5) -> Text { summary.summarize(found, rows) }
