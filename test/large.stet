@@ -1,0 +1,90 @@
+// Audits large generated traces, checks that each report adds up, and prints how long it took.
+
+import fairness { Client, Event, Fraction, Report, State, Task, Trace }
+import random
+
+// `priorities` is how many different ones the tasks draw from.
+data Workload { clients: Size, max_weight: Size, tasks: Size, priorities: Size, events: Size }
+
+data Mismatch { what: Text }
+
+const workloads: List<Workload> = [
+  // A busy queue.
+  Workload { clients: 100, max_weight: 10, tasks: 200, priorities: 1, events: 1_000_000 },
+
+  // A scheduler that goes by deadlines, with tens of thousands of tasks waiting at once.
+  Workload {
+    clients: 1000,
+    max_weight: 10,
+    tasks: 100_000,
+    priorities: 1 << 40,
+    events: 1_000_000,
+  },
+
+  // Many clients.
+  Workload { clients: 5000, max_weight: 1, tasks: 5000, priorities: 1, events: 200_000 },
+
+  // Weights that seldom have the same total twice, so the denominators are enormous.
+  Workload { clients: 30, max_weight: 10_000, tasks: 30, priorities: 1, events: 50_000 },
+]
+
+// Returns the trace of a scheduler that picks its tasks at random.
+fn generate(workload: Workload) -> Trace {
+  var rng = random.new(1)
+  clients = List.filled_by(workload.clients, i => {
+    Client { name: "c{i}", weight: 1 + rng.below(workload.max_weight) }
+  })
+
+  tasks = List.filled_by(workload.tasks, i => {
+    Task {
+      name: "t{i}",
+      client: "c{i % workload.clients}",
+      priority: rng.below(workload.priorities),
+    }
+  })
+
+  var is_blocked = List.filled(tasks.size, true), events = List<Event>(), now = 0
+  for _ in 0..workload.events {
+    task = rng.below(tasks.size)
+    state: State = if is_blocked[task] {
+      :ready
+    } else if rng.below(2) == 0 {
+      :running
+    } else {
+      :blocked
+    }
+
+    is_blocked[task] = state is :blocked
+    now += rng.below(1000)
+    events.push(Event { at: now, task: tasks[task].name, state })
+  }
+
+  Trace { clients, tasks, events }
+}
+
+fn check_totals(report: Report) {
+  var owed = Fraction(0)
+  for client in report.clients { owed = owed.add(client.entitlement) }
+  if owed != Fraction(report.service()) { fail Mismatch { what: "the entitlements" } }
+
+  for wait in report.worst_inversions().first_items(3) {
+    lower = report.explain(wait).filter(delay => delay.cause is :lower_priority)
+    if lower.sum(delay => delay.span.length()) != wait.causes.lower_priority {
+      fail Mismatch { what: "the time lost to lower priorities" }
+    }
+  }
+}
+
+fn main() {
+  for workload in workloads {
+    trace = generate(workload)
+    start = Clock.monotonic()
+    report = fairness.audit(trace)
+    audited = Clock.monotonic()
+    lines = fairness.summarize(report).lines().size
+    Console.print(
+      "{workload}: audit {audited - start}, {lines} lines {Clock.monotonic() - audited}"
+    )
+    check_totals(report)
+  }
+}
