@@ -6,7 +6,7 @@ import ./ledger { Peak }
 import ./schedule { Schedule }
 import ./shares { find_shares }
 import ./span { Span, Ticks }
-import ./timeline { Delay, Timeline }
+import ./timeline { Delay, Timeline, covers }
 import ./waits { Wait, find_waits }
 
 pub data ClientReport {
@@ -84,6 +84,7 @@ pub fn Report.worst_inversions(self) -> List<Wait> {
 // Lists what the worker did during one of this report's waits, in order of time.
 pub fn Report.explain(self, wait: Wait) -> List<Delay> {
   require @span.start <= wait.span.start, wait.span.end <= @span.end
+  claim covers(result, wait.span.start, wait.span.end)
 
   @timeline.explain(wait)
 }

@@ -12,6 +12,14 @@ pub type Cause = idle | lower_priority | other_client | own_client | higher_prio
 // A piece of a wait. `behind` is the task that ran instead, or none if the worker was idle.
 pub data Delay { span: Span, cause: Cause, behind: Text? }
 
+// Returns true if the pieces lead from `start` to `end`, with no gap and no overlap.
+pub spec fn covers(delays: [Delay], start: Int, end: Int) -> Bool {
+  last = delays.last() else return start == end
+  delays[0].span.start == start
+    and last.span.end == end
+    and every i in 1..delays.size { delays[i].span.start == delays[i - 1].span.end }
+}
+
 // A stretch in which one task ran, or none did. It begins where the one before it ends.
 type Turn { end: Int, task: Size? }
 
@@ -29,9 +37,14 @@ pub fn Timeline.new(schedule: Schedule) -> Timeline {
 
 // Cuts one of this schedule's waits at each point where the worker switched.
 pub fn Timeline.explain(self, wait: Wait) -> List<Delay> {
+  claim covers(result, wait.span.start, wait.span.end)
+
   var delays = List<Delay>(), now = wait.span.start
   var next = @turns.partition_point(turn => turn.end <= wait.span.start)
   while now < wait.span.end {
+    invariant now <= wait.span.end and covers(delays, wait.span.start, now)
+    decreases @turns.size - next
+
     turn = @turns.get(next) else panic("a wait is explained by the report that it came from")
     end = min(turn.end, wait.span.end)
     delays.push(@delay(wait, Span { start: now, end }, turn.task))
