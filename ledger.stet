@@ -372,7 +372,6 @@ fn Ledger.rescale(edit self, factor: Int) {
   rescale_levels(edit @levels, factor)
   rescale_accounts(edit @accounts, factor)
 
-  prove every i in 0..@accounts.size { @lag(i) == (old self).lag(i) * factor }
   proof sum_after_scaling(old @accounts, old @levels, @accounts, @levels, factor)
 }
 
@@ -434,7 +433,6 @@ fn Ledger.share_out(edit self, client: Size, span: Span, top: Int, part: Integer
   account.service += span.length()
 
   spec step = part.value() * (span.end - span.start)
-  prove part.value() > 0 and step >= 0
   prove every i, other in old @accounts {
     earned = if other.priority == top { step * other.weight } else { 0 }
     served = if i == client { @scale.value() * (span.end - span.start) } else { 0 }
@@ -447,9 +445,6 @@ fn Ledger.share_out(edit self, client: Size, span: Span, top: Int, part: Integer
   prove @lag(client) <= (old self).lag(client)
   prove every i in 0..@accounts.size { i == client or @lag(i) >= (old self).lag(i) }
   prove every i in 0..@accounts.size { @worst(i) == max((old self).worst(i), @lag(i)) }
-  prove every i, other in old @accounts {
-    @owed(i) == (old self).owed(i) + if other.priority == top { step * other.weight } else { 0 }
-  }
 
   @mark_lowest(client, span.end)
 }

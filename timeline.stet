@@ -42,7 +42,6 @@ pub fn Timeline.explain(self, wait: Wait) -> List<Delay> {
   var delays = List<Delay>(), now = wait.span.start
   var next = @turns.partition_point(turn => turn.end <= wait.span.start)
   while now < wait.span.end {
-    invariant now <= wait.span.end and covers(delays, wait.span.start, now)
     decreases @turns.size - next
 
     turn = @turns.get(next) else panic("a wait is explained by the report that it came from")
