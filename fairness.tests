@@ -98,3 +98,43 @@ test "an empty trace has an empty report" {
 }
 
 expect audit(among_equals("0 a running")) fails :ran_while_blocked(0)
+
+test "the longest trace, heaviest weights and widest priorities are audited exactly" {
+  most = Int.max_value()
+  start = Int.min_value()
+  clients = [
+    Client { name: "low", priority: Int.min_value() },
+    Client { name: "light", priority: most },
+    Client { name: "heavy", weight: most - 2, priority: most },
+  ]
+
+  script = "{start} low ready, {start} light ready, {start} heavy ready, {start} low running"
+  found = audit(trace_of(clients, script, end: -1))
+  expect found.service() == most
+  expect found.clients[1].worst_lag == Peak { amount: Fraction(most, most - 1), at: -1 }
+  expect found.clients[0].worst_lead.amount == Fraction(most)
+  expect found.worst_inversions().map(wait => wait.causes.lower_priority) == [most, most]
+  expect summarize(found).contains("9223372036854775806.00")
+}
+
+type Name = a | b | c
+
+// Few names are used, so that events meet. The other numbers can be anything.
+test "any trace is either refused or adds up" (
+  standings: [(u32, Int); 3],
+  steps: List<(Int, Name, State)>,
+) {
+  clients = List.filled_by(3, i => {
+    Client { name: Name.all[i].name, weight: standings[i].0, priority: standings[i].1 }
+  })
+
+  recorded = steps
+    .sorted_by(step => step.0)
+    .map(((at, name, state)) => { Event { at, task: name.name, state } })
+
+  found = audit(Trace { ..trace_of(clients, ""), events: recorded }) catch _ { return }
+  var owed = Fraction(0)
+  for client in found.clients { owed = owed.add(client.entitlement) }
+  expect owed == Fraction(found.service())
+  expect summarize(found).starts_with("Trace {found.span}")
+}
