@@ -20,3 +20,18 @@
 5. Every wait is divided among its causes, with no time missing or counted twice.
 6. Every wait and every needless idle gap is reported, including one that the trace ends in.
 7. A trace that contradicts itself is refused, with the place, and never audited on a guess.
+
+## Other rules
+- Only the states after the last event of an instant count. A run that takes no time doesn't end a
+  wait, an idle gap or starvation, and a wait that takes no time isn't reported.
+- An event that repeats a task's state changes nothing, except that a task can't finish twice.
+- A waiting task may block, or finish without running, as a canceled one does.
+- A trace starts at its first event. A task that was already running then needs a `ready` event
+  before its `running` one.
+- Weights and priorities are fixed for the whole trace. The trace doesn't record locks, so a wait
+  behind lower-priority work means a task that was ready, and not one that was blocked on a lock.
+- A client's starvation is any stretch in which it had a task ready and none running, even if the
+  worker was idle or had more urgent work.
+- Of equal worst lags, leads or starvations, a client's earliest is reported. Rankings keep ties in
+  the order of the report's own lists.
+- The summary shows five rows of each table unless it's asked for more, and rounds to two places.

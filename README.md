@@ -1,3 +1,97 @@
 # fairness
 
-Audits a recorded schedule against an ideal weighted sharing of the same work.
+Was the scheduler fair? This package audits a recorded schedule on one worker against an ideal
+weighted sharing of the same work. It reports how far each client fell behind, who starved, when the
+worker idled needlessly, and which urgent tasks were stuck behind unimportant ones.
+
+Add it to a project with `stet add DIR audit/fairness`, where DIR is this folder.
+
+```stet
+import audit/fairness { Client, Event, Fraction, Task, Trace }
+
+fn main() {
+  report = fairness.audit(Trace {
+    clients: [Client { name: "shop", weight: 2 }, Client { name: "blog", weight: 1 }],
+    tasks: [Task { name: "invoices", client: "shop" }, Task { name: "resize", client: "blog" }],
+    events: [
+      Event { at: 0, task: "invoices", state: :ready },
+      Event { at: 0, task: "resize", state: :ready },
+      Event { at: 0, task: "resize", state: :running },
+      Event { at: 10, task: "resize", state: :finished },
+      Event { at: 12, task: "invoices", state: :running },
+      Event { at: 20, task: "invoices", state: :finished },
+    ],
+  })
+
+  // This prints "shop was 20/3 ticks behind at 10".
+  for client in report.worst_lags() {
+    worst = client.worst_lag
+    if worst.amount.compare(Fraction(5)) > 0 {
+      Console.print("{client.name} was {worst.amount} ticks behind at {worst.at}")
+    }
+  }
+
+  Console.print(fairness.summarize(report))
+}
+```
+
+demo/main.stet is a longer example with priorities, and demo/main.tests has what it prints.
+
+## The trace
+- A **client** has a weight of 1 or more, and a priority. A larger priority is more urgent.
+- A **task** belongs to a client, and has that client's priority unless it gives its own.
+- An **event** says that a task is now `ready`, `running`, `blocked` or `finished`. Times are whole
+  ticks of any unit, and never go backward. A task that starts running preempts the one before it,
+  which is then `ready`.
+- The trace stops at its last event. If the recording went on longer, set `end`, so that a task
+  that was still waiting is counted for all of that time.
+
+`audit` fails with a `Problem` if the trace is malformed: a name is unknown or used twice, a weight
+is below 1, the times are out of order, a task runs without having become ready, a task has an event
+after it finished, or the total weight or the trace's length doesn't fit an Int.
+
+## The ideal
+Each tick in which the worker ran something is owed to the clients of the top priority that had a
+task ready or running, in proportion to their weights. A client's **entitlement** is all that it was
+owed, and its **lag** is that less the service that it got. Both are exact `Fraction`s.
+
+## The report
+| In a `Report` | What it has |
+|-|-|
+| `clients`, `client(name)` | Each client's service, entitlement, final lag, worst lag, worst lead and longest starvation |
+| `worst_lags()` | The clients that ever fell behind, worst first |
+| `idle_gaps`, `worst_idle_gaps()` | When the worker was idle while a task was ready, by time or by length |
+| `waits` | Every stretch in which a task was ready and didn't run, with its `causes` |
+| `worst_inversions()` | The waits in which lower-priority work ran, by the time lost to it |
+| `explain(wait)` | One wait, piece by piece, with the task that ran instead |
+
+Each tick of a wait has one cause, which is what the worker did in it: it was `idle`, or it ran a
+task of `lower_priority` or `higher_priority`, or one of the same priority from an `other_client` or
+the task's `own_client`. `summarize(report)` returns the worst findings as text.
+
+## What's proved
+These four are proved of the ledger that keeps the ideal (ledger.stet). Telling it who had work and
+who ran, and copying its answers into the report, are only tested.
+- A client earns nothing while it has no work, or while a more urgent client has some.
+- Clients of the top priority earn in exact proportion to their weights.
+- The entitlements add up to exactly the service that was given.
+- A client's worst lag is the largest lag that it had after any stretch of service to anyone, or 0.
+
+These two are proved of every wait. Finding the waits, and which cause a tick goes to, are only
+tested.
+- Its five causes add up to exactly its length. That none is negative is checked on every call.
+- The pieces from `explain` lead from its start to its end, with no gap and no overlap.
+
+The proofs cover calls that return. That no trace makes `audit` panic is only tested.
+
+## What's only tested
+Shares, worst lags and leads with their times, starvation, idle gaps, waits and their explanations
+are compared with a slow model that walks through generated traces one tick at a time
+(tests/model.tests). Refusals, rankings and the summary are tested by examples, and `Fraction`'s
+arithmetic against cross-multiplying. Reducing a fraction is checked on every call to lose nothing.
+
+## Size
+A million events among 100 clients take about a second. Exact fractions grow with the number of
+different total weights that were ever competing, so many clients or large, unrelated weights cost
+more: 200,000 events among 10,000 clients take about 5 seconds, and 50,000 events among 30 clients
+with weights up to 10,000 take about one. The cost rises steeply from there.
