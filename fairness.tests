@@ -111,6 +111,7 @@ test "the longest trace, heaviest weights and widest priorities are audited exac
   script = "{start} low ready, {start} light ready, {start} heavy ready, {start} low running"
   found = audit(trace_of(clients, script, end: -1))
   expect found.service() == most
+  expect found.clients.map(client => client.weight) == [1, 1, most - 2]
   expect found.clients[1].worst_lag == Peak { amount: Fraction(most, most - 1), at: -1 }
   expect found.clients[0].worst_lead.amount == Fraction(most)
   expect found.worst_inversions().map(wait => wait.causes.lower_priority) == [most, most]

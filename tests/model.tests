@@ -4,8 +4,19 @@
 import fairness { Causes, Client, Event, Fraction, Span, State, Task, Trace, audit }
 import random
 
-// The weights add up to at most 12, and this is a multiple of every number up to that.
-const parts_per_tick = 27_720
+// The weights add up to at most 36, and this is a multiple of every number up to that.
+const parts_per_tick = 144_403_552_893_600
+
+data Move { pause: Int, task: Int, state: State }
+
+// A client is its weight and priority, and a task is its client's index and its own priority.
+data Plan {
+  clients: List<(Int, Int)>,
+  tasks: List<(Int, Int?)>,
+  start: Int,
+  moves: List<Move>,
+  last_pause: Int,
+}
 
 type SmallWeight = Int where 1 <= it <= 4
 type SmallPriority = Int where -1 <= it <= 1
@@ -13,14 +24,50 @@ type ClientIndex = Int where 0 <= it < 3
 type TaskIndex = Int where 0 <= it < 5
 type Pause = Int where 0 <= it <= 3
 
-data Move { pause: Pause, task: TaskIndex, state: State }
-
-data Plan {
+// A plan with so few choices that its tasks often meet and tie.
+data SmallPlan {
   clients: [(SmallWeight, SmallPriority); 3],
   tasks: [(ClientIndex, SmallPriority?); 5],
   start: i8,
-  moves: List<Move>,
+  moves: List<(Pause, TaskIndex, State)>,
   last_pause: Pause,
+}
+
+fn SmallPlan.plan(self) -> Plan {
+  Plan {
+    clients: @clients.map(((weight, priority)) => (Int(weight), Int(priority))),
+    tasks: @tasks.map(((client, priority)) => (Int(client), priority.map(own => Int(own)))),
+    start: @start,
+    moves: @moves.map(((pause, task, state)) => Move { pause, task, state }),
+    last_pause: @last_pause,
+  }
+}
+
+// Generated plans are short, and their tasks finish early. These moves keep the tasks competing.
+fn busy_moves(edit rng: random.Rng, task_count: Int) -> List<Move> {
+  common: List<State> = [:ready, :ready, :running, :running, :blocked]
+  List.filled_by(80, _ => {
+    Move { pause: rng.below(4), task: rng.below(task_count), state: common[rng.below(5)] }
+  })
+}
+
+// Returns a busy plan with up to 7 clients, and up to 20 tasks that may each have its own priority.
+fn wide_plan(seed: u32) -> Plan {
+  var rng = random.new(seed)
+  client_count = 1 + rng.below(7)
+  task_count = 1 + rng.below(20)
+  priorities = 1 << rng.below(8)
+  clients = List.filled_by(client_count, _ => {
+    (1 + rng.below(36 / client_count), rng.below(priorities) - priorities / 2)
+  })
+
+  tasks = List.filled_by(task_count, _ => {
+    own = rng.below(priorities) - priorities / 2
+    (Int(rng.below(client_count)), if rng.below(4) == 0 { none } else { some(own) })
+  })
+
+  moves = busy_moves(edit rng, task_count)
+  Plan { clients, tasks, start: rng.below(100) - 50, moves, last_pause: rng.below(4) }
 }
 
 // A trace, and every task's state in each of its ticks.
@@ -28,7 +75,8 @@ data World { plan: Plan, trace: Trace, ticks: List<List<State>>, final_states: L
 
 // Makes a plan's moves, leaving out those that no trace may have.
 fn World.new(take plan: Plan) -> World {
-  var states = List.filled(5, State.blocked), ticks = List<List<State>>(), events = List<Event>()
+  var states = List.filled(plan.tasks.size, State.blocked)
+  var ticks = List<List<State>>(), events = List<Event>()
   for move in plan.moves {
     if states[move.task] == :finished { continue }
     if states[move.task] == :blocked and move.state == :running { continue }
@@ -40,10 +88,10 @@ fn World.new(take plan: Plan) -> World {
 
   if not events.is_empty() { ticks.grow_by(plan.last_pause, states) }
   trace = Trace {
-    clients: List.filled_by(3, i => {
+    clients: List.filled_by(plan.clients.size, i => {
       Client { name: "c{i}", weight: plan.clients[i].0, priority: plan.clients[i].1 }
     }),
-    tasks: List.filled_by(5, i => {
+    tasks: List.filled_by(plan.tasks.size, i => {
       Task { name: "t{i}", client: "c{plan.tasks[i].0}", priority: plan.tasks[i].1 }
     }),
     events,
@@ -72,7 +120,7 @@ fn World.earned(self, client: Int, states: [State]) -> Int {
   urgent = tasks.filter(task => tasks.all(other => @priority(other) <= @priority(task)))
   sharers = Set.of(urgent.map(task => @owner(task))).keys()
   if not sharers.has(client) { return 0 }
-  parts_per_tick * @plan.clients[client].0 / sharers.sum(sharer => Int(@plan.clients[sharer].0))
+  parts_per_tick * @plan.clients[client].0 / sharers.sum(sharer => @plan.clients[sharer].0)
 }
 
 // Returns an amount in parts, which has to be a whole number of them.
@@ -99,7 +147,7 @@ fn World.expect_shares(self, report: fairness.Report) {
 
 fn World.expect_peaks(self, report: fairness.Report) {
   for client, found in report.clients {
-    var lag = 0, behind = (0, Int(@plan.start)), ahead = (0, Int(@plan.start))
+    var lag = 0, behind = (0, @plan.start), ahead = (0, @plan.start)
     for tick, states in @ticks {
       lag += @earned(client, states) - if @is_served(client, states) { parts_per_tick } else { 0 }
       if lag > behind.0 { behind = (lag, @plan.start + tick + 1) }
@@ -154,7 +202,7 @@ fn World.causes(self, task: Int, span: Span) -> Causes {
 }
 
 fn World.expect_waits(self, report: fairness.Report) {
-  for task in 0..5 {
+  for task in 0..@plan.tasks.size {
     waits = report.waits.filter(wait => wait.task == "t{task}")
     expect waits.map(wait => wait.span) == @spans_where(states => states[task] == :ready)
     for wait in waits {
@@ -165,7 +213,12 @@ fn World.expect_waits(self, report: fairness.Report) {
     }
   }
 
-  expect report.waits.map(wait => (wait.span.start, wait.task)).is_sorted()
+  order = report.waits.map(wait => {
+    task = @trace.tasks.find_where(task => task.name == wait.task) else panic("a listed task")
+    (wait.span.start, task)
+  })
+
+  expect order.is_sorted()
 }
 
 fn World.expect_explanation(self, task: Int, wait: fairness.Wait, delays: [fairness.Delay]) {
@@ -193,23 +246,23 @@ fn World.expect_explanation(self, task: Int, wait: fairness.Wait, delays: [fairn
 fn expect_agreement(plan: Plan) {
   world = World(plan)
   report = audit(world.trace)
-  expect (report.span.start, report.span.length()) == (Int(plan.start), world.ticks.size)
-  expect report.clients.map(found => found.name) == ["c0", "c1", "c2"]
+  expect (report.span.start, report.span.length()) == (plan.start, world.ticks.size)
+  expect report.clients.map(found => (found.name, found.weight))
+    == world.trace.clients.map(client => (client.name, client.weight))
   world.expect_shares(report)
   world.expect_peaks(report)
   world.expect_gaps(report)
   world.expect_waits(report)
 }
 
-test "a report agrees with the model" (plan: Plan) { expect_agreement(plan) }
+test "a report agrees with the model" (small: SmallPlan) { expect_agreement(small.plan()) }
 
-// Generated plans are short, and their tasks finish early. These keep the tasks competing.
-test "a report on a long, busy trace agrees with the model" (plan: Plan, seed: u32) {
-  var rng = random.new(seed), moves = List<Move>()
-  common: List<State> = [:ready, :ready, :running, :running, :blocked]
-  for _ in 0..80 {
-    moves.push(Move { pause: rng.below(4), task: rng.below(5), state: common[rng.below(5)] })
-  }
+test "a report on a long, busy trace agrees with the model" (small: SmallPlan, seed: u32) {
+  var rng = random.new(seed)
+  plan = small.plan()
+  expect_agreement(Plan { ..plan, moves: busy_moves(edit rng, plan.tasks.size) + plan.moves })
+}
 
-  expect_agreement(Plan { ..plan, moves: moves + plan.moves })
+test "a report on many clients and priorities agrees with the model" (seed: u32) {
+  expect_agreement(wide_plan(seed))
 }
