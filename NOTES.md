@@ -34,4 +34,5 @@
   worker was idle or had more urgent work.
 - Of equal worst lags, leads or starvations, a client's earliest is reported. Rankings keep ties in
   the order of the report's own lists.
-- The summary shows five rows of each table unless it's asked for more, and rounds to two places.
+- The summary shows five rows of each table unless it's given another number, and rounds to two
+  places.

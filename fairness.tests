@@ -66,6 +66,13 @@ test "the clients that fell behind are ranked, with ties in the trace's order" {
   expect names == if weight == 1 { "b c" } else { "c b" }
 }
 
+test "clients are ranked by their worst lags, even if they caught up" {
+  clients = [Client { name: "a" }, Client { name: "b" }]
+  found = audit(trace_of(clients, "0 a ready, 0 b ready, 0 a running, 8 b running", end: 18))
+  expect found.worst_lags().map(client => "{client.name} {client.worst_lag.amount} {client.lag}")
+    == ["b 4 -1", "a 1 1"]
+}
+
 test "idle gaps are ranked by length" {
   found = audit(among_equals("0 a ready, 1 a running, 2 a ready, 6 a running, 7 a ready", end: 8))
   expect found.worst_idle_gaps() == [span(2, 6), span(0, 1), span(7, 8)]

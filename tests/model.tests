@@ -101,6 +101,9 @@ fn World.new(take plan: Plan) -> World {
   World { plan, trace, ticks, final_states: states }
 }
 
+// Returns a well-formed trace with many findings of each kind, and many ties among them.
+pub fn wide_trace(seed: u32) -> Trace { World(wide_plan(seed)).trace }
+
 fn World.owner(self, task: Int) -> Int { @plan.tasks[task].0 }
 
 fn World.priority(self, task: Int) -> Int { @plan.tasks[task].1 else @plan.clients[@owner(task)].1 }
