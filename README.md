@@ -69,6 +69,9 @@ Each tick of a wait has one cause, which is what the worker did in it: it was `i
 task of `lower_priority` or `higher_priority`, or one of the same priority from an `other_client` or
 the task's `own_client`. `summarize(report)` returns the worst findings as text.
 
+Ask the report that a wait came from to explain it. `explain` fails with `UnknownWait` if the wait
+isn't equal to one of that report's own.
+
 ## What's proved
 These four are proved of the ledger that keeps the ideal (ledger.stet). Telling it who had work and
 who ran, and copying its answers into the report, are only tested.

@@ -21,6 +21,7 @@ pub type State = trace.State
 
 // What comes out.
 pub type Problem = trace.Problem
+pub type UnknownWait = report.UnknownWait
 pub type Report = report.Report
 pub type ClientReport = report.ClientReport
 pub type Peak = ledger.Peak

@@ -99,6 +99,30 @@ test "inversions are ranked by the time lost to less urgent work, and not by len
     == ["top 23..27", "mid 0..21"]
 }
 
+test "a wait from another report isn't explained" {
+  wait = audit(among_equals("0 a ready, 0 b ready, 0 b running, 5 a running")).waits[0]
+  other = each(
+    "0 a ready, 0 a running, 9 a finished",  // It would have waited behind itself.
+    "0 a ready, 0 b ready, 0 b running, 2 a running",  // This trace ends too soon.
+    "3 a ready, 3 b ready, 3 b running, 5 a running",  // This one starts too late.
+    "0 a ready, 5 a running",  // The same task waited at the same time, for another cause.
+    "",
+  )
+
+  expect audit(among_equals(other)).explain(wait) fails UnknownWait { task: "a", .. }
+  expect audit(trace_of([Client { name: "z" }], "0 z ready, 5 z running"))
+    .explain(wait) fails UnknownWait { task: "a", .. }
+}
+
+test "a wait that two reports share is explained by the one that's asked" {
+  wait = audit(among_equals("0 a ready, 0 b ready, 0 b running, 5 a running")).waits[0]
+  other = audit(among_equals("0 a ready, 0 c ready, 0 c running, 5 a running"))
+  expect other.explain(wait) == [Delay { span: span(0, 5), cause: :other_client, behind: "c" }]
+}
+
+expect "{UnknownWait { task: "a", span: span(0, 5) }}"
+  == "the wait of a at 0..5 is from another report"
+
 test "an empty trace has an empty report" {
   found = audit(Trace { clients: [], tasks: [], events: [] })
   expect found.clients.is_empty() and found.service() == 0

@@ -3,6 +3,7 @@
 import ./fraction { Fraction }
 import ./gaps { find_idle_gaps, find_starvation }
 import ./ledger { Peak }
+import ./roster { Roster }
 import ./schedule { Schedule }
 import ./shares { find_shares }
 import ./span { Span, Ticks }
@@ -47,6 +48,13 @@ pub type Report {
   timeline: Timeline,
 }
 
+// `explain` was given a wait that isn't one of its report's.
+pub data UnknownWait { task: Text, span: Span }
+
+UnknownWait is Shown {
+  fn text(self) -> Text { "the wait of {@task} at {@span} is from another report" }
+}
+
 internal fn Report.new(schedule: Schedule) -> Report {
   Report {
     span: schedule.span,
@@ -81,12 +89,25 @@ pub fn Report.worst_inversions(self) -> List<Wait> {
   inverted
 }
 
-// Lists what the worker did during one of this report's waits, in order of time.
-pub fn Report.explain(self, wait: Wait) -> List<Delay> {
-  require @span.start <= wait.span.start, wait.span.end <= @span.end
-  claim covers(result, wait.span.start, wait.span.end)
+// Lists what the worker did during one of this report's waits, in order of time. It fails for any
+// other wait, since this report's timeline would blame the wrong tasks for it.
+pub fn Report.explain(self, wait: Wait) -> List<Delay> fails UnknownWait {
+  claim if succeeds { covers(result, wait.span.start, wait.span.end) }
 
+  if not @has_wait(wait) { fail UnknownWait { task: wait.task, span: wait.span } }
   @timeline.explain(wait)
+}
+
+// This is a binary search, since a caller may explain every wait of a long trace.
+fn Report.has_wait(self, wait: Wait) -> Bool {
+  roster = @timeline.roster
+  place = sort_key(roster, wait)
+  @waits.get(@waits.partition_point(other => sort_key(roster, other) < place)) == wait
+}
+
+// A task that isn't listed can go anywhere, since no wait of the report is equal to its wait.
+fn sort_key(roster: Roster, wait: Wait) -> (Int, Int) {
+  (wait.span.start, roster.find_job(wait.task) else -1)
 }
 
 fn client_reports(schedule: Schedule) -> List<ClientReport> {

@@ -1,7 +1,7 @@
 // Keeps who ran when, so that a wait can be explained in detail. Doing that for every wait in
 // advance could take memory in proportion to the square of the trace's size.
 
-import ./roster { Job }
+import ./roster { Job, Roster }
 import ./schedule { Schedule }
 import ./span { Span }
 import ./waits { Wait }
@@ -23,7 +23,7 @@ pub spec fn covers(delays: [Delay], start: Int, end: Int) -> Bool {
 // A stretch in which one task ran, or none did. It begins where the one before it ends.
 type Turn { end: Int, task: Size? }
 
-pub type Timeline { turns: List<Turn>, jobs: List<Job>, client_names: List<Text> }
+pub type Timeline { turns: List<Turn>, pub readonly roster: Roster }
 
 pub fn Timeline.new(schedule: Schedule) -> Timeline {
   var turns = List<Turn>()
@@ -32,7 +32,7 @@ pub fn Timeline.new(schedule: Schedule) -> Timeline {
     turns.push(Turn { end: phase.span.end, task: phase.running })
   }
 
-  Timeline { turns, jobs: schedule.roster.jobs, client_names: schedule.roster.client_names }
+  Timeline { turns, roster: schedule.roster }
 }
 
 // Cuts one of this schedule's waits at each point where the worker switched.
@@ -56,12 +56,12 @@ pub fn Timeline.explain(self, wait: Wait) -> List<Delay> {
 
 fn Timeline.delay(self, wait: Wait, span: Span, running: Size?) -> Delay {
   task = running else return Delay { span, cause: :idle, behind: none }
-  job = @jobs[task]
+  job = @roster.jobs[task]
   Delay { span, cause: @cause(wait, job), behind: job.name }
 }
 
 fn Timeline.cause(self, wait: Wait, running: Job) -> Cause {
   if running.priority < wait.priority { return :lower_priority }
   if running.priority > wait.priority { return :higher_priority }
-  if @client_names[running.client] == wait.client { :own_client } else { :other_client }
+  if @roster.client_names[running.client] == wait.client { :own_client } else { :other_client }
 }
