@@ -4,6 +4,7 @@ pub module
 
 import ./fraction
 import ./ledger
+import ./meaning { has_problem, is_well_formed }
 import ./report
 import ./schedule { Schedule }
 import ./span
@@ -35,7 +36,13 @@ pub type Ticks = span.Ticks
 
 // Compares a trace with the ideal. It fails only if the trace is malformed, and an unfair schedule
 // gets a report like any other.
-pub fn audit(recorded: Trace) -> Report fails Problem { Report(Schedule(recorded)) }
+pub fn audit(recorded: Trace) -> Report fails Problem {
+  // A trace is refused just if it's malformed, and what the refusal says of it is true.
+  claim succeeds == is_well_formed(recorded)
+  claim if fails problem { has_problem(recorded, problem) }
+
+  Report(Schedule(recorded))
+}
 
 // Returns a report as text: its worst lags, starvation, idle gaps and waits behind lower-priority
 // work, with at most `rows` of each.

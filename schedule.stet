@@ -3,6 +3,9 @@
 // Only the states after the last event of an instant count. So a task that runs for no time at all
 // neither ends its wait nor is served, and the rest of the audit never sees it.
 
+import ./meaning {
+  end_of, has_problem, has_valid_times, is_possible, is_well_formed, start_of, state_after,
+}
 import ./roster { Job, Roster }
 import ./span { Span }
 import ./trace { Event, Problem, State, Trace }
@@ -17,11 +20,20 @@ pub data Phase { span: Span, changes: List<Change>, running: Size? }
 pub data Schedule { roster: Roster, span: Span, phases: List<Phase>, final_states: List<State> }
 
 pub fn Schedule.new(trace: Trace) -> Schedule {
+  claim if succeeds { is_well_formed(trace) }
+  claim if fails problem { has_problem(trace, problem) }
+
   roster = Roster(trace.clients, trace.tasks)
   span = span_of(trace)
 
   var worker = Worker(roster.jobs.size), phases = List<Phase>(), now = span.start
   for index, event in trace.events {
+    invariant every i in 0..index { is_possible(trace, i) }
+    invariant worker.states.size == trace.tasks.size
+    invariant every task, state in worker.states {
+      state == state_after(trace.events[..index], trace.tasks[task].name)
+    }
+
     if event.at > now {
       phases.push(worker.close_phase(Span { start: now, end: event.at }))
       now = event.at
@@ -46,6 +58,12 @@ pub fn has_work(state: State) -> Bool { state is :ready | :running }
 
 // Returns the time that the trace covers, after checking that its times are in order.
 fn span_of(trace: Trace) -> Span {
+  claim if succeeds {
+    has_valid_times(trace) and result.start == start_of(trace) and result.end == end_of(trace)
+  }
+
+  claim if fails problem { has_problem(trace, problem) }
+
   start = trace.events.first()?.at else trace.end else 0
   var last = start
   for index, event in trace.events {
@@ -68,6 +86,8 @@ table refusal(from: State, to: State, event: Int) -> Problem? {
 
 // `settled` has the states of the last phase, and `touched` has every task that may differ from it.
 type Worker { states: List<State>, running: Size?, settled: List<State>, touched: List<Size> }
+  claim if @running is some(task) { task < @states.size }
+  claim every task, state in @states { (state is :running) == (@running == task) }
 
 fn Worker.new(task_count: Size) -> Worker {
   states = List.filled(task_count, State.blocked)
@@ -76,17 +96,20 @@ fn Worker.new(task_count: Size) -> Worker {
 
 // There's only one worker, so a task that starts running preempts any other.
 fn Worker.apply(edit self, task: Size, state: State) {
-  if state is :running {
-    if @running is some(preempted) { @set_state(preempted, :ready) }
-    @running = task
-  } else if @running == task {
-    @running = none
+  claim @states.size == old @states.size
+  claim every other, before in old @states {
+    is_preempted = before is :running and state is :running
+    @states[other] == if other == task { state } else if is_preempted { :ready } else { before }
   }
 
+  if state is :running and @running is some(preempted) { @set_state(preempted, :ready) }
   @set_state(task, state)
 }
 
 fn Worker.set_state(edit self, task: Size, state: State) {
+  proved require state is not :running or @running is none
+
+  if state is :running { @running = task } else if @running == task { @running = none }
   @states[task] = state
   @touched.push(task)
 }

@@ -1,0 +1,98 @@
+// What a trace means, one tick at a time. Claims use these definitions, and they never run.
+//
+// They're written from SPEC.md and NOTES.md, and call none of the audit's code, so that a slip in
+// that code can't change them too. Clients and tasks are indexes into the trace's lists.
+
+import ./trace { Client, Event, Problem, State, Task, Trace }
+
+// Returns the index of the client with this name, or -1.
+pub spec fn client_named(clients: [Client], name: Str) -> Int {
+  clients.find_where(client => client.name == name) else -1
+}
+
+// Returns the index of the task with this name, or -1.
+pub spec fn task_named(tasks: [Task], name: Str) -> Int {
+  tasks.find_where(task => task.name == name) else -1
+}
+
+// Returns the state that these events leave a task in. One that starts running preempts any other.
+pub spec fn state_after(events: [Event], task: Str) -> State {
+  last = events.last() else return :blocked
+  if last.task == task { return last.state }
+  before = state_after(events[..events.size - 1], task)
+  if before is :running and last.state is :running { :ready } else { before }
+}
+
+pub spec fn start_of(trace: Trace) -> Int { trace.events.first()?.at else trace.end else 0 }
+
+pub spec fn end_of(trace: Trace) -> Int { trace.end else trace.events.last()?.at else 0 }
+
+pub spec fn total_weight(clients: [Client]) -> Int { clients.sum(client => client.weight) }
+
+pub spec fn is_valid_roster(clients: [Client], tasks: [Task]) -> Bool {
+  (every client in clients { client.weight >= 1 })
+    and total_weight(clients) <= Int.max_value()
+    and (every i, client in clients { client_named(clients, client.name) == i })
+    and (every i, task in tasks { task_named(tasks, task.name) == i })
+    and every task in tasks { client_named(clients, task.client) >= 0 }
+}
+
+pub spec fn has_valid_times(trace: Trace) -> Bool {
+  (every i in 1..trace.events.size { trace.events[i - 1].at <= trace.events[i].at })
+    and (every event in trace.events { event.at <= end_of(trace) })
+    and end_of(trace) - start_of(trace) <= Int.max_value()
+}
+
+// Returns true if an event is about a listed task, and can follow the events before it.
+pub spec fn is_possible(trace: Trace, index: Int) -> Bool {
+  event = trace.events.get(index) else return false
+  before = state_after(trace.events[..index], event.task)
+  task_named(trace.tasks, event.task) >= 0
+    and before is not :finished
+    and not (before is :blocked and event.state is :running)
+}
+
+pub spec fn is_well_formed(trace: Trace) -> Bool {
+  is_valid_roster(trace.clients, trace.tasks)
+    and has_valid_times(trace)
+    and every index in 0..trace.events.size { is_possible(trace, index) }
+}
+
+// Returns true if what a problem says about the clients or tasks is so.
+pub spec fn roster_has_problem(clients: [Client], tasks: [Task], problem: Problem) -> Bool {
+  match problem {
+    :duplicate_client(name) => any i, client in clients {
+      client.name == name and client_named(clients, name) < i
+    }
+    :weight_not_positive(name) => any client in clients {
+      client.name == name and client.weight < 1
+    }
+    :weights_too_large => any count in 0..=clients.size {
+      total_weight(clients[..count]) > Int.max_value()
+    }
+    :duplicate_task(name) => any i, task in tasks {
+      task.name == name and task_named(tasks, name) < i
+    }
+    :unknown_client(name) => any task in tasks {
+      task.name == name and client_named(clients, task.client) < 0
+    }
+    else => false
+  }
+}
+
+// Returns true if what a problem says about the trace is so, at the place that it names.
+pub spec fn has_problem(trace: Trace, problem: Problem) -> Bool {
+  events = trace.events
+  match problem {
+    :out_of_order(i) => 0 < i < events.size and events[i].at < events[i - 1].at
+    :ends_before_last_event => events.last() is some(last) and end_of(trace) < last.at
+    :too_long => end_of(trace) - start_of(trace) > Int.max_value()
+    :unknown_task(i) => events.get(i) is some(event) and task_named(trace.tasks, event.task) < 0
+    :after_finish(i) =>
+      events.get(i) is some(event) and state_after(events[..i], event.task) is :finished
+    :ran_while_blocked(i) => events.get(i) is some(event)
+      and event.state is :running
+      and state_after(events[..i], event.task) is :blocked
+    else => roster_has_problem(trace.clients, trace.tasks, problem)
+  }
+}
