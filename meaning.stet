@@ -23,6 +23,16 @@ pub spec fn state_after(events: [Event], task: Str) -> State {
   if before is :running and last.state is :running { :ready } else { before }
 }
 
+// Returns every task's state in one tick. Only the states after an instant's last event count.
+pub spec fn states_at(trace: Trace, tick: Int) -> [State] {
+  opaque
+
+  claim result.size == trace.tasks.size
+
+  so_far = trace.events[..trace.events.count(event => event.at <= tick)]
+  trace.tasks.map(task => state_after(so_far, task.name))
+}
+
 pub spec fn start_of(trace: Trace) -> Int { trace.events.first()?.at else trace.end else 0 }
 
 pub spec fn end_of(trace: Trace) -> Int { trace.end else trace.events.last()?.at else 0 }

@@ -3,8 +3,11 @@
 // Only the states after the last event of an instant count. So a task that runs for no time at all
 // neither ends its wait nor is served, and the rest of the audit never sees it.
 
+part proofs/schedule
+
 import ./meaning {
-  end_of, has_problem, has_valid_times, is_possible, is_well_formed, start_of, state_after,
+  states_at, end_of, has_problem, has_valid_times, is_possible, is_valid_roster, is_well_formed,
+  start_of, state_after,
 }
 import ./roster { Job, Roster }
 import ./span { Span }
@@ -16,17 +19,72 @@ pub data Change { task: Size, from: State, to: State }
 // A stretch of at least one tick. Its changes happen at its start.
 pub data Phase { span: Span, changes: List<Change>, running: Size? }
 
-// The phases cover the span, in order. The final states include the events at its very end.
-pub data Schedule { roster: Roster, span: Span, phases: List<Phase>, final_states: List<State> }
+// The final states include the events at the span's very end.
+pub type Schedule {
+  pub readonly trace: ProofOnly<Trace>,
+  pub readonly roster: Roster,
+  pub readonly span: Span,
+  pub readonly phases: List<Phase>,
+  pub readonly final_states: List<State>,
+}
+  claim is_valid_roster(@trace.clients, @trace.tasks)
+  claim @roster.lists(@trace.clients, @trace.tasks)
+  claim @span.start == start_of(@trace) and @span.end == end_of(@trace)
+
+  // The phases cover the span in order, and say what the trace says about each of its ticks.
+  claim reached(@phases, @phases.size, @span.start) == @span.end
+  claim every i, phase in @phases {
+    phase.span.start == reached(@phases, i, @span.start) and phase.follows(@trace)
+  }
+
+  claim every state in states_at(@trace, @span.start - 1) { state is :blocked }
+  claim @final_states == states_at(@trace, @span.end)
+
+// Returns the time after this many phases.
+pub spec fn reached(phases: [Phase], count: Int, start: Int) -> Int {
+  phases.get(count - 1)?.span.end else start
+}
+
+pub spec fn Phase.follows(self, trace: Trace) -> Bool {
+  states = states_at(trace, @span.start)
+  @span.start < @span.end
+    and (every tick in @span.start..@span.end { states_at(trace, tick) == states })
+    and is_running_task(@running, states)
+    and is_difference(@changes, states_at(trace, @span.start - 1), states)
+}
+
+pub spec fn is_running_task(running: Size?, states: [State]) -> Bool {
+  (if running is some(task) { task < states.size })
+    and every task, state in states { (state is :running) == (running == task) }
+}
+
+// Returns true if these changes, made one by one, turn `before` into `after`.
+pub spec fn is_difference(changes: [Change], before: [State], after: [State]) -> Bool {
+  changed(before, changes) == after and every i, change in changes {
+    change.from != change.to
+      and changed(before, changes[..i]).get(change.task) == change.from
+      and before.get(change.task) == change.from
+      and after.get(change.task) == change.to
+  }
+}
+
+pub spec fn changed(states: [State], changes: [Change]) -> [State] {
+  claim result.size == states.size
+
+  last = changes.last() else return states
+  before = changed(states, changes[..changes.size - 1])
+  if last.task < before.size { before.with_item_at(last.task, last.to) } else { before }
+}
 
 pub fn Schedule.new(trace: Trace) -> Schedule {
-  claim if succeeds { is_well_formed(trace) }
+  claim if succeeds { is_well_formed(trace) and result.trace == trace }
   claim if fails problem { has_problem(trace, problem) }
 
   roster = Roster(trace.clients, trace.tasks)
   span = span_of(trace)
 
   var worker = Worker(roster.jobs.size), phases = List<Phase>(), now = span.start
+  proof states_between(trace, 0, span.start - 1, span.start)
   for index, event in trace.events {
     invariant every i in 0..index { is_possible(trace, i) }
     invariant worker.states.size == trace.tasks.size
@@ -34,7 +92,15 @@ pub fn Schedule.new(trace: Trace) -> Schedule {
       state == state_after(trace.events[..index], trace.tasks[task].name)
     }
 
+    invariant now == (trace.events.get(index - 1)?.at else span.start)
+    invariant worker.settled == states_at(trace, now - 1)
+    invariant reached(phases, phases.size, span.start) == now
+    invariant every i, phase in phases {
+      phase.span.start == reached(phases, i, span.start) and phase.follows(trace)
+    }
+
     if event.at > now {
+      proof states_between(trace, index, now, event.at)
       phases.push(worker.close_phase(Span { start: now, end: event.at }))
       now = event.at
     }
@@ -44,11 +110,12 @@ pub fn Schedule.new(trace: Trace) -> Schedule {
     worker.apply(task, event.state)
   }
 
+  proof states_between(trace, trace.events.size, now, span.end + 1)
   if span.end > now {
     phases.push(worker.close_phase(Span { start: now, end: span.end }))
   }
 
-  Schedule { roster, span, phases, final_states: worker.states }
+  Schedule { trace: proof_only(trace), roster, span, phases, final_states: worker.states }
 }
 
 pub fn Schedule.job(self, task: Size) -> read Job { @roster.jobs[task] }
@@ -86,8 +153,9 @@ table refusal(from: State, to: State, event: Int) -> Problem? {
 
 // `settled` has the states of the last phase, and `touched` has every task that may differ from it.
 type Worker { states: List<State>, running: Size?, settled: List<State>, touched: List<Size> }
-  claim if @running is some(task) { task < @states.size }
-  claim every task, state in @states { (state is :running) == (@running == task) }
+  claim is_running_task(@running, @states)
+  claim @settled.size == @states.size
+  claim every task, state in @states { state == @settled[task] or @touched.has(task) }
 
 fn Worker.new(task_count: Size) -> Worker {
   states = List.filled(task_count, State.blocked)
@@ -96,7 +164,7 @@ fn Worker.new(task_count: Size) -> Worker {
 
 // There's only one worker, so a task that starts running preempts any other.
 fn Worker.apply(edit self, task: Size, state: State) {
-  claim @states.size == old @states.size
+  claim @states.size == old @states.size and @settled == old @settled
   claim every other, before in old @states {
     is_preempted = before is :running and state is :running
     @states[other] == if other == task { state } else if is_preempted { :ready } else { before }
@@ -115,8 +183,25 @@ fn Worker.set_state(edit self, task: Size, state: State) {
 }
 
 fn Worker.close_phase(edit self, span: Span) -> Phase {
+  claim @states == old @states and @settled == @states
+  claim result.span == span and result.running == @running
+  claim is_difference(result.changes, old @settled, @states)
+
   var changes = List<Change>()
-  for task in @touched {
+  for at, task in @touched {
+    invariant @settled == changed(old @settled, changes)
+    invariant every other, state in @states {
+      @settled[other] == state
+        or (@settled[other] == (old @settled)[other] and @touched[at..].has(other))
+    }
+
+    invariant every i, change in changes {
+      change.from != change.to
+        and changed(old @settled, changes[..i]).get(change.task) == change.from
+        and (old @settled).get(change.task) == change.from
+        and @states.get(change.task) == change.to
+    }
+
     if @settled[task] == @states[task] { continue }
     changes.push(Change { task, from: @settled[task], to: @states[task] })
     @settled[task] = @states[task]

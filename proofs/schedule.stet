@@ -1,0 +1,27 @@
+// The lemmas that the schedule's proofs use.
+
+part of schedule
+
+// Between one event and the next, the tasks are in the states that the events so far left them in.
+proof fn states_between(trace: Trace, count: Int, start: Int, end: Int) {
+  require has_valid_times(trace) and 0 <= count <= trace.events.size
+  require if count > 0 { trace.events[count - 1].at <= start }
+  require if count < trace.events.size { end <= trace.events[count].at }
+  claim every tick in start..end {
+    states_at(trace, tick) == trace.tasks.map(task => state_after(trace.events[..count], task.name))
+  } by {
+    events_until(trace.events, count, tick)
+  }
+}
+
+proof fn events_until(events: [Event], count: Int, tick: Int) {
+  require every i in 1..events.size { events[i - 1].at <= events[i].at }
+  require 0 <= count <= events.size
+  require if count > 0 { events[count - 1].at <= tick }
+  require if count < events.size { tick < events[count].at }
+  claim events.count(event => event.at <= tick) == count
+
+  if count > 0 {
+    events_until(events[..events.size - 1], min(count, events.size - 1), tick)
+  }
+}
