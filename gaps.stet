@@ -1,14 +1,32 @@
 // Finds the stretches in which work was ready and wasn't served.
 
-import ./schedule { Change, Schedule, has_work }
+part proofs/gaps
+
+import ./meaning { are_idle_gaps, end_of, is_idle_gap, is_idling, start_of, states_at }
+import ./schedule {
+  Change, Phase, Schedule, changed, has_work, is_difference, phase_is_inside, reached,
+}
 import ./span { Span }
+import ./trace { State, Trace }
 
 // Returns the stretches in which the worker was idle while a task was ready, in order of time.
 pub fn find_idle_gaps(schedule: Schedule) -> List<Span> {
+  claim are_idle_gaps(schedule.trace, result)
+
+  spec trace = schedule.trace
   var gaps = List<Span>(), stopwatch = Stopwatch {}, with_work = 0
-  for phase in schedule.phases {
+  for at, phase in schedule.phases {
+    spec now = reached(schedule.phases, at, schedule.span.start)
+
+    invariant with_work == count_with_work(states_at(trace, now - 1))
+    invariant has_gaps_until(trace, gaps, stopwatch.since, now)
+
+    proof phase_is_inside(schedule, at)
+    proof work_adds_up(phase.changes, states_at(trace, now - 1), phase.changes.size)
     with_work += phase.changes.sum(work_added)
     is_needless = with_work > 0 and phase.running is none
+    proof idles_throughout(trace, phase)
+    prove every tick in now..phase.span.end { is_idling(trace, tick) == is_needless }
     if stopwatch.set(is_needless, phase.span.start) is some(gap) { gaps.push(gap) }
   }
 

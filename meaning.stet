@@ -3,6 +3,7 @@
 // They're written from SPEC.md and NOTES.md, and call none of the audit's code, so that a slip in
 // that code can't change them too. Clients and tasks are indexes into the trace's lists.
 
+import ./span { Span }
 import ./trace { Client, Event, Problem, State, Task, Trace }
 
 // Returns the index of the client with this name, or -1.
@@ -36,6 +37,31 @@ pub spec fn states_at(trace: Trace, tick: Int) -> [State] {
 pub spec fn start_of(trace: Trace) -> Int { trace.events.first()?.at else trace.end else 0 }
 
 pub spec fn end_of(trace: Trace) -> Int { trace.end else trace.events.last()?.at else 0 }
+
+// Returns true if the worker ran nothing in this tick of the trace, though a task was ready.
+pub spec fn is_idling(trace: Trace, tick: Int) -> Bool {
+  states = states_at(trace, tick)
+  start_of(trace) <= tick < end_of(trace) and states.has(:ready) and not states.has(:running)
+}
+
+// Returns true if the worker idled needlessly all through a span, and not just before or after it.
+pub spec fn is_idle_gap(trace: Trace, span: Span) -> Bool {
+  span.start < span.end
+    and (every tick in span.start..span.end { is_idling(trace, tick) })
+    and not is_idling(trace, span.start - 1)
+    and not is_idling(trace, span.end)
+}
+
+// Returns true if these are all of the trace's idle gaps, each once, in order of time.
+pub spec fn are_idle_gaps(trace: Trace, gaps: [Span]) -> Bool {
+  (every gap in gaps { is_idle_gap(trace, gap) })
+    and (every i in 1..gaps.size { gaps[i - 1].end < gaps[i].start })
+    and every tick in start_of(trace)..end_of(trace) {
+      if is_idling(trace, tick) {
+        any gap in gaps { gap.start <= tick < gap.end }
+      }
+    }
+}
 
 pub spec fn total_weight(clients: [Client]) -> Int { clients.sum(client => client.weight) }
 

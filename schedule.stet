@@ -54,7 +54,7 @@ pub spec fn Phase.follows(self, trace: Trace) -> Bool {
 }
 
 pub spec fn is_running_task(running: Size?, states: [State]) -> Bool {
-  (if running is some(task) { task < states.size })
+  (if running is some(task) { task < states.size and states[task] is :running })
     and every task, state in states { (state is :running) == (running == task) }
 }
 

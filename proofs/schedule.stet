@@ -25,3 +25,20 @@ proof fn events_until(events: [Event], count: Int, tick: Int) {
     events_until(events[..events.size - 1], min(count, events.size - 1), tick)
   }
 }
+
+pub proof fn phase_is_inside(schedule: Schedule, at: Int) {
+  require 0 <= at < schedule.phases.size
+  claim schedule.span.start <= schedule.phases[at].span.start
+  claim schedule.phases[at].span.end <= schedule.span.end
+
+  time_advances(schedule, 0, at)
+  time_advances(schedule, at + 1, schedule.phases.size)
+}
+
+proof fn time_advances(schedule: Schedule, earlier: Int, later: Int) {
+  require 0 <= earlier <= later <= schedule.phases.size
+  claim reached(schedule.phases, earlier, schedule.span.start)
+    <= reached(schedule.phases, later, schedule.span.start)
+
+  if earlier < later { time_advances(schedule, earlier, later - 1) }
+}
