@@ -2,6 +2,7 @@
 
 pub module
 
+import ./causes
 import ./fraction
 import ./ledger
 import ./meaning { has_problem, is_well_formed }
@@ -27,9 +28,9 @@ pub type Report = report.Report
 pub type ClientReport = report.ClientReport
 pub type Peak = ledger.Peak
 pub type Wait = waits.Wait
-pub type Causes = waits.Causes
+pub type Causes = causes.Causes
 pub type Delay = timeline.Delay
-pub type Cause = timeline.Cause
+pub type Cause = causes.Cause
 pub type Fraction = fraction.Fraction
 pub type Span = span.Span
 pub type Ticks = span.Ticks

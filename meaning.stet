@@ -3,6 +3,7 @@
 // They're written from SPEC.md and NOTES.md, and call none of the audit's code, so that a slip in
 // that code can't change them too. Clients and tasks are indexes into the trace's lists.
 
+import ./causes { Cause }
 import ./span { Span }
 import ./trace { Client, Event, Problem, State, Task, Trace }
 
@@ -61,6 +62,30 @@ pub spec fn are_idle_gaps(trace: Trace, gaps: [Span]) -> Bool {
         any gap in gaps { gap.start <= tick < gap.end }
       }
     }
+}
+
+// Returns the index of a task's client.
+pub spec fn owner_of(trace: Trace, task: Int) -> Int {
+  client_named(trace.clients, trace.tasks.get(task)?.client else "")
+}
+
+pub spec fn priority_of(trace: Trace, task: Int) -> Int {
+  trace.tasks.get(task)?.priority else trace.clients.get(owner_of(trace, task))?.priority else 0
+}
+
+pub spec fn running_at(trace: Trace, tick: Int) -> Int? { states_at(trace, tick).find(:running) }
+
+// Returns what a waiting task would blame for this tick.
+pub spec fn cause_at(trace: Trace, task: Int, tick: Int) -> Cause {
+  running = running_at(trace, tick) else return :idle
+  if priority_of(trace, running) < priority_of(trace, task) { return :lower_priority }
+  if priority_of(trace, running) > priority_of(trace, task) { return :higher_priority }
+  if owner_of(trace, running) == owner_of(trace, task) { :own_client } else { :other_client }
+}
+
+// Counts the ticks from `start` up to `end` that a waiting task would blame on this cause.
+pub spec fn ticks_lost(trace: Trace, task: Int, cause: Cause, start: Int, end: Int) -> Int {
+  range_list(start, end).count(tick => cause_at(trace, task, tick) == cause)
 }
 
 pub spec fn total_weight(clients: [Client]) -> Int { clients.sum(client => client.weight) }

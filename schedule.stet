@@ -6,8 +6,8 @@
 part proofs/schedule
 
 import ./meaning {
-  states_at, end_of, has_problem, has_valid_times, is_possible, is_valid_roster, is_well_formed,
-  start_of, state_after,
+  owner_of, priority_of, running_at, states_at, end_of, has_problem, has_valid_times, is_possible,
+  is_valid_roster, is_well_formed, start_of, state_after,
 }
 import ./roster { Job, Roster }
 import ./span { Span }

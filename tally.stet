@@ -59,7 +59,9 @@ pub fn Tally.sum_before(self, place: Size) -> Int {
 }
 
 fn lowest_bit(n: Int) -> Int {
-  claim if n > 0 { 0 < result <= n }
+  require n > 0
+  claim never panics
+  claim 0 < result <= n
 
   n & -n
 }

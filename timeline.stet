@@ -1,13 +1,11 @@
 // Keeps who ran when, so that a wait can be explained in detail. Doing that for every wait in
 // advance could take memory in proportion to the square of the trace's size.
 
+import ./causes { Cause }
 import ./roster { Job, Roster }
 import ./schedule { Schedule }
 import ./span { Span }
 import ./waits { Wait }
-
-// The fields of `Causes`, one at a time.
-pub type Cause = idle | lower_priority | other_client | own_client | higher_priority
 
 // A piece of a wait. `behind` is the task that ran instead, or none if the worker was idle.
 pub data Delay { span: Span, cause: Cause, behind: Text? }

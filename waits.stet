@@ -3,29 +3,15 @@
 // Many tasks can wait through the same phase, so a phase isn't charged to each of them. A meter
 // keeps running totals, and a wait is the difference between a reading at each of its ends.
 
+part proofs/waits
+
+import ./causes { Cause, Causes }
+import ./meaning { cause_at, start_of, ticks_lost }
 import ./roster { Job }
-import ./schedule { Schedule }
+import ./schedule { Schedule, job_is_task, reached, runs_throughout }
 import ./span { Span, Ticks }
 import ./tally { Tally }
-import ./trace { State }
-
-// What the worker did while a task waited. Priorities are compared with the waiting task's.
-pub data Causes {
-  // It ran nothing.
-  idle: Ticks = 0,
-
-  // It ran a less urgent task, of any client.
-  lower_priority: Ticks = 0,
-
-  // It ran another client's task of the same priority.
-  other_client: Ticks = 0,
-
-  // It ran another of this client's tasks of the same priority.
-  own_client: Ticks = 0,
-
-  // It ran a more urgent task, of any client.
-  higher_priority: Ticks = 0,
-}
+import ./trace { State, Trace }
 
 // An unbroken stretch in which a task was ready and didn't run.
 pub type Wait {
@@ -53,7 +39,11 @@ pub fn find_waits(schedule: Schedule) -> List<Wait> {
   var meter = Meter(schedule.roster.jobs), open = Map<Size, Reading>()
   var found = List<(Size, Wait)>()
 
-  for phase in schedule.phases {
+  for at, phase in schedule.phases {
+    spec now = reached(schedule.phases, at, schedule.span.start)
+
+    invariant meter.ranks(schedule.roster.jobs) and meter.is_right_at(schedule.trace, now)
+
     for change in phase.changes {
       task = change.task
       if change.to is :ready {
@@ -64,7 +54,9 @@ pub fn find_waits(schedule: Schedule) -> List<Wait> {
       }
     }
 
+    spec earlier = meter
     if phase.running is some(task) { meter.record_run(task, phase.span.length()) }
+    proof meter_after_phase(schedule, at, earlier, meter)
   }
 
   for task, first in open {
@@ -116,13 +108,27 @@ type Reading { at: Int, busy: Ticks, lower: Ticks, same: Ticks, own: Ticks }
 type Slot { rank: Size, queue: Size }
 
 type Meter { slots: List<Slot>, busy: Ticks, by_rank: Tally, by_queue: List<Ticks> }
+  claim every slot in @slots { slot.rank < @by_rank.size() and slot.queue < @by_queue.size }
 
 fn Meter.new(jobs: [Job]) -> Meter {
+  claim result.ranks(jobs)
+  claim every task in 0..jobs.size { result.totals(task) == Totals {} }
+
   var priorities = jobs.map(job => job.priority).sorted()
   priorities.dedup()
 
   var slots = List<Slot>(), queues = Map<(Size, Int), Size>()
-  for job in jobs {
+  for at, job in jobs {
+    invariant slots.size == at and every i, slot in slots {
+      priorities.get(slot.rank) == jobs[i].priority
+        and queues.get((jobs[i].client, jobs[i].priority)) == slot.queue
+    }
+
+    invariant every key, queue in queues {
+      queue < queues.size
+        and every other, other_queue in queues { other == key or other_queue != queue }
+    }
+
     rank = priorities.partition_point(priority => priority < job.priority)
     unused = queues.size
     slots.push(Slot { rank, queue: queues.get_or_insert((job.client, job.priority), unused) })
@@ -132,6 +138,8 @@ fn Meter.new(jobs: [Job]) -> Meter {
 }
 
 fn Meter.record_run(edit self, task: Size, ticks: Ticks) {
+  claim @has_run(old self, task, ticks)
+
   slot = @slots[task]
   @busy += ticks
   @by_rank.add(slot.rank, ticks)
@@ -139,6 +147,8 @@ fn Meter.record_run(edit self, task: Size, ticks: Ticks) {
 }
 
 fn Meter.reading(self, task: Size, at: Int) -> Reading {
+  claim result.at == at and result.totals() == @totals(task)
+
   slot = @slots[task]
   lower = @by_rank.sum_before(slot.rank)
   same = @by_rank.sum_before(slot.rank + 1) - lower

@@ -42,3 +42,25 @@ proof fn time_advances(schedule: Schedule, earlier: Int, later: Int) {
 
   if earlier < later { time_advances(schedule, earlier, later - 1) }
 }
+
+pub proof fn runs_throughout(schedule: Schedule, at: Int) {
+  require 0 <= at < schedule.phases.size
+
+  spec phase = schedule.phases[at]
+  claim if phase.running is some(task) { task < schedule.roster.jobs.size }
+  claim every tick in phase.span.start..phase.span.end {
+    running_at(schedule.trace, tick) == phase.running
+  }
+
+  prove phase.follows(schedule.trace)
+  prove states_at(schedule.trace, phase.span.start).find(:running) == phase.running
+}
+
+pub proof fn job_is_task(schedule: Schedule, task: Int) {
+  require 0 <= task < schedule.trace.tasks.size
+
+  spec job = schedule.roster.jobs[task]
+  claim job.name == schedule.trace.tasks[task].name
+  claim job.client == owner_of(schedule.trace, task) and job.client < schedule.trace.clients.size
+  claim job.priority == priority_of(schedule.trace, task)
+}
