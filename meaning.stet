@@ -75,6 +75,11 @@ pub spec fn priority_of(trace: Trace, task: Int) -> Int {
 
 pub spec fn running_at(trace: Trace, tick: Int) -> Int? { states_at(trace, tick).find(:running) }
 
+// Returns true if a task was ready, and didn't run, in this tick of the trace.
+pub spec fn is_waiting(trace: Trace, task: Int, tick: Int) -> Bool {
+  start_of(trace) <= tick < end_of(trace) and states_at(trace, tick).get(task) == :ready
+}
+
 // Returns what a waiting task would blame for this tick.
 pub spec fn cause_at(trace: Trace, task: Int, tick: Int) -> Cause {
   running = running_at(trace, tick) else return :idle

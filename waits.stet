@@ -5,10 +5,12 @@
 
 part proofs/waits
 
-import ./causes { Cause, Causes }
-import ./meaning { cause_at, start_of, ticks_lost }
+import ./causes { Cause, Causes, ticks_of }
+import ./meaning {
+  end_of, is_waiting, priority_of, states_at, task_named, cause_at, start_of, ticks_lost,
+}
 import ./roster { Job }
-import ./schedule { Schedule, job_is_task, reached, runs_throughout }
+import ./schedule { Schedule, changed, phase_is_inside, job_is_task, reached, runs_throughout }
 import ./span { Span, Ticks }
 import ./tally { Tally }
 import ./trace { State, Trace }
@@ -34,40 +36,134 @@ pub type Wait {
 
 pub Wait is Equal
 
+// Returns true if the trace has this wait, from end to end, with just these causes.
+pub spec fn Wait.is_true_of(self, trace: Trace) -> Bool {
+  task = task_named(trace.tasks, @task)
+  task >= 0
+    and @client == trace.tasks[task].client
+    and @priority == priority_of(trace, task)
+    and @span.start < @span.end
+    and (every tick in @span.start..@span.end { is_waiting(trace, task, tick) })
+    and not is_waiting(trace, task, @span.start - 1)
+    and not is_waiting(trace, task, @span.end)
+    and states_at(trace, @span.end)[task] == @outcome
+    and every cause: Cause {
+      ticks_of(@causes, cause) == ticks_lost(trace, task, cause, @span.start, @span.end)
+    }
+}
+
+// Returns true if these are all of the trace's waits, each once, by start and then by task.
+pub spec fn are_waits(trace: Trace, waits: [Wait]) -> Bool {
+  (every wait in waits { wait.is_true_of(trace) })
+    and (every j, later in waits {
+      every i in 0..j { comes_before(trace, waits[i], later) }
+    })
+    and every task, listed in trace.tasks {
+      every tick in start_of(trace)..end_of(trace) {
+        if is_waiting(trace, task, tick) {
+          any wait in waits {
+            wait.task == listed.name and wait.span.start <= tick < wait.span.end
+          }
+        }
+      }
+    }
+}
+
+pub spec fn comes_before(trace: Trace, a: Wait, b: Wait) -> Bool {
+  (a.span.start, task_named(trace.tasks, a.task)) < (b.span.start, task_named(trace.tasks, b.task))
+}
+
 // Returns the waits in the order that they began, and then in the order of the trace's tasks.
 pub fn find_waits(schedule: Schedule) -> List<Wait> {
-  var meter = Meter(schedule.roster.jobs), open = Map<Size, Reading>()
-  var found = List<(Size, Wait)>()
+  claim are_waits(schedule.trace, result)
 
+  var found = watch_waits(schedule).found
+  spec unsorted = found
+  found.sort_by(((task, wait)) => (wait.span.start, task))
+  spec sorted = found
+  var waits = List<Wait>()
+  for at, (_, wait) in take found {
+    invariant waits.size == at and every i, each in waits { each == sorted[i].1 }
+
+    waits.push(wait)
+  }
+
+  proof sorted_waits(schedule.trace, unsorted, sorted, waits)
+  waits
+}
+
+// Follows a schedule to its end, where every wait that's still open is closed.
+fn watch_waits(schedule: Schedule) -> Watch {
+  spec trace = schedule.trace
+  claim are_true_and_distinct(trace, result.found)
+  claim every task in 0..trace.tasks.size {
+    has_waits_until(trace, result.found, task, end_of(trace))
+  }
+
+  var meter = Meter(schedule.roster.jobs), watch = Watch { open: Map(), found: [] }
   for at, phase in schedule.phases {
     spec now = reached(schedule.phases, at, schedule.span.start)
+    spec before = states_at(trace, now - 1)
 
-    invariant meter.ranks(schedule.roster.jobs) and meter.is_right_at(schedule.trace, now)
+    invariant meter.ranks(schedule.roster.jobs) and meter.is_right_at(trace, now)
+    invariant watch.is_right_at(trace, now) and watch.has_open(before)
+    invariant every _, first in watch.open { first.at < now }
 
-    for change in phase.changes {
-      task = change.task
+    proof phase_is_inside(schedule, at)
+    prove phase.follows(trace)
+    for done, change in phase.changes {
+      invariant watch.is_right_at(trace, now)
+      invariant watch.has_open(changed(before, phase.changes[..done]))
+      invariant every task, first in watch.open { first.at < now or is_waiting(trace, task, now) }
+
       if change.to is :ready {
-        open[task] = meter.reading(task, phase.span.start)
-      } else if open.swap_remove(task) is some(first) {
-        last = meter.reading(task, phase.span.start)
-        found.push((task, wait_between(schedule, task, first, last, change.to)))
+        watch.begin(proof_only(trace), change.task, meter.reading(change.task, phase.span.start))
+      } else {
+        watch.end(schedule, meter, change.task, phase.span.start, change.to)
       }
     }
 
+    proof watch_after_phase(schedule, at, watch)
     spec earlier = meter
     if phase.running is some(task) { meter.record_run(task, phase.span.length()) }
     proof meter_after_phase(schedule, at, earlier, meter)
   }
 
-  for task, first in open {
-    last = meter.reading(task, schedule.span.end)
-    found.push((task, wait_between(schedule, task, first, last, schedule.final_states[task])))
+  for task, outcome in schedule.final_states {
+    invariant watch.is_right_at(trace, schedule.span.end)
+    invariant every other, first in watch.open { other >= task and first.at < schedule.span.end }
+
+    watch.end(schedule, meter, task, schedule.span.end, outcome)
   }
 
-  found.sort_by(((task, wait)) => (wait.span.start, task))
-  var waits = List<Wait>()
-  for (_, wait) in take found { waits.push(wait) }
-  waits
+  watch
+}
+
+// `open` has a reading from the start of each wait that hasn't ended, and `found` has those that
+// have, each with its task.
+type Watch { open: Map<Size, Reading>, found: List<(Size, Wait)> }
+
+fn Watch.begin(edit self, trace: ProofOnly<Trace>, task: Size, first: Reading) {
+  proved require @is_right_at(trace, first.at) and not @open.has(task)
+  proved require is_open_wait(trace, task, first, first.at)
+  claim @is_right_at(trace, first.at) and @open.get(task) == first
+  claim every other: Size { other == task or @open.get(other) == (old @open).get(other) }
+
+  @open[task] = first
+}
+
+// Ends the task's wait, if it has one.
+fn Watch.end(edit self, schedule: Schedule, meter: Meter, task: Size, now: Int, outcome: State) {
+  spec trace = schedule.trace
+  proved require @is_right_at(trace, now) and meter.is_right_at(trace, now)
+  proved require states_at(trace, now).get(task) == outcome and not is_waiting(trace, task, now)
+  proved require if @open.get(task) is some(first) { first.at < now }
+  claim @is_right_at(trace, now) and not @open.has(task)
+  claim every other: Size { other == task or @open.get(other) == (old @open).get(other) }
+
+  first = @open.swap_remove(task) else return
+  wait = wait_between(schedule, task, first, meter.reading(task, now), outcome)
+  @found.push((task, wait))
 }
 
 fn wait_between(
@@ -77,6 +173,15 @@ fn wait_between(
   last: Reading,
   outcome: State,
 ) -> Wait {
+  spec trace = schedule.trace
+  proved require is_open_wait(trace, task, first, last.at) and first.at < last.at
+  proved require last.totals().are_right(trace, task, last.at)
+  proved require states_at(trace, last.at)[task] == outcome and not is_waiting(trace, task, last.at)
+  claim result.is_true_of(trace) and task_named(trace.tasks, result.task) == task
+  claim result.span.start == first.at and result.span.end == last.at
+
+  proof job_is_task(schedule, task)
+  proof lost_in_two_parts(trace, task, start_of(trace), first.at, last.at)
   job = schedule.job(task)
   span = Span { start: first.at, end: last.at }
   busy = last.busy - first.busy

@@ -101,3 +101,93 @@ pub proof fn lost_to_one_cause(
 
   if from < to { lost_to_one_cause(trace, task, only, start, from, to - 1) }
 }
+
+pub proof fn lost_in_two_parts(trace: Trace, task: Int, start: Int, middle: Int, end: Int) {
+  require start <= middle <= end
+  claim every cause: Cause {
+    ticks_lost(trace, task, cause, start, end)
+      == ticks_lost(trace, task, cause, start, middle) + ticks_lost(trace, task, cause, middle, end)
+  }
+}
+
+// Returns true if a task began to wait at the reading `first`, and has waited until `now`.
+spec fn is_open_wait(trace: Trace, task: Int, first: Reading, now: Int) -> Bool {
+  0 <= task < trace.tasks.size
+    and first.at <= now
+    and first.totals().are_right(trace, task, first.at)
+    and not is_waiting(trace, task, first.at - 1)
+    and every tick in first.at..now { is_waiting(trace, task, tick) }
+}
+
+spec fn are_true_and_distinct(trace: Trace, found: [(Size, Wait)]) -> Bool {
+  (every (task, wait) in found {
+    wait.is_true_of(trace) and task_named(trace.tasks, wait.task) == task
+  })
+    and every j, later in found {
+      every i in 0..j {
+        found[i].0 != later.0 or found[i].1.span.start != later.1.span.start
+      }
+    }
+}
+
+// Returns true if each tick before `end` in which this task waited is in one of the waits.
+spec fn has_waits_until(trace: Trace, found: [(Size, Wait)], task: Int, end: Int) -> Bool {
+  every tick in start_of(trace)..end {
+    if is_waiting(trace, task, tick) {
+      any entry in found {
+        entry.0 == task and entry.1.span.start <= tick < entry.1.span.end
+      }
+    }
+  }
+}
+
+// Returns the time up to which a task's waits should be in `found`.
+spec fn Watch.closed_until(self, task: Size, now: Int) -> Int { @open.get(task)?.at else now }
+
+spec fn Watch.is_right_at(self, trace: Trace, now: Int) -> Bool {
+  are_true_and_distinct(trace, @found)
+    and (every task, first in @open { is_open_wait(trace, task, first, now) })
+    and (every (task, wait) in @found { wait.span.start < @closed_until(task, now) })
+    and every task in 0..trace.tasks.size {
+      has_waits_until(trace, @found, task, @closed_until(task, now))
+    }
+}
+
+// Returns true if just the tasks that are ready in these states have an open wait.
+spec fn Watch.has_open(self, states: [State]) -> Bool {
+  every task: Size { @open.has(task) == (states.get(task) == :ready) }
+}
+
+proof fn watch_after_phase(schedule: Schedule, at: Int, watch: Watch) {
+  require 0 <= at < schedule.phases.size
+
+  spec trace = schedule.trace
+  spec span = schedule.phases[at].span
+
+  require watch.is_right_at(trace, span.start) and watch.has_open(states_at(trace, span.start))
+
+  claim watch.is_right_at(trace, span.end) and watch.has_open(states_at(trace, span.end - 1))
+  claim every _, first in watch.open { first.at < span.end }
+
+  phase_is_inside(schedule, at)
+  prove schedule.phases[at].follows(trace)
+  prove every task in 0..trace.tasks.size {
+    every tick in span.start..span.end { is_waiting(trace, task, tick) == watch.open.has(task) }
+  }
+}
+
+proof fn sorted_waits(trace: Trace, found: [(Size, Wait)], sorted: [(Size, Wait)], waits: [Wait]) {
+  require are_true_and_distinct(trace, found) and is_permutation(sorted, found)
+  require every task in 0..trace.tasks.size { has_waits_until(trace, found, task, end_of(trace)) }
+  require every j, later in sorted {
+    every i in 0..j {
+      (sorted[i].1.span.start, sorted[i].0) <= (later.1.span.start, later.0)
+    }
+  }
+
+  require waits.size == sorted.size and every i, wait in waits { wait == sorted[i].1 }
+  claim are_waits(trace, waits)
+
+  prove are_true_and_distinct(trace, sorted)
+  prove every task in 0..trace.tasks.size { has_waits_until(trace, sorted, task, end_of(trace)) }
+}
