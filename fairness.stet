@@ -5,14 +5,14 @@ pub module
 import ./causes
 import ./fraction
 import ./ledger
-import ./meaning { has_problem, is_well_formed }
+import ./meaning { are_idle_gaps, end_of, has_problem, is_well_formed, start_of }
 import ./report
 import ./schedule { Schedule }
 import ./span
 import ./summary
 import ./timeline
 import ./trace
-import ./waits
+import ./waits { are_waits }
 
 // What goes in.
 pub type Trace = trace.Trace
@@ -41,6 +41,16 @@ pub fn audit(recorded: Trace) -> Report fails Problem {
   // A trace is refused just if it's malformed, and what the refusal says of it is true.
   claim succeeds == is_well_formed(recorded)
   claim if fails problem { has_problem(recorded, problem) }
+
+  claim if succeeds {
+    result.trace() == recorded
+      and result.span.start == start_of(recorded)
+      and result.span.end == end_of(recorded)
+  }
+
+  // Every wait and idle gap is reported, once, and each tick of a wait has its true cause.
+  claim if succeeds { are_waits(recorded, result.waits) }
+  claim if succeeds { are_idle_gaps(recorded, result.idle_gaps) }
 
   Report(Schedule(recorded))
 }

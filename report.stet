@@ -1,14 +1,17 @@
 // What an audit found.
 
+import ./causes { Cause, ticks_of }
 import ./fraction { Fraction }
 import ./gaps { find_idle_gaps, find_starvation }
 import ./ledger { Peak }
+import ./meaning { are_idle_gaps, task_named }
 import ./roster { Roster }
 import ./schedule { Schedule }
 import ./shares { find_shares }
 import ./span { Span, Ticks }
-import ./timeline { Delay, Timeline, covers }
-import ./waits { Wait, find_waits }
+import ./timeline { Delay, Timeline, covers, ticks_blamed }
+import ./trace { Trace }
+import ./waits { Wait, are_waits, find_waits }
 
 pub data ClientReport {
   name: Text,
@@ -47,6 +50,10 @@ pub type Report {
 
   timeline: Timeline,
 }
+  claim are_waits(@timeline.trace, @waits)
+
+// The trace that was audited. A report only keeps it for proofs.
+pub spec fn Report.trace(self) -> Trace { @timeline.trace }
 
 // `explain` was given a wait that isn't one of its report's.
 pub data UnknownWait { task: Text, span: Span }
@@ -56,6 +63,9 @@ UnknownWait is Shown {
 }
 
 internal fn Report.new(schedule: Schedule) -> Report {
+  claim result.trace() == schedule.trace and result.span == schedule.span
+  claim are_idle_gaps(schedule.trace, result.idle_gaps)
+
   Report {
     span: schedule.span,
     clients: client_reports(schedule),
@@ -92,7 +102,22 @@ pub fn Report.worst_inversions(self) -> List<Wait> {
 // Lists what the worker did during one of this report's waits, in order of time. It fails for any
 // other wait, since this report's timeline would blame the wrong tasks for it.
 pub fn Report.explain(self, wait: Wait) -> List<Delay> fails UnknownWait {
+  claim succeeds == @waits.has(wait)
   claim if succeeds { covers(result, wait.span.start, wait.span.end) }
+
+  // The pieces agree with the trace, and with the wait's own causes.
+  claim if succeeds {
+    every delay in result { delay.is_true_of(@trace(), wait) }
+  }
+
+  claim if succeeds {
+    every cause: Cause { ticks_blamed(result, cause) == ticks_of(wait.causes, cause) }
+  }
+
+  // No task is blamed for its own wait.
+  claim if succeeds {
+    every delay in result { delay.behind != wait.task }
+  }
 
   if not @has_wait(wait) { fail UnknownWait { task: wait.task, span: wait.span } }
   @timeline.explain(wait)
@@ -100,7 +125,13 @@ pub fn Report.explain(self, wait: Wait) -> List<Delay> fails UnknownWait {
 
 // This is a binary search, since a caller may explain every wait of a long trace.
 fn Report.has_wait(self, wait: Wait) -> Bool {
+  claim result == @waits.has(wait)
+
   roster = @timeline.roster
+  prove every other in @waits {
+    sort_key(roster, other) == (other.span.start, task_named(@trace().tasks, other.task))
+  }
+
   place = sort_key(roster, wait)
   @waits.get(@waits.partition_point(other => sort_key(roster, other) < place)) == wait
 }
