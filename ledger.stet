@@ -86,20 +86,31 @@ spec fn total_lag(accounts: [Account], levels: Map<Int, Level>) -> Int {
   accounts.sum(account => lag_of(account, levels))
 }
 
+pub spec fn Ledger.size(self) -> Int { @accounts.size }
+
+pub spec fn Ledger.priority(self, client: Int) -> Int? { @accounts.get(client)?.priority }
+
+pub spec fn Ledger.weight(self, client: Int) -> Int { @accounts.get(client)?.weight else 0 }
+
+pub spec fn Ledger.service(self, client: Int) -> Int { @accounts.get(client)?.service else 0 }
+
+// How many of the ledger's units make a tick.
+pub spec fn Ledger.units_per_tick(self) -> Int { @scale.value() }
+
 // A client's lag, worst lag and entitlement, each times the scale.
-spec fn Ledger.lag(self, client: Int) -> Int {
+pub spec fn Ledger.lag(self, client: Int) -> Int {
   require 0 <= client < @accounts.size
 
   lag_of(@accounts[client], @levels)
 }
 
-spec fn Ledger.worst(self, client: Int) -> Int {
+pub spec fn Ledger.worst(self, client: Int) -> Int {
   require 0 <= client < @accounts.size
 
   max(@accounts[client].highest.lag.value(), @lag(client))
 }
 
-spec fn Ledger.owed(self, client: Int) -> Int {
+pub spec fn Ledger.owed(self, client: Int) -> Int {
   require 0 <= client < @accounts.size
 
   @lag(client) + @accounts[client].service * @scale.value()
@@ -109,6 +120,25 @@ spec fn Ledger.owed(self, client: Int) -> Int {
 spec fn is_top(accounts: [Account], top: Int) -> Bool {
   (any account in accounts { account.priority == top }) and every account in accounts {
     if account.priority is some(priority) { priority <= top }
+  }
+}
+
+pub spec fn Ledger.has_top(self, top: Int) -> Bool { is_top(@accounts, top) }
+
+pub spec fn Ledger.total_weight_at(self, priority: Int) -> Int { weight_at(@accounts, priority) }
+
+// Returns true if this is the ledger `before`, after it has served a client for some ticks and
+// divided them among the clients at the priority `top`. It gathers the claims on `serve`.
+pub spec fn Ledger.has_served(self, before: Ledger, client: Int, ticks: Int, top: Int) -> Bool {
+  (old_units, units) = (before.units_per_tick(), @units_per_tick())
+  @size() == before.size() and every i in 0..@size() {
+    weight = if before.priority(i) == top { before.weight(i) } else { 0 }
+    @weight(i) == before.weight(i)
+      and @priority(i) == before.priority(i)
+      and @service(i) == before.service(i) + (if i == client { ticks } else { 0 })
+      and (@owed(i) * old_units - before.owed(i) * units) * before.total_weight_at(top)
+        == ticks * weight * old_units * units
+      and @worst(i) * old_units == max(before.worst(i) * units, @lag(i) * old_units)
   }
 }
 

@@ -80,6 +80,11 @@ pub spec fn is_waiting(trace: Trace, task: Int, tick: Int) -> Bool {
   start_of(trace) <= tick < end_of(trace) and states_at(trace, tick).get(task) == :ready
 }
 
+// Returns true if a task is ready or running in these states.
+pub spec fn has_work_in(states: [State], task: Int) -> Bool {
+  states.get(task) is some(state) and state is :ready | :running
+}
+
 // Returns what a waiting task would blame for this tick.
 pub spec fn cause_at(trace: Trace, task: Int, tick: Int) -> Cause {
   running = running_at(trace, tick) else return :idle

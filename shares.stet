@@ -1,17 +1,54 @@
 // Runs a schedule through the ledger.
 
+part proofs/shares
+
 import sorted { SortedMap }
-import ./ledger { Ledger, Share }
-import ./schedule { Schedule, has_work }
+import ./fraction { Fraction }
+import ./ideal {
+  entitlement_at, is_served, is_sharing, lag_at, parts_per_tick, service_at, stake, steady_stretch,
+  tick_divides, total_stake, worst_lag_at,
+}
+import ./ledger { Ledger, Share, weight_of_first }
+import ./meaning { start_of, end_of, running_at, has_work_in, owner_of, priority_of, states_at }
+import ./schedule {
+  Change, Schedule, changed, has_work, job_is_task, phase_is_inside, reached, runs_throughout,
+}
+import ./span { Span }
+import ./trace { State, Trace }
+
+// Returns true if these are the client's amounts at the end of the trace.
+pub spec fn is_share_of(share: Share, trace: Trace, client: Int) -> Bool {
+  (end, parts) = (end_of(trace), parts_per_tick(trace))
+  share.service == service_at(trace, client, end)
+    and share.entitlement.is_ratio(entitlement_at(trace, client, end), parts)
+    and share.lag.is_ratio(lag_at(trace, client, end), parts)
+    and share.worst_lag.amount.is_ratio(worst_lag_at(trace, client, end), parts)
+}
 
 // Returns each client's share, in the roster's order.
 pub fn find_shares(schedule: Schedule) -> List<Share> {
+  spec trace = schedule.trace
+  claim result.size == trace.clients.size
+  claim every client, share in result { is_share_of(share, trace, client) }
+
   weights = schedule.roster.weights
   var ledger = Ledger(weights, schedule.span.start)
   var backlogs = List.filled_by(weights.size, _ => Backlog { counts: SortedMap.new() })
 
-  for phase in schedule.phases {
-    for change in phase.changes {
+  for at, phase in schedule.phases {
+    spec now = reached(schedule.phases, at, schedule.span.start)
+    spec before = states_at(trace, now - 1)
+
+    invariant knows_work(trace, before, backlogs, ledger) and is_up_to_date(ledger, trace, now)
+
+    prove phase.follows(trace)
+    for done, change in phase.changes {
+      spec states = changed(before, phase.changes[..done])
+
+      invariant knows_work(trace, states, backlogs, ledger) and is_up_to_date(ledger, trace, now)
+
+      proof job_is_task(schedule, change.task)
+      proof backlogs_after_change(trace, states, change)
       if has_work(change.from) == has_work(change.to) { continue }
       job = schedule.job(change.task)
       edit backlog = backlogs[job.client]
@@ -19,21 +56,55 @@ pub fn find_shares(schedule: Schedule) -> List<Share> {
       ledger.set_priority(job.client, backlog.top_priority())
     }
 
-    if phase.running is some(task) { ledger.serve(schedule.job(task).client, phase.span) }
+    spec earlier = ledger
+    spec top = top_of(trace, states_at(trace, now))
+    proof runs_throughout(schedule, at)
+    if phase.running is some(task) {
+      proof top_is_sharing(schedule, states_at(trace, now), backlogs, ledger, task)
+      ledger.serve(schedule.job(task).client, phase.span)
+      prove ledger.has_served(earlier, owner_of(trace, task), phase.span.end - now, top)
+    }
+
+    proof ledger_after_phase(schedule, at, earlier, ledger, top)
   }
 
-  List.filled_by(weights.size, client => ledger.share(client))
+  shares = List.filled_by(weights.size, client => ledger.share(client))
+  prove every client, share in shares { is_share_of(share, trace, client) } by {
+    share_in_parts(ledger, trace, client, share)
+  }
+
+  shares
 }
 
 // How many of one client's tasks have work, at each priority.
 type Backlog { counts: SortedMap<Int, Int> }
+  claim @counts.is_valid()
+  claim every priority: Int {
+    if @counts.get(priority) is some(count) { count > 0 }
+  }
 
-fn Backlog.add(edit self, priority: Int) { @counts.get_or_insert(priority, 0) += 1 }
+spec fn Backlog.count(self, priority: Int) -> Int { @counts.get(priority) else 0 }
+
+fn Backlog.add(edit self, priority: Int) {
+  claim every other: Int {
+    @count(other) == (old self).count(other) + Int(other == priority)
+  }
+
+  @counts.get_or_insert(priority, 0) += 1
+}
 
 fn Backlog.remove(edit self, priority: Int) {
+  claim every other: Int {
+    @count(other) == (old self).count(other) - Int(other == priority)
+  }
+
   edit count = @counts.get(priority) else panic("a task is added before it's removed")
   count -= 1
   if count == 0 { _ = @counts.remove(priority) }
 }
 
-fn Backlog.top_priority(self) -> Int? { @counts.last()?.key }
+fn Backlog.top_priority(self) -> Int? {
+  claim @has_top(result)
+
+  @counts.last()?.key
+}

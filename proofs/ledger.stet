@@ -68,3 +68,12 @@ proof fn first_shares_add_up(ledger: Ledger, count: Int) {
 
   if count > 0 { first_shares_add_up(ledger, count - 1) }
 }
+
+pub proof fn weight_of_first(ledger: Ledger, priority: Int, count: Int) {
+  require 0 <= count <= ledger.size()
+  claim weight_at(ledger.accounts[..count], priority) == range_list(0, count).sum(client => {
+    if ledger.priority(client) == priority { ledger.weight(client) } else { 0 }
+  })
+
+  if count > 0 { weight_of_first(ledger, priority, count - 1) }
+}

@@ -1,0 +1,81 @@
+// What the ideal owes each client, one tick at a time. Like meaning.stet, this is only for claims.
+//
+// Amounts are whole numbers of parts, with so many parts to a tick that it can be divided exactly
+// among any of the clients.
+
+part proofs/ideal
+
+import ./meaning {
+  has_work_in, owner_of, priority_of, running_at, start_of, states_at, total_weight,
+}
+import ./trace { State, Trace }
+
+pub spec fn parts_per_tick(trace: Trace) -> Int {
+  claim result > 0
+
+  factorial(total_weight(trace.clients))
+}
+
+spec fn factorial(n: Int) -> Int {
+  claim result > 0
+
+  if n <= 1 { 1 } else { n * factorial(n - 1) }
+}
+
+// Returns true if the client has a task with work, and no task with work is more urgent than that.
+pub spec fn is_sharing(trace: Trace, states: [State], client: Int) -> Bool {
+  any task in 0..states.size {
+    has_work_in(states, task)
+      and owner_of(trace, task) == client
+      and every other in 0..states.size {
+        if has_work_in(states, other) { priority_of(trace, other) <= priority_of(trace, task) }
+      }
+  }
+}
+
+// Returns the client's weight if it's sharing, and otherwise 0.
+pub spec fn stake(trace: Trace, states: [State], client: Int) -> Int {
+  if is_sharing(trace, states, client) { trace.clients.get(client)?.weight else 0 } else { 0 }
+}
+
+pub spec fn total_stake(trace: Trace, states: [State]) -> Int {
+  range_list(0, trace.clients.size).sum(client => stake(trace, states, client))
+}
+
+// Returns the parts of this tick that a client is owed. Nobody earns while the worker idles.
+pub spec fn earned(trace: Trace, client: Int, tick: Int) -> Int {
+  states = states_at(trace, tick)
+  total = total_stake(trace, states)
+  if running_at(trace, tick) is none or total <= 0 { return 0 }
+  parts_per_tick(trace) / total * stake(trace, states, client)
+}
+
+pub spec fn is_served(trace: Trace, client: Int, tick: Int) -> Bool {
+  running_at(trace, tick) is some(task) and owner_of(trace, task) == client
+}
+
+// Returns the ticks of service that a client got before the time `now`.
+pub spec fn service_at(trace: Trace, client: Int, now: Int) -> Int {
+  range_list(start_of(trace), now).count(tick => is_served(trace, client, tick))
+}
+
+pub spec fn entitlement_at(trace: Trace, client: Int, now: Int) -> Int {
+  range_list(start_of(trace), now).sum(tick => earned(trace, client, tick))
+}
+
+pub spec fn lag_at(trace: Trace, client: Int, now: Int) -> Int {
+  entitlement_at(trace, client, now) - service_at(trace, client, now) * parts_per_tick(trace)
+}
+
+// Returns the largest lag that a client had at any time up to `now`.
+pub spec fn worst_lag_at(trace: Trace, client: Int, now: Int) -> Int {
+  claim every time in start_of(trace)..=now { lag_at(trace, client, time) <= result }
+  claim if start_of(trace) <= now {
+    any time in start_of(trace)..=now { lag_at(trace, client, time) == result }
+  }
+
+  decreases max(now - start_of(trace), 0)
+
+  lag = lag_at(trace, client, now)
+  if now <= start_of(trace) { lag } else { max(worst_lag_at(trace, client, now - 1), lag) }
+}

@@ -1,0 +1,330 @@
+// The invariants and lemmas that carry the ledger's rules to a whole trace.
+
+part of shares
+
+spec fn backlog_size(trace: Trace, states: [State], client: Int, priority: Int) -> Int {
+  range_list(0, states.size).count(task => {
+    has_work_in(states, task)
+      and owner_of(trace, task) == client
+      and priority_of(trace, task) == priority
+  })
+}
+
+spec fn Backlog.has_top(self, top: Int?) -> Bool {
+  (if top is some(priority) { @count(priority) > 0 }) and every priority: Int {
+    if @count(priority) > 0 { top is some(highest) and priority <= highest }
+  }
+}
+
+// Returns true if the backlogs count the work in these states, and the ledger has each one's top.
+spec fn knows_work(trace: Trace, states: [State], backlogs: [Backlog], ledger: Ledger) -> Bool {
+  backlogs.size == trace.clients.size
+    and ledger.size() == trace.clients.size
+    and every client, backlog in backlogs {
+      backlog.has_top(ledger.priority(client)) and every priority: Int {
+        backlog.count(priority) == backlog_size(trace, states, client, priority)
+      }
+    }
+}
+
+proof fn backlogs_after_change(trace: Trace, states: [State], change: Change) {
+  require states.get(change.task) == change.from
+
+  spec after = states.with_item_at(change.task, change.to)
+  spec added = Int(has_work(change.to)) - Int(has_work(change.from))
+  claim every client in 0..trace.clients.size {
+    every priority: Int {
+      is_its =
+        owner_of(trace, change.task) == client and priority_of(trace, change.task) == priority
+      backlog_size(trace, after, client, priority)
+        == backlog_size(trace, states, client, priority) + if is_its { added } else { 0 }
+    }
+  }
+}
+
+// Returns true if the ledger has the ideal's amounts for this client at the time `now`.
+spec fn has_account(ledger: Ledger, trace: Trace, client: Int, now: Int) -> Bool {
+  (parts, units) = (parts_per_tick(trace), ledger.units_per_tick())
+  0 <= client < ledger.size()
+    and trace.clients.get(client)?.weight == ledger.weight(client)
+    and ledger.service(client) == service_at(trace, client, now)
+    and ledger.owed(client) * parts == entitlement_at(trace, client, now) * units
+    and ledger.worst(client) * parts == worst_lag_at(trace, client, now) * units
+}
+
+spec fn is_up_to_date(ledger: Ledger, trace: Trace, now: Int) -> Bool {
+  ledger.size() == trace.clients.size
+    and every client in 0..ledger.size() { has_account(ledger, trace, client, now) }
+}
+
+// Returns the highest priority of a task with work.
+spec fn top_of(trace: Trace, states: [State]) -> Int {
+  top_of_first(trace, states, states.size) else 0
+}
+
+spec fn top_of_first(trace: Trace, states: [State], count: Int) -> Int? {
+  claim every task in 0..count {
+    if has_work_in(states, task) { result is some(top) and priority_of(trace, task) <= top }
+  }
+
+  claim if result is some(top) {
+    any task in 0..count {
+      has_work_in(states, task) and priority_of(trace, task) == top
+    }
+  }
+
+  if count <= 0 { return none }
+  top = top_of_first(trace, states, count - 1)
+  if not has_work_in(states, count - 1) { return top }
+  max(top else priority_of(trace, count - 1), priority_of(trace, count - 1))
+}
+
+// Returns true if the ledger's clients at the priority `top` are the ones that are sharing.
+spec fn shares_at(ledger: Ledger, trace: Trace, states: [State], top: Int) -> Bool {
+  every client in 0..ledger.size() {
+    (ledger.priority(client) == top) == is_sharing(trace, states, client)
+  }
+}
+
+proof fn top_is_sharing(
+  schedule: Schedule,
+  states: [State],
+  backlogs: [Backlog],
+  ledger: Ledger,
+  running: Int,
+) {
+  spec trace = schedule.trace
+
+  require states.size == trace.tasks.size and has_work_in(states, running)
+  require knows_work(trace, states, backlogs, ledger)
+
+  spec top = top_of(trace, states)
+  claim ledger.has_top(top) and shares_at(ledger, trace, states, top)
+
+  prove every task in 0..states.size {
+    if has_work_in(states, task) {
+      0 <= owner_of(trace, task) < ledger.size()
+        and ledger.priority(owner_of(trace, task)) is some(priority)
+        and priority_of(trace, task) <= priority
+    }
+  } by {
+    job_is_task(schedule, task)
+    prove backlog_size(trace, states, owner_of(trace, task), priority_of(trace, task)) > 0
+    prove backlogs[owner_of(trace, task)].count(priority_of(trace, task)) > 0
+  }
+
+  prove every client in 0..ledger.size() {
+    if ledger.priority(client) is some(priority) {
+      any task in 0..states.size {
+        has_work_in(states, task)
+          and owner_of(trace, task) == client
+          and priority_of(trace, task) == priority
+      }
+    }
+  } by {
+    if ledger.priority(client) is some(priority) {
+      prove backlogs[client].count(priority) > 0
+      prove backlog_size(trace, states, client, priority) > 0
+    }
+  }
+
+  prove top_of_first(trace, states, states.size) == top
+  prove every client in 0..ledger.size() {
+    if ledger.priority(client) is some(priority) { priority <= top }
+  }
+
+  prove any client in 0..ledger.size() { ledger.priority(client) == top }
+}
+
+proof fn ledger_after_phase(
+  schedule: Schedule,
+  at: Int,
+  earlier: Ledger,
+  ledger: Ledger,
+  top: Int,
+) {
+  require 0 <= at < schedule.phases.size
+
+  spec trace = schedule.trace
+  spec span = schedule.phases[at].span
+  spec states = states_at(trace, span.start)
+
+  require is_up_to_date(earlier, trace, span.start)
+  require match schedule.phases[at].running {
+    some(task) => earlier.has_top(top)
+      and shares_at(earlier, trace, states, top)
+      and ledger.has_served(earlier, owner_of(trace, task), span.end - span.start, top)
+    none => identical(ledger, earlier)
+  }
+
+  claim is_up_to_date(ledger, trace, span.end)
+
+  phase_is_inside(schedule, at)
+  runs_throughout(schedule, at)
+  prove schedule.phases[at].follows(trace)
+  prove running_at(trace, span.start) == schedule.phases[at].running
+  if schedule.phases[at].running is some(task) {
+    weight_of_first(earlier, top, earlier.size())
+    prove every client in 0..earlier.size() {
+      stake(trace, states, client)
+        == if earlier.priority(client) == top { earlier.weight(client) } else { 0 }
+    }
+
+    prove earlier.total_weight_at(top) == total_stake(trace, states)
+    prove earlier.total_weight_at(top) > 0
+    tick_divides(trace, states)
+    prove every client in 0..ledger.size() { has_account(ledger, trace, client, span.end) } by {
+      account_after_service(trace, span, earlier, ledger, client)
+    }
+  } else {
+    prove every client in 0..ledger.size() { has_account(ledger, trace, client, span.end) } by {
+      steady_stretch(trace, client, span.start, span.end)
+      prove has_account(earlier, trace, client, span.start)
+      prove lag_at(trace, client, span.end) == lag_at(trace, client, span.start)
+    }
+  }
+}
+
+proof fn account_after_service(
+  trace: Trace,
+  span: Span,
+  earlier: Ledger,
+  ledger: Ledger,
+  client: Int,
+) {
+  spec states = states_at(trace, span.start)
+  spec parts = parts_per_tick(trace)
+  spec total = total_stake(trace, states)
+  spec ticks = span.end - span.start
+  spec old_units = earlier.units_per_tick()
+  spec units = ledger.units_per_tick()
+
+  require start_of(trace) <= span.start and running_at(trace, span.start) is not none
+  require every tick in span.start..span.end { states_at(trace, tick) == states }
+  require total > 0 and parts / total * total == parts
+  require has_account(earlier, trace, client, span.start) and client < ledger.size()
+  require ledger.weight(client) == earlier.weight(client)
+  require ledger.service(client)
+    == earlier.service(client) + if is_served(trace, client, span.start) { ticks } else { 0 }
+  require (ledger.owed(client) * old_units - earlier.owed(client) * units) * total
+    == ticks * stake(trace, states, client) * old_units * units
+  require ledger.worst(client) * old_units
+    == max(earlier.worst(client) * units, ledger.lag(client) * old_units)
+
+  claim has_account(ledger, trace, client, span.end)
+
+  steady_stretch(trace, client, span.start, span.end)
+  spec entitlement = entitlement_at(trace, client, span.start)
+  spec count = ticks * stake(trace, states, client)
+  prove entitlement_at(trace, client, span.end) == entitlement + count * (parts / total)
+  owed_in_parts(
+    earlier.owed(client),
+    ledger.owed(client),
+    old_units,
+    units,
+    entitlement,
+    parts,
+    parts / total,
+    total,
+    count,
+  )
+  prove ledger.owed(client) * parts == entitlement_at(trace, client, span.end) * units
+
+  spec worst = worst_lag_at(trace, client, span.start)
+  spec lag = lag_at(trace, client, span.end)
+  prove ledger.lag(client) * parts == lag * units
+  worst_in_parts(
+    earlier.worst(client),
+    ledger.worst(client),
+    ledger.lag(client),
+    old_units,
+    units,
+    worst,
+    lag,
+    parts,
+  )
+}
+
+// An amount that was `ideal` parts has grown by `count / total` ticks, or `count * each` parts.
+proof fn owed_in_parts(
+  before: Int,
+  after: Int,
+  old_units: Int,
+  units: Int,
+  ideal: Int,
+  parts: Int,
+  each: Int,
+  total: Int,
+  count: Int,
+) {
+  require old_units > 0 and each * total == parts and before * parts == ideal * old_units
+  require (after * old_units - before * units) * total == count * old_units * units
+  claim after * parts == (ideal + count * each) * units
+
+  prove after * parts * old_units == (ideal + count * each) * units * old_units
+}
+
+// The larger of two amounts is the same one, whether they're in parts or in the ledger's units.
+proof fn worst_in_parts(
+  before: Int,
+  after: Int,
+  lag: Int,
+  old_units: Int,
+  units: Int,
+  ideal_before: Int,
+  ideal_lag: Int,
+  parts: Int,
+) {
+  require old_units > 0 and units > 0 and parts > 0
+  require before * parts == ideal_before * old_units and lag * parts == ideal_lag * units
+  require after * old_units == max(before * units, lag * old_units)
+  claim after * parts == max(ideal_before, ideal_lag) * units
+
+  prove before * units * parts == ideal_before * units * old_units
+  prove lag * old_units * parts == ideal_lag * units * old_units
+
+  if ideal_before >= ideal_lag {
+    prove before * units * parts >= lag * old_units * parts
+    prove after * old_units == before * units
+    prove after * parts * old_units == ideal_before * units * old_units
+  } else {
+    prove before * units * parts <= lag * old_units * parts
+    prove after == lag
+  }
+}
+
+proof fn share_in_parts(ledger: Ledger, trace: Trace, client: Int, share: Share) {
+  spec end = end_of(trace)
+  spec units = ledger.units_per_tick()
+  spec parts = parts_per_tick(trace)
+
+  require has_account(ledger, trace, client, end) and share.service == ledger.service(client)
+  require share.entitlement.is_ratio(ledger.owed(client), units)
+  require share.lag.is_ratio(ledger.lag(client), units)
+  require share.worst_lag.amount.is_ratio(ledger.worst(client), units)
+
+  claim is_share_of(share, trace, client)
+
+  same_ratio(
+    share.entitlement,
+    ledger.owed(client),
+    units,
+    entitlement_at(trace, client, end),
+    parts,
+  )
+  same_ratio(share.lag, ledger.lag(client), units, lag_at(trace, client, end), parts)
+  same_ratio(
+    share.worst_lag.amount,
+    ledger.worst(client),
+    units,
+    worst_lag_at(trace, client, end),
+    parts,
+  )
+}
+
+proof fn same_ratio(amount: Fraction, in_units: Int, units: Int, in_parts: Int, parts: Int) {
+  require units > 0 and amount.is_ratio(in_units, units) and in_units * parts == in_parts * units
+  claim amount.is_ratio(in_parts, parts)
+
+  prove amount.numerator.value() * parts * units == in_parts * amount.denominator.value() * units
+}
