@@ -4,9 +4,10 @@ pub module
 
 import ./causes
 import ./fraction
+import ./ideal { parts_per_tick }
 import ./ledger
 import ./meaning { are_idle_gaps, end_of, has_problem, is_well_formed, start_of }
-import ./report
+import ./report { adds_up, are_clients }
 import ./schedule { Schedule }
 import ./span
 import ./summary
@@ -47,6 +48,10 @@ pub fn audit(recorded: Trace) -> Report fails Problem {
       and result.span.start == start_of(recorded)
       and result.span.end == end_of(recorded)
   }
+
+  // Each client's amounts are those of the ideal, and the entitlements add up to the service.
+  claim if succeeds { are_clients(recorded, result.clients) }
+  claim if succeeds { adds_up(result.clients, parts_per_tick(recorded)) }
 
   // Every wait and idle gap is reported, once, and each tick of a wait has its true cause.
   claim if succeeds { are_waits(recorded, result.waits) }

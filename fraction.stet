@@ -20,6 +20,11 @@ pub spec fn Fraction.is_ratio(self, numerator: Int, denominator: Int) -> Bool {
   @numerator.value() * denominator == numerator * @denominator.value()
 }
 
+// Returns how many whole parts this is, if there are `parts` of them in 1.
+pub spec fn Fraction.in_parts(self, parts: Int) -> Int {
+  @numerator.value() * parts / @denominator.value()
+}
+
 pub fn Fraction.new(numerator: Int, denominator: Int = 1) -> Fraction {
   require denominator > 0
   claim result.is_ratio(numerator, denominator)

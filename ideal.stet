@@ -6,7 +6,8 @@
 part proofs/ideal
 
 import ./meaning {
-  has_work_in, owner_of, priority_of, running_at, start_of, states_at, total_weight,
+  has_work_in, is_valid_roster, owner_of, priority_of, running_at, start_of, states_at,
+  total_weight,
 }
 import ./trace { State, Trace }
 
@@ -78,4 +79,48 @@ pub spec fn worst_lag_at(trace: Trace, client: Int, now: Int) -> Int {
 
   lag = lag_at(trace, client, now)
   if now <= start_of(trace) { lag } else { max(worst_lag_at(trace, client, now - 1), lag) }
+}
+
+// A client earns nothing while it has no work, or while another task is more urgent than all of
+// its.
+pub proof fn earns_only_at_the_top(trace: Trace, client: Int, tick: Int) {
+  spec states = states_at(trace, tick)
+
+  require every task in 0..states.size {
+    if has_work_in(states, task) and owner_of(trace, task) == client {
+      any other in 0..states.size {
+        has_work_in(states, other) and priority_of(trace, other) > priority_of(trace, task)
+      }
+    }
+  }
+
+  claim earned(trace, client, tick) == 0
+}
+
+// Two clients that are sharing earn in exact proportion to their weights.
+pub proof fn earns_by_weight(trace: Trace, a: Int, b: Int, tick: Int) {
+  require 0 <= a < trace.clients.size and is_sharing(trace, states_at(trace, tick), a)
+  require 0 <= b < trace.clients.size and is_sharing(trace, states_at(trace, tick), b)
+  claim earned(trace, a, tick) * trace.clients[b].weight
+    == earned(trace, b, tick) * trace.clients[a].weight
+}
+
+// At any time, the entitlements add up to exactly the service that has been given.
+pub proof fn entitlements_add_up(trace: Trace, now: Int) {
+  require is_valid_roster(trace.clients, trace.tasks) and start_of(trace) <= now
+
+  spec clients = range_list(0, trace.clients.size)
+  claim clients.sum(client => entitlement_at(trace, client, now))
+    == clients.sum(client => service_at(trace, client, now)) * parts_per_tick(trace)
+
+  decreases now - start_of(trace)
+
+  if start_of(trace) < now {
+    entitlements_add_up(trace, now - 1)
+    totals_after_tick(trace, now - 1, trace.clients.size)
+    if running_at(trace, now - 1) is some(task) {
+      someone_shares(trace, states_at(trace, now - 1), task)
+      tick_divides(trace, states_at(trace, now - 1))
+    }
+  }
 }

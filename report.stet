@@ -1,10 +1,15 @@
 // What an audit found.
 
+part proofs/report
+
 import ./causes { Cause, ticks_of }
 import ./fraction { Fraction }
 import ./gaps { find_idle_gaps, find_starvation }
+import ./ideal {
+  entitlement_at, entitlements_add_up, lag_at, parts_per_tick, service_at, worst_lag_at,
+}
 import ./ledger { Peak }
-import ./meaning { are_idle_gaps, task_named }
+import ./meaning { are_idle_gaps, end_of, is_valid_roster, start_of, task_named }
 import ./roster { Roster }
 import ./schedule { Schedule }
 import ./shares { find_shares }
@@ -33,6 +38,29 @@ pub data ClientReport {
   // The longest stretch in which it had a task ready and got no service, whatever the reason. A
   // client that more urgent work shuts out has no lag, so this is where that shows.
   longest_starvation: Span?,
+}
+
+// Returns true if these are the trace's clients, with the amounts that the ideal gives at its end.
+pub spec fn are_clients(trace: Trace, clients: [ClientReport]) -> Bool {
+  (end, parts) = (end_of(trace), parts_per_tick(trace))
+  clients.size == trace.clients.size and every i, client in clients {
+    client.name == trace.clients[i].name
+      and client.weight == trace.clients[i].weight
+      and client.service == service_at(trace, i, end)
+      and client.entitlement.is_ratio(entitlement_at(trace, i, end), parts)
+      and client.lag.is_ratio(lag_at(trace, i, end), parts)
+      and client.worst_lag.amount.is_ratio(worst_lag_at(trace, i, end), parts)
+  }
+}
+
+// Returns true if the entitlements, over the common denominator `parts`, add up to the service.
+pub spec fn adds_up(clients: [ClientReport], parts: Int) -> Bool {
+  parts > 0
+    and (every client in clients {
+      client.entitlement.is_ratio(client.entitlement.in_parts(parts), parts)
+    })
+    and clients.sum(client => client.entitlement.in_parts(parts))
+      == clients.sum(client => client.service) * parts
 }
 
 pub type Report {
@@ -65,6 +93,10 @@ UnknownWait is Shown {
 internal fn Report.new(schedule: Schedule) -> Report {
   claim result.trace() == schedule.trace and result.span == schedule.span
   claim are_idle_gaps(schedule.trace, result.idle_gaps)
+  claim are_clients(schedule.trace, result.clients)
+  claim adds_up(result.clients, parts_per_tick(schedule.trace)) by {
+    clients_add_up(schedule.trace, result.clients)
+  }
 
   Report {
     span: schedule.span,
@@ -142,6 +174,8 @@ fn sort_key(roster: Roster, wait: Wait) -> (Int, Int) {
 }
 
 fn client_reports(schedule: Schedule) -> List<ClientReport> {
+  claim are_clients(schedule.trace, result)
+
   starvation = find_starvation(schedule)
   var reports = List<ClientReport>()
   for client, share in find_shares(schedule) {

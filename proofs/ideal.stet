@@ -70,3 +70,71 @@ pub proof fn steady_stretch(trace: Trace, client: Int, from: Int, to: Int) {
       <= max(lag_at(trace, client, from), lag_at(trace, client, to))
   }
 }
+
+// Returns the highest priority of a task with work.
+pub spec fn top_of(trace: Trace, states: [State]) -> Int {
+  top_of_first(trace, states, states.size) else 0
+}
+
+pub spec fn top_of_first(trace: Trace, states: [State], count: Int) -> Int? {
+  claim every task in 0..count {
+    if has_work_in(states, task) { result is some(top) and priority_of(trace, task) <= top }
+  }
+
+  claim if result is some(top) {
+    any task in 0..count {
+      has_work_in(states, task) and priority_of(trace, task) == top
+    }
+  }
+
+  if count <= 0 { return none }
+  top = top_of_first(trace, states, count - 1)
+  if not has_work_in(states, count - 1) { return top }
+  max(top else priority_of(trace, count - 1), priority_of(trace, count - 1))
+}
+
+proof fn someone_shares(trace: Trace, states: [State], running: Int) {
+  require is_valid_roster(trace.clients, trace.tasks)
+  require states.size == trace.tasks.size and has_work_in(states, running)
+  claim total_stake(trace, states) > 0
+
+  spec top = top_of(trace, states)
+  prove top_of_first(trace, states, states.size) == top
+  prove every client in 0..trace.clients.size { stake(trace, states, client) >= 0 }
+  prove every task in 0..states.size {
+    if has_work_in(states, task) and priority_of(trace, task) == top {
+      total_stake(trace, states) > 0
+    }
+  } by {
+    prove 0 <= owner_of(trace, task) < trace.clients.size
+    prove is_sharing(trace, states, owner_of(trace, task))
+    prove stake(trace, states, owner_of(trace, task)) > 0
+  }
+}
+
+// What one tick adds to the entitlements and the service of the first `count` clients.
+proof fn totals_after_tick(trace: Trace, tick: Int, count: Int) {
+  require start_of(trace) <= tick and 0 <= count
+
+  spec clients = range_list(0, count)
+  spec states = states_at(trace, tick)
+  spec total = total_stake(trace, states)
+  spec each = if running_at(trace, tick) is none or total <= 0 {
+    0
+  } else {
+    parts_per_tick(trace) / total
+  }
+
+  spec is_given = running_at(trace, tick) is some(task) and 0 <= owner_of(trace, task) < count
+  claim clients.sum(client => entitlement_at(trace, client, tick + 1))
+    == clients.sum(client => entitlement_at(trace, client, tick))
+      + each * clients.sum(client => stake(trace, states, client))
+  claim clients.sum(client => service_at(trace, client, tick + 1))
+    == clients.sum(client => service_at(trace, client, tick)) + Int(is_given)
+
+  if count > 0 {
+    totals_after_tick(trace, tick, count - 1)
+    steady_stretch(trace, count - 1, tick, tick + 1)
+    prove earned(trace, count - 1, tick) == each * stake(trace, states, count - 1)
+  }
+}

@@ -57,28 +57,6 @@ spec fn is_up_to_date(ledger: Ledger, trace: Trace, now: Int) -> Bool {
     and every client in 0..ledger.size() { has_account(ledger, trace, client, now) }
 }
 
-// Returns the highest priority of a task with work.
-spec fn top_of(trace: Trace, states: [State]) -> Int {
-  top_of_first(trace, states, states.size) else 0
-}
-
-spec fn top_of_first(trace: Trace, states: [State], count: Int) -> Int? {
-  claim every task in 0..count {
-    if has_work_in(states, task) { result is some(top) and priority_of(trace, task) <= top }
-  }
-
-  claim if result is some(top) {
-    any task in 0..count {
-      has_work_in(states, task) and priority_of(trace, task) == top
-    }
-  }
-
-  if count <= 0 { return none }
-  top = top_of_first(trace, states, count - 1)
-  if not has_work_in(states, count - 1) { return top }
-  max(top else priority_of(trace, count - 1), priority_of(trace, count - 1))
-}
-
 // Returns true if the ledger's clients at the priority `top` are the ones that are sharing.
 spec fn shares_at(ledger: Ledger, trace: Trace, states: [State], top: Int) -> Bool {
   every client in 0..ledger.size() {
