@@ -20,6 +20,10 @@ pub spec fn Fraction.is_ratio(self, numerator: Int, denominator: Int) -> Bool {
   @numerator.value() * denominator == numerator * @denominator.value()
 }
 
+pub spec fn Fraction.exceeds(self, other: Fraction) -> Bool {
+  @numerator.value() * other.denominator.value() > other.numerator.value() * @denominator.value()
+}
+
 // Returns how many whole parts this is, if there are `parts` of them in 1.
 pub spec fn Fraction.in_parts(self, parts: Int) -> Int {
   @numerator.value() * parts / @denominator.value()
@@ -54,6 +58,8 @@ pub fn Fraction.neg(self) -> Fraction { Fraction { ..self, numerator: @numerator
 
 // Returns -1, 0 or 1, as this is less than, equal to or greater than `other`.
 pub fn Fraction.compare(self, other: Fraction) -> Int {
+  claim (result > 0) == @exceeds(other) and (result < 0) == other.exceeds(self)
+
   @numerator.mul(other.denominator).compare(other.numerator.mul(@denominator))
 }
 

@@ -78,6 +78,7 @@ pub type Report {
 
   timeline: Timeline,
 }
+  claim are_clients(@timeline.trace, @clients)
   claim are_waits(@timeline.trace, @waits)
 
 // The trace that was audited. A report only keeps it for proofs.
@@ -93,7 +94,6 @@ UnknownWait is Shown {
 internal fn Report.new(schedule: Schedule) -> Report {
   claim result.trace() == schedule.trace and result.span == schedule.span
   claim are_idle_gaps(schedule.trace, result.idle_gaps)
-  claim are_clients(schedule.trace, result.clients)
   claim adds_up(result.clients, parts_per_tick(schedule.trace)) by {
     clients_add_up(schedule.trace, result.clients)
   }
@@ -116,20 +116,53 @@ pub fn Report.client(self, name: Str) -> read ClientReport? {
 
 // Returns the clients that ever fell behind, with the one that fell furthest first.
 pub fn Report.worst_lags(self) -> List<ClientReport> {
+  spec lagging = @clients.filter(client => client.worst_lag.amount.numerator.value() > 0)
+  claim is_permutation(result, lagging)
+
+  // The condition only leaves out fractions that are too large to multiply in memory.
+  claim if every a in lagging {
+    every b in lagging { a.worst_lag.amount.compare(b.worst_lag.amount) returns _ }
+  } {
+    result.sorted(fell_further) and keeps_ties(result, lagging, fell_further)
+  }
+
+  prove every i, client in @clients { client.worst_lag.amount.numerator.value() >= 0 } by {
+    prove lag_at(@trace(), i, start_of(@trace())) == 0
+    prove worst_lag_at(@trace(), i, end_of(@trace())) >= 0
+  }
+
   var behind = @clients.filter(client => not client.worst_lag.amount.is_zero())
+  proof lags_are_ordered(behind)
   behind.sort_with((a, b) => a.worst_lag.amount.compare(b.worst_lag.amount) > 0)
   behind
 }
 
+spec fn fell_further(a: ClientReport, b: ClientReport) -> Bool {
+  a.worst_lag.amount.exceeds(b.worst_lag.amount)
+}
+
 // Returns the idle gaps, with the longest first.
-pub fn Report.worst_idle_gaps(self) -> List<Span> { @idle_gaps.sorted_by(gap => -gap.length()) }
+pub fn Report.worst_idle_gaps(self) -> List<Span> {
+  claim is_permutation(result, @idle_gaps)
+  claim result.sorted(is_longer) and keeps_ties(result, @idle_gaps, is_longer)
+
+  @idle_gaps.sorted_by(gap => -gap.length())
+}
+
+spec fn is_longer(a: Span, b: Span) -> Bool { a.end - a.start > b.end - b.start }
 
 // Returns the waits in which less urgent work ran, with the one that lost most time to it first.
 pub fn Report.worst_inversions(self) -> List<Wait> {
+  spec inversions = @waits.filter(wait => wait.causes.lower_priority > 0)
+  claim is_permutation(result, inversions)
+  claim result.sorted(lost_more) and keeps_ties(result, inversions, lost_more)
+
   var inverted = @waits.filter(wait => wait.causes.lower_priority > 0)
   inverted.sort_by(wait => -wait.causes.lower_priority)
   inverted
 }
+
+spec fn lost_more(a: Wait, b: Wait) -> Bool { a.causes.lower_priority > b.causes.lower_priority }
 
 // Lists what the worker did during one of this report's waits, in order of time. It fails for any
 // other wait, since this report's timeline would blame the wrong tasks for it.
