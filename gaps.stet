@@ -26,7 +26,6 @@ pub fn find_idle_gaps(schedule: Schedule) -> List<Span> {
     with_work += phase.changes.sum(work_added)
     is_needless = with_work > 0 and phase.running is none
     proof idles_throughout(trace, phase)
-    prove every tick in now..phase.span.end { is_idling(trace, tick) == is_needless }
     if stopwatch.set(is_needless, phase.span.start) is some(gap) { gaps.push(gap) }
   }
 

@@ -1,6 +1,6 @@
 // Checks a trace's clients and tasks, and numbers them so that nothing later looks up a name.
 
-import ./meaning { client_named, is_valid_roster, roster_has_problem, task_named, total_weight }
+import ./meaning { client_named, is_valid_roster, roster_has_problem, total_weight }
 import ./trace { Client, Problem, Task }
 
 pub type Weight = Int where it >= 1
@@ -90,11 +90,7 @@ fn checked_weights(clients: [Client]) -> List<Weight> {
   claim if fails problem { roster_has_problem(clients, [], problem) }
 
   var weights = List<Weight>(), total = 0
-  for index, client in clients {
-    invariant weights.size == index and every i, weight in weights { weight == clients[i].weight }
-    invariant total == total_weight(clients[..index])
-
-    prove total_weight(clients[..index + 1]) == total + client.weight
+  for client in clients {
     weight = Weight.of(client.weight) else fail Problem.weight_not_positive(client.name)
     total = total.checked_add(weight) else fail Problem.weights_too_large
     weights.push(weight)

@@ -6,8 +6,8 @@
 part proofs/schedule
 
 import ./meaning {
-  owner_of, priority_of, running_at, states_at, end_of, has_problem, has_valid_times, is_possible,
-  is_valid_roster, is_well_formed, start_of, state_after,
+  end_of, has_problem, has_valid_times, is_possible, is_valid_roster, is_well_formed, owner_of,
+  priority_of, running_at, start_of, state_after, states_at,
 }
 import ./roster { Job, Roster }
 import ./span { Span }
@@ -193,13 +193,6 @@ fn Worker.close_phase(edit self, span: Span) -> Phase {
     invariant every other, state in @states {
       @settled[other] == state
         or (@settled[other] == (old @settled)[other] and @touched[at..].has(other))
-    }
-
-    invariant every i, change in changes {
-      change.from != change.to
-        and changed(old @settled, changes[..i]).get(change.task) == change.from
-        and (old @settled).get(change.task) == change.from
-        and @states.get(change.task) == change.to
     }
 
     if @settled[task] == @states[task] { continue }

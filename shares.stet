@@ -6,10 +6,10 @@ import sorted { SortedMap }
 import ./fraction { Fraction }
 import ./ideal {
   entitlement_at, is_served, is_sharing, lag_at, parts_per_tick, service_at, stake, steady_stretch,
-  tick_divides, top_of, top_of_first, total_stake, worst_lag_at,
+  tick_divides, top_of, total_stake, worst_lag_at,
 }
 import ./ledger { Ledger, Share, weight_of_first }
-import ./meaning { start_of, end_of, running_at, has_work_in, owner_of, priority_of, states_at }
+import ./meaning { end_of, has_work_in, owner_of, priority_of, running_at, start_of, states_at }
 import ./schedule {
   Change, Schedule, changed, has_work, job_is_task, phase_is_inside, reached, runs_throughout,
 }

@@ -32,6 +32,8 @@ pub fn Tally.add(edit self, place: Size, amount: Int) {
   var n = place + 1
   while n <= @nodes.size {
     invariant place < n <= 1 << 58 and holds_place(n, place)
+
+    // The amount is in each node before this one that holds the place, and in no other.
     invariant every i, node in @nodes {
       node == (old @nodes)[i] + if i + 1 < n and holds_place(i + 1, place) { amount } else { 0 }
     }
@@ -49,8 +51,6 @@ pub fn Tally.sum_before(self, place: Size) -> Int {
 
   var total = 0, n: Int = place
   while n > 0 {
-    invariant 0 <= n <= place and total + @total_before(n) == @total_before(place)
-
     total += @nodes[n - 1]
     n -= lowest_bit(n)
   }

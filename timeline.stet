@@ -8,7 +8,7 @@ import ./meaning {
   cause_at, end_of, is_valid_roster, is_waiting, running_at, start_of, task_named, ticks_lost,
 }
 import ./roster { Job, Roster }
-import ./schedule { Schedule, reached, runs_throughout }
+import ./schedule { Schedule, reached }
 import ./span { Span }
 import ./trace { Trace }
 import ./waits { Wait, lost_to_one_cause }
@@ -60,7 +60,6 @@ pub fn Timeline.new(schedule: Schedule) -> Timeline {
       reached(schedule.phases, at, schedule.span.start),
     )
 
-    proof runs_throughout(schedule, at)
     if turns.last() is some(turn) and turn.task == phase.running { _ = turns.pop() }
     turns.push(Turn { end: phase.span.end, task: phase.running })
   }
@@ -81,10 +80,8 @@ pub fn Timeline.explain(self, wait: Wait) -> List<Delay> {
   var next = @turns.partition_point(turn => turn.end <= wait.span.start)
   while now < wait.span.end {
     decreases @turns.size - next
-    invariant wait.span.start <= now <= wait.span.end and covers(delays, wait.span.start, now)
     invariant now == wait.span.end
       or (0 <= next < @turns.size and turn_start(@trace, @turns, next) <= now < @turns[next].end)
-    invariant every delay in delays { delay.is_true_of(@trace, wait) and delay.behind != wait.task }
     invariant every cause: Cause {
       ticks_blamed(delays, cause) == ticks_lost(@trace, task, cause, wait.span.start, now)
     }
@@ -107,7 +104,6 @@ fn Timeline.delay(self, wait: Wait, span: Span, running: Size?) -> Delay {
   claim result.span == span and result.is_true_of(@trace, wait) and result.behind != wait.task
 
   prove is_waiting(@trace, task_named(@trace.tasks, wait.task), span.start)
-  prove running_at(@trace, span.start) == running
   task = running else return Delay { span, cause: :idle, behind: none }
   job = @roster.jobs[task]
   Delay { span, cause: @cause(wait, job), behind: job.name }

@@ -7,10 +7,10 @@ part proofs/waits
 
 import ./causes { Cause, Causes, ticks_of }
 import ./meaning {
-  end_of, is_waiting, priority_of, states_at, task_named, cause_at, start_of, ticks_lost,
+  cause_at, end_of, is_waiting, priority_of, start_of, states_at, task_named, ticks_lost,
 }
 import ./roster { Job }
-import ./schedule { Schedule, changed, phase_is_inside, job_is_task, reached, runs_throughout }
+import ./schedule { Schedule, changed, job_is_task, phase_is_inside, reached }
 import ./span { Span, Ticks }
 import ./tally { Tally }
 import ./trace { State, Trace }
@@ -180,7 +180,6 @@ fn wait_between(
   claim result.is_true_of(trace) and task_named(trace.tasks, result.task) == task
   claim result.span.start == first.at and result.span.end == last.at
 
-  proof job_is_task(schedule, task)
   proof lost_in_two_parts(trace, task, start_of(trace), first.at, last.at)
   job = schedule.job(task)
   span = Span { start: first.at, end: last.at }

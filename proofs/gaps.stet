@@ -38,7 +38,4 @@ proof fn idles_throughout(trace: Trace, phase: Phase) {
   claim every tick in phase.span.start..phase.span.end {
     is_idling(trace, tick) == (count_with_work(states) > 0 and phase.running is none)
   }
-
-  prove states.has(:running) == (phase.running is not none)
-  prove (count_with_work(states) > 0) == (states.has(:ready) or states.has(:running))
 }

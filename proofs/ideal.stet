@@ -12,33 +12,14 @@ pub proof fn tick_divides(trace: Trace, states: [State]) {
 
   claim parts_per_tick(trace) / total * total == parts_per_tick(trace)
 
-  first_stakes_fit(trace, states, trace.clients.size)
   divides_factorial(total, total_weight(trace.clients))
-}
-
-proof fn first_stakes_fit(trace: Trace, states: [State], count: Int) {
-  require 0 <= count <= trace.clients.size and every client in trace.clients { client.weight >= 1 }
-  claim range_list(0, count).sum(client => stake(trace, states, client))
-    <= total_weight(trace.clients[..count])
-
-  if count > 0 { first_stakes_fit(trace, states, count - 1) }
 }
 
 proof fn divides_factorial(divisor: Int, n: Int) {
   require 1 <= divisor <= n
   claim factorial(n) / divisor * divisor == factorial(n)
 
-  if divisor < n {
-    divides_factorial(divisor, n - 1)
-    divides_multiple(divisor, n * (factorial(n - 1) / divisor), factorial(n))
-  } else {
-    divides_multiple(divisor, factorial(n - 1), factorial(n))
-  }
-}
-
-proof fn divides_multiple(divisor: Int, quotient: Int, product: Int) {
-  require divisor > 0 and product == quotient * divisor
-  claim product / divisor == quotient
+  if divisor < n { divides_factorial(divisor, n - 1) }
 }
 
 // While the states don't change, a lag moves in a straight line, so it's at its worst at one end.
@@ -58,16 +39,10 @@ pub proof fn steady_stretch(trace: Trace, client: Int, from: Int, to: Int) {
 
   if from < to {
     steady_stretch(trace, client, from, to - 1)
-    prove states_at(trace, to - 1) == states_at(trace, from)
     prove earned(trace, client, to - 1) == rate
     prove is_served(trace, client, to - 1) == is_served(trace, client, from)
-    prove entitlement_at(trace, client, to) == entitlement_at(trace, client, to - 1) + rate
-    prove service_at(trace, client, to) == service_at(trace, client, from) + served
     spec slope = rate - if is_served(trace, client, from) { parts_per_tick(trace) } else { 0 }
-    prove lag_at(trace, client, to) == lag_at(trace, client, to - 1) + slope
     prove lag_at(trace, client, to - 1) == lag_at(trace, client, from) + (to - 1 - from) * slope
-    prove lag_at(trace, client, to - 1)
-      <= max(lag_at(trace, client, from), lag_at(trace, client, to))
   }
 }
 
@@ -76,7 +51,7 @@ pub spec fn top_of(trace: Trace, states: [State]) -> Int {
   top_of_first(trace, states, states.size) else 0
 }
 
-pub spec fn top_of_first(trace: Trace, states: [State], count: Int) -> Int? {
+spec fn top_of_first(trace: Trace, states: [State], count: Int) -> Int? {
   claim every task in 0..count {
     if has_work_in(states, task) { result is some(top) and priority_of(trace, task) <= top }
   }
@@ -105,10 +80,6 @@ proof fn someone_shares(trace: Trace, states: [State], running: Int) {
     if has_work_in(states, task) and priority_of(trace, task) == top {
       total_stake(trace, states) > 0
     }
-  } by {
-    prove 0 <= owner_of(trace, task) < trace.clients.size
-    prove is_sharing(trace, states, owner_of(trace, task))
-    prove stake(trace, states, owner_of(trace, task)) > 0
   }
 }
 

@@ -29,28 +29,4 @@ proof fn exact_parts(amount: Fraction, count: Int, parts: Int) {
 
 proof fn lags_are_ordered(clients: [ClientReport]) {
   claim is_strict_weak_order(clients, fell_further)
-
-  prove every a in clients {
-    every b in clients {
-      every c in clients {
-        not fell_further(a, c) or fell_further(a, b) or fell_further(b, c)
-      }
-    }
-  } by {
-    splits_order(a.worst_lag.amount, b.worst_lag.amount, c.worst_lag.amount)
-  }
-}
-
-proof fn splits_order(a: Fraction, b: Fraction, c: Fraction) {
-  claim not a.exceeds(c) or a.exceeds(b) or b.exceeds(c)
-
-  spec under_a = a.denominator.value()
-  spec under_b = b.denominator.value()
-  spec under_c = c.denominator.value()
-  spec over_a = a.numerator.value() * under_b * under_c
-  spec over_b = b.numerator.value() * under_a * under_c
-  spec over_c = c.numerator.value() * under_a * under_b
-  prove a.exceeds(b) == (over_a > over_b)
-  prove b.exceeds(c) == (over_b > over_c)
-  prove a.exceeds(c) == (over_a > over_c)
 }

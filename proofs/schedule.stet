@@ -32,7 +32,6 @@ pub proof fn phase_is_inside(schedule: Schedule, at: Int) {
   claim schedule.phases[at].span.end <= schedule.span.end
 
   time_advances(schedule, 0, at)
-  time_advances(schedule, at + 1, schedule.phases.size)
 }
 
 proof fn time_advances(schedule: Schedule, earlier: Int, later: Int) {
@@ -51,9 +50,6 @@ pub proof fn runs_throughout(schedule: Schedule, at: Int) {
   claim every tick in phase.span.start..phase.span.end {
     running_at(schedule.trace, tick) == phase.running
   }
-
-  prove phase.follows(schedule.trace)
-  prove states_at(schedule.trace, phase.span.start).find(:running) == phase.running
 }
 
 pub proof fn job_is_task(schedule: Schedule, task: Int) {

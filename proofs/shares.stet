@@ -86,9 +86,7 @@ proof fn top_is_sharing(
         and priority_of(trace, task) <= priority
     }
   } by {
-    job_is_task(schedule, task)
     prove backlog_size(trace, states, owner_of(trace, task), priority_of(trace, task)) > 0
-    prove backlogs[owner_of(trace, task)].count(priority_of(trace, task)) > 0
   }
 
   prove every client in 0..ledger.size() {
@@ -99,19 +97,7 @@ proof fn top_is_sharing(
           and priority_of(trace, task) == priority
       }
     }
-  } by {
-    if ledger.priority(client) is some(priority) {
-      prove backlogs[client].count(priority) > 0
-      prove backlog_size(trace, states, client, priority) > 0
-    }
   }
-
-  prove top_of_first(trace, states, states.size) == top
-  prove every client in 0..ledger.size() {
-    if ledger.priority(client) is some(priority) { priority <= top }
-  }
-
-  prove any client in 0..ledger.size() { ledger.priority(client) == top }
 }
 
 proof fn ledger_after_phase(
@@ -194,7 +180,6 @@ proof fn account_after_service(
   steady_stretch(trace, client, span.start, span.end)
   spec entitlement = entitlement_at(trace, client, span.start)
   spec count = ticks * stake(trace, states, client)
-  prove entitlement_at(trace, client, span.end) == entitlement + count * (parts / total)
   owed_in_parts(
     earlier.owed(client),
     ledger.owed(client),
@@ -238,8 +223,6 @@ proof fn owed_in_parts(
   require old_units > 0 and each * total == parts and before * parts == ideal * old_units
   require (after * old_units - before * units) * total == count * old_units * units
   claim after * parts == (ideal + count * each) * units
-
-  prove after * parts * old_units == (ideal + count * each) * units * old_units
 }
 
 // The larger of two amounts is the same one, whether they're in parts or in the ledger's units.
@@ -262,12 +245,9 @@ proof fn worst_in_parts(
   prove lag * old_units * parts == ideal_lag * units * old_units
 
   if ideal_before >= ideal_lag {
-    prove before * units * parts >= lag * old_units * parts
     prove after * old_units == before * units
-    prove after * parts * old_units == ideal_before * units * old_units
   } else {
     prove before * units * parts <= lag * old_units * parts
-    prove after == lag
   }
 }
 
@@ -290,19 +270,9 @@ proof fn share_in_parts(ledger: Ledger, trace: Trace, client: Int, share: Share)
     entitlement_at(trace, client, end),
     parts,
   )
-  same_ratio(share.lag, ledger.lag(client), units, lag_at(trace, client, end), parts)
-  same_ratio(
-    share.worst_lag.amount,
-    ledger.worst(client),
-    units,
-    worst_lag_at(trace, client, end),
-    parts,
-  )
 }
 
 proof fn same_ratio(amount: Fraction, in_units: Int, units: Int, in_parts: Int, parts: Int) {
   require units > 0 and amount.is_ratio(in_units, units) and in_units * parts == in_parts * units
   claim amount.is_ratio(in_parts, parts)
-
-  prove amount.numerator.value() * parts * units == in_parts * amount.denominator.value() * units
 }

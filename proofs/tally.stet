@@ -18,16 +18,7 @@ spec fn holds_place(n: Int, place: Int) -> Bool {
 proof fn next_holder(n: Int, place: Int) {
   require holds_place(n, place) and n <= 1 << 56
   claim holds_place(n + lowest_bit(n), place)
-  claim every between in n + 1..n + lowest_bit(n) { not holds_place(between, place) } by {
-    skipped_node(n, between)
-  }
-
-  prove lowest_bit(n + lowest_bit(n)) >= 2 * lowest_bit(n) by bits
-}
-
-proof fn skipped_node(n: Int, between: Int) {
-  require 0 < n <= 1 << 56 and n < between < n + lowest_bit(n)
-  claim between - lowest_bit(between) >= n by bits
+  claim every between in n + 1..n + lowest_bit(n) { not holds_place(between, place) }
 }
 
 // Of the nodes that make up a sum, just one holds each place before its end.

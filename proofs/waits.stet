@@ -70,14 +70,11 @@ proof fn meter_after_phase(schedule: Schedule, at: Int, earlier: Meter, meter: M
 
   claim meter.is_right_at(trace, phase.span.end)
 
-  runs_throughout(schedule, at)
   prove every task in 0..trace.tasks.size {
     meter.totals(task).are_right(trace, task, phase.span.end)
   } by {
     spec cause = cause_at(trace, task, phase.span.start)
     job_is_task(schedule, task)
-    if phase.running is some(running) { job_is_task(schedule, running) }
-    prove earlier.totals(task).are_right(trace, task, phase.span.start)
     lost_to_one_cause(trace, task, cause, start_of(trace), phase.span.start, phase.span.end)
   }
 }
@@ -170,10 +167,6 @@ proof fn watch_after_phase(schedule: Schedule, at: Int, watch: Watch) {
   claim every _, first in watch.open { first.at < span.end }
 
   phase_is_inside(schedule, at)
-  prove schedule.phases[at].follows(trace)
-  prove every task in 0..trace.tasks.size {
-    every tick in span.start..span.end { is_waiting(trace, task, tick) == watch.open.has(task) }
-  }
 }
 
 proof fn sorted_waits(trace: Trace, found: [(Size, Wait)], sorted: [(Size, Wait)], waits: [Wait]) {
@@ -187,7 +180,4 @@ proof fn sorted_waits(trace: Trace, found: [(Size, Wait)], sorted: [(Size, Wait)
 
   require waits.size == sorted.size and every i, wait in waits { wait == sorted[i].1 }
   claim are_waits(trace, waits)
-
-  prove are_true_and_distinct(trace, sorted)
-  prove every task in 0..trace.tasks.size { has_waits_until(trace, sorted, task, end_of(trace)) }
 }
