@@ -75,6 +75,17 @@ fn check_totals(report: Report) {
   }
 }
 
+// `explain` has to find each of these among all the others that began at the same instant.
+fn explain_a_crowd() {
+  tasks = List.filled_by(200_000, i => Task { name: "t{i}", client: "c" })
+  events = tasks.map(task => Event { at: 0, task: task.name, state: :ready })
+  report = fairness.audit(Trace { clients: [Client { name: "c" }], tasks, events, end: 1 })
+  start = Clock.monotonic()
+  pieces = report.waits.sum(wait => report.explain(wait).size)
+  Console.print("explained {report.waits.size} waits in {Clock.monotonic() - start}")
+  if pieces != tasks.size { fail Mismatch { what: "the pieces of the crowd's waits" } }
+}
+
 fn main() {
   for workload in workloads {
     trace = generate(workload)
@@ -87,4 +98,6 @@ fn main() {
     )
     check_totals(report)
   }
+
+  explain_a_crowd()
 }
