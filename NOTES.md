@@ -28,6 +28,8 @@
 - A waiting task may block, or finish without running, as a canceled one does.
 - A trace starts at its first event. A task that was already running then needs a `ready` event
   before its `running` one.
+- A trace with several faults is refused for just one. Of two impossible events, or two that are
+  out of order, that's the earlier.
 - Weights and priorities are fixed for the whole trace. The trace doesn't record locks, so a wait
   behind lower-priority work means a task that was ready, and not one that was blocked on a lock.
 - A client's starvation is any stretch in which it had a task ready and none running, even if the

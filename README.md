@@ -73,25 +73,49 @@ Ask the report that a wait came from to explain it. `explain` fails with `Unknow
 isn't equal to one of that report's own.
 
 ## What's proved
-These four are proved of the ledger that keeps the ideal (ledger.stet). Telling it who had work and
-who ran, and copying its answers into the report, are only tested.
-- A client earns nothing while it has no work, or while a more urgent client has some.
-- Clients of the top priority earn in exact proportion to their weights.
-- The entitlements add up to exactly the service that was given.
-- A client's worst lag is the largest lag that it had after any stretch of service to anyone, or 0.
+meaning.stet says what a trace means, and ideal.stet what each client is owed, both one tick at a
+time and without the audit's code. These are proved against those two files, for every trace, of
+what a caller gets back.
 
-These two are proved of every wait. Finding the waits, and which cause a tick goes to, are only
-tested.
-- Its five causes add up to exactly its length. That none is negative is checked on every call.
-- The pieces from `explain` lead from its start to its end, with no gap and no overlap.
+Of `audit`:
+- It refuses a trace just if it's malformed. What the `Problem` says is true of the client, task or
+  event that it names.
+- The report has the trace's clients, in order, with their names and weights. Each one's service,
+  entitlement and final lag are exactly the ideal's. In that ideal, a client earns nothing while it
+  has no work or a more urgent client has some, and those at the top earn in proportion to weight.
+- The entitlements add up to exactly the clients' service.
+- A worst lag's amount is the largest lag that the client had at any time, even if it caught up.
+- Every wait and every needless idle gap is reported once, in order, and from its true start to its
+  true end, including one that the trace ends in. Nothing else is reported as one.
+- A wait has its task's client, priority and outcome. Each of its five causes is exactly the number
+  of its ticks that had that cause, and they add up to its length.
 
-The proofs cover calls that return. That no trace makes `audit` panic is only tested.
+Of a report:
+- `explain` answers for each of the report's own waits, and fails for any other. Its pieces cover
+  the wait with no gap or overlap, have each tick's true cause and running task, add up to each of
+  the wait's `causes`, and never blame the waiting task itself.
+- `worst_lags`, `worst_idle_gaps` and `worst_inversions` have every finding of their kind and no
+  other, worst first, with ties in the report's order. The order of `worst_lags` supposes that any
+  two of the lags can be multiplied out in memory.
+
+The proofs cover calls that return or fail. They rely on the claims of Stet's `big` and `sorted`
+packages.
+
+## What's checked as it runs
+Indexes, overflow and the ranges of `Ticks` and `Span` are guarded where the compiler can't rule a
+fault out, and reducing a fraction is checked on every call to lose nothing. A failed check would
+panic. That no trace makes one fail is only tested.
 
 ## What's only tested
-Shares, worst lags and leads with their times, starvation, idle gaps, waits and their explanations
-are compared with a slow model that walks through generated traces one tick at a time
-(tests/model.tests). Refusals, rankings and the summary are tested by examples, and `Fraction`'s
-arithmetic against cross-multiplying. Reducing a fraction is checked on every call to lose nothing.
+- The time of a worst lag, the worst lead and its time, and the longest starvation. These, and the
+  rest of the report, are compared with a slow model that walks through generated traces of up to 7
+  clients and 20 tasks, one tick at a time (tests/model.tests).
+- The summary: each row, column and count is compared with a plain version (tests/rankings.tests).
+- That a refusal for an impossible event, or for one that's out of order, names the first such
+  event, on damaged traces and short histories (tests/refusals.tests). The messages are tested by
+  examples.
+- `Report.client` and `Report.service`.
+- That a `Fraction` is in lowest terms, and its sums, printing and rounding.
 
 ## Size
 A million events among 100 clients take about a second. Exact fractions grow with the number of
