@@ -94,28 +94,41 @@ pub fn Schedule.new(trace: Trace) -> Schedule {
 
     invariant now == (trace.events.get(index - 1)?.at else span.start)
     invariant worker.settled == states_at(trace, now - 1)
-    invariant reached(phases, phases.size, span.start) == now
-    invariant every i, phase in phases {
-      phase.span.start == reached(phases, i, span.start) and phase.follows(trace)
-    }
+    invariant are_phases_until(trace, phases, now)
 
     if event.at > now {
       proof states_between(trace, index, now, event.at)
-      phases.push(worker.close_phase(Span { start: now, end: event.at }))
+      add_phase(
+        edit phases,
+        worker.close_phase(Span { start: now, end: event.at }),
+        proof_only(trace),
+      )
       now = event.at
     }
 
     task = roster.find_job(event.task) else fail Problem.unknown_task(index)
+    proof state_after_event(trace, index, task)
     if refusal(worker.states[task], event.state, index) is some(problem) { fail problem }
     worker.apply(task, event.state)
   }
 
   proof states_between(trace, trace.events.size, now, span.end + 1)
   if span.end > now {
-    phases.push(worker.close_phase(Span { start: now, end: span.end }))
+    add_phase(
+      edit phases,
+      worker.close_phase(Span { start: now, end: span.end }),
+      proof_only(trace),
+    )
   }
 
   Schedule { trace: proof_only(trace), roster, span, phases, final_states: worker.states }
+}
+
+fn add_phase(edit phases: List<Phase>, take phase: Phase, trace: ProofOnly<Trace>) {
+  proved require are_phases_until(trace, phases, phase.span.start) and phase.follows(trace)
+  claim are_phases_until(trace, phases, (old phase).span.end)
+
+  phases.push(phase)
 }
 
 pub fn Schedule.job(self, task: Size) -> read Job { @roster.jobs[task] }

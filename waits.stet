@@ -221,6 +221,10 @@ fn Meter.new(jobs: [Job]) -> Meter {
   var priorities = jobs.map(job => job.priority).sorted()
   priorities.dedup()
 
+  // These two steps keep the proof quick.
+  prove every job in jobs { priorities.has(job.priority) }
+  prove priorities.strictly_sorted((a, b) => a < b)
+
   var slots = List<Slot>(), queues = Map<(Size, Int), Size>()
   for at, job in jobs {
     invariant slots.size == at and every i, slot in slots {
@@ -234,6 +238,7 @@ fn Meter.new(jobs: [Job]) -> Meter {
     }
 
     rank = priorities.partition_point(priority => priority < job.priority)
+    prove priorities.get(rank) == job.priority
     unused = queues.size
     slots.push(Slot { rank, queue: queues.get_or_insert((job.client, job.priority), unused) })
   }

@@ -1,6 +1,14 @@
-// The lemmas that the schedule's proofs use.
+// The invariant and the lemmas that the schedule's proofs use.
 
 part of schedule
+
+spec fn are_phases_until(trace: Trace, phases: [Phase], now: Int) -> Bool {
+  opaque
+
+  reached(phases, phases.size, start_of(trace)) == now and every i, phase in phases {
+    phase.span.start == reached(phases, i, start_of(trace)) and phase.follows(trace)
+  }
+}
 
 // Between one event and the next, the tasks are in the states that the events so far left them in.
 proof fn states_between(trace: Trace, count: Int, start: Int, end: Int) {
@@ -59,4 +67,18 @@ pub proof fn job_is_task(schedule: Schedule, task: Int) {
   claim job.name == schedule.trace.tasks[task].name
   claim job.client == owner_of(schedule.trace, task) and job.client < schedule.trace.clients.size
   claim job.priority == priority_of(schedule.trace, task)
+}
+
+// What one more event does to each task. This saves the replay's proof a long search.
+proof fn state_after_event(trace: Trace, index: Int, task: Int) {
+  require is_valid_roster(trace.clients, trace.tasks) and 0 <= index < trace.events.size
+  require trace.tasks.get(task)?.name == trace.events[index].task
+
+  spec state = trace.events[index].state
+  claim every other, listed in trace.tasks {
+    before = state_after(trace.events[..index], listed.name)
+    is_preempted = before is :running and state is :running
+    state_after(trace.events[..index + 1], listed.name)
+      == if other == task { state } else if is_preempted { :ready } else { before }
+  }
 }
