@@ -86,6 +86,7 @@ pub fn Schedule.new(trace: Trace) -> Schedule {
   var worker = Worker(roster.jobs.size), phases = List<Phase>(), now = span.start
   proof states_between(trace, 0, span.start - 1, span.start)
   for index, event in trace.events {
+    // No event so far was refused, and the worker has the states that those events lead to.
     invariant every i in 0..index { is_possible(trace, i) }
     invariant worker.states.size == trace.tasks.size
     invariant every task, state in worker.states {

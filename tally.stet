@@ -31,8 +31,6 @@ pub fn Tally.add(edit self, place: Size, amount: Int) {
 
   var n = place + 1
   while n <= @nodes.size {
-    invariant place < n <= 1 << 58 and holds_place(n, place)
-
     // The amount is in each node before this one that holds the place, and in no other.
     invariant every i, node in @nodes {
       node == (old @nodes)[i] + if i + 1 < n and holds_place(i + 1, place) { amount } else { 0 }

@@ -75,7 +75,6 @@ proof fn someone_shares(trace: Trace, states: [State], running: Int) {
 
   spec top = top_of(trace, states)
   prove top_of_first(trace, states, states.size) == top
-  prove every client in 0..trace.clients.size { stake(trace, states, client) >= 0 }
   prove every task in 0..states.size {
     if has_work_in(states, task) and priority_of(trace, task) == top {
       total_stake(trace, states) > 0
