@@ -1,6 +1,6 @@
 // Checks that work which should take time in proportion to a trace's size does.
 
-import fairness { Client, Event, Task, Trace }
+import fairness { Client, Event, Report, Task, Trace, Wait }
 import tasks
 
 // Runs `work` with many times the CPU and memory that this many steps need, but far less than their
@@ -17,14 +17,62 @@ fn is_affordable(what: Str, steps: Size, work: concurrent fn() -> Int) -> Bool {
   true
 }
 
-fn main() -> u8 {
-  clients = List.filled_by(100_000, i => Client { name: "c{i}" })
-  jobs = clients.map(client => Task { name: client.name, client: client.name })
-  events = jobs.map(task => Event { at: 0, task: task.name, state: :ready })
-  report = fairness.audit(Trace { clients, tasks: jobs, events, end: 1 })
-  is_quick = is_affordable("finding each wait's client", report.waits.size, () => {
-    report.waits.count(wait => report.client(wait.client) is not none)
-  })
+// Everything that a caller may ask a report again and again, once for each of its findings.
+type Question = client | unlisted_client | service | explanation
 
-  if is_quick { 0 } else { 1 }
+fn ask(report: Report, question: Question, wait: Wait) -> Int {
+  match question {
+    :client => report.client(wait.client)?.weight else panic("a wait's client is listed")
+    :unlisted_client => Int(report.client(wait.task) is none)
+    :service => Int(report.service() > wait.causes.idle)
+    :explanation => report.explain(wait).size catch _ { panic("a report explains its own waits") }
+  }
+}
+
+// 200,000 tasks that each wait for one tick, behind a task that runs throughout. `at_once` of them
+// begin to wait at each instant.
+data Crowd { clients: Size, at_once: Size }
+
+const crowds: List<Crowd> = [
+  Crowd { clients: 1, at_once: 1 },
+  Crowd { clients: 200_000, at_once: 1 },
+  Crowd { clients: 200_000, at_once: 200_000 },
+]
+
+fn Crowd.trace(self) -> Trace {
+  clients = List.filled_by(@clients, i => Client { name: "c{i}" })
+  waiters = List.filled_by(200_000, i => Task { name: "t{i}", client: "c{i % @clients}" })
+  var events: List<Event> = [
+    Event { at: 0, task: "runner", state: :ready },
+    Event { at: 0, task: "runner", state: :running },
+  ]
+
+  for at, group in waiters.chunks(@at_once).list() {
+    for task in group { events.push(Event { at, task: task.name, state: :ready }) }
+    for task in group {
+      events.push(Event { at: at + 1, task: task.name, state: :finished })
+    }
+  }
+
+  Trace { clients, tasks: waiters + [Task { name: "runner", client: "c0" }], events }
+}
+
+fn main() -> u8 {
+  var failures = 0
+  for crowd in crowds {
+    // Asking two copies in turn stops the optimizer from moving a call out of the loop.
+    reports = List.filled(2, fairness.audit(crowd.trace()))
+    waits = reports[0].waits
+    for question in Question.all {
+      is_quick = is_affordable("{question.name} in {crowd}", waits.size, () => {
+        var total = 0
+        for at, wait in waits { total += ask(reports[at % 2], question, wait) }
+        total
+      })
+
+      if not is_quick { failures += 1 }
+    }
+  }
+
+  u8(failures > 0)
 }
