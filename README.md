@@ -91,6 +91,7 @@ Of `audit`:
   of its ticks that had that cause, and they add up to its length.
 
 Of a report:
+- `client` finds the client with a name if there is one, and `service` is the clients' total.
 - `explain` answers for each of the report's own waits, and fails for any other. Its pieces cover
   the wait with no gap or overlap, have each tick's true cause and running task, add up to each of
   the wait's `causes`, and never blame the waiting task itself.
@@ -114,10 +115,12 @@ panic. That no trace makes one fail is only tested.
 - That a refusal for an impossible event, or for one that's out of order, names the first such
   event, on damaged traces and short histories (tests/refusals.tests). The messages are tested by
   examples.
-- `Report.client` and `Report.service`.
 - That a `Fraction` is in lowest terms, and its sums, printing and rounding.
 
 ## Size
+`client`, `service` and `explain` don't go through the whole report, so they can be called for each
+finding (test/cost.stet).
+
 A million events among 100 clients take about a second. Exact fractions grow with the number of
 different total weights that were ever competing, so many clients or large, unrelated weights cost
 more: 200,000 events among 10,000 clients take about 5 seconds, and 50,000 events among 30 clients

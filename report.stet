@@ -76,10 +76,12 @@ pub type Report {
   // Every wait, in the order that they began, and then in the order of the trace's tasks.
   pub readonly waits: List<Wait>,
 
+  total_service: Ticks,
   timeline: Timeline,
 }
   claim are_clients(@timeline.trace, @clients)
   claim are_waits(@timeline.trace, @waits)
+  claim @total_service == @clients.sum(client => client.service)
 
 // The trace that was audited. A report only keeps it for proofs.
 pub spec fn Report.trace(self) -> Trace { @timeline.trace }
@@ -98,9 +100,11 @@ internal fn Report.new(schedule: Schedule) -> Report {
     clients_add_up(schedule.trace, result.clients)
   }
 
+  clients = client_reports(schedule)
   Report {
     span: schedule.span,
-    clients: client_reports(schedule),
+    total_service: clients.sum(client => client.service),
+    clients,
     idle_gaps: find_idle_gaps(schedule),
     waits: find_waits(schedule),
     timeline: Timeline(schedule),
@@ -108,10 +112,17 @@ internal fn Report.new(schedule: Schedule) -> Report {
 }
 
 // Returns the time that the worker spent running tasks, which the entitlements add up to.
-pub fn Report.service(self) -> Ticks { @clients.sum(client => client.service) }
+pub fn Report.service(self) -> Ticks {
+  claim result == @clients.sum(client => client.service)
+
+  @total_service
+}
 
 pub fn Report.client(self, name: Str) -> read ClientReport? {
-  @clients.first_where(client => client.name == name)
+  claim (result is none) == every client in @clients { client.name != name }
+  claim if result is some(found) { found.name == name and @clients.has(found) }
+
+  @clients[try @timeline.roster.find_client(name)]
 }
 
 // Returns the clients that ever fell behind, with the one that fell furthest first.

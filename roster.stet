@@ -12,6 +12,7 @@ pub type Roster {
   pub readonly client_names: List<Text>,
   pub readonly weights: List<Weight>,
   pub readonly jobs: List<Job>,
+  client_indexes: Map<Text, Size>,
   job_indexes: Map<Text, Size>,
 }
 
@@ -24,7 +25,8 @@ pub spec fn Roster.lists(self, clients: [Client], tasks: [Task]) -> Bool {
       @client_names[i] == client.name and @weights[i] == client.weight
     })
     and (every i, task in tasks { is_job_of(@jobs[i], task, clients) })
-    and is_index_of(@job_indexes, tasks)
+    and is_client_index(@client_indexes, clients)
+    and is_task_index(@job_indexes, tasks)
 }
 
 spec fn is_job_of(job: Job, task: Task, clients: [Client]) -> Bool {
@@ -34,7 +36,12 @@ spec fn is_job_of(job: Job, task: Task, clients: [Client]) -> Bool {
     and job.priority == (task.priority else clients[job.client].priority)
 }
 
-spec fn is_index_of(indexes: Map<Text, Size>, tasks: [Task]) -> Bool {
+spec fn is_client_index(indexes: Map<Text, Size>, clients: [Client]) -> Bool {
+  (every i, client in clients { indexes.get(client.name) == i })
+    and every name, i in indexes { i < clients.size and clients[i].name == name }
+}
+
+spec fn is_task_index(indexes: Map<Text, Size>, tasks: [Task]) -> Bool {
   (every i, task in tasks { indexes.get(task.name) == i })
     and every name, i in indexes { i < tasks.size and tasks[i].name == name }
 }
@@ -73,8 +80,12 @@ pub fn Roster.new(clients: [Client], tasks: [Task]) -> Roster {
     })
   }
 
-  Roster { client_names: clients.map(client => client.name), weights, jobs, job_indexes }
+  client_names = clients.map(client => client.name)
+  Roster { client_names, weights, jobs, client_indexes, job_indexes }
 }
+
+// Returns the index of the client with this name.
+pub fn Roster.find_client(self, name: Str) -> Size? { @client_indexes.get(name) }
 
 // Returns the index in `jobs` of the task with this name.
 pub fn Roster.find_job(self, name: Str) -> Size? { @job_indexes.get(name) }
