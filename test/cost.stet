@@ -1,6 +1,7 @@
 // Checks that work which should take time in proportion to a trace's size does.
 
 import fairness { Client, Event, Report, Task, Trace, Wait }
+import random
 import tasks
 
 // Runs `work` with many times the CPU and memory that this many steps need, but far less than their
@@ -57,8 +58,33 @@ fn Crowd.trace(self) -> Trace {
   Trace { clients, tasks: waiters + [Task { name: "runner", client: "c0" }], events }
 }
 
+// A first-come, first-served queue of 20,000 clients, each of which meets only six of the others.
+fn queue_of_strangers() -> Trace {
+  var rng = random.new(1)
+  clients = List.filled_by(20_000, i => Client { name: "c{i}", weight: 1 + rng.below(10_000) })
+  var events = List<Event>()
+  for at, client in clients {
+    events.push(Event { at, task: client.name, state: :ready })
+    first = clients.get(at - 3) else continue
+    events.push(Event { at, task: first.name, state: :running })
+    events.push(Event { at: at + 1, task: first.name, state: :finished })
+  }
+
+  Trace {
+    clients,
+    tasks: clients.map(client => Task { name: client.name, client: client.name }),
+    events,
+  }
+}
+
 fn main() -> u8 {
   var failures = 0
+  trace = queue_of_strangers()
+  is_audited = is_affordable("a queue of strangers", trace.events.size, () => {
+    fairness.audit(trace).clients.size catch problem { panic("{problem}") }
+  })
+
+  if not is_audited { failures += 1 }
   for crowd in crowds {
     // Asking two copies in turn stops the optimizer from moving a call out of the loop.
     reports = List.filled(2, fairness.audit(crowd.trace()))
