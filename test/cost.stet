@@ -7,7 +7,7 @@ import tasks
 // Runs `work` with many times the CPU and memory that this many steps need, but far less than their
 // square would. It returns false if that wasn't enough.
 fn is_affordable(what: Str, steps: Size, work: concurrent fn() -> Int) -> Bool {
-  limits = tasks.Limits { cpu: :total(50us * steps), memory: 4000 * steps }
+  limits = tasks.Limits { cpu: :total(100us * steps), memory: 4000 * steps }
   start = Clock.monotonic()
   _ = tasks.isolated(limits, work) catch tasks.StopReport(stop) {
     Log.line("{what}: {stop}")
@@ -58,33 +58,66 @@ fn Crowd.trace(self) -> Trace {
   Trace { clients, tasks: waiters + [Task { name: "runner", client: "c0" }], events }
 }
 
-// A first-come, first-served queue of 20,000 clients, each of which meets only six of the others.
-fn queue_of_strangers() -> Trace {
-  var rng = random.new(1)
-  clients = List.filled_by(20_000, i => Client { name: "c{i}", weight: 1 + rng.below(10_000) })
+// A first-come, first-served queue, where a task runs when `depth` others have come after it. Each
+// client meets few others, so its exact amounts are small, however many clients there are.
+data Queue {
+  clients: Size,
+  max_weight: Size,
+  depth: Size,
+  visits: Size = 1,
+  priorities: Size = 1,
+
+  // Whether the clients come in a new order for each visit.
+  is_shuffled: Bool = false,
+}
+
+fn random_queue(edit rng: random.Rng) -> Queue {
+  Queue {
+    clients: 20_000,
+    max_weight: 1 << (16 + rng.below(30)),
+    depth: rng.below(8),
+    visits: 1 + rng.below(3),
+    priorities: 1 << rng.below(4),
+    is_shuffled: rng.below(2) == 0,
+  }
+}
+
+fn Queue.trace(self, edit rng: random.Rng) -> Trace {
+  clients = List.filled_by(@clients, i => {
+    Client { name: "c{i}", weight: 1 + rng.below(@max_weight), priority: rng.below(@priorities) }
+  })
+
+  var order = clients.map(client => client.name), arrivals = List<Task>()
+  for visit in 0..@visits {
+    for client in order { arrivals.push(Task { name: "{client} {visit}", client }) }
+    if @is_shuffled { rng.shuffle(edit order) }
+  }
+
   var events = List<Event>()
-  for at, client in clients {
-    events.push(Event { at, task: client.name, state: :ready })
-    first = clients.get(at - 3) else continue
+  for at, task in arrivals {
+    events.push(Event { at, task: task.name, state: :ready })
+    first = arrivals.get(at - @depth) else continue
     events.push(Event { at, task: first.name, state: :running })
     events.push(Event { at: at + 1, task: first.name, state: :finished })
   }
 
-  Trace {
-    clients,
-    tasks: clients.map(client => Task { name: client.name, client: client.name }),
-    events,
-  }
+  Trace { clients, tasks: arrivals, events }
 }
 
 fn main() -> u8 {
-  var failures = 0
-  trace = queue_of_strangers()
-  is_audited = is_affordable("a queue of strangers", trace.events.size, () => {
-    fairness.audit(trace).clients.size catch problem { panic("{problem}") }
-  })
+  var failures = 0, rng = random.new(1)
+  var queues: List<Queue> = [Queue { clients: 20_000, max_weight: 10_000, depth: 3 }]
+  for _ in 0..10 { queues.push(random_queue(edit rng)) }
+  for queue in queues {
+    trace = queue.trace(edit rng)
+    is_quick = is_affordable("{queue}", trace.events.size, () => {
+      report = fairness.audit(trace) catch problem { panic("{problem}") }
+      fairness.summarize(report).size
+    })
 
-  if not is_audited { failures += 1 }
+    if not is_quick { failures += 1 }
+  }
+
   for crowd in crowds {
     // Asking two copies in turn stops the optimizer from moving a call out of the loop.
     reports = List.filled(2, fairness.audit(crowd.trace()))
