@@ -2,10 +2,10 @@
 
 pub module
 
+import ./balance
 import ./causes
 import ./fraction
 import ./ideal { parts_per_tick }
-import ./ledger
 import ./meaning { are_idle_gaps, end_of, has_problem, is_well_formed, start_of }
 import ./report { adds_up, are_clients }
 import ./schedule { Schedule }
@@ -27,7 +27,7 @@ pub type Problem = trace.Problem
 pub type UnknownWait = report.UnknownWait
 pub type Report = report.Report
 pub type ClientReport = report.ClientReport
-pub type Peak = ledger.Peak
+pub type Peak = balance.Peak
 pub type Wait = waits.Wait
 pub type Causes = causes.Causes
 pub type Delay = timeline.Delay

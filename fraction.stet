@@ -40,7 +40,7 @@ pub fn Fraction.of_integers(numerator: Integer, denominator: Integer) -> Fractio
   require denominator.sign() > 0
   claim result.is_ratio(numerator.value(), denominator.value())
 
-  common = numerator.magnitude.gcd(denominator.magnitude).to_integer()
+  common = gcd(numerator, denominator)
   Fraction {
     numerator: divide_exactly(numerator, common),
     denominator: divide_exactly(denominator, common),
@@ -78,7 +78,13 @@ pub fn Fraction.to_fixed(self, places: Size) -> Text {
   if places == 0 { "{sign}{digits}" } else { "{sign}{digits[..point]}.{digits[point..]}" }
 }
 
-fn divide_exactly(dividend: Integer, divisor: Integer) -> Integer {
+internal fn gcd(a: Integer, b: Integer) -> Integer {
+  claim result.value() >= 0
+
+  a.magnitude.gcd(b.magnitude).to_integer()
+}
+
+internal fn divide_exactly(dividend: Integer, divisor: Integer) -> Integer {
   claim divisor.value() != 0 and result.value() * divisor.value() == dividend.value()
 
   division = dividend.div_rem_floor(divisor) else panic("a common divisor isn't 0")

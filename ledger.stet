@@ -11,12 +11,10 @@ part proofs/ledger
 
 import big { Integer }
 import sorted { SortedMap }
+import ./balance { Peak }
 import ./fraction { Fraction }
 import ./roster { Weight }
 import ./span { Span, Ticks }
-
-// The furthest that a client was behind or ahead, and the first time that it was that far.
-pub data Peak { amount: Fraction, at: Int }
 
 // How a client fared. Its lag is its entitlement less its service, so a negative lag is a lead.
 pub data Share {

@@ -8,7 +8,7 @@ import ./gaps { find_idle_gaps, find_starvation }
 import ./ideal {
   entitlement_at, entitlements_add_up, lag_at, parts_per_tick, service_at, worst_lag_at,
 }
-import ./ledger { Peak }
+import ./balance { Peak }
 import ./meaning { are_idle_gaps, end_of, is_valid_roster, start_of, task_named }
 import ./roster { Roster }
 import ./schedule { Schedule }
