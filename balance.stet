@@ -9,7 +9,7 @@
 part proofs/balance
 
 import big { Integer }
-import ./fraction { Fraction, divide_exactly, gcd }
+import ./fraction { Fraction, divide_exactly }
 import ./roster { Weight }
 import ./span { Span, Ticks }
 
@@ -281,5 +281,7 @@ fn Balance.rescale(edit self, edit scale: Scale) {
   @highest.lag = @highest.lag.mul(factor)
   @lowest.lag = @lowest.lag.mul(factor)
 }
+
+fn gcd(a: Integer, b: Integer) -> Integer { a.magnitude.gcd(b.magnitude).to_integer() }
 
 fn zero() -> Integer { Integer.from_int(0) }

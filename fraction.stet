@@ -40,7 +40,7 @@ pub fn Fraction.of_integers(numerator: Integer, denominator: Integer) -> Fractio
   require denominator.sign() > 0
   claim result.is_ratio(numerator.value(), denominator.value())
 
-  common = gcd(numerator, denominator)
+  common = numerator.magnitude.gcd(denominator.magnitude).to_integer()
   Fraction {
     numerator: divide_exactly(numerator, common),
     denominator: divide_exactly(denominator, common),
@@ -76,12 +76,6 @@ pub fn Fraction.to_fixed(self, places: Size) -> Text {
   digits = rounded.magnitude.decimal().pad_start(places + 1, '0')
   point = digits.size - places
   if places == 0 { "{sign}{digits}" } else { "{sign}{digits[..point]}.{digits[point..]}" }
-}
-
-internal fn gcd(a: Integer, b: Integer) -> Integer {
-  claim result.value() >= 0
-
-  a.magnitude.gcd(b.magnitude).to_integer()
 }
 
 internal fn divide_exactly(dividend: Integer, divisor: Integer) -> Integer {

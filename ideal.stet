@@ -17,7 +17,7 @@ pub spec fn parts_per_tick(trace: Trace) -> Int {
   factorial(total_weight(trace.clients))
 }
 
-spec fn factorial(n: Int) -> Int {
+pub spec fn factorial(n: Int) -> Int {
   claim result > 0
 
   if n <= 1 { 1 } else { n * factorial(n - 1) }

@@ -1,14 +1,12 @@
 import ./tests/helpers { span }
 
-fn Ledger.entitlements(self) -> Text {
-  List.filled_by(@accounts.size, client => "{@share(client).entitlement}").join(" ")
-}
+fn Ledger.entitlements(self) -> Text { @close().map(share => "{share.entitlement}").join(" ") }
 
 test "service is owed in proportion to the weights, whoever got it" {
   var ledger = Ledger([1, 2], 0)
   for client in 0..2 { ledger.set_priority(client, 0) }
   ledger.serve(0, span(0, 10))
-  (served, passed_over) = (ledger.share(0), ledger.share(1))
+  [served, passed_over] = ledger.close() else panic("two clients")
   expect (served.service, served.entitlement, served.lag) == (10, Fraction(10, 3), Fraction(-20, 3))
   expect passed_over.service == 0
   expect passed_over.entitlement == Fraction(20, 3) and passed_over.lag == Fraction(20, 3)
@@ -46,6 +44,6 @@ test "the largest weights and times stay exact" {
   var ledger = Ledger([most - 1, 1], 0)
   for client in 0..2 { ledger.set_priority(client, 0) }
   ledger.serve(0, span(0, most - 1))
-  expect ledger.share(1).lag == Fraction(most - 1, most)
-  expect ledger.share(0).lag == Fraction(1 - most, most)
+  expect ledger.close().map(share => share.lag)
+    == [Fraction(1 - most, most), Fraction(most - 1, most)]
 }

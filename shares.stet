@@ -3,12 +3,11 @@
 part proofs/shares
 
 import sorted { SortedMap }
-import ./fraction { Fraction }
 import ./ideal {
   entitlement_at, is_served, is_sharing, lag_at, parts_per_tick, service_at, stake, steady_stretch,
   tick_divides, top_of, total_stake, worst_lag_at,
 }
-import ./ledger { Ledger, Share, weight_of_first }
+import ./ledger { Ledger, Share, Standing, weight_of_first }
 import ./meaning { end_of, has_work_in, owner_of, priority_of, running_at, start_of, states_at }
 import ./schedule {
   Change, Schedule, changed, has_work, job_is_task, phase_is_inside, reached, runs_throughout,
@@ -62,18 +61,13 @@ pub fn find_shares(schedule: Schedule) -> List<Share> {
     if phase.running is some(task) {
       proof top_is_sharing(schedule, states_at(trace, now), backlogs, ledger, task)
       ledger.serve(schedule.job(task).client, phase.span)
-      prove ledger.has_served(earlier, owner_of(trace, task), phase.span.end - now, top)
+      prove ledger.has_served(earlier, owner_of(trace, task), phase.span, top)
     }
 
     proof ledger_after_phase(schedule, at, earlier, ledger, top)
   }
 
-  shares = List.filled_by(weights.size, client => ledger.share(client))
-  prove every client, share in shares { is_share_of(share, trace, client) } by {
-    share_in_parts(ledger, trace, client, share)
-  }
-
-  shares
+  ledger.close()
 }
 
 // How many of one client's tasks have work, at each priority.

@@ -15,7 +15,7 @@ pub proof fn tick_divides(trace: Trace, states: [State]) {
   divides_factorial(total, total_weight(trace.clients))
 }
 
-proof fn divides_factorial(divisor: Int, n: Int) {
+pub proof fn divides_factorial(divisor: Int, n: Int) {
   require 1 <= divisor <= n
   claim factorial(n) / divisor * divisor == factorial(n)
 

@@ -2,71 +2,87 @@
 
 part of ledger
 
-// When one level's clock advances, the lags grow by that much for each unit of weight there.
-proof fn sum_after_tick(
-  accounts: [Account],
+proof fn level_divides_tick(ledger: Ledger, priority: Int) {
+  require ledger.levels.has(priority)
+
+  spec weight = ledger.levels[priority].weight
+  claim ledger.per_tick() / weight * weight == ledger.per_tick()
+
+  divides_factorial(weight, ledger.accounts.sum(account => account.weight))
+}
+
+// Returns the parts that one unit of a level's weight earns in a span.
+spec fn step_of(level: Level, span: Span) -> Int {
+  level.clock.parts.per_tick / max(level.weight, 1) * (span.end - span.start)
+}
+
+// Returns true if the clock at `top` has advanced through the span, and no other has.
+spec fn has_ticked(before: Map<Int, Level>, after: Map<Int, Level>, top: Int, span: Span) -> Bool {
+  before.has(top) and after.has(top) and every priority, level in before {
+    after.get(priority) is some(later)
+      and if priority == top {
+        step_of(level, span) > 0
+          and later.clock.parts.earned == level.clock.parts.earned + step_of(level, span)
+          and later.clock.ticked_at == span.end
+      } else {
+        later.clock.reads_as(level.clock)
+      }
+  }
+}
+
+// An account that isn't touched earns through its clock, and can only fall further behind.
+proof fn waiting_account(
+  account: Account,
   before: Map<Int, Level>,
   after: Map<Int, Level>,
   top: Int,
-  step: Int,
+  span: Span,
 ) {
-  require every account in accounts {
-    lag_of(account, after)
-      == lag_of(account, before) + if account.priority == top { step * account.weight } else { 0 }
+  require has_ticked(before, after, top, span) and standing_of(account, before).is_within_peaks()
+  require if account.priority is some(priority) { before.has(priority) }
+
+  spec earned = if account.priority == top {
+    step_of(before[top], span) * account.weight
+  } else {
+    0
   }
 
-  claim total_lag(accounts, after) == total_lag(accounts, before) + step * weight_at(accounts, top)
-
-  if accounts.size > 0 {
-    sum_after_tick(accounts[..accounts.size - 1], before, after, top, step)
-  }
+  claim standing_of(account, after) == standing_of(account, before).after(earned, 0, 0, span.end)
 }
 
-// When every lag is multiplied by a factor, so is their sum.
-proof fn sum_after_scaling(
-  accounts: [Account],
-  levels: Map<Int, Level>,
-  scaled: [Account],
-  scaled_levels: Map<Int, Level>,
-  factor: Int,
+// No client earns more than all of the service, so the one that's served can't fall behind.
+proof fn served_account(
+  account: Account,
+  served: Account,
+  before: Map<Int, Level>,
+  after: Map<Int, Level>,
+  top: Int,
+  span: Span,
 ) {
-  require accounts.size == scaled.size
-  require every i in 0..accounts.size {
-    lag_of(scaled[i], scaled_levels) == lag_of(accounts[i], levels) * factor
+  spec (ticks, per_tick) = (span.end - span.start, account.balance.parts.per_tick)
+  spec standing = standing_of(account, before)
+
+  require has_ticked(before, after, top, span) and standing.is_within_peaks()
+  require account.priority is some(own) and before.has(own)
+  require before[top].clock.parts.per_tick == per_tick
+  require if account.priority == top { account.weight <= before[top].weight }
+  require served.weight == account.weight and served.priority == account.priority
+  require served.service == account.service + ticks
+  require served.balance.parts.base == account.balance.parts.base - per_tick * ticks
+  require served.balance.behind() == standing.behind
+  require served.balance.ahead() == standing.ahead.raised(-standing_of(served, after).lag, span.end)
+
+  spec earned = if account.priority == top {
+    step_of(before[top], span) * account.weight
+  } else {
+    0
   }
 
-  claim total_lag(scaled, scaled_levels) == total_lag(accounts, levels) * factor
+  claim standing_of(served, after) == standing.after(earned, ticks, per_tick, span.end)
 
-  if accounts.size > 0 {
-    last = accounts.size - 1
-    sum_after_scaling(accounts[..last], levels, scaled[..last], scaled_levels, factor)
-  }
-}
-
-// An amount goes from `before` to `rescaled` as the scale grows, and to `after` by earning `count`
-// parts. That's `count / total` ticks.
-proof fn earning_in_ticks(
-  before: Int,
-  rescaled: Int,
-  after: Int,
-  old_scale: Int,
-  scale: Int,
-  part: Int,
-  total: Int,
-  count: Int,
-) {
-  require rescaled * old_scale == before * scale
-  require part * total == scale, after == rescaled + part * count
-  claim (after * old_scale - before * scale) * total == count * old_scale * scale
-}
-
-proof fn first_shares_add_up(ledger: Ledger, count: Int) {
-  require 0 <= count <= ledger.accounts.size
-  claim range_list(0, count).sum(client => ledger.owed(client))
-    == total_lag(ledger.accounts[..count], ledger.levels)
-      + ledger.accounts[..count].sum(account => account.service) * ledger.scale.value()
-
-  if count > 0 { first_shares_add_up(ledger, count - 1) }
+  prove if account.priority == top { per_tick / before[top].weight * account.weight <= per_tick }
+  prove earned <= per_tick * ticks
+  prove standing_of(served, after).lag == standing.lag + earned - per_tick * ticks
 }
 
 pub proof fn weight_of_first(ledger: Ledger, priority: Int, count: Int) {

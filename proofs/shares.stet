@@ -81,19 +81,18 @@ proof fn first_after_change(
   }
 }
 
-// Returns true if the ledger has the ideal's amounts for this client at the time `now`.
-spec fn has_account(ledger: Ledger, trace: Trace, client: Int, now: Int) -> Bool {
-  (parts, units) = (parts_per_tick(trace), ledger.units_per_tick())
-  0 <= client < ledger.size()
-    and trace.clients.get(client)?.weight == ledger.weight(client)
-    and ledger.service(client) == service_at(trace, client, now)
-    and ledger.owed(client) * parts == entitlement_at(trace, client, now) * units
-    and ledger.worst(client) * parts == worst_lag_at(trace, client, now) * units
+// Returns true if these are the ideal's amounts for this client at the time `now`.
+spec fn is_ideal(standing: Standing, trace: Trace, client: Int, now: Int) -> Bool {
+  trace.clients.get(client)?.weight == standing.weight
+    and standing.service == service_at(trace, client, now)
+    and standing.lag == lag_at(trace, client, now)
+    and standing.behind.amount == worst_lag_at(trace, client, now)
 }
 
 spec fn is_up_to_date(ledger: Ledger, trace: Trace, now: Int) -> Bool {
   ledger.size() == trace.clients.size
-    and every client in 0..ledger.size() { has_account(ledger, trace, client, now) }
+    and ledger.per_tick() == parts_per_tick(trace)
+    and every client in 0..ledger.size() { is_ideal(ledger.standing(client), trace, client, now) }
 }
 
 // Returns true if the ledger's clients at the priority `top` are the ones that are sharing.
@@ -156,7 +155,7 @@ proof fn ledger_after_phase(
   require match schedule.phases[at].running {
     some(task) => earlier.has_top(top)
       and shares_at(earlier, trace, states, top)
-      and ledger.has_served(earlier, owner_of(trace, task), span.end - span.start, top)
+      and ledger.has_served(earlier, owner_of(trace, task), span, top)
     none => identical(ledger, earlier)
   }
 
@@ -174,144 +173,44 @@ proof fn ledger_after_phase(
     }
 
     prove earlier.total_weight_at(top) == total_stake(trace, states)
-    prove earlier.total_weight_at(top) > 0
-    tick_divides(trace, states)
-    prove every client in 0..ledger.size() { has_account(ledger, trace, client, span.end) } by {
-      account_after_service(trace, span, earlier, ledger, client)
+    prove every client in 0..ledger.size() {
+      is_ideal(ledger.standing(client), trace, client, span.end)
+    } by {
+      standing_after_service(trace, span, earlier.standing(client), ledger.standing(client), client)
     }
   } else {
-    prove every client in 0..ledger.size() { has_account(ledger, trace, client, span.end) } by {
+    prove every client in 0..ledger.size() {
+      is_ideal(ledger.standing(client), trace, client, span.end)
+    } by {
       steady_stretch(trace, client, span.start, span.end)
-      prove has_account(earlier, trace, client, span.start)
+      prove is_ideal(earlier.standing(client), trace, client, span.start)
       prove lag_at(trace, client, span.end) == lag_at(trace, client, span.start)
     }
   }
 }
 
-proof fn account_after_service(
+proof fn standing_after_service(
   trace: Trace,
   span: Span,
-  earlier: Ledger,
-  ledger: Ledger,
+  before: Standing,
+  after: Standing,
   client: Int,
 ) {
   spec states = states_at(trace, span.start)
   spec parts = parts_per_tick(trace)
-  spec total = total_stake(trace, states)
   spec ticks = span.end - span.start
-  spec old_units = earlier.units_per_tick()
-  spec units = ledger.units_per_tick()
 
   require start_of(trace) <= span.start and running_at(trace, span.start) is not none
   require every tick in span.start..span.end { states_at(trace, tick) == states }
-  require total > 0 and parts / total * total == parts
-  require has_account(earlier, trace, client, span.start) and client < ledger.size()
-  require ledger.weight(client) == earlier.weight(client)
-  require ledger.service(client)
-    == earlier.service(client) + if is_served(trace, client, span.start) { ticks } else { 0 }
-  require (ledger.owed(client) * old_units - earlier.owed(client) * units) * total
-    == ticks * stake(trace, states, client) * old_units * units
-  require ledger.worst(client) * old_units
-    == max(earlier.worst(client) * units, ledger.lag(client) * old_units)
+  require total_stake(trace, states) > 0 and is_ideal(before, trace, client, span.start)
 
-  claim has_account(ledger, trace, client, span.end)
+  spec earned = parts / total_stake(trace, states) * ticks * stake(trace, states, client)
+  spec service = if is_served(trace, client, span.start) { ticks } else { 0 }
+
+  require after == before.after(earned, service, parts, span.end)
+
+  claim is_ideal(after, trace, client, span.end)
 
   steady_stretch(trace, client, span.start, span.end)
-  spec entitlement = entitlement_at(trace, client, span.start)
-  spec count = ticks * stake(trace, states, client)
-  owed_in_parts(
-    earlier.owed(client),
-    ledger.owed(client),
-    old_units,
-    units,
-    entitlement,
-    parts,
-    parts / total,
-    total,
-    count,
-  )
-  prove ledger.owed(client) * parts == entitlement_at(trace, client, span.end) * units
-
-  spec worst = worst_lag_at(trace, client, span.start)
-  spec lag = lag_at(trace, client, span.end)
-  prove ledger.lag(client) * parts == lag * units
-  worst_in_parts(
-    earlier.worst(client),
-    ledger.worst(client),
-    ledger.lag(client),
-    old_units,
-    units,
-    worst,
-    lag,
-    parts,
-  )
-}
-
-// An amount that was `ideal` parts has grown by `count / total` ticks, or `count * each` parts.
-proof fn owed_in_parts(
-  before: Int,
-  after: Int,
-  old_units: Int,
-  units: Int,
-  ideal: Int,
-  parts: Int,
-  each: Int,
-  total: Int,
-  count: Int,
-) {
-  require old_units > 0 and each * total == parts and before * parts == ideal * old_units
-  require (after * old_units - before * units) * total == count * old_units * units
-  claim after * parts == (ideal + count * each) * units
-}
-
-// The larger of two amounts is the same one, whether they're in parts or in the ledger's units.
-proof fn worst_in_parts(
-  before: Int,
-  after: Int,
-  lag: Int,
-  old_units: Int,
-  units: Int,
-  ideal_before: Int,
-  ideal_lag: Int,
-  parts: Int,
-) {
-  require old_units > 0 and units > 0 and parts > 0
-  require before * parts == ideal_before * old_units and lag * parts == ideal_lag * units
-  require after * old_units == max(before * units, lag * old_units)
-  claim after * parts == max(ideal_before, ideal_lag) * units
-
-  prove before * units * parts == ideal_before * units * old_units
-  prove lag * old_units * parts == ideal_lag * units * old_units
-
-  if ideal_before >= ideal_lag {
-    prove after * old_units == before * units
-  } else {
-    prove before * units * parts <= lag * old_units * parts
-  }
-}
-
-proof fn share_in_parts(ledger: Ledger, trace: Trace, client: Int, share: Share) {
-  spec end = end_of(trace)
-  spec units = ledger.units_per_tick()
-  spec parts = parts_per_tick(trace)
-
-  require has_account(ledger, trace, client, end) and share.service == ledger.service(client)
-  require share.entitlement.is_ratio(ledger.owed(client), units)
-  require share.lag.is_ratio(ledger.lag(client), units)
-  require share.worst_lag.amount.is_ratio(ledger.worst(client), units)
-
-  claim is_share_of(share, trace, client)
-
-  same_ratio(
-    share.entitlement,
-    ledger.owed(client),
-    units,
-    entitlement_at(trace, client, end),
-    parts,
-  )
-}
-
-proof fn same_ratio(amount: Fraction, in_units: Int, units: Int, in_parts: Int, parts: Int) {
-  require units > 0 and amount.is_ratio(in_units, units) and in_units * parts == in_parts * units
-  claim amount.is_ratio(in_parts, parts)
+  prove after.lag == lag_at(trace, client, span.end)
 }
