@@ -5,6 +5,7 @@
 // weight has earned there, and a client's lag is worked out from that clock when it's needed.
 //
 // The scale grows whenever service has to be divided by a total weight that it isn't a multiple of.
+// It's restarted now and then, so that it doesn't carry the weights of clients that are long gone.
 
 part proofs/ledger
 
@@ -59,6 +60,12 @@ type Account { weight: Weight, service: Ticks = 0, priority: Int? = none, balanc
 // The clients that have work at one priority. `weight` is their total.
 type Level { weight: Int = 0, clock: Clock }
 
+// A restart costs about as much as this many growths of the scale, for each word of the amounts.
+const growths_per_word = 4
+
+// A scale that has grown only this often is too small to be worth restarting.
+const free_growths = 64
+
 pub type Ledger {
   accounts: List<Account>,
   levels: Map<Int, Level>,
@@ -67,6 +74,12 @@ pub type Ledger {
   priorities: SortedMap<Int, ()>,
 
   scale: Scale,
+
+  // The clients that have had work since the scale was started.
+  on_scale: Set<Size>,
+
+  // How many times the scale may grow before it's restarted.
+  growth_limit: Int,
 }
   claim @priorities.is_valid()
   claim every priority: Int { @priorities.has(priority) == @levels.has(priority) }
@@ -74,6 +87,8 @@ pub type Ledger {
     if account.priority is some(priority) { @levels.has(priority) }
   }
   claim every priority, level in @levels { 0 < level.weight == weight_at(@accounts, priority) }
+
+  claim every client, account in @accounts { account.priority is none or @on_scale.has(client) }
 
   // Every amount is counted in the same parts, and any level can divide a tick's parts exactly.
   claim @scale.parts.per_tick == factorial(@accounts.sum(account => account.weight))
@@ -170,6 +185,8 @@ pub fn Ledger.new(weights: [Weight], start: Int) -> Ledger {
     levels: Map(),
     priorities: SortedMap.new(),
     scale,
+    on_scale: Set(),
+    growth_limit: free_growths,
   }
 }
 
@@ -183,6 +200,7 @@ pub fn Ledger.set_priority(edit self, client: Size, priority: Int?) {
 
   if @accounts[client].priority == priority { return }
   @leave(client)
+  if @scale.growths > @growth_limit { @restart_scale() }
   if priority is some(joined) { @join(client, joined) }
 }
 
@@ -262,6 +280,39 @@ fn Ledger.share_out(edit self, client: Size, span: Span, top: Int) {
   }
 }
 
+// Reduces the balances that are on the scale, and starts a new one with just the clients that have
+// work. Each client leaves its level for that, since a clock can't outlive its scale.
+fn Ledger.restart_scale(edit self) {
+  claim @stands_as(old self) and every i in 0..@size() { @priority(i) == (old self).priority(i) }
+
+  clients = @on_scale.keys()
+  priorities = clients.map(client => @accounts[client].priority)
+  var words = 0
+  for at, client in clients {
+    invariant @stands_as(old self) and every i in 0..@size() {
+      @priority(i) == if clients[..at].has(i) { none } else { (old self).priority(i) }
+    }
+
+    @leave(client)
+    edit balance = @accounts[client].balance
+    balance.reduce()
+    words = max(words, balance.words())
+  }
+
+  @scale = Scale(@scale.parts)
+  @on_scale.clear()
+  for at, client in clients {
+    invariant @stands_as(old self) and every i in 0..@size() {
+      @priority(i) == if clients[..at].has(i) { (old self).priority(i) } else { none }
+    }
+
+    if priorities[at] is some(priority) { @join(client, priority) }
+  }
+
+  // If the amounts really are large, a restart costs much and gains little, so the next one waits.
+  @growth_limit = @scale.growths + free_growths + growths_per_word * words + @on_scale.size
+}
+
 fn Ledger.leave(edit self, client: Size) {
   claim @stands_as(old self)
   claim every i in 0..@size() {
@@ -302,4 +353,5 @@ fn Ledger.join(edit self, client: Size, priority: Int) {
   account.balance.add_clock(edit level.clock, edit @scale, -account.weight)
   account.priority = priority
   level.weight += account.weight
+  @on_scale.add(client)
 }

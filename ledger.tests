@@ -1,3 +1,4 @@
+import random
 import ./tests/helpers { span }
 
 fn Ledger.entitlements(self) -> Text { @close().map(share => "{share.entitlement}").join(" ") }
@@ -46,4 +47,60 @@ test "the largest weights and times stay exact" {
   ledger.serve(0, span(0, most - 1))
   expect ledger.close().map(share => share.lag)
     == [Fraction(1 - most, most), Fraction(most - 1, most)]
+}
+
+// A client as a plain ledger would keep it, in reduced fractions that are updated at every step.
+data PlainAccount { weight: Weight, priority: Int? = none, share: Share }
+
+fn serve_plainly(edit accounts: [PlainAccount], served: Int, during: Span) {
+  top = accounts.filter_map(account => account.priority).max() else panic("someone has work")
+  total = accounts.filter(account => account.priority == top).sum(account => account.weight)
+  for client, edit account in accounts {
+    edit share = account.share
+    if account.priority == top {
+      share.entitlement = share.entitlement.add(Fraction(during.length() * account.weight, total))
+    }
+
+    if client == served { share.service += during.length() }
+    share.lag = share.entitlement.sub(Fraction(share.service))
+    if share.lag.compare(share.worst_lag.amount) > 0 {
+      share.worst_lag = Peak { amount: share.lag, at: during.end }
+    }
+
+    if share.lag.neg().compare(share.worst_lead.amount) > 0 {
+      share.worst_lead = Peak { amount: share.lag.neg(), at: during.end }
+    }
+  }
+}
+
+// The weights in tests/model.tests are too small for a scale to take several words, or to restart.
+test "heavy clients get a plain ledger's shares, whenever the scale restarts" (seed: u32) {
+  var rng = random.new(seed)
+  weights = List.filled_by(8, _ => Weight(1 + rng.below(1 << 40)))
+  even = Peak { amount: Fraction(0), at: 0 }
+  nothing = Share {
+    service: 0,
+    entitlement: Fraction(0),
+    lag: Fraction(0),
+    worst_lag: even,
+    worst_lead: even,
+  }
+
+  var ledger = Ledger(weights, 0), now = 0
+  var plain = weights.map(weight => PlainAccount { weight, share: nothing })
+  for _ in 0..40 {
+    client = rng.below(weights.size)
+    priority: Int? = if rng.below(3) == 0 { none } else { Int(rng.below(2)) }
+    ledger.set_priority(client, priority)
+    plain[client].priority = priority
+    if rng.below(8) == 0 { ledger.growth_limit = 0 }
+    if priority is none { continue }
+
+    during = span(now, now + 1 + rng.below(1000))
+    ledger.serve(client, during)
+    serve_plainly(edit plain, client, during)
+    now = during.end
+  }
+
+  expect ledger.close() == plain.map(account => account.share)
 }
