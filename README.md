@@ -84,7 +84,8 @@ Of `audit`:
   entitlement and final lag are exactly the ideal's. In that ideal, a client earns nothing while it
   has no work or a more urgent client has some, and those at the top earn in proportion to weight.
 - The entitlements add up to exactly the clients' service.
-- A worst lag's amount is the largest lag that the client had at any time, even if it caught up.
+- A worst lag is the largest lag that the client had at any time, even if it caught up, with the
+  first time that it had it. So is a worst lead.
 - Every wait and every needless idle gap is reported once, in order, and from its true start to its
   true end, including one that the trace ends in. Nothing else is reported as one.
 - A wait has its task's client, priority and outcome. Each of its five causes is exactly the number
@@ -108,7 +109,7 @@ fault out, and reducing a fraction is checked on every call to lose nothing. A f
 panic. That no trace makes one fail is only tested.
 
 ## What's only tested
-- The time of a worst lag, the worst lead and its time, and the longest starvation. These, and the
+- The longest starvation. It, and the
   rest of the report, are compared with a slow model that walks through generated traces of up to 7
   clients and 20 tasks, one tick at a time (tests/model.tests).
 - The summary: each row, column and count is compared with a plain version (tests/rankings.tests).

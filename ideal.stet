@@ -68,17 +68,30 @@ pub spec fn lag_at(trace: Trace, client: Int, now: Int) -> Int {
   entitlement_at(trace, client, now) - service_at(trace, client, now) * parts_per_tick(trace)
 }
 
-// Returns the largest lag that a client had at any time up to `now`.
-pub spec fn worst_lag_at(trace: Trace, client: Int, now: Int) -> Int {
-  claim every time in start_of(trace)..=now { lag_at(trace, client, time) <= result }
-  claim if start_of(trace) <= now {
-    any time in start_of(trace)..=now { lag_at(trace, client, time) == result }
+pub spec type Side = behind | ahead
+
+// Returns a client's lag, or its lead.
+pub spec fn distance_at(trace: Trace, client: Int, side: Side, now: Int) -> Int {
+  if side is :behind { lag_at(trace, client, now) } else { -lag_at(trace, client, now) }
+}
+
+// Returns the first time, up to `now`, at which a client was at its furthest on this side.
+pub spec fn peak_time(trace: Trace, client: Int, side: Side, now: Int) -> Int {
+  claim start_of(trace) <= result <= max(now, start_of(trace))
+  claim every time in start_of(trace)..=now {
+    distance_at(trace, client, side, time) <= distance_at(trace, client, side, result)
+  }
+
+  claim every time in start_of(trace)..result {
+    distance_at(trace, client, side, time) < distance_at(trace, client, side, result)
   }
 
   decreases max(now - start_of(trace), 0)
 
-  lag = lag_at(trace, client, now)
-  if now <= start_of(trace) { lag } else { max(worst_lag_at(trace, client, now - 1), lag) }
+  if now <= start_of(trace) { return start_of(trace) }
+  earlier = peak_time(trace, client, side, now - 1)
+  is_further = distance_at(trace, client, side, now) > distance_at(trace, client, side, earlier)
+  if is_further { now } else { earlier }
 }
 
 // A client earns nothing while it has no work, or while another task is more urgent than all of

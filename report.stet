@@ -6,13 +6,13 @@ import ./causes { Cause, ticks_of }
 import ./fraction { Fraction }
 import ./gaps { find_idle_gaps, find_starvation }
 import ./ideal {
-  entitlement_at, entitlements_add_up, lag_at, parts_per_tick, service_at, worst_lag_at,
+  distance_at, entitlement_at, entitlements_add_up, lag_at, parts_per_tick, service_at,
 }
 import ./balance { Peak }
 import ./meaning { are_idle_gaps, end_of, is_valid_roster, start_of, task_named }
 import ./roster { Roster }
 import ./schedule { Schedule }
-import ./shares { find_shares }
+import ./shares { find_shares, is_peak_of }
 import ./span { Span, Ticks }
 import ./timeline { Delay, Timeline, covers, ticks_blamed }
 import ./trace { Trace }
@@ -49,7 +49,8 @@ pub spec fn are_clients(trace: Trace, clients: [ClientReport]) -> Bool {
       and client.service == service_at(trace, i, end)
       and client.entitlement.is_ratio(entitlement_at(trace, i, end), parts)
       and client.lag.is_ratio(lag_at(trace, i, end), parts)
-      and client.worst_lag.amount.is_ratio(worst_lag_at(trace, i, end), parts)
+      and is_peak_of(client.worst_lag, trace, i, :behind)
+      and is_peak_of(client.worst_lead, trace, i, :ahead)
   }
 }
 
@@ -138,8 +139,8 @@ pub fn Report.worst_lags(self) -> List<ClientReport> {
   }
 
   prove every i, client in @clients { client.worst_lag.amount.numerator.value() >= 0 } by {
-    prove lag_at(@trace(), i, start_of(@trace())) == 0
-    prove worst_lag_at(@trace(), i, end_of(@trace())) >= 0
+    prove distance_at(@trace(), i, :behind, start_of(@trace())) == 0
+    prove distance_at(@trace(), i, :behind, client.worst_lag.at) >= 0
   }
 
   var behind = @clients.filter(client => not client.worst_lag.amount.is_zero())

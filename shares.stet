@@ -3,9 +3,10 @@
 part proofs/shares
 
 import sorted { SortedMap }
+import ./balance { Peak, PeakInParts }
 import ./ideal {
-  entitlement_at, is_served, is_sharing, lag_at, parts_per_tick, service_at, stake, steady_stretch,
-  tick_divides, top_of, total_stake, worst_lag_at,
+  Side, distance_at, peak_time, steady_peak, entitlement_at, is_served, is_sharing, lag_at,
+  parts_per_tick, service_at, stake, steady_stretch, tick_divides, top_of, total_stake,
 }
 import ./ledger { Ledger, Share, Standing, weight_of_first }
 import ./meaning { end_of, has_work_in, owner_of, priority_of, running_at, start_of, states_at }
@@ -21,7 +22,14 @@ pub spec fn is_share_of(share: Share, trace: Trace, client: Int) -> Bool {
   share.service == service_at(trace, client, end)
     and share.entitlement.is_ratio(entitlement_at(trace, client, end), parts)
     and share.lag.is_ratio(lag_at(trace, client, end), parts)
-    and share.worst_lag.amount.is_ratio(worst_lag_at(trace, client, end), parts)
+    and is_peak_of(share.worst_lag, trace, client, :behind)
+    and is_peak_of(share.worst_lead, trace, client, :ahead)
+}
+
+// Returns true if this is the furthest that the client ever was on this side, and the first time.
+pub spec fn is_peak_of(peak: Peak, trace: Trace, client: Int, side: Side) -> Bool {
+  peak.at == peak_time(trace, client, side, end_of(trace))
+    and peak.amount.is_ratio(distance_at(trace, client, side, peak.at), parts_per_tick(trace))
 }
 
 // Returns each client's share, in the roster's order.

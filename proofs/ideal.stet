@@ -22,7 +22,7 @@ pub proof fn divides_factorial(divisor: Int, n: Int) {
   if divisor < n { divides_factorial(divisor, n - 1) }
 }
 
-// While the states don't change, a lag moves in a straight line, so it's at its worst at one end.
+// While the states don't change, a lag moves in a straight line.
 pub proof fn steady_stretch(trace: Trace, client: Int, from: Int, to: Int) {
   require start_of(trace) <= from <= to
   require every tick in from..to { states_at(trace, tick) == states_at(trace, from) }
@@ -32,8 +32,6 @@ pub proof fn steady_stretch(trace: Trace, client: Int, from: Int, to: Int) {
   claim entitlement_at(trace, client, to)
     == entitlement_at(trace, client, from) + (to - from) * rate
   claim service_at(trace, client, to) == service_at(trace, client, from) + served
-  claim worst_lag_at(trace, client, to)
-    == max(worst_lag_at(trace, client, from), lag_at(trace, client, to))
 
   decreases to - from
 
@@ -41,8 +39,29 @@ pub proof fn steady_stretch(trace: Trace, client: Int, from: Int, to: Int) {
     steady_stretch(trace, client, from, to - 1)
     prove earned(trace, client, to - 1) == rate
     prove is_served(trace, client, to - 1) == is_served(trace, client, from)
-    spec slope = rate - if is_served(trace, client, from) { parts_per_tick(trace) } else { 0 }
+  }
+}
+
+// So a stretch like that can only have a new peak at its end.
+pub proof fn steady_peak(trace: Trace, client: Int, side: Side, from: Int, to: Int) {
+  require start_of(trace) <= from <= to
+  require every tick in from..to { states_at(trace, tick) == states_at(trace, from) }
+
+  spec earlier = peak_time(trace, client, side, from)
+  spec is_further = distance_at(trace, client, side, to) > distance_at(trace, client, side, earlier)
+  claim peak_time(trace, client, side, to) == if is_further { to } else { earlier }
+
+  decreases to - from
+
+  if from < to {
+    steady_peak(trace, client, side, from, to - 1)
+    steady_stretch(trace, client, from, to - 1)
+    steady_stretch(trace, client, from, to)
+    spec cost = if is_served(trace, client, from) { parts_per_tick(trace) } else { 0 }
+    spec slope = earned(trace, client, from) - cost
     prove lag_at(trace, client, to - 1) == lag_at(trace, client, from) + (to - 1 - from) * slope
+    prove lag_at(trace, client, to) == lag_at(trace, client, to - 1) + slope
+    prove distance_at(trace, client, side, from) <= distance_at(trace, client, side, earlier)
   }
 }
 

@@ -86,7 +86,13 @@ spec fn is_ideal(standing: Standing, trace: Trace, client: Int, now: Int) -> Boo
   trace.clients.get(client)?.weight == standing.weight
     and standing.service == service_at(trace, client, now)
     and standing.lag == lag_at(trace, client, now)
-    and standing.behind.amount == worst_lag_at(trace, client, now)
+    and standing.behind == peak_at(trace, client, :behind, now)
+    and standing.ahead == peak_at(trace, client, :ahead, now)
+}
+
+spec fn peak_at(trace: Trace, client: Int, side: Side, now: Int) -> PeakInParts {
+  at = peak_time(trace, client, side, now)
+  PeakInParts { amount: distance_at(trace, client, side, at), at }
 }
 
 spec fn is_up_to_date(ledger: Ledger, trace: Trace, now: Int) -> Bool {
@@ -182,9 +188,7 @@ proof fn ledger_after_phase(
     prove every client in 0..ledger.size() {
       is_ideal(ledger.standing(client), trace, client, span.end)
     } by {
-      steady_stretch(trace, client, span.start, span.end)
-      prove is_ideal(earlier.standing(client), trace, client, span.start)
-      prove lag_at(trace, client, span.end) == lag_at(trace, client, span.start)
+      standing_after_idling(trace, span, earlier.standing(client), client)
     }
   }
 }
@@ -213,4 +217,24 @@ proof fn standing_after_service(
 
   steady_stretch(trace, client, span.start, span.end)
   prove after.lag == lag_at(trace, client, span.end)
+  steady_peak(trace, client, :behind, span.start, span.end)
+  steady_peak(trace, client, :ahead, span.start, span.end)
+}
+
+proof fn standing_after_idling(trace: Trace, span: Span, standing: Standing, client: Int) {
+  require start_of(trace) <= span.start and running_at(trace, span.start) is none
+  require every tick in span.start..span.end {
+    states_at(trace, tick) == states_at(trace, span.start)
+  }
+
+  require is_ideal(standing, trace, client, span.start)
+
+  claim is_ideal(standing, trace, client, span.end)
+
+  steady_stretch(trace, client, span.start, span.end)
+  prove lag_at(trace, client, span.end) == lag_at(trace, client, span.start)
+  prove distance_at(trace, client, :behind, span.start) <= standing.behind.amount
+  prove distance_at(trace, client, :ahead, span.start) <= standing.ahead.amount
+  steady_peak(trace, client, :behind, span.start, span.end)
+  steady_peak(trace, client, :ahead, span.start, span.end)
 }
