@@ -86,6 +86,7 @@ Of `audit`:
 - The entitlements add up to exactly the clients' service.
 - A worst lag is the largest lag that the client had at any time, even if it caught up, with the
   first time that it had it. So is a worst lead.
+- A client's longest starvation is the first of the longest that it had, or none if it had none.
 - Every wait and every needless idle gap is reported once, in order, and from its true start to its
   true end, including one that the trace ends in. Nothing else is reported as one.
 - A wait has its task's client, priority and outcome. Each of its five causes is exactly the number
@@ -109,14 +110,14 @@ fault out, and reducing a fraction is checked on every call to lose nothing. A f
 panic. That no trace makes one fail is only tested.
 
 ## What's only tested
-- The longest starvation. It, and the
-  rest of the report, are compared with a slow model that walks through generated traces of up to 7
-  clients and 20 tasks, one tick at a time (tests/model.tests).
 - The summary: each row, column and count is compared with a plain version (tests/rankings.tests).
 - That a refusal for an impossible event, or for one that's out of order, names the first such
   event, on damaged traces and short histories (tests/refusals.tests). The messages are tested by
   examples.
 - That a `Fraction` is in lowest terms, and its sums, printing and rounding.
+
+The proved parts of a report are also compared with a slow model that walks through generated traces
+of up to 7 clients and 20 tasks, one tick at a time (tests/model.tests).
 
 ## Size
 `client`, `service` and `explain` don't go through the whole report, so they can be called for each

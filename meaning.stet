@@ -85,6 +85,38 @@ pub spec fn has_work_in(states: [State], task: Int) -> Bool {
   states.get(task) is some(state) and state is :ready | :running
 }
 
+// Returns true if one of the client's tasks is ready in these states, and none of them is running.
+pub spec fn is_starved_in(trace: Trace, states: [State], client: Int) -> Bool {
+  (any task, state in states { owner_of(trace, task) == client and state is :ready })
+    and not any task, state in states { owner_of(trace, task) == client and state is :running }
+}
+
+// Returns how long a client has been starved for, without a break, at the time `now`.
+pub spec fn starved_for(trace: Trace, client: Int, now: Int) -> Int {
+  claim 0 <= result <= max(now - start_of(trace), 0)
+
+  decreases max(now - start_of(trace), 0)
+
+  if now <= start_of(trace) or not is_starved_in(trace, states_at(trace, now - 1), client) {
+    return 0
+  }
+
+  starved_for(trace, client, now - 1) + 1
+}
+
+// Returns true if this is the first of the client's longest starvations up to `now`, or is none and
+// it had none.
+pub spec fn is_longest_starvation(trace: Trace, client: Int, longest: Span?, now: Int) -> Bool {
+  span = longest
+    else return every time in start_of(trace)..=now { starved_for(trace, client, time) == 0 }
+
+  length = span.end - span.start
+  0 < length == starved_for(trace, client, span.end)
+    and span.end <= now
+    and (every time in start_of(trace)..span.end { starved_for(trace, client, time) < length })
+    and every time in span.end..=now { starved_for(trace, client, time) <= length }
+}
+
 // Returns what a waiting task would blame for this tick.
 pub spec fn cause_at(trace: Trace, task: Int, tick: Int) -> Cause {
   running = running_at(trace, tick) else return :idle

@@ -9,7 +9,9 @@ import ./ideal {
   distance_at, entitlement_at, entitlements_add_up, lag_at, parts_per_tick, service_at,
 }
 import ./balance { Peak }
-import ./meaning { are_idle_gaps, end_of, is_valid_roster, start_of, task_named }
+import ./meaning {
+  are_idle_gaps, end_of, is_longest_starvation, is_valid_roster, start_of, task_named,
+}
 import ./roster { Roster }
 import ./schedule { Schedule }
 import ./shares { find_shares, is_peak_of }
@@ -51,6 +53,7 @@ pub spec fn are_clients(trace: Trace, clients: [ClientReport]) -> Bool {
       and client.lag.is_ratio(lag_at(trace, i, end), parts)
       and is_peak_of(client.worst_lag, trace, i, :behind)
       and is_peak_of(client.worst_lead, trace, i, :ahead)
+      and is_longest_starvation(trace, i, client.longest_starvation, end)
   }
 }
 
