@@ -79,7 +79,8 @@ what a caller gets back.
 
 Of `audit`:
 - It refuses a trace just if it's malformed. What the `Problem` says is true of the client, task or
-  event that it names.
+  event that it names. Of several impossible events, or several that are out of order, it names the
+  first.
 - The report has the trace's clients, in order, with their names and weights. Each one's service,
   entitlement and final lag are exactly the ideal's. In that ideal, a client earns nothing while it
   has no work or a more urgent client has some, and those at the top earn in proportion to weight.
@@ -95,11 +96,13 @@ Of `audit`:
 Of a report:
 - `client` finds the client with a name if there is one, and `service` is the clients' total.
 - `explain` answers for each of the report's own waits, and fails for any other. Its pieces cover
-  the wait with no gap or overlap, have each tick's true cause and running task, add up to each of
-  the wait's `causes`, and never blame the waiting task itself.
+  the wait with no gap or overlap, end only where the worker switched, have each tick's true cause
+  and running task, add up to each of the wait's `causes`, and never blame the waiting task itself.
 - `worst_lags`, `worst_idle_gaps` and `worst_inversions` have every finding of their kind and no
   other, worst first, with ties in the report's order. The order of `worst_lags` supposes that any
   two of the lags can be multiplied out in memory.
+
+A `Fraction`'s sums, differences and comparisons are exact.
 
 The proofs cover calls that return or fail. They rely on the claims of Stet's `big` and `sorted`
 packages.
@@ -111,10 +114,8 @@ panic. That no trace makes one fail is only tested.
 
 ## What's only tested
 - The summary: each row, column and count is compared with a plain version (tests/rankings.tests).
-- That a refusal for an impossible event, or for one that's out of order, names the first such
-  event, on damaged traces and short histories (tests/refusals.tests). The messages are tested by
-  examples.
-- That a `Fraction` is in lowest terms, and its sums, printing and rounding.
+- The messages of refusals, by examples (tests/refusals.tests).
+- That a `Fraction` is in lowest terms, which `==` relies on, and its printing and rounding.
 
 The proved parts of a report are also compared with a slow model that walks through generated traces
 of up to 7 clients and 20 tasks, one tick at a time (tests/model.tests).

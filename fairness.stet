@@ -6,7 +6,7 @@ import ./balance
 import ./causes
 import ./fraction
 import ./ideal { parts_per_tick }
-import ./meaning { are_idle_gaps, end_of, has_problem, is_well_formed, start_of }
+import ./meaning { are_idle_gaps, end_of, has_problem, is_earliest, is_well_formed, start_of }
 import ./report { adds_up, are_clients }
 import ./schedule { Schedule }
 import ./span
@@ -41,7 +41,9 @@ pub type Ticks = span.Ticks
 pub fn audit(recorded: Trace) -> Report fails Problem {
   // A trace is refused just if it's malformed, and what the refusal says of it is true.
   claim succeeds == is_well_formed(recorded)
-  claim if fails problem { has_problem(recorded, problem) }
+  claim if fails problem {
+    has_problem(recorded, problem) and is_earliest(recorded, problem)
+  }
 
   claim if succeeds {
     result.trace() == recorded

@@ -48,17 +48,34 @@ pub fn Fraction.of_integers(numerator: Integer, denominator: Integer) -> Fractio
 }
 
 pub fn Fraction.add(self, other: Fraction) -> Fraction {
+  claim result.is_ratio(
+    @numerator.value() * other.denominator.value() + other.numerator.value() * @denominator.value(),
+    @denominator.value() * other.denominator.value(),
+  )
+
   numerator = @numerator.mul(other.denominator).add(other.numerator.mul(@denominator))
   Fraction.of_integers(numerator, @denominator.mul(other.denominator))
 }
 
-pub fn Fraction.sub(self, other: Fraction) -> Fraction { @add(other.neg()) }
+pub fn Fraction.sub(self, other: Fraction) -> Fraction {
+  claim result.is_ratio(
+    @numerator.value() * other.denominator.value() - other.numerator.value() * @denominator.value(),
+    @denominator.value() * other.denominator.value(),
+  )
 
-pub fn Fraction.neg(self) -> Fraction { Fraction { ..self, numerator: @numerator.neg() } }
+  @add(other.neg())
+}
+
+pub fn Fraction.neg(self) -> Fraction {
+  claim result.is_ratio(-@numerator.value(), @denominator.value())
+
+  Fraction { ..self, numerator: @numerator.neg() }
+}
 
 // Returns -1, 0 or 1, as this is less than, equal to or greater than `other`.
 pub fn Fraction.compare(self, other: Fraction) -> Int {
   claim (result > 0) == @exceeds(other) and (result < 0) == other.exceeds(self)
+  claim -1 <= result <= 1
 
   @numerator.mul(other.denominator).compare(other.numerator.mul(@denominator))
 }

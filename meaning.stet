@@ -199,3 +199,16 @@ pub spec fn has_problem(trace: Trace, problem: Problem) -> Bool {
     else => roster_has_problem(trace.clients, trace.tasks, problem)
   }
 }
+
+// Returns true unless the problem names an event, and an earlier one is wrong in the same way.
+pub spec fn is_earliest(trace: Trace, problem: Problem) -> Bool {
+  match problem {
+    :out_of_order(i) => every earlier in 1..min(i, trace.events.size) {
+      trace.events[earlier - 1].at <= trace.events[earlier].at
+    }
+    :unknown_task(i) | :after_finish(i) | :ran_while_blocked(i) => every earlier in 0..i {
+      is_possible(trace, earlier)
+    }
+    else => true
+  }
+}

@@ -194,6 +194,11 @@ pub fn Report.explain(self, wait: Wait) -> List<Delay> fails UnknownWait {
     every cause: Cause { ticks_blamed(result, cause) == ticks_of(wait.causes, cause) }
   }
 
+  // A piece ends only where the worker switched.
+  claim if succeeds {
+    every i in 1..result.size { result[i - 1].behind != result[i].behind }
+  }
+
   // No task is blamed for its own wait.
   claim if succeeds {
     every delay in result { delay.behind != wait.task }

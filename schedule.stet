@@ -6,8 +6,8 @@
 part proofs/schedule
 
 import ./meaning {
-  end_of, has_problem, has_valid_times, is_possible, is_valid_roster, is_well_formed, owner_of,
-  priority_of, running_at, start_of, state_after, states_at,
+  end_of, has_problem, has_valid_times, is_earliest, is_possible, is_valid_roster, is_well_formed,
+  owner_of, priority_of, running_at, start_of, state_after, states_at,
 }
 import ./roster { Job, Roster }
 import ./span { Span }
@@ -78,7 +78,7 @@ pub spec fn changed(states: [State], changes: [Change]) -> [State] {
 
 pub fn Schedule.new(trace: Trace) -> Schedule {
   claim if succeeds { is_well_formed(trace) and result.trace == trace }
-  claim if fails problem { has_problem(trace, problem) }
+  claim if fails problem { has_problem(trace, problem) and is_earliest(trace, problem) }
 
   roster = Roster(trace.clients, trace.tasks)
   span = span_of(trace)
@@ -143,7 +143,7 @@ fn span_of(trace: Trace) -> Span {
     has_valid_times(trace) and result.start == start_of(trace) and result.end == end_of(trace)
   }
 
-  claim if fails problem { has_problem(trace, problem) }
+  claim if fails problem { has_problem(trace, problem) and is_earliest(trace, problem) }
 
   start = trace.events.first()?.at else trace.end else 0
   var last = start

@@ -48,6 +48,7 @@ pub type Timeline {
   claim is_valid_roster(@trace.clients, @trace.tasks)
   claim @roster.lists(@trace.clients, @trace.tasks)
   claim are_turns_until(@trace, @turns, end_of(@trace))
+  claim every i in 1..@turns.size { @turns[i - 1].task != @turns[i].task }
 
 pub fn Timeline.new(schedule: Schedule) -> Timeline {
   claim result.trace == schedule.trace
@@ -72,6 +73,7 @@ pub fn Timeline.explain(self, wait: Wait) -> List<Delay> {
   proved require wait.is_true_of(@trace)
   claim covers(result, wait.span.start, wait.span.end)
   claim every delay in result { delay.is_true_of(@trace, wait) and delay.behind != wait.task }
+  claim every i in 1..result.size { result[i - 1].behind != result[i].behind }
   claim every cause: Cause { ticks_blamed(result, cause) == ticks_of(wait.causes, cause) }
 
   spec task = task_named(@trace.tasks, wait.task)
@@ -82,13 +84,18 @@ pub fn Timeline.explain(self, wait: Wait) -> List<Delay> {
     decreases @turns.size - next
     invariant now == wait.span.end
       or (0 <= next < @turns.size and turn_start(@trace, @turns, next) <= now < @turns[next].end)
+    invariant every i in 1..delays.size { delays[i - 1].behind != delays[i].behind }
+    invariant if delays.last() is some(last) { last.behind == @name_in_turn(next - 1) }
+    invariant delays.is_empty() or next > 0
     invariant every cause: Cause {
       ticks_blamed(delays, cause) == ticks_lost(@trace, task, cause, wait.span.start, now)
     }
 
     turn = @turns[next]
+    proof turns_differ(self, next)
     end = min(turn.end, wait.span.end)
     delays.push(@delay(wait, Span { start: now, end }, turn.task))
+    prove delays[delays.size - 1].behind == @name_in_turn(next)
     proof lost_to_one_cause(@trace, task, delays[delays.size - 1].cause, wait.span.start, now, end)
     now = end
     next += 1
