@@ -28,3 +28,21 @@ expect Fraction(-1, 1000).to_fixed(2) == "0.00"
 expect Fraction(1, 20).to_fixed(2) == "0.05"
 expect Fraction(5, 2).to_fixed(0) == "2"
 expect Fraction(Int.min_value()).to_fixed(1) == "-9223372036854775808.0"
+
+test "any fraction is in lowest terms" (a: i32, b: u16, common: u16) {
+  (above, below) = (Int(a), Int(b) + 1)
+  divisor = above.gcd(below)
+  found = Fraction(above * (Int(common) + 1), below * (Int(common) + 1))
+  expect found.numerator.to_int() == above / divisor
+  expect found.denominator.to_int() == below / divisor
+}
+
+test "a rounded fraction is the nearest, and even at a tie" (a: i16, b: Denominator) {
+  for places in 0..4 {
+    text = Fraction(a, b).to_fixed(places)
+    expect (text.cut('.').1?.size else 0) == places
+    written = text.replace(".", "").to_int() else panic("it's a number")
+    error = (written * b - a * 10.pow(places)).abs()
+    expect 2 * error < b or (2 * error == b and written % 2 == 0)
+  }
+}
