@@ -8,8 +8,12 @@
   actually given. So needless idling shows as idle gaps and in waits, and never as lag.
 - **Does "ready" mean ready in the trace, or in the ideal?** In the trace. The ideal divides the
   service that was given among the clients that really had work. It doesn't replay the tasks and
-  finish them at other times.
+  finish them at other times. So a client that waits 100 ticks behind an equal, to run for 1, is
+  entitled to 51. An ideal that replayed the tasks would owe it 1, and would finish it after 2.
 - **Is a lag ever forgiven?** No. A client keeps its lag or its lead while it has nothing ready.
+  So if two equals each need 1 tick in each of 100 bursts, and the same one always goes first, the
+  other ends 50 ticks behind, though both got 100 and it never waited for more than 1. If lags were
+  cleared whenever no work was left, its worst would be 1/2.
 
 ## Rules that must always hold
 1. A client earns no entitlement while it has nothing ready to run, or while a more urgent client
@@ -37,4 +41,4 @@
 - Of equal worst lags, leads or starvations, a client's earliest is reported. Rankings keep ties in
   the order of the report's own lists.
 - The summary shows five rows of each table unless it's given another number, and rounds to two
-  places.
+  places. So a client that was behind by a tiny amount is listed with a worst lag of 0.00.

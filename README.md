@@ -109,22 +109,36 @@ packages.
 
 ## What's checked as it runs
 Indexes, overflow and the ranges of `Ticks` and `Span` are guarded where the compiler can't rule a
-fault out, and reducing a fraction is checked on every call to lose nothing. A failed check would
-panic. That no trace makes one fail is only tested.
+fault out, and changing a fraction's denominator is checked on every call to lose
+nothing. A failed check would panic. That no trace makes one fail is only tested.
 
 ## What's only tested
 - The summary: each row, column and count is compared with a plain version (tests/rankings.tests).
 - The messages of refusals, by examples (tests/refusals.tests).
 - That a `Fraction` is in lowest terms, which `==` relies on, and its printing and rounding.
+- The cost of an audit, and of asking a report about each finding (test/cost.stet).
 
 The proved parts of a report are also compared with a slow model that walks through generated traces
-of up to 7 clients and 20 tasks, one tick at a time (tests/model.tests).
+of up to 7 clients and 20 tasks, one tick at a time (tests/model.tests). Shares with large weights
+are compared with a plain ledger of fractions (ledger.tests).
 
 ## Size
 `client`, `service` and `explain` don't go through the whole report, so they can be called for each
-finding (test/cost.stet).
+finding.
 
-A million events among 100 clients take about a second. Exact fractions grow with the number of
-different total weights that were ever competing, so many clients or large, unrelated weights cost
-more: 200,000 events among 10,000 clients take about 5 seconds, and 50,000 events among 30 clients
-with weights up to 10,000 take about one. The cost rises steeply from there.
+Each event costs time in proportion to the size of the exact fractions. A client's fractions grow
+with the number of different total weights that it competed among, and reducing them at the end
+costs the square of their size. Many clients are cheap if each meets few others, and costly if they
+all have work at once.
+
+| Trace | Time |
+|-|-|
+| A million events among 100 clients | 1 s |
+| 300,000 clients with weights up to a billion, passing through a short queue | 2 s |
+| 200,000 events among 10,000 clients that all meet | 4 s |
+| 50,000 events among 30 clients with weights up to 10,000 | 1.5 s |
+| 100,000 events among 100 such clients | 18 s |
+| 10,000 clients that are all ready at the start, and finish one by one | 5 s |
+| 20,000 such clients | 30 s, and 900 MB |
+
+There's no limit on this, so audit a trace that you don't trust inside `tasks.isolated`.

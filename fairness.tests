@@ -170,3 +170,20 @@ test "any trace is either refused or adds up" (
   expect owed == Fraction(found.service())
   expect summarize(found).starts_with("Trace {found.span}")
 }
+
+// These two are the examples in NOTES.md's open questions.
+test "a lag adds up over bursts, even if each burst's work is all done" {
+  bursts = List.filled_by(100, i => {
+    at = 10 * i
+    "{at} a ready, {at} b ready, {at} a running, {at + 1} a blocked, {at + 1} b running, {at + 2} b blocked"
+  })
+
+  found = audit(among_equals(bursts.join(", ")))
+  expect found.clients.map(client => client.service) == [100, 100, 0]
+  expect found.clients[1].lag == Fraction(50)
+}
+
+test "a client can be owed more than all of its work takes" {
+  script = "0 a ready, 0 b ready, 0 a running, 100 a finished, 100 b running, 101 b finished"
+  expect entitlements(audit(among_equals(script))) == "50 51 0"
+}
