@@ -43,7 +43,9 @@ pub fn Fraction.of_integers(numerator: Integer, denominator: Integer) -> Fractio
   common = numerator.magnitude.gcd(denominator.magnitude).to_integer()
   Fraction {
     numerator: divide_exactly(numerator, common),
-    denominator: divide_exactly(denominator, common),
+
+    // It's already positive, but without `abs` the prover only sometimes finds that.
+    denominator: divide_exactly(denominator, common).abs(),
   }
 }
 
