@@ -49,6 +49,7 @@ pub fn find_starvation(schedule: Schedule) -> List<Span?> {
     spec now = reached(schedule.phases, at, schedule.span.start)
     spec before = states_at(trace, now - 1)
 
+    // Each client has the count of its work, and its starvation, up to this phase.
     invariant counts_work(trace, before, clients) and are_timed(trace, before, clients, now)
 
     proof phase_is_inside(schedule, at)
@@ -80,12 +81,7 @@ pub fn find_starvation(schedule: Schedule) -> List<Span?> {
     proof timed_after_phase(trace, phase, clients)
   }
 
-  spec open = clients
   for client, edit hunger in clients {
-    invariant every i, other in clients {
-      if i < client { other.is_timed(trace, i, end_of(trace), false) } else { other == open[i] }
-    }
-
     hunger.set(false, schedule.span.end, proof_only(trace), proof_only(client))
   }
 

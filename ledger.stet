@@ -214,15 +214,6 @@ pub fn Ledger.serve(edit self, client: Size, span: Span) {
 
   top = @priorities.last()?.key else panic("a client with work is at some level")
   prove @levels.has(top) and weight_at(@accounts, top) > 0
-  prove any account in @accounts { account.priority == top }
-  prove every account in @accounts {
-    if account.priority is some(priority) { @priorities.has(priority) and priority <= top }
-  }
-
-  prove every other: Int {
-    if @has_top(other) { other == top }
-  }
-
   @share_out(client, span, top)
 }
 
@@ -239,15 +230,21 @@ pub fn Ledger.close(take self) -> List<Share> {
     @leave(client)
   }
 
-  @accounts.map(account => {
-    Share {
-      service: account.service,
-      entitlement: account.balance.base_plus(account.service),
-      lag: account.balance.base_plus(0),
-      worst_lag: account.balance.worst_lag(),
-      worst_lead: account.balance.worst_lead(),
-    }
-  })
+  List.filled_by(@accounts.size, client => @share(client))
+}
+
+fn Ledger.share(self, client: Size) -> Share {
+  proved require client < @accounts.size and @accounts[client].priority is none
+  claim result.is_standing(@standing(client), @per_tick())
+
+  account = @accounts[client]
+  Share {
+    service: account.service,
+    entitlement: account.balance.base_plus(account.service),
+    lag: account.balance.base_plus(0),
+    worst_lag: account.balance.worst_lag(),
+    worst_lead: account.balance.worst_lead(),
+  }
 }
 
 fn Ledger.share_out(edit self, client: Size, span: Span, top: Int) {

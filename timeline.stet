@@ -84,9 +84,7 @@ pub fn Timeline.explain(self, wait: Wait) -> List<Delay> {
     decreases @turns.size - next
     invariant now == wait.span.end
       or (0 <= next < @turns.size and turn_start(@trace, @turns, next) <= now < @turns[next].end)
-    invariant every i in 1..delays.size { delays[i - 1].behind != delays[i].behind }
     invariant if delays.last() is some(last) { last.behind == @name_in_turn(next - 1) }
-    invariant delays.is_empty() or next > 0
     invariant every cause: Cause {
       ticks_blamed(delays, cause) == ticks_lost(@trace, task, cause, wait.span.start, now)
     }

@@ -79,8 +79,6 @@ proof fn first_work_after_change(
 
   if count > 0 {
     first_work_after_change(trace, states, change, client, count - 1)
-    prove has_work_in(after, count - 1)
-      == if count - 1 == change.task { has_work(change.to) } else { has_work_in(states, count - 1) }
   }
 }
 
@@ -93,11 +91,6 @@ proof fn starved_by_count(schedule: Schedule, phase: Phase, client: Int) {
   spec is_served = phase.running is some(task) and schedule.roster.jobs[task].client == client
   claim is_starved_in(trace, states, client)
     == (work_of(trace, states, client, states.size) > 0 and not is_served)
-
-  if phase.running is some(task) { job_is_task(schedule, task) }
-  prove (work_of(trace, states, client, states.size) > 0) == any task in 0..states.size {
-    has_work_in(states, task) and owner_of(trace, task) == client
-  }
 }
 
 // Returns true if this has the client's starvation before `now`, and knows if it goes on from
@@ -150,11 +143,6 @@ proof fn timed_after_phase(trace: Trace, phase: Phase, clients: [Hunger]) {
   prove every client, hunger in clients {
     hunger.is_timed(trace, client, phase.span.end, is_starved_in(trace, after, client))
   } by {
-    if not any told in phase.changes { owner_of(trace, told.task) == client } {
-      prove every task, state in after { owner_of(trace, task) != client or state == before[task] }
-      prove is_starved_in(trace, after, client) == is_starved_in(trace, before, client)
-    }
-
     steady_starvation(trace, client, hunger, phase.span.start, phase.span.end)
   }
 }
@@ -177,10 +165,5 @@ proof fn steady_starvation(trace: Trace, client: Int, hunger: Hunger, from: Int,
 
   decreases to - from
 
-  if from < to {
-    steady_starvation(trace, client, hunger, from, to - 1)
-    prove states_at(trace, to - 1) == states_at(trace, from)
-    prove starved_for(trace, client, to)
-      == if is_starved { starved_for(trace, client, to - 1) + 1 } else { 0 }
-  }
+  if from < to { steady_starvation(trace, client, hunger, from, to - 1) }
 }

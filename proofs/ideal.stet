@@ -38,7 +38,6 @@ pub proof fn steady_stretch(trace: Trace, client: Int, from: Int, to: Int) {
   if from < to {
     steady_stretch(trace, client, from, to - 1)
     prove earned(trace, client, to - 1) == rate
-    prove is_served(trace, client, to - 1) == is_served(trace, client, from)
   }
 }
 
@@ -60,8 +59,6 @@ pub proof fn steady_peak(trace: Trace, client: Int, side: Side, from: Int, to: I
     spec cost = if is_served(trace, client, from) { parts_per_tick(trace) } else { 0 }
     spec slope = earned(trace, client, from) - cost
     prove lag_at(trace, client, to - 1) == lag_at(trace, client, from) + (to - 1 - from) * slope
-    prove lag_at(trace, client, to) == lag_at(trace, client, to - 1) + slope
-    prove distance_at(trace, client, side, from) <= distance_at(trace, client, side, earlier)
   }
 }
 
@@ -124,6 +121,5 @@ proof fn totals_after_tick(trace: Trace, tick: Int, count: Int) {
   if count > 0 {
     totals_after_tick(trace, tick, count - 1)
     steady_stretch(trace, count - 1, tick, tick + 1)
-    prove earned(trace, count - 1, tick) == each * stake(trace, states, count - 1)
   }
 }

@@ -80,8 +80,6 @@ proof fn served_account(
 
   claim standing_of(served, after) == standing.after(earned, ticks, per_tick, span.end)
 
-  prove if account.priority == top { per_tick / before[top].weight * account.weight <= per_tick }
-  prove earned <= per_tick * ticks
   prove standing_of(served, after).lag == standing.lag + earned - per_tick * ticks
 }
 

@@ -11,8 +11,6 @@ proof fn clients_add_up(trace: Trace, clients: [ClientReport]) {
 
   prove every i, client in clients {
     client.entitlement.in_parts(parts) == entitlement_at(trace, i, end_of(trace))
-  } by {
-    exact_parts(client.entitlement, entitlement_at(trace, i, end_of(trace)), parts)
   }
 
   entitlements_add_up(trace, end_of(trace))
@@ -20,11 +18,6 @@ proof fn clients_add_up(trace: Trace, clients: [ClientReport]) {
     == range_list(0, clients.size).sum(i => entitlement_at(trace, i, end_of(trace)))
   prove clients.sum(client => client.service)
     == range_list(0, clients.size).sum(i => service_at(trace, i, end_of(trace)))
-}
-
-proof fn exact_parts(amount: Fraction, count: Int, parts: Int) {
-  require amount.is_ratio(count, parts)
-  claim amount.in_parts(parts) == count
 }
 
 proof fn lags_are_ordered(clients: [ClientReport]) {

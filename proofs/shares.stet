@@ -169,8 +169,6 @@ proof fn ledger_after_phase(
 
   phase_is_inside(schedule, at)
   runs_throughout(schedule, at)
-  prove schedule.phases[at].follows(trace)
-  prove running_at(trace, span.start) == schedule.phases[at].running
   if schedule.phases[at].running is some(task) {
     weight_of_first(earlier, top, earlier.size())
     prove every client in 0..earlier.size() {
@@ -216,7 +214,6 @@ proof fn standing_after_service(
   claim is_ideal(after, trace, client, span.end)
 
   steady_stretch(trace, client, span.start, span.end)
-  prove after.lag == lag_at(trace, client, span.end)
   steady_peak(trace, client, :behind, span.start, span.end)
   steady_peak(trace, client, :ahead, span.start, span.end)
 }
@@ -232,9 +229,6 @@ proof fn standing_after_idling(trace: Trace, span: Span, standing: Standing, cli
   claim is_ideal(standing, trace, client, span.end)
 
   steady_stretch(trace, client, span.start, span.end)
-  prove lag_at(trace, client, span.end) == lag_at(trace, client, span.start)
-  prove distance_at(trace, client, :behind, span.start) <= standing.behind.amount
-  prove distance_at(trace, client, :ahead, span.start) <= standing.ahead.amount
   steady_peak(trace, client, :behind, span.start, span.end)
   steady_peak(trace, client, :ahead, span.start, span.end)
 }

@@ -26,7 +26,5 @@ proof fn turns_differ(timeline: Timeline, index: Int) {
   spec (trace, turns) = (timeline.trace, timeline.turns)
   if index > 0 {
     prove running_at(trace, turns[index - 1].end - 1) == turns[index - 1].task
-    prove running_at(trace, turns[index].end - 1) == turns[index].task
-    prove turns[index - 1].task != turns[index].task
   }
 }
