@@ -109,8 +109,8 @@ packages.
 
 ## What's checked as it runs
 Indexes, overflow and the ranges of `Ticks` and `Span` are guarded where the compiler can't rule a
-fault out, and changing a fraction's denominator is checked on every call to lose
-nothing. A failed check would panic. That no trace makes one fail is only tested.
+fault out, and changing a fraction's denominator is checked on every call to lose nothing. A failed
+check would panic. That no trace makes one fail is only tested.
 
 ## What's only tested
 - The summary: each row, column and count is compared with a plain version (tests/rankings.tests).
