@@ -1,19 +1,7 @@
 # Notes
 
 ## Open questions about the spec
-- **Does a priority belong to a client or to a task?** The spec speaks of "clients of the top
-  priority" and of "urgent tasks". Both work here. A task has its client's priority unless it names
-  its own, and a client competes at the priority of its most urgent task that's ready or running.
-- **Does anyone earn while the worker idles?** No, since shares have to add up to the service
-  actually given. So needless idling shows as idle gaps and in waits, and never as lag.
-- **Does "ready" mean ready in the trace, or in the ideal?** In the trace. The ideal divides the
-  service that was given among the clients that really had work. It doesn't replay the tasks and
-  finish them at other times. So a client that waits 100 ticks behind an equal, to run for 1, is
-  entitled to 51. An ideal that replayed the tasks would owe it 1, and would finish it after 2.
-- **Is a lag ever forgiven?** No. A client keeps its lag or its lead while it has nothing ready.
-  So if two equals each need 1 tick in each of 100 bursts, and the same one always goes first, the
-  other ends 50 ticks behind, though both got 100 and it never waited for more than 1. If lags were
-  cleared whenever no work was left, its worst would be 1/2.
+None.
 
 ## Rules that must always hold
 1. A client earns no entitlement while it has nothing ready to run, or while a more urgent client
@@ -24,8 +12,22 @@
 5. Every wait is divided among its causes, with no time missing or counted twice.
 6. Every wait and every needless idle gap is reported, including one that the trace ends in.
 7. A trace that contradicts itself is refused, with the place, and never audited on a guess.
+8. A client's worst shortfall is exactly the most by which its entitlement exceeded its service,
+   over any stretch throughout which it had work, or 0. Being ahead earlier excuses nothing.
+9. A promise is kept just if nothing in the trace breaks it, and everything that does is listed
+   once.
+10. A breach's explanation adds up to exactly its peak.
 
 ## Other rules
+- A task may override its client's priority. A client competes at the priority of its most urgent
+  task that's ready or running.
+- Nobody earns while the worker idles. So needless idling shows as idle gaps and in waits, and never
+  as a lag or a shortfall.
+- Ready means ready in the trace. The ideal doesn't replay the tasks and finish them at other times,
+  so a client that waits 100 ticks behind an equal, to run for 1, is entitled to 51.
+- A lag is never forgiven, and nor is a lead. Only a shortfall is, in a tick in which its client has
+  no task ready or running. So it isn't cleared if one task finishes just as another becomes ready.
+- Shares stay exact at any size, whatever that costs.
 - Only the states after the last event of an instant count. A run that takes no time doesn't end a
   wait, an idle gap or starvation, and a wait that takes no time isn't reported.
 - An event that repeats a task's state changes nothing, except that a task can't finish twice.
@@ -42,3 +44,9 @@
   the order of the report's own lists.
 - The summary shows five rows of each table unless it's given another number, and rounds to two
   places. So a client that was behind by a tiny amount is listed with a worst lag of 0.00.
+- A client that service brings back to 0 has caught up, even if its work or the trace ends just then.
+- A promise with several faults is refused for just one.
+- A verdict explains any breach that its trace has, even one that another promise found. The client,
+  stretch, peak and time of catching up all have to match.
+- A verdict's text ranks the worst shortfalls as the summary ranks the worst lags: worst first, with
+  ties in the trace's order, and without the clients that had none. It rounds them up to two places.

@@ -171,7 +171,7 @@ test "any trace is either refused or adds up" (
   expect summarize(found).starts_with("Trace {found.span}")
 }
 
-// These two are the examples in NOTES.md's open questions.
+// A lag is never forgiven, and ready means ready in the trace.
 test "a lag adds up over bursts, even if each burst's work is all done" {
   bursts = List.filled_by(100, i => {
     at = 10 * i
