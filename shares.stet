@@ -2,7 +2,7 @@
 
 part proofs/shares
 
-import sorted { SortedMap }
+import ./backlog { Backlog, backlog_size, backlogs_after_change }
 import ./balance { Peak, PeakInParts }
 import ./ideal {
   Side, distance_at, peak_time, steady_peak, entitlement_at, is_served, is_sharing, lag_at,
@@ -40,7 +40,7 @@ pub fn find_shares(schedule: Schedule) -> List<Share> {
 
   weights = schedule.roster.weights
   var ledger = Ledger(weights, schedule.span.start)
-  var backlogs = List.filled_by(weights.size, _ => Backlog { counts: SortedMap.new() })
+  var backlogs = List.filled_by(weights.size, _ => Backlog())
 
   for at, phase in schedule.phases {
     spec now = reached(schedule.phases, at, schedule.span.start)
@@ -76,37 +76,4 @@ pub fn find_shares(schedule: Schedule) -> List<Share> {
   }
 
   ledger.close()
-}
-
-// How many of one client's tasks have work, at each priority.
-type Backlog { counts: SortedMap<Int, Int> }
-  claim @counts.is_valid()
-  claim every priority: Int {
-    if @counts.get(priority) is some(count) { count > 0 }
-  }
-
-spec fn Backlog.count(self, priority: Int) -> Int { @counts.get(priority) else 0 }
-
-fn Backlog.add(edit self, priority: Int) {
-  claim every other: Int {
-    @count(other) == (old self).count(other) + Int(other == priority)
-  }
-
-  @counts.get_or_insert(priority, 0) += 1
-}
-
-fn Backlog.remove(edit self, priority: Int) {
-  claim every other: Int {
-    @count(other) == (old self).count(other) - Int(other == priority)
-  }
-
-  edit count = @counts.get(priority) else panic("a task is added before it's removed")
-  count -= 1
-  if count == 0 { _ = @counts.remove(priority) }
-}
-
-fn Backlog.top_priority(self) -> Int? {
-  claim @has_top(result)
-
-  @counts.last()?.key
 }
