@@ -225,6 +225,19 @@ pub fn Balance.charge(edit self, edit clock: Clock, edit scale: Scale, weight: W
   }
 }
 
+// Returns the whole ticks that it takes to work off the lag, at `gain / total` of a tick in each.
+pub fn Balance.ticks_to_repay(
+  edit self,
+  edit clock: Clock,
+  edit scale: Scale,
+  weight: Weight,
+  gain: Int,
+  total: Int,
+) -> Integer {
+  owed = @lag(edit clock, edit scale, weight).mul_int(total)
+  owed.div_rounded(@units.mul_int(gain), :ceiling) else panic("a gain isn't 0")
+}
+
 // Moves to the fewest units that hold these amounts exactly.
 pub fn Balance.reduce(edit self) {
   claim @parts == old @parts and @behind() == (old self).behind() and @ahead() == (old self).ahead()

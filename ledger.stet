@@ -212,9 +212,40 @@ pub fn Ledger.serve(edit self, client: Size, span: Span) {
     if (old self).has_top(top) { @has_served(old self, client, span, top) }
   }
 
-  top = @priorities.last()?.key else panic("a client with work is at some level")
+  top = @top()
   prove @levels.has(top) and weight_at(@accounts, top) > 0
   @share_out(client, span, top)
+}
+
+// Returns the highest priority at which a client has work. There has to be one.
+pub fn Ledger.top(self) -> Int {
+  @priorities.last()?.key else panic("a client with work is at some level")
+}
+
+// Returns the first whole time at which a client that's served from the span's start has no lag,
+// unless that's after the span. A client that's owed all of the service never gains on its lag.
+pub fn Ledger.catch_up_time(edit self, client: Size, span: Span) -> Int? {
+  top = @top()
+  total = @levels[top].weight
+  edit account = @accounts[client]
+  own = account.priority else panic("a client that's served has work")
+  gain = if own == top { total - account.weight } else { total }
+  if gain == 0 { return none }
+
+  edit clock = @levels[own].clock
+  needed = account.balance.ticks_to_repay(edit clock, edit @scale, account.weight, gain, total)
+  ticks = try needed.to_int()
+  if ticks <= span.length() { span.start + ticks } else { none }
+}
+
+// Drops a client's lag or lead, and its peaks. Returns its worst lag since that was last done.
+pub fn Ledger.forgive(edit self, client: Size, now: Int) -> Peak {
+  priority = @accounts[client].priority
+  @leave(client)
+  worst = @accounts[client].balance.worst_lag()
+  @accounts[client].balance = Balance(@scale, now)
+  @set_priority(client, priority)
+  worst
 }
 
 // Returns each client's share.

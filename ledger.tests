@@ -49,6 +49,40 @@ test "the largest weights and times stay exact" {
     == [Fraction(1 - most, most), Fraction(most - 1, most)]
 }
 
+test "a client catches up at the rate that its service outruns its share" {
+  var ledger = Ledger([4, 3], 0)
+  for client in 0..2 { ledger.set_priority(client, 0) }
+  ledger.serve(1, span(0, 10))
+
+  // It's 40/7 behind, and gains 3/7 in each tick.
+  expect ledger.catch_up_time(0, span(10, 23)) is none
+  expect ledger.catch_up_time(0, span(10, 24)) == 24
+  expect ledger.catch_up_time(0, span(10, 99)) == 24
+
+  // Below the top it earns nothing, and alone there it earns all that it gets.
+  ledger.set_priority(0, -1)
+  expect ledger.catch_up_time(0, span(10, 99)) == 16
+  ledger.set_priority(0, 1)
+  expect ledger.catch_up_time(0, span(10, Int.max_value())) is none
+}
+
+test "a client doesn't catch up if that takes more ticks than an Int holds" {
+  var ledger = Ledger([Int.max_value() - 1, 1], 0)
+  for client in 0..2 { ledger.set_priority(client, 0) }
+  ledger.serve(1, span(0, 2))
+  expect ledger.catch_up_time(0, span(2, Int.max_value())) is none
+}
+
+test "a client that's forgiven starts again, and keeps earning" {
+  var ledger = Ledger([1, 1], 0)
+  for client in 0..2 { ledger.set_priority(client, 0) }
+  ledger.serve(0, span(0, 5))
+  expect ledger.forgive(1, 5) == Peak { amount: Fraction(5, 2), at: 5 }
+  ledger.serve(0, span(5, 6))
+  expect ledger.close().map(share => share.lag) == [Fraction(-3), Fraction(1, 2)]
+  expect ledger.forgive(1, 6) == Peak { amount: Fraction(1, 2), at: 6 }
+}
+
 // A client as a plain ledger would keep it, in reduced fractions that are updated at every step.
 data PlainAccount { weight: Weight, priority: Int? = none, share: Share }
 
