@@ -1,7 +1,8 @@
 // Keeps the priority that each client competed at, so that a replay can start at any time.
 
 import ./backlog { Backlog }
-import ./schedule { Schedule, has_work }
+import ./ledger { Ledger }
+import ./schedule { Phase, Schedule, has_work }
 
 // From the time `at`, a client competes at this priority, or has no work if that's none.
 type Move { at: Int, priority: Int? }
@@ -29,4 +30,12 @@ pub fn Priorities.new(schedule: Schedule) -> Priorities {
 pub fn Priorities.of(self, client: Size, tick: Int) -> Int? {
   moves = @moves[client]
   moves.get(moves.partition_point(move => move.at <= tick) - 1)?.priority
+}
+
+// Moves a ledger's clients from their priorities before a phase to those in it.
+pub fn Priorities.enter(self, schedule: Schedule, phase: Phase, edit ledger: Ledger) {
+  for change in phase.changes {
+    client = schedule.job(change.task).client
+    ledger.set_priority(client, @of(client, phase.span.start))
+  }
 }

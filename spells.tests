@@ -1,0 +1,51 @@
+import ./tests/helpers { among_equals, trace_of }
+import ./trace { Client, Trace }
+
+fn spells_of_b(trace: Trace) -> List<Text> {
+  schedule = Schedule(trace)
+  find_spells(schedule, Priorities(schedule))[1].map(spell => {
+    ending = if spell.has_caught_up { "caught up at" } else { "until" }
+    "{spell.rise} {spell.peak} {ending} {spell.end}"
+  })
+}
+
+test "a spell lasts until the client catches up, has no work, or the trace ends" {
+  behind = "0 a ready, 0 b ready, 0 a running, 3 b running"
+  expect spells_of_b(among_equals(behind, end: 20)) == ["0..3 3/2 caught up at 6"]
+  expect spells_of_b(among_equals("{behind}, 5 b blocked", end: 20)) == ["0..3 3/2 until 5"]
+  expect spells_of_b(among_equals(behind, end: 5)) == ["0..3 3/2 until 5"]
+}
+
+test "a client has caught up even if its work or the trace ends just then" {
+  script = "0 a ready, 0 b ready, 0 a running, 3 b running, 6 b finished"
+  expect spells_of_b(among_equals(script, end: each(6, 7))) == ["0..3 3/2 caught up at 6"]
+}
+
+test "being ahead earlier excuses nothing" {
+  script = "0 a ready, 0 b ready, 0 b running, 100 a running"
+  expect spells_of_b(among_equals(script, end: 104)) == ["100..104 2 until 104"]
+}
+
+test "a client that had the worker to itself can fall behind later" {
+  script = "0 b ready, 0 b running, 5 a ready, 5 a running"
+  expect spells_of_b(among_equals(script, end: 6)) == ["5..6 1/2 until 6"]
+}
+
+test "idling and more urgent work don't start a spell, end one or move its peak" {
+  clients = [Client { name: "a" }, Client { name: "b" }, Client { name: "top", priority: 1 }]
+  first = "0 a ready, 0 b ready, 2 top ready, 2 top running, 4 top blocked, 4 a running"
+  second = "6 a ready, 8 top ready, 8 top running"
+  expect spells_of_b(trace_of(clients, "{first}, {second}", end: 10)) == ["4..6 1 until 10"]
+}
+
+test "a peak that's reached twice is dated to the first time" {
+  script = "0 a ready, 0 b ready, 0 a running, 4 b running, 5 a running"
+  expect spells_of_b(among_equals(script, end: 6)) == ["0..4 2 until 6"]
+}
+
+test "only a whole tick without work clears a shortfall" {
+  blocked = "0 a ready, 0 b ready, 0 a running, 4 b blocked"
+  expect spells_of_b(among_equals("{blocked}, 4 b ready", end: 8)) == ["0..8 4 until 8"]
+  expect spells_of_b(among_equals("{blocked}, 5 b ready", end: 8))
+    == ["0..4 2 until 4", "5..8 3/2 until 8"]
+}
