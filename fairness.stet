@@ -7,12 +7,14 @@ import ./causes
 import ./fraction
 import ./ideal { parts_per_tick }
 import ./meaning { are_idle_gaps, end_of, has_problem, is_earliest, is_well_formed, start_of }
+import ./promise
 import ./report { adds_up, are_clients }
 import ./schedule { Schedule }
 import ./span
 import ./summary
 import ./timeline
 import ./trace
+import ./verdict
 import ./waits { are_waits }
 
 // What goes in.
@@ -21,6 +23,8 @@ pub type Client = trace.Client
 pub type Task = trace.Task
 pub type Event = trace.Event
 pub type State = trace.State
+pub type Promise = promise.Promise
+pub type ClientLimit = promise.ClientLimit
 
 // What comes out.
 pub type Problem = trace.Problem
@@ -35,6 +39,10 @@ pub type Cause = causes.Cause
 pub type Fraction = fraction.Fraction
 pub type Span = span.Span
 pub type Ticks = span.Ticks
+pub type BadPromise = promise.BadPromise
+pub type Verdict = verdict.Verdict
+pub type Shortfall = verdict.Shortfall
+pub type Breach = verdict.Breach
 
 // Compares a trace with the ideal. It fails only if the trace is malformed, and an unfair schedule
 // gets a report like any other.
@@ -65,3 +73,9 @@ pub fn audit(recorded: Trace) -> Report fails Problem {
 // Returns a report as text: its worst lags, starvation, idle gaps and waits behind lower-priority
 // work, with at most `rows` of each.
 pub fn summarize(found: Report, rows: Size = 5) -> Text { summary.summarize(found, rows) }
+
+// Checks an audited trace against a promise. It fails only if the promise is malformed, and a
+// broken one gets a verdict like any other.
+pub fn check(found: Report, promised: Promise) -> Verdict fails BadPromise {
+  Verdict(found, promised)
+}

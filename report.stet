@@ -80,6 +80,9 @@ pub type Report {
   // Every wait, in the order that they began, and then in the order of the trace's tasks.
   pub readonly waits: List<Wait>,
 
+  // A promise is checked by replaying this, so an audit does none of that work.
+  internal readonly schedule: Frozen<Schedule>,
+
   total_service: Ticks,
   timeline: Timeline,
 }
@@ -97,11 +100,11 @@ UnknownWait is Shown {
   fn text(self) -> Text { "the wait of {@task} at {@span} is from another report" }
 }
 
-internal fn Report.new(schedule: Schedule) -> Report {
-  claim result.trace() == schedule.trace and result.span == schedule.span
-  claim are_idle_gaps(schedule.trace, result.idle_gaps)
-  claim adds_up(result.clients, parts_per_tick(schedule.trace)) by {
-    clients_add_up(schedule.trace, result.clients)
+internal fn Report.new(take schedule: Schedule) -> Report {
+  claim result.trace() == (old schedule).trace and result.span == (old schedule).span
+  claim are_idle_gaps(result.trace(), result.idle_gaps)
+  claim adds_up(result.clients, parts_per_tick(result.trace())) by {
+    clients_add_up(result.trace(), result.clients)
   }
 
   clients = client_reports(schedule)
@@ -112,6 +115,7 @@ internal fn Report.new(schedule: Schedule) -> Report {
     idle_gaps: find_idle_gaps(schedule),
     waits: find_waits(schedule),
     timeline: Timeline(schedule),
+    schedule: Frozen.of(schedule),
   }
 }
 

@@ -12,6 +12,10 @@ import ./span { Span }
 // `rise` is from the spell's start to the first time of its peak.
 pub data Spell { rise: Span, peak: Fraction, end: Int, has_caught_up: Bool }
 
+pub fn Spell.caught_up(self) -> Int? {
+  if @has_caught_up { @end } else { none }
+}
+
 // Returns each client's spells, in order of time.
 pub fn find_spells(schedule: Schedule, priorities: Priorities) -> List<List<Spell>> {
   weights = schedule.roster.weights

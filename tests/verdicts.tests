@@ -1,0 +1,177 @@
+// Verdicts on small traces, with answers that were worked out by hand.
+
+import fairness { Client, ClientLimit, Promise, Report, Task, Trace, Verdict, audit, check }
+import ./helpers { among_equals, events, span, trace_of }
+
+fn worst(verdict: Verdict) -> Text {
+  verdict.worst_shortfalls.map(found => "{found.client} {found.amount}").join(", ")
+}
+
+fn breaches(verdict: Verdict) -> List<Text> {
+  verdict.breaches.map(breach => {
+    ending = breach.caught_up.map(at => "caught up at {at}") else "never caught up"
+    "{breach.client} {breach.span} {breach.peak} over {breach.limit}, {ending}"
+  })
+}
+
+fn a_and_b() -> List<Client> { [Client { name: "a" }, Client { name: "b" }] }
+
+fn shop_and_blog() -> Report {
+  clients = [Client { name: "shop", weight: 2 }, Client { name: "blog" }]
+  first = "0 shop ready, 0 blog ready, 0 blog running, 10 blog finished"
+  audit(trace_of(clients, "{first}, 12 shop running, 20 shop finished"))
+}
+
+test "a shortfall breaks a limit only if it's greater" {
+  report = shop_and_blog()
+  for promise in [Promise {}, Promise { shortfall: 7 }] {
+    expect check(report, promise).is_kept()
+    expect worst(check(report, promise)) == "shop 20/3, blog 0"
+  }
+
+  verdict = check(report, Promise { shortfall: 6 })
+  expect not verdict.is_kept()
+  expect breaches(verdict) == ["shop 0..10 20/3 over 6, never caught up"]
+}
+
+test "an idle gap alone can break a promise" {
+  expect check(shop_and_blog(), Promise { shortfall: 7, idle_gap: 2 }).is_kept()
+  verdict = check(shop_and_blog(), Promise { shortfall: 7, idle_gap: 1 })
+  expect not verdict.is_kept() and verdict.idle_gaps == [span(10, 12)]
+  expect verdict.breaches.is_empty() and verdict.inversions.is_empty()
+}
+
+// In each of 100 bursts, a and then b run a new task for one tick.
+fn bursts(period: Int) -> Report {
+  var tasks = List<Task>(), script = List<Text>()
+  for k in 0..100 {
+    at = period * k
+    tasks.extend([Task { name: "a{k}", client: "a" }, Task { name: "b{k}", client: "b" }])
+    script.push("{at} a{k} ready, {at} b{k} ready, {at} a{k} running, {at + 1} a{k} finished")
+    script.push("{at + 1} b{k} running, {at + 2} b{k} finished")
+  }
+
+  audit(Trace { clients: a_and_b(), tasks, events: events(script.join(", ")) })
+}
+
+test "a tick without work clears a shortfall, though not a lag" {
+  report = bursts(3)
+  expect "{report.clients[1].worst_lag.amount}" == "50"
+  verdict = check(report, Promise { shortfall: 1 })
+  expect verdict.is_kept() and worst(verdict) == "a 0, b 1/2"
+  expect breaches(check(report, Promise { shortfall: 0 }))
+    == List.filled_by(100, k => "b {3 * k}..{3 * k + 1} 1/2 over 0, never caught up")
+}
+
+test "a shortfall adds up over bursts with no tick between them" {
+  expect breaches(check(bursts(2), Promise { shortfall: 1 }))
+    == ["b 0..199 50 over 1, never caught up"]
+}
+
+fn taking_turns() -> Report {
+  script = "0 a ready, 0 b ready, 0 a running, 10 b running, 20 a running, 30 b running"
+  audit(trace_of(a_and_b(), script, end: 36))
+}
+
+test "equal breaches are in order of time, and being ahead excuses none" {
+  report = taking_turns()
+  expect report.clients[0].worst_lag.amount.is_zero()
+  verdict = check(report, Promise { shortfall: 4 })
+  expect worst(verdict) == "a 5, b 5"
+  expect breaches(verdict) == [
+    "b 0..10 5 over 4, caught up at 20",
+    "a 10..20 5 over 4, caught up at 30",
+    "b 20..30 5 over 4, never caught up",
+  ]
+}
+
+test "breaches are ranked by how far over their own limits they are" {
+  strict = Promise { shortfall: 4, clients: [ClientLimit { client: "b", shortfall: 2 }] }
+  expect breaches(check(taking_turns(), strict)) == [
+    "b 0..10 5 over 2, caught up at 20",
+    "b 20..30 5 over 2, never caught up",
+    "a 10..20 5 over 4, caught up at 30",
+  ]
+
+  only_a = Promise { clients: [ClientLimit { client: "a", shortfall: 5 }] }
+  expect check(taking_turns(), only_a).is_kept()
+}
+
+test "breaches that tie in everything else are in the trace's order of clients" {
+  clients = [Client { name: "z" }, Client { name: "y" }, Client { name: "x" }]
+  report = audit(trace_of(clients, "0 x ready, 0 y ready, 0 z ready, 0 y running", end: 3))
+  expect check(report, Promise { shortfall: 0 }).breaches.map(breach => breach.client) == ["z", "x"]
+}
+
+fn three_tiers() -> Report {
+  clients = [
+    Client { name: "gold", weight: 4 },
+    Client { name: "silver", weight: 2 },
+    Client { name: "free" },
+  ]
+
+  ready = "0 gold ready, 0 silver ready, 0 free ready"
+  audit(trace_of(clients, "{ready}, 0 free running, 9 silver running, 10 gold running", end: 30))
+}
+
+test "a client has caught up at the first whole time with no shortfall" {
+  verdict = check(three_tiers(), Promise { shortfall: 5 })
+  expect worst(verdict) == "gold 40/7, silver 53/7, free 3"
+  expect breaches(verdict)
+    == ["silver 0..30 53/7 over 5, never caught up", "gold 0..10 40/7 over 5, caught up at 24"]
+}
+
+fn with_alerts() -> Report {
+  clients = a_and_b() + [Client { name: "alerts", priority: 5 }]
+  first = "0 a ready, 0 b ready, 0 a running, 2 alerts ready, 4 alerts running, 9 alerts finished"
+  audit(trace_of(clients, "{first}, 10 a running, 14 b running", end: 24))
+}
+
+test "a spell lasts through idling and more urgent work" {
+  expect breaches(check(with_alerts(), Promise { shortfall: 1 })) == [
+    "a 14..24 5 over 1, never caught up",
+    "b 0..14 3 over 1, caught up at 20",
+    "alerts 2..4 2 over 1, never caught up",
+  ]
+}
+
+test "a wait behind lower-priority work alone can break a promise" {
+  verdict = check(with_alerts(), Promise { lower_priority: 1 })
+  expect not verdict.is_kept()
+  expect verdict.inversions.map(wait => "{wait.task} {wait.span}") == ["alerts 2..4"]
+  expect check(with_alerts(), Promise { lower_priority: 2 }).is_kept()
+}
+
+fn barely_over() -> Report {
+  clients = [Client { name: "a" }, Client { name: "b", weight: 1000 }]
+  audit(trace_of(clients, "0 a ready, 0 b ready, 0 b running", end: 1002))
+}
+
+test "a peak is compared with its limit exactly" {
+  expect breaches(check(barely_over(), Promise { shortfall: 1 }))
+    == ["a 0..1002 1002/1001 over 1, never caught up"]
+}
+
+test "a malformed promise gets no verdict" {
+  expect check(shop_and_blog(), Promise { idle_gap: -1 }) fails :negative_idle_gap
+  wiki = Promise { clients: [ClientLimit { client: "wiki", shortfall: 1 }] }
+  expect check(shop_and_blog(), wiki) fails :unlisted_client("wiki")
+}
+
+test "a trace with no events keeps any promise" {
+  trace = each(among_equals(""), among_equals("", end: 9), trace_of([], ""))
+  expect check(audit(trace), Promise { shortfall: 0, idle_gap: 0, lower_priority: 0 }).is_kept()
+}
+
+test "the longest trace and the heaviest weights are checked exactly" {
+  (start, most) = (Int.min_value(), Int.max_value())
+  clients = [Client { name: "light" }, Client { name: "heavy", weight: most - 1 }]
+  script = "{start} light ready, {start} heavy ready, {start} light running"
+  report = audit(trace_of(clients, "{script}, {start + 1} heavy running", end: -1))
+  expect breaches(check(report, Promise { shortfall: 0 })) == [
+    "heavy {start}..{start + 1} {most - 1}/{most} over 0, caught up at -1",
+    "light {start + 1}..-1 {most - 1}/{most} over 0, never caught up",
+  ]
+
+  expect check(report, Promise { shortfall: each(1, most) }).is_kept()
+}
