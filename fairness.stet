@@ -43,6 +43,8 @@ pub type BadPromise = promise.BadPromise
 pub type Verdict = verdict.Verdict
 pub type Shortfall = verdict.Shortfall
 pub type Breach = verdict.Breach
+pub type Gain = verdict.Gain
+pub type UnknownBreach = verdict.UnknownBreach
 
 // Compares a trace with the ideal. It fails only if the trace is malformed, and an unfair schedule
 // gets a report like any other.

@@ -1,9 +1,11 @@
 // Checks an audited trace against a promise.
 
 import ./fraction { Fraction }
+import ./gains { find_gains }
 import ./priorities { Priorities }
 import ./promise { BadPromise, Promise, shortfall_limits }
 import ./report { Report }
+import ./schedule { Schedule }
 import ./span { Span, Ticks }
 import ./spells { Spell, find_spells }
 import ./waits { Wait }
@@ -26,6 +28,16 @@ pub type Breach {
 
 pub Breach is Equal
 
+// A client's service less its entitlement, in some stretch. It's negative if the client lost time.
+pub data Gain { client: Text, amount: Fraction }
+
+// `explain` was given a breach that its verdict's trace doesn't have.
+pub data UnknownBreach { client: Text, span: Span }
+
+UnknownBreach is Shown {
+  fn text(self) -> Text { "the breach of {@client} at {@span} is from another trace" }
+}
+
 pub type Verdict {
   // Each client's worst shortfall, in the trace's order, whatever the limits.
   pub readonly worst_shortfalls: List<Shortfall>,
@@ -38,13 +50,20 @@ pub type Verdict {
 
   // The waits that lost too much time to lower-priority work, with the one that lost most first.
   pub readonly inversions: List<Wait>,
+
+  schedule: Frozen<Schedule>,
+  priorities: Priorities,
+
+  // All of each client's spells, since `explain` may be given a breach of another promise.
+  spells: List<List<Spell>>,
 }
 
 internal fn Verdict.new(report: Report, promise: Promise) -> Verdict fails BadPromise {
   schedule = report.schedule
   names = schedule.roster.client_names
   limits = shortfall_limits(promise, schedule.roster)
-  spells = find_spells(schedule.value, Priorities(schedule.value))
+  priorities = Priorities(schedule.value)
+  spells = find_spells(schedule.value, priorities)
   Verdict {
     worst_shortfalls: List.filled_by(names.size, client => {
       Shortfall { client: names[client], amount: highest_peak(spells[client]) }
@@ -52,12 +71,43 @@ internal fn Verdict.new(report: Report, promise: Promise) -> Verdict fails BadPr
     breaches: ranked(find_breaches(names, limits, spells)),
     idle_gaps: long_idle_gaps(report, promise.idle_gap),
     inversions: long_inversions(report, promise.lower_priority),
+    schedule,
+    priorities,
+    spells,
   }
 }
 
 // Returns true if nothing in the trace breaks the promise.
 pub fn Verdict.is_kept(self) -> Bool {
   @breaches.is_empty() and @idle_gaps.is_empty() and @inversions.is_empty()
+}
+
+// Lists who got the time that a breach's client was owed: what each other client gained in the
+// breach's stretch, unless that's 0. The largest is first, with ties in the trace's order.
+pub fn Verdict.explain(self, breach: Breach) -> List<Gain> fails UnknownBreach {
+  if not @has_breach(breach) {
+    fail UnknownBreach { client: breach.client, span: breach.span }
+  }
+
+  var gains = List<Gain>()
+  for at, amount in take find_gains(@schedule.value, @priorities, breach.span) {
+    client = @schedule.roster.client_names[at]
+    if client != breach.client and not amount.is_zero() { gains.push(Gain { client, amount }) }
+  }
+
+  gains.sort_with((a, b) => a.amount.compare(b.amount) > 0)
+  gains
+}
+
+// This is a binary search, since a caller may explain every breach of a long trace.
+fn Verdict.has_breach(self, breach: Breach) -> Bool {
+  client = @schedule.roster.find_client(breach.client) else return false
+  spells = @spells[client]
+  at = spells.partition_point(spell => spell.rise.start < breach.span.start)
+  spell = spells.get(at) else return false
+  spell.rise == breach.span
+    and spell.peak.compare(breach.peak) == 0
+    and spell.caught_up() == breach.caught_up
 }
 
 fn highest_peak(spells: [Spell]) -> Fraction {

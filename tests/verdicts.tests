@@ -1,6 +1,8 @@
 // Verdicts on small traces, with answers that were worked out by hand.
 
-import fairness { Client, ClientLimit, Promise, Report, Task, Trace, Verdict, audit, check }
+import fairness {
+  Client, ClientLimit, Promise, Report, Task, Trace, UnknownBreach, Verdict, audit, check,
+}
 import ./helpers { among_equals, events, span, trace_of }
 
 fn worst(verdict: Verdict) -> Text {
@@ -175,3 +177,58 @@ test "the longest trace and the heaviest weights are checked exactly" {
 
   expect check(report, Promise { shortfall: each(1, most) }).is_kept()
 }
+
+fn explanations(report: Report, shortfall: Int) -> List<Text> {
+  verdict = check(report, Promise { shortfall })
+  verdict.breaches.map(breach => {
+    verdict.explain(breach).map(gain => "{gain.client} {gain.amount}").join(", ")
+  })
+}
+
+test "an explanation says who got the time, and who else lost some" {
+  expect explanations(shop_and_blog(), 6) == ["blog 20/3"]
+  expect explanations(three_tiers(), 5) == ["free 33/7, gold 20/7", "free 53/7, silver -13/7"]
+  expect explanations(with_alerts(), 1) == ["b 5", "a 5, alerts -2", "a 2"]
+}
+
+test "an explanation leaves out a client that got just its share, and keeps ties in order" {
+  clients = ["w", "z", "y", "x"].map(name => Client { name })
+  ready = "0 w ready, 0 x ready, 0 y ready, 0 z ready"
+  runs = "0 x running, 3 y running, 5 z running"
+  expect explanations(audit(trace_of(clients, "{ready}, {runs}", end: 8)), 1)[0] == "z 1, x 1"
+}
+
+test "a breach that the trace doesn't have isn't explained" {
+  by_gold = check(three_tiers(), Promise { shortfall: 5 }).breaches[1]
+  expect check(shop_and_blog(), Promise { shortfall: 0 }).explain(by_gold) fails UnknownBreach {
+    client: "gold",
+    ..,
+  }
+}
+
+fn verdict_on(script: Str, shortfall: Int? = 0) -> Verdict {
+  check(audit(among_equals("0 a ready, {script}", end: 20)), Promise { shortfall })
+}
+
+test "a breach has to match the trace's in every part" {
+  breach = verdict_on("0 b ready, 0 a running, 4 b running, 8 b finished").breaches[0]
+  other = each(
+    "0 b ready, 0 a running, 4 b running, 7 b finished",  // It never catches up.
+    "0 b ready, 0 a running, 4 a ready, 5 b running",  // It catches up later.
+    "0 b ready, 0 a running, 1 a ready, 3 a running, 4 a ready, 6 b running",  // It peaks lower.
+    "0 b ready, 0 a running, 5 b running",  // It peaks later.
+    "0 a running, 1 b ready, 4 b running",  // It starts later.
+    "0 a running",
+  )
+
+  expect verdict_on(other).explain(breach) fails UnknownBreach { client: "b", .. }
+}
+
+test "a breach that the trace has is explained, whichever promise or trace it came from" {
+  breach = verdict_on("0 b ready, 0 a running, 4 b running").breaches[1]
+  kept = verdict_on("0 a blocked, 0 b ready, 0 c ready, 0 c running, 4 b running", shortfall: none)
+  expect kept.explain(breach).map(gain => "{gain.client} {gain.amount}") == ["c 2"]
+}
+
+expect "{UnknownBreach { client: "a", span: span(0, 5) }}"
+  == "the breach of a at 0..5 is from another trace"
