@@ -81,3 +81,9 @@ pub fn summarize(found: Report, rows: Size = 5) -> Text { summary.summarize(foun
 pub fn check(found: Report, promised: Promise) -> Verdict fails BadPromise {
   Verdict(found, promised)
 }
+
+// Returns a verdict as text: whether the promise was kept, the worst shortfalls, and the breaches,
+// idle gaps and waits that broke it, with at most `rows` of each.
+pub fn summarize_verdict(given: Verdict, rows: Size = 5) -> Text {
+  summary.summarize_verdict(given, rows)
+}

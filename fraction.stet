@@ -87,10 +87,11 @@ pub fn Fraction.is_zero(self) -> Bool { @numerator.is_zero() }
 // Returns the nearest F64, or none if that would be infinite.
 pub fn Fraction.to_float(self) -> F64? { @numerator.divide_to_float(@denominator) }
 
-// Writes the number with this many decimal places. A tie is rounded to the even digit.
-pub fn Fraction.to_fixed(self, places: Size) -> Text {
+// Writes the number with this many decimal places. By default it's rounded to the nearest, and a
+// tie to the even digit.
+pub fn Fraction.to_fixed(self, places: Size, rounding: Round = :half_even) -> Text {
   scaled = @numerator.mul(Integer.from_int(10).pow(places))
-  rounded = scaled.div_rounded(@denominator, :half_even) else panic("a denominator isn't 0")
+  rounded = scaled.div_rounded(@denominator, rounding) else panic("a denominator isn't 0")
   sign = if rounded.negative { "-" } else { "" }
   digits = rounded.magnitude.decimal().pad_start(places + 1, '0')
   point = digits.size - places

@@ -27,6 +27,8 @@ expect Fraction(-2, 3).to_fixed(2) == "-0.67"
 expect Fraction(-1, 1000).to_fixed(2) == "0.00"
 expect Fraction(1, 20).to_fixed(2) == "0.05"
 expect Fraction(5, 2).to_fixed(0) == "2"
+expect Fraction(1002, 1001).to_fixed(2, :ceiling) == "1.01"
+expect Fraction(101, 100).to_fixed(2, :ceiling) == "1.01"
 expect Fraction(Int.min_value()).to_fixed(1) == "-9223372036854775808.0"
 
 test "any fraction is in lowest terms" (a: i32, b: u16, common: u16) {

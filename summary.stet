@@ -1,9 +1,16 @@
-// Writes a report as text, for a person to read.
+// Writes a report or a verdict as text, for a person to read.
 
 import unicode { Align, format_table }
 import ./report { ClientReport, Report }
 import ./span { Span }
+import ./verdict { Breach, Verdict }
 import ./waits { Wait }
+
+const gap_headings: List<Text> = ["when", "ticks"]
+
+const inversion_headings: List<Text> = [
+  "task", "when", "lower", "idle", "other client", "own client", "higher",
+]
 
 // Returns tables of the worst lags, starvation, idle gaps and waits behind lower-priority work,
 // with at most `rows` of each. Fractions are rounded to two places.
@@ -17,11 +24,36 @@ pub fn summarize(report: Report, rows: Size) -> Text {
       rows,
     ),
     section("Longest starvation", ["client", "ticks", "when"], starvation_rows(report), rows),
-    section("Idle gaps", ["when", "ticks"], report.worst_idle_gaps().map(gap_row), rows),
+    section("Idle gaps", gap_headings, report.worst_idle_gaps().map(gap_row), rows),
     section(
       "Waits behind lower-priority work",
-      ["task", "when", "lower", "idle", "other client", "own client", "higher"],
+      inversion_headings,
       report.worst_inversions().map(inversion_row),
+      rows,
+    ),
+  ]
+
+  sections.join("\n")
+}
+
+// Returns whether the promise was kept, and tables of the worst shortfalls and of what broke it,
+// with at most `rows` of each. Shortfalls are rounded up, so that no breach looks equal to its
+// limit.
+pub fn summarize_verdict(verdict: Verdict, rows: Size) -> Text {
+  sections: List<Text> = [
+    if verdict.is_kept() { "Promise kept\n" } else { "Promise broken\n" },
+    section("Worst shortfalls", ["client", "worst shortfall"], shortfall_rows(verdict), rows),
+    section(
+      "Shortfalls over the limit",
+      ["client", "peak", "limit", "when", "caught up"],
+      verdict.breaches.map(breach_row),
+      rows,
+    ),
+    section("Idle gaps over the limit", gap_headings, verdict.idle_gaps.map(gap_row), rows),
+    section(
+      "Waits behind lower-priority work over the limit",
+      inversion_headings,
+      verdict.inversions.map(inversion_row),
       rows,
     ),
   ]
@@ -59,6 +91,22 @@ fn starvation_rows(report: Report) -> List<List<Text>> {
 
   starved.sort_by(((_, span)) => -span.length())
   starved.map(((name, span)) => [name, "{span.length()}", "{span}"])
+}
+
+fn shortfall_rows(verdict: Verdict) -> List<List<Text>> {
+  var behind = verdict.worst_shortfalls.filter(worst => not worst.amount.is_zero())
+  behind.sort_with((a, b) => a.amount.compare(b.amount) > 0)
+  behind.map(worst => [worst.client, worst.amount.to_fixed(2, :ceiling)])
+}
+
+fn breach_row(breach: Breach) -> List<Text> {
+  [
+    breach.client,
+    breach.peak.to_fixed(2, :ceiling),
+    "{breach.limit}",
+    "{breach.span}",
+    breach.caught_up.map(at => "{at}") else "never",
+  ]
 }
 
 fn gap_row(gap: Span) -> List<Text> { ["{gap}", "{gap.length()}"] }

@@ -2,6 +2,7 @@
 
 import fairness {
   Client, ClientLimit, Promise, Report, Task, Trace, UnknownBreach, Verdict, audit, check,
+  summarize_verdict,
 }
 import ./helpers { among_equals, events, span, trace_of }
 
@@ -232,3 +233,52 @@ test "a breach that the trace has is explained, whichever promise or trace it ca
 
 expect "{UnknownBreach { client: "a", span: span(0, 5) }}"
   == "the breach of a at 0..5 is from another trace"
+
+test "a broken promise's text has each kind of breaking" {
+  verdict = check(with_alerts(), Promise { shortfall: 1, idle_gap: 0, lower_priority: 1 })
+  expect summarize_verdict(verdict, rows: 2) == """
+    Promise broken
+
+    Worst shortfalls (2 of 3)
+    client  worst shortfall
+    a                  5.00
+    b                  3.00
+
+    Shortfalls over the limit (2 of 3)
+    client  peak  limit    when  caught up
+    a       5.00      1  14..24      never
+    b       3.00      1   0..14         20
+
+    Idle gaps over the limit
+    when   ticks
+    9..10      1
+
+    Waits behind lower-priority work over the limit
+    task    when  lower  idle  other client  own client  higher
+    alerts  2..4      2     0             0           0       0
+
+    """
+}
+
+test "a kept promise's text still has the worst shortfalls" {
+  expect summarize_verdict(check(shop_and_blog(), Promise {})) == """
+    Promise kept
+
+    Worst shortfalls
+    client  worst shortfall
+    shop               6.67
+
+    Shortfalls over the limit: none
+
+    Idle gaps over the limit: none
+
+    Waits behind lower-priority work over the limit: none
+
+    """
+}
+
+test "the text rounds up, so that no breach looks equal to its limit" {
+  text = summarize_verdict(check(barely_over(), Promise { shortfall: 1 }))
+  expect text.contains("\na                  1.01\n")
+  expect text.contains("\na       1.01      1  0..1002      never\n")
+}
