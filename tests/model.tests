@@ -1,7 +1,9 @@
 // Compares the package with a slow model that walks through a trace one tick at a time. The model
 // is written from the spec's words, and does none of its work with the package's code.
 
-import fairness { Causes, Client, Event, Fraction, Span, State, Task, Trace, audit }
+import fairness {
+  Causes, Client, ClientLimit, Event, Fraction, Promise, Span, State, Task, Trace, audit, check,
+}
 import random
 
 // The weights add up to at most 36, and this is a multiple of every number up to that.
@@ -246,6 +248,133 @@ fn World.expect_explanation(self, task: Int, wait: fairness.Wait, delays: [fairn
   expect now == wait.span.end
 }
 
+// Returns the parts that a client earned in a tick, less those that it was served.
+fn World.owed(self, client: Int, states: [State]) -> Int {
+  @earned(client, states) - if @is_served(client, states) { parts_per_tick } else { 0 }
+}
+
+fn World.has_work(self, client: Int, states: [State]) -> Bool {
+  tasks_with_work(states).any(task => @owner(task) == client)
+}
+
+// Each client's `owed` in each tick, or none if it had no work then.
+fn World.debts(self) -> List<List<Int?>> {
+  List.filled_by(@plan.clients.size, client => {
+    @ticks.map(states => if @has_work(client, states) { some(@owed(client, states)) } else { none })
+  })
+}
+
+// Tries every stretch throughout which the client had work, and keeps no running shortfall.
+fn worst_stretch(debts: [Int?]) -> Int {
+  var worst = 0
+  for start in 0..debts.size {
+    var total = 0
+    for debt in debts[start..] {
+      owed = debt else break
+      total += owed
+      worst = max(worst, total)
+    }
+  }
+
+  worst
+}
+
+data PlainSpell { client: Int, span: Span, peak: Int, caught_up: Int? = none }
+
+fn World.spells(self, client: Int, debts: [Int?]) -> List<PlainSpell> {
+  var spells = List<PlainSpell>(), shortfall = 0
+  for tick, debt in debts {
+    now = @plan.start + tick
+    next = debt.map(owed => max(shortfall + owed, 0)) else 0
+    if shortfall == 0 and next > 0 {
+      spells.push(PlainSpell { client, span: Span { start: now, end: now }, peak: 0 })
+    }
+
+    if shortfall > 0 or next > 0 {
+      edit spell = spells[spells.size - 1]
+      if next > spell.peak {
+        spell.peak = next
+        spell.span.end = now + 1
+      }
+
+      if next == 0 and debt is not none { spell.caught_up = now + 1 }
+    }
+
+    shortfall = next
+  }
+
+  spells
+}
+
+// Returns a promise with small limits, any of which may be missing.
+pub fn random_promise(edit rng: random.Rng, trace: Trace) -> Promise {
+  limits = List.filled_by(3, _ => if rng.below(4) == 0 { none } else { some(Int(rng.below(4))) })
+  var clients = List<ClientLimit>()
+  for client in trace.clients {
+    if rng.below(3) == 0 {
+      clients.push(ClientLimit { client: client.name, shortfall: rng.below(4) })
+    }
+  }
+
+  rng.shuffle(edit clients)
+  Promise { shortfall: limits[0], clients, idle_gap: limits[1], lower_priority: limits[2] }
+}
+
+fn limit_of(promise: Promise, client: Int) -> Int? {
+  promise.clients.first_where(own => own.client == "c{client}")?.shortfall else promise.shortfall
+}
+
+fn is_over(amount: Int, limit: Int?) -> Bool { limit is some(allowed) and amount > allowed }
+
+fn World.expect_verdict(self, report: fairness.Report, promise: Promise) {
+  verdict = check(report, promise)
+  debts = @debts()
+  expect verdict.worst_shortfalls.map(worst => (worst.client, parts(worst.amount)))
+    == List.filled_by(debts.size, client => ("c{client}", worst_stretch(debts[client])))
+
+  var broken = List<(Int, PlainSpell)>()
+  for client in 0..debts.size {
+    limit = limit_of(promise, client) else continue
+    for spell in @spells(client, debts[client]) {
+      if spell.peak > limit * parts_per_tick { broken.push((limit, spell)) }
+    }
+  }
+
+  broken.sort_by(
+    ((limit, spell)) => (limit * parts_per_tick - spell.peak, spell.span.start, spell.client)
+  )
+  expect verdict.breaches.size == broken.size
+  unlimited = check(report, Promise {})
+  for at, (limit, spell) in broken {
+    breach = verdict.breaches[at]
+    expect breach.client == "c{spell.client}" and breach.limit == limit
+    expect parts(breach.peak) == spell.peak and breach.span == spell.span
+    expect breach.caught_up == spell.caught_up
+    @expect_gains(debts, spell, verdict.explain(breach))
+    expect unlimited.explain(breach) == verdict.explain(breach)
+  }
+
+  // A report's own gaps and waits are checked above, and their rankings in rankings.tests.
+  gaps = report.idle_gaps.filter(gap => is_over(gap.end - gap.start, promise.idle_gap))
+  waits = report.waits.filter(wait => is_over(wait.causes.lower_priority, promise.lower_priority))
+  expect verdict.idle_gaps == gaps.sorted_by(gap => gap.start - gap.end)
+  expect verdict.inversions == waits.sorted_by(wait => -wait.causes.lower_priority)
+  expect verdict.is_kept() == (broken.size + gaps.size + waits.size == 0)
+}
+
+fn World.expect_gains(self, debts: [List<Int?>], spell: PlainSpell, gains: [fairness.Gain]) {
+  var expected = List<(Text, Int)>()
+  for other, own_debts in debts {
+    stretch = own_debts[spell.span.start - @plan.start..spell.span.end - @plan.start]
+    gain = -stretch.sum(debt => debt else 0)
+    if other != spell.client and gain != 0 { expected.push(("c{other}", gain)) }
+  }
+
+  expect gains.map(gain => (gain.client, parts(gain.amount)))
+    == expected.sorted_by(((_, gain)) => -gain)
+  expect gains.sum(gain => parts(gain.amount)) == spell.peak
+}
+
 fn expect_agreement(plan: Plan) {
   world = World(plan)
   report = audit(world.trace)
@@ -256,6 +385,9 @@ fn expect_agreement(plan: Plan) {
   world.expect_peaks(report)
   world.expect_gaps(report)
   world.expect_waits(report)
+  world.expect_verdict(report, Promise { shortfall: 0, idle_gap: 0, lower_priority: 0 })
+  var rng = random.new(u32(world.ticks.size))
+  world.expect_verdict(report, random_promise(edit rng, world.trace))
 }
 
 test "a report agrees with the model" (small: SmallPlan) { expect_agreement(small.plan()) }

@@ -1,8 +1,11 @@
 // Compares the rankings and the summary with plain versions of them. These start from a report's
 // own lists, which model.tests checks.
 
-import fairness { ClientReport, Fraction, Report, Span, Wait, audit, summarize }
-import ./model { wide_trace }
+import fairness {
+  ClientReport, Fraction, Report, Span, Verdict, Wait, audit, check, summarize, summarize_verdict,
+}
+import random
+import ./model { random_promise, wide_trace }
 
 // Returns the items whose score is above 0, by picking the first of the highest again and again.
 fn ranked<T: Copy + Owned>(items: [T], score: fn(T) -> Fraction) -> List<T> {
@@ -53,6 +56,14 @@ fn table_lines(title: Str, headings: Str, rows: [Text], limit: Int) -> List<Text
   lines
 }
 
+fn gap_line(gap: Span) -> Text { "{gap.start}..{gap.end} {gap.end - gap.start}" }
+
+fn inversion_line(wait: Wait) -> Text {
+  causes = wait.causes
+  others = "{causes.idle} {causes.other_client} {causes.own_client} {causes.higher_priority}"
+  "{wait.task} {wait.span.start}..{wait.span.end} {causes.lower_priority} {others}"
+}
+
 // Returns the summary's lines that aren't blank, with one space between columns.
 fn expected_summary(report: Report, limit: Int) -> List<Text> {
   lags = by_lag(report).map(client => {
@@ -65,12 +76,8 @@ fn expected_summary(report: Report, limit: Int) -> List<Text> {
     "{client.name} {span.end - span.start} {span.start}..{span.end}"
   })
 
-  gaps = by_length(report).map(gap => "{gap.start}..{gap.end} {gap.end - gap.start}")
-  inversions = by_inversion(report).map(wait => {
-    causes = wait.causes
-    others = "{causes.idle} {causes.other_client} {causes.own_client} {causes.higher_priority}"
-    "{wait.task} {wait.span.start}..{wait.span.end} {causes.lower_priority} {others}"
-  })
+  gaps = by_length(report).map(gap_line)
+  inversions = by_inversion(report).map(inversion_line)
 
   service = report.clients.sum(client => client.service)
   unit = if service == 1 { "tick" } else { "ticks" }
@@ -100,5 +107,44 @@ test "a summary has as many rows as it's asked for" (seed: u32) {
   report = audit(wide_trace(seed))
   for rows in [0, 1, 2, 4, 6, 1000] {
     expect unpadded(summarize(report, rows)) == expected_summary(report, rows)
+  }
+}
+
+fn rounded_up(amount: Fraction) -> Text {
+  numerator = amount.numerator.to_int() else panic("a small numerator")
+  denominator = amount.denominator.to_int() else panic("a small denominator")
+  hundredths = numerator.mul_div(100, denominator, :ceiling) else panic("a small amount")
+  "{hundredths / 100}.{(hundredths % 100).zero_pad(2)}"
+}
+
+fn expected_text(verdict: Verdict, limit: Int) -> List<Text> {
+  shortfalls = ranked(verdict.worst_shortfalls, worst => worst.amount)
+    .map(worst => { "{worst.client} {rounded_up(worst.amount)}" })
+
+  breaches = verdict.breaches.map(breach => {
+    ending = if breach.caught_up is some(at) { "{at}" } else { "never" }
+    "{breach.client} {rounded_up(breach.peak)} {breach.limit} {breach.span} {ending}"
+  })
+
+  heading: List<Text> = [if verdict.is_kept() { "Promise kept" } else { "Promise broken" }]
+  heading
+    + table_lines("Worst shortfalls", "client worst shortfall", shortfalls, limit)
+    + table_lines("Shortfalls over the limit", "client peak limit when caught up", breaches, limit)
+    + table_lines("Idle gaps over the limit", "when ticks", verdict.idle_gaps.map(gap_line), limit)
+    + table_lines(
+      "Waits behind lower-priority work over the limit",
+      "task when lower idle other client own client higher",
+      verdict.inversions.map(inversion_line),
+      limit,
+    )
+}
+
+test "a verdict's text has five rows of each table, or as many as it's asked for" (seed: u32) {
+  var rng = random.new(seed)
+  trace = wide_trace(seed)
+  verdict = check(audit(trace), random_promise(edit rng, trace))
+  expect unpadded(summarize_verdict(verdict)) == expected_text(verdict, 5)
+  for rows in [0, 1, 1000] {
+    expect unpadded(summarize_verdict(verdict, rows)) == expected_text(verdict, rows)
   }
 }
