@@ -25,5 +25,7 @@ pub fn find_gains(schedule: Schedule, priorities: Priorities, stretch: Span) -> 
     next += 1
   }
 
-  ledger.close().map(share => share.lag.neg())
+  var gains = List<Fraction>()
+  for client in 0..weights.size { gains.push(ledger.settle(client).neg()) }
+  gains
 }

@@ -264,6 +264,12 @@ pub fn Ledger.close(take self) -> List<Share> {
   List.filled_by(@accounts.size, client => @share(client))
 }
 
+// Returns a client's lag, which costs much less than its whole share. It's then left without work.
+pub fn Ledger.settle(edit self, client: Size) -> Fraction {
+  @leave(client)
+  @accounts[client].balance.base_plus(0)
+}
+
 fn Ledger.share(self, client: Size) -> Share {
   proved require client < @accounts.size and @accounts[client].priority is none
   claim result.is_standing(@standing(client), @per_tick())
