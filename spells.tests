@@ -1,3 +1,4 @@
+import random
 import ./tests/helpers { among_equals, trace_of }
 import ./trace { Client, Trace }
 
@@ -48,4 +49,57 @@ test "only a whole tick without work clears a shortfall" {
   expect spells_of_b(among_equals("{blocked}, 4 b ready", end: 8)) == ["0..8 4 until 8"]
   expect spells_of_b(among_equals("{blocked}, 5 b ready", end: 8))
     == ["0..4 2 until 4", "5..8 3/2 until 8"]
+}
+
+// Returns a client's spells, by adding up reduced fractions one tick at a time. In each tick, the
+// first of `ticks`' clients is served, and they all have work.
+fn plain_spells(client: Int, weights: [Int], ticks: [List<Int>]) -> List<Spell> {
+  var spells = List<Spell>(), shortfall = Fraction(0)
+  for now, busy in ticks {
+    total = busy.sum(other => weights[other])
+    owed = Fraction(weights[client] - if busy[0] == client { total } else { 0 }, total)
+    was_behind = not shortfall.is_zero()
+    shortfall = shortfall.add(owed)
+    if not busy.has(client) or shortfall.compare(Fraction(0)) < 0 { shortfall = Fraction(0) }
+    if not busy.has(client) or (not was_behind and shortfall.is_zero()) { continue }
+
+    if not was_behind {
+      rise = Span { start: now, end: now + 1 }
+      spells.push(Spell { rise, peak: shortfall, end: now, has_caught_up: false })
+    }
+
+    edit spell = spells[spells.size - 1]
+    spell.end = now + 1
+    spell.has_caught_up = shortfall.is_zero()
+    if shortfall.compare(spell.peak) > 0 {
+      spell.peak = shortfall
+      spell.rise.end = now + 1
+    }
+  }
+
+  spells
+}
+
+// The weights in tests/model.tests are too small for the ledger to restart its scale. These give it
+// a new total in most ticks.
+test "heavy clients have the spells that plain fractions give" (seed: u32) {
+  var rng = random.new(seed)
+  weights = List.filled_by(10, _ => Int(1 + rng.below(1 << 40)))
+  var ticks = List<List<Int>>(), script = List<Text>()
+  for now in 0..200 {
+    var busy = List.filled_by(10, client => Int(client))
+    rng.shuffle(edit busy)
+    busy.truncate(6 + rng.below(5))
+    for client in 0..10 {
+      script.push("{now} c{client} {if busy.has(client) { "ready" } else { "blocked" }}")
+    }
+
+    script.push("{now} c{busy[0]} running")
+    ticks.push(busy)
+  }
+
+  clients = List.filled_by(10, i => Client { name: "c{i}", weight: weights[i] })
+  schedule = Schedule(trace_of(clients, script.join(", "), end: 200))
+  expect find_spells(schedule, Priorities(schedule))
+    == List.filled_by(10, client => plain_spells(client, weights, ticks))
 }
