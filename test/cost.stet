@@ -1,6 +1,6 @@
 // Checks that work which should take time in proportion to a trace's size does.
 
-import fairness { Client, Event, Report, Task, Trace, Wait }
+import fairness { Client, Event, Promise, Report, Task, Trace, Wait }
 import random
 import tasks
 
@@ -112,7 +112,9 @@ fn main() -> u8 {
     trace = queue.trace(edit rng)
     is_quick = is_affordable("{queue}", trace.events.size, () => {
       report = fairness.audit(trace) catch problem { panic("{problem}") }
-      fairness.summarize(report).size
+      promise = Promise { shortfall: 0, idle_gap: 0, lower_priority: 0 }
+      verdict = fairness.check(report, promise) catch refusal { panic("{refusal}") }
+      fairness.summarize(report).size + fairness.summarize_verdict(verdict).size
     })
 
     if not is_quick { failures += 1 }

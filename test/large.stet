@@ -1,6 +1,6 @@
 // Audits large generated traces, checks that each report adds up, and prints how long it took.
 
-import fairness { Client, Event, Fraction, Report, State, Task, Trace }
+import fairness { Client, Event, Fraction, Promise, Report, State, Task, Trace }
 import random
 
 // `priorities` is how many different ones the tasks draw from.
@@ -75,6 +75,17 @@ fn check_totals(report: Report) {
   }
 }
 
+fn check_promise(report: Report) {
+  start = Clock.monotonic()
+  verdict = fairness.check(report, Promise { shortfall: 0, idle_gap: 0, lower_priority: 0 })
+  Console.print("  {verdict.breaches.size} breaches in {Clock.monotonic() - start}")
+
+  worst = verdict.breaches.first() else fail Mismatch { what: "the breaches of an unfair schedule" }
+  var total = Fraction(0)
+  for gain in verdict.explain(worst) { total = total.add(gain.amount) }
+  if total != worst.peak { fail Mismatch { what: "the worst breach's explanation" } }
+}
+
 // `explain` has to find each of these among all the others that began at the same instant.
 fn explain_a_crowd() {
   tasks = List.filled_by(200_000, i => Task { name: "t{i}", client: "c" })
@@ -97,6 +108,7 @@ fn main() {
       "{workload}: audit {audited - start}, {lines} lines {Clock.monotonic() - audited}"
     )
     check_totals(report)
+    check_promise(report)
   }
 
   explain_a_crowd()
