@@ -2,12 +2,13 @@
 
 Was the scheduler fair? This package audits a recorded schedule on one worker against an ideal
 weighted sharing of the same work. It reports how far each client fell behind, who starved, when the
-worker idled needlessly, and which urgent tasks were stuck behind unimportant ones.
+worker idled needlessly, and which urgent tasks were stuck behind unimportant ones. It can then say
+whether the schedule kept a promise of fairness.
 
 Add it to a project with `stet add DIR audit/fairness`, where DIR is this folder.
 
 ```stet
-import audit/fairness { Client, Event, Fraction, Task, Trace }
+import audit/fairness { Client, Event, Promise, Task, Trace }
 
 fn main() {
   report = fairness.audit(Trace {
@@ -23,14 +24,18 @@ fn main() {
     ],
   })
 
-  // This prints "shop was 20/3 ticks behind at 10".
-  for client in report.worst_lags() {
-    worst = client.worst_lag
-    if worst.amount.compare(Fraction(5)) > 0 {
-      Console.print("{client.name} was {worst.amount} ticks behind at {worst.at}")
-    }
+  // The promise is that no client with work falls more than 6 ticks behind, and that the worker
+  // never idles needlessly for more than 2.
+  verdict = fairness.check(report, Promise { shortfall: 6, idle_gap: 2 })
+  Console.print(if verdict.is_kept() { "kept" } else { "broken" })
+
+  // This prints "shop fell 20/3 ticks behind in 0..10", and then "blog gained 20/3".
+  for breach in verdict.breaches {
+    Console.print("{breach.client} fell {breach.peak} ticks behind in {breach.span}")
+    for gain in verdict.explain(breach) { Console.print("{gain.client} gained {gain.amount}") }
   }
 
+  Console.print(fairness.summarize_verdict(verdict))
   Console.print(fairness.summarize(report))
 }
 ```
@@ -71,6 +76,38 @@ the task's `own_client`. `summarize(report)` returns the worst findings as text.
 
 Ask the report that a wait came from to explain it. `explain` fails with `UnknownWait` if the wait
 isn't equal to one of that report's own.
+
+## Checking a promise
+A lag is never forgiven, so even a fair queue's worst lag grows with the trace. A promise is about a
+client's **shortfall** instead. That starts at 0, and each tick adds what the client earned and takes
+off the service that it got, stopping at 0. It's cleared for any tick in which the client has no task
+ready or running, but not by idling or more urgent work.
+
+A **spell** starts with the tick that lifts a shortfall above 0. It lasts until service brings that
+back to 0 (the client has **caught up**), it's cleared, or the trace ends. Its **peak** is its
+largest shortfall.
+
+| In a `Promise` | What it limits, in whole ticks |
+|-|-|
+| `shortfall` | Any client's shortfall |
+| `clients` | A named client's, in place of that limit or without it, as in `[ClientLimit { client: "shop", shortfall: 9 }]` |
+| `idle_gap` | The length of an idle gap |
+| `lower_priority` | The time that one wait loses to lower-priority work |
+
+Each is optional, and only a greater amount breaks it, compared exactly. `check(report, promise)`
+fails with a `BadPromise` that says which limit is negative, is for an unlisted client, or is a
+client's second. One report can be checked against many promises.
+
+| In a `Verdict` | What it has |
+|-|-|
+| `is_kept()` | Whether nothing broke the promise |
+| `worst_shortfalls` | Each client's, in the trace's order, whatever the limits |
+| `breaches` | Each spell whose `peak` broke its client's `limit`, with the `span` from its start to the first time of its peak, and when it had `caught_up`, if it did. The furthest over its limit is first, then the earliest, then the trace's order of clients |
+| `idle_gaps`, `inversions` | The idle gaps and waits that broke their limits, ranked as a report ranks them |
+| `explain(breach)` | Who got the time: each other client's service less its entitlement in that span, largest first, without zeros. These add up to the peak |
+
+`explain` fails with `UnknownBreach` if the verdict's trace doesn't have the breach.
+`summarize_verdict(verdict)` returns a verdict as text, with shortfalls rounded up.
 
 ## What's proved
 meaning.stet says what a trace means, and ideal.stet what each client is owed, both one tick at a
@@ -141,4 +178,10 @@ all have work at once.
 | 10,000 clients that are all ready at the start, and finish one by one | 5 s |
 | 20,000 such clients | 30 s, and 900 MB |
 
-There's no limit on this, so audit a trace that you don't trust inside `tasks.isolated`.
+A check replays the trace, and costs about two to four times what its audit did. With limits of 0,
+300,000 events among 100 clients with weights up to 10 take about 1 s, and so does explaining 10,000
+short breaches. Explaining one takes time for each event in its span, and a little for each client
+of the trace. A report keeps the replayed events for this, at about 100 bytes each.
+
+There's no limit on any of this, so audit and check a trace that you don't trust inside
+`tasks.isolated`.
