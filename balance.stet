@@ -234,8 +234,39 @@ pub fn Balance.ticks_to_repay(
   gain: Int,
   total: Int,
 ) -> Integer {
-  owed = @lag(edit clock, edit scale, weight).mul_int(total)
-  owed.div_rounded(@units.mul_int(gain), :ceiling) else panic("a gain isn't 0")
+  proved require clock.parts.per_tick == @parts.per_tick and gain > 0 and total > 0
+  proved require @parts.per_tick / total * total == @parts.per_tick
+
+  spec step = old @parts.per_tick / total * gain
+  claim (result.value() - 1) * step < (old self).lag_on(old clock, weight) <= result.value() * step
+  claim @parts == old @parts and @behind() == (old self).behind() and @ahead() == (old self).ahead()
+  claim clock.reads_as(old clock) and scale.parts == old scale.parts
+
+  lag = @lag(edit clock, edit scale, weight)
+  ticks =
+    lag.mul_int(total).div_rounded(@units.mul_int(gain), :ceiling) else panic("a gain isn't 0")
+  prove (ticks.value() - 1) * (@units.value() * gain)
+    < lag.value() * total
+    <= ticks.value() * (@units.value() * gain)
+  proof worth_keeps_steps(
+    lag.value(),
+    @lag_on(clock, weight),
+    @units.value(),
+    @parts.per_tick,
+    gain,
+    total,
+    ticks.value(),
+  )
+  proof worth_keeps_steps(
+    lag.value(),
+    @lag_on(clock, weight),
+    @units.value(),
+    @parts.per_tick,
+    gain,
+    total,
+    ticks.value() - 1,
+  )
+  ticks
 }
 
 // Moves to the fewest units that hold these amounts exactly.

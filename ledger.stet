@@ -146,6 +146,18 @@ pub spec fn Ledger.has_top(self, top: Int) -> Bool {
 
 pub spec fn Ledger.total_weight_at(self, priority: Int) -> Int { weight_at(@accounts, priority) }
 
+// Returns the parts that a client earns in each tick of service, while this priority is the top.
+pub spec fn Ledger.rate(self, client: Int, top: Int) -> Int {
+  if @priority(client) != top { return 0 }
+  @per_tick() / max(@total_weight_at(top), 1) * @weight(client)
+}
+
+pub spec fn Ledger.has_priorities_of(self, before: Ledger) -> Bool {
+  @size() == before.size() and @per_tick() == before.per_tick() and every i in 0..@size() {
+    @priority(i) == before.priority(i) and @weight(i) == before.weight(i)
+  }
+}
+
 // Returns true if no client has earned anything since `before`, or been forgiven anything.
 pub spec fn Ledger.stands_as(self, before: Ledger) -> Bool {
   @size() == before.size()
@@ -219,27 +231,83 @@ pub fn Ledger.serve(edit self, client: Size, span: Span) {
 
 // Returns the highest priority at which a client has work. There has to be one.
 pub fn Ledger.top(self) -> Int {
-  @priorities.last()?.key else panic("a client with work is at some level")
+  claim every top: Int {
+    if @has_top(top) { result == top }
+  }
+
+  top = @priorities.last()?.key else panic("a client with work is at some level")
+  prove @levels.has(top) and weight_at(@accounts, top) > 0
+  prove @has_top(top)
+  top
 }
 
 // Returns the first whole time at which a client that's served from the span's start has no lag,
 // unless that's after the span. A client that's owed all of the service never gains on its lag.
 pub fn Ledger.catch_up_time(edit self, client: Size, span: Span) -> Int? {
+  require client < @accounts.size
+  claim @stands_as(old self) and @has_priorities_of(old self)
+  claim every top: Int {
+    if (old self).has_top(top) {
+      is_catch_up(
+        result,
+        span,
+        (old self).standing(client).lag,
+        @per_tick() - (old self).rate(client, top),
+      )
+    }
+  }
+
   top = @top()
+  proof level_divides_tick(self, top)
   total = @levels[top].weight
   edit account = @accounts[client]
   own = account.priority else panic("a client that's served has work")
   gain = if own == top { total - account.weight } else { total }
+  prove gain >= 0
+  prove @per_tick() - (old self).rate(client, top) == @per_tick() / total * gain
   if gain == 0 { return none }
 
   edit clock = @levels[own].clock
   needed = account.balance.ticks_to_repay(edit clock, edit @scale, account.weight, gain, total)
+  spec step = @per_tick() / total * gain
+  prove step > 0
+  prove if needed.value() > span.end - span.start {
+    (span.end - span.start) * step <= (needed.value() - 1) * step
+  }
+
+  prove if (old self).standing(client).lag >= 0 { needed.value() >= 0 }
+  prove every other: Int {
+    if (old self).has_top(other) { other == top }
+  }
+
+  prove @per_tick() - (old self).rate(client, top) == step
+  spec lag = (old self).standing(client).lag
+  prove (needed.value() - 1) * step < lag <= needed.value() * step
+  prove if needed.value() > span.end - span.start { is_catch_up(none, span, lag, step) }
   ticks = try needed.to_int()
   if ticks <= span.length() { span.start + ticks } else { none }
 }
 
+// Returns true if this is when a lag is first worked off in a span, at `gain` parts in each tick.
+pub spec fn is_catch_up(found: Int?, span: Span, lag: Int, gain: Int) -> Bool {
+  gain >= 0
+    and if lag >= 0 {
+      match found {
+        some(at) => span.start <= at <= span.end
+          and (at - span.start - 1) * gain < lag <= (at - span.start) * gain
+        none => gain == 0 or (span.end - span.start) * gain < lag
+      }
+    }
+}
+
 // Drops a client's lag or lead, and its peaks. Returns its worst lag since that was last done.
 pub fn Ledger.forgive(edit self, client: Size, now: Int) -> Peak {
+  require client < @accounts.size
+  claim is_peak(result, (old self).standing(client).behind, @per_tick())
+  claim @has_priorities_of(old self)
+  claim @standing(client).lag == 0 and @standing(client).behind.amount == 0
+  claim every i in 0..@size() { i == client or @standing(i) == (old self).standing(i) }
+
   priority = @accounts[client].priority
   @leave(client)
   worst = @accounts[client].balance.worst_lag()
@@ -266,6 +334,9 @@ pub fn Ledger.close(take self) -> List<Share> {
 
 // Returns a client's lag, which costs much less than its whole share. It's then left without work.
 pub fn Ledger.settle(edit self, client: Size) -> Fraction {
+  require client < @accounts.size
+  claim @stands_as(old self) and result.is_ratio(@standing(client).lag, @per_tick())
+
   @leave(client)
   @accounts[client].balance.base_plus(0)
 }

@@ -88,6 +88,8 @@ pub type Report {
 }
   claim are_clients(@timeline.trace, @clients)
   claim are_waits(@timeline.trace, @waits)
+  claim are_idle_gaps(@timeline.trace, @idle_gaps)
+  claim @schedule.trace == @timeline.trace
   claim @total_service == @clients.sum(client => client.service)
 
 // The trace that was audited. A report only keeps it for proofs.
@@ -102,7 +104,6 @@ UnknownWait is Shown {
 
 internal fn Report.new(take schedule: Schedule) -> Report {
   claim result.trace() == (old schedule).trace and result.span == (old schedule).span
-  claim are_idle_gaps(result.trace(), result.idle_gaps)
   claim adds_up(result.clients, parts_per_tick(result.trace())) by {
     clients_add_up(result.trace(), result.clients)
   }

@@ -1,0 +1,282 @@
+// What a client's priority is, and the lemmas that tie a ledger with those priorities to the ideal.
+
+part of priorities
+
+// Returns the priority of the client's most urgent task with work in this tick, if it has one.
+pub spec fn priority_at(trace: Trace, client: Int, tick: Int) -> Int? {
+  priority_in(trace, states_at(trace, tick), client, trace.tasks.size)
+}
+
+// The same, among the first `count` tasks.
+spec fn priority_in(trace: Trace, states: [State], client: Int, count: Int) -> Int? {
+  claim every task in 0..count {
+    if has_work_in(states, task) and owner_of(trace, task) == client {
+      result is some(top) and priority_of(trace, task) <= top
+    }
+  }
+
+  claim if result is some(top) {
+    any task in 0..count {
+      has_work_in(states, task)
+        and owner_of(trace, task) == client
+        and priority_of(trace, task) == top
+    }
+  }
+
+  if count <= 0 { return none }
+  top = priority_in(trace, states, client, count - 1)
+  if not has_work_in(states, count - 1) or owner_of(trace, count - 1) != client { return top }
+  max(top else priority_of(trace, count - 1), priority_of(trace, count - 1))
+}
+
+pub proof fn busy_has_priority(trace: Trace, client: Int, tick: Int) {
+  claim is_busy(trace, client, tick) == (priority_at(trace, client, tick) is not none)
+}
+
+spec fn latest(moves: [Move], tick: Int) -> Int? {
+  last = moves.last() else return none
+  if last.at <= tick { last.priority } else { latest(moves[..moves.size - 1], tick) }
+}
+
+spec fn are_in_order(moves: [Move]) -> Bool {
+  every j, later in moves {
+    every i in 0..j { moves[i].at <= later.at }
+  }
+}
+
+proof fn latest_of_first(moves: [Move], count: Int, tick: Int) {
+  require 0 <= count <= moves.size
+  require every i, move in moves { (move.at <= tick) == (i < count) }
+  claim latest(moves, tick) == moves.get(count - 1)?.priority
+
+  if count < moves.size { latest_of_first(moves[..moves.size - 1], count, tick) }
+}
+
+// Returns true if the backlogs count the work in these states, and each last move has the top of
+// that.
+spec fn counts_work(
+  trace: Trace,
+  states: [State],
+  backlogs: [Backlog],
+  moves: [List<Move>],
+) -> Bool {
+  backlogs.size == trace.clients.size
+    and moves.size == trace.clients.size
+    and every client, backlog in backlogs {
+      backlog.has_top(moves[client].last()?.priority) and every priority: Int {
+        backlog.count(priority) == backlog_size(trace, states, client, priority)
+      }
+    }
+}
+
+spec fn is_right_until(trace: Trace, client: Int, moves: [Move], now: Int) -> Bool {
+  opaque
+
+  are_in_order(moves)
+    and (every move in moves { move.at <= now })
+    and every tick in start_of(trace)..now {
+      latest(moves, tick) == priority_at(trace, client, tick)
+    }
+}
+
+spec fn are_right_until(trace: Trace, moves: [List<Move>], now: Int) -> Bool {
+  every client, own in moves { is_right_until(trace, client, own, now) }
+}
+
+proof fn right_after_move(trace: Trace, client: Int, moves: [Move], move: Move) {
+  require is_right_until(trace, client, moves, move.at)
+  claim is_right_until(trace, client, moves + [move], move.at)
+
+  prove (moves + [move])[..moves.size] == moves
+  prove every tick in start_of(trace)..move.at {
+    latest(moves + [move], tick) == latest(moves, tick)
+  }
+}
+
+proof fn right_after_phase(trace: Trace, phase: Phase, backlogs: [Backlog], moves: [List<Move>]) {
+  spec states = states_at(trace, phase.span.start)
+
+  require phase.follows(trace) and are_right_until(trace, moves, phase.span.start)
+  require counts_work(trace, states, backlogs, moves)
+
+  claim every client, own in moves { is_right_until(trace, client, own, phase.span.end) } by {
+    top_of_backlog(trace, states, client, backlogs[client], own.last()?.priority)
+    right_while_unchanged(trace, client, own, phase.span)
+  }
+}
+
+proof fn right_while_unchanged(trace: Trace, client: Int, moves: [Move], span: Span) {
+  require is_right_until(trace, client, moves, span.start)
+  require every tick in span.start..span.end {
+    states_at(trace, tick) == states_at(trace, span.start)
+  }
+
+  require moves.last()?.priority == priority_at(trace, client, span.start)
+  claim is_right_until(trace, client, moves, span.end)
+
+  prove every tick in span.start..span.end { latest(moves, tick) == moves.last()?.priority }
+  prove every tick in span.start..span.end {
+    priority_at(trace, client, tick) == priority_at(trace, client, span.start)
+  }
+}
+
+proof fn top_of_backlog(trace: Trace, states: [State], client: Int, backlog: Backlog, top: Int?) {
+  require states.size == trace.tasks.size and backlog.has_top(top)
+  require every priority: Int {
+    backlog.count(priority) == backlog_size(trace, states, client, priority)
+  }
+
+  claim top == priority_in(trace, states, client, states.size)
+
+  if priority_in(trace, states, client, states.size) is some(priority) {
+    prove backlog_size(trace, states, client, priority) > 0
+  }
+
+  if top is some(priority) {
+    prove any task in 0..states.size {
+      has_work_in(states, task)
+        and owner_of(trace, task) == client
+        and priority_of(trace, task) == priority
+    }
+  }
+}
+
+// Returns true if the ledger has the trace's clients, at their priorities in this tick.
+pub spec fn has_priorities(ledger: Ledger, trace: Trace, tick: Int) -> Bool {
+  ledger.size() == trace.clients.size
+    and ledger.per_tick() == parts_per_tick(trace)
+    and every client in 0..ledger.size() {
+      ledger.weight(client) == trace.clients[client].weight
+        and ledger.priority(client) == priority_at(trace, client, tick)
+    }
+}
+
+// Returns true if one of these changes is to a task of this client.
+pub spec fn concerns(trace: Trace, changes: [Change], client: Int) -> Bool {
+  any change in changes { owner_of(trace, change.task) == client }
+}
+
+// A client keeps its priority unless one of its tasks changes.
+pub proof fn changes_name_movers(trace: Trace, phase: Phase) {
+  require phase.follows(trace)
+
+  spec now = phase.span.start
+  claim every client in 0..trace.clients.size {
+    concerns(trace, phase.changes, client)
+      or priority_at(trace, client, now) == priority_at(trace, client, now - 1)
+  } by {
+    if not concerns(trace, phase.changes, client) {
+      others_changes(trace, states_at(trace, now - 1), phase.changes, client)
+      same_priority(
+        trace,
+        states_at(trace, now - 1),
+        states_at(trace, now),
+        client,
+        trace.tasks.size,
+      )
+    }
+  }
+}
+
+proof fn others_changes(trace: Trace, states: [State], changes: [Change], client: Int) {
+  require not concerns(trace, changes, client)
+  claim every task in 0..states.size {
+    if owner_of(trace, task) == client { changed(states, changes)[task] == states[task] }
+  }
+
+  if changes.size > 0 {
+    others_changes(trace, states, changes[..changes.size - 1], client)
+  }
+}
+
+proof fn same_priority(trace: Trace, before: [State], after: [State], client: Int, count: Int) {
+  require 0 <= count <= before.size == after.size
+  require every task in 0..before.size {
+    if owner_of(trace, task) == client { after[task] == before[task] }
+  }
+
+  claim priority_in(trace, after, client, count) == priority_in(trace, before, client, count)
+
+  if count > 0 { same_priority(trace, before, after, client, count - 1) }
+}
+
+// While a task runs, a ledger with the right priorities pays each client at the ideal's rate.
+pub proof fn pays_the_ideal(trace: Trace, ledger: Ledger, tick: Int, running: Int) {
+  require is_valid_roster(trace.clients, trace.tasks) and has_priorities(ledger, trace, tick)
+  require running_at(trace, tick) == running
+
+  spec states = states_at(trace, tick)
+  spec top = top_of(trace, states)
+  spec served = owner_of(trace, running)
+  claim ledger.has_top(top) and 0 <= served < ledger.size() and ledger.priority(served) is not none
+  claim every client in 0..ledger.size() {
+    owed(trace, client, tick)
+      == ledger.rate(client, top) - if client == served { ledger.per_tick() } else { 0 }
+  }
+
+  claim every client in 0..ledger.size() {
+    (ledger.rate(client, top) > 0) == (ledger.priority(client) == top)
+  }
+
+  prove has_work_in(states, running)
+  prove every task in 0..states.size {
+    if has_work_in(states, task) {
+      0 <= owner_of(trace, task) < ledger.size()
+        and ledger.priority(owner_of(trace, task)) is some(priority)
+        and priority_of(trace, task) <= priority
+    }
+  }
+
+  prove every client in 0..ledger.size() {
+    if ledger.priority(client) is some(priority) {
+      any task in 0..states.size {
+        has_work_in(states, task)
+          and owner_of(trace, task) == client
+          and priority_of(trace, task) == priority
+      }
+    }
+  }
+
+  prove ledger.has_top(top)
+  prove every client in 0..ledger.size() {
+    (ledger.priority(client) == top) == is_sharing(trace, states, client)
+  }
+
+  weight_of_first(ledger, top, ledger.size())
+  prove every client in 0..ledger.size() {
+    stake(trace, states, client)
+      == if ledger.priority(client) == top { ledger.weight(client) } else { 0 }
+  }
+
+  prove ledger.total_weight_at(top) == total_stake(trace, states)
+  prove ledger.total_weight_at(top) > 0
+  tick_divides(trace, states)
+  prove ledger.per_tick() / ledger.total_weight_at(top) > 0
+  prove every client in 0..ledger.size() { earned(trace, client, tick) == ledger.rate(client, top) }
+}
+
+// So serving it moves each lag by what the ideal owes that client.
+pub proof fn serves_the_ideal(
+  trace: Trace,
+  before: Ledger,
+  after: Ledger,
+  span: Span,
+  running: Int,
+) {
+  require is_valid_roster(trace.clients, trace.tasks) and has_priorities(before, trace, span.start)
+  require running_at(trace, span.start) == running
+  require after.has_served(
+    before,
+    owner_of(trace, running),
+    span,
+    top_of(trace, states_at(trace, span.start)),
+  )
+  claim after.has_priorities_of(before)
+  claim every client in 0..after.size() {
+    lag = before.standing(client).lag + (span.end - span.start) * owed(trace, client, span.start)
+    after.standing(client).lag == lag
+      and after.standing(client).behind == before.standing(client).behind.raised(lag, span.end)
+  }
+
+  pays_the_ideal(trace, before, span.start, running)
+}
