@@ -3,6 +3,7 @@
 pub module
 
 import ./balance
+import ./breaches { are_breaches }
 import ./causes
 import ./fraction
 import ./ideal { parts_per_tick }
@@ -14,7 +15,7 @@ import ./span
 import ./summary
 import ./timeline
 import ./trace
-import ./verdict
+import ./verdict { are_worst_shortfalls, keeps }
 import ./waits { are_waits }
 
 // What goes in.
@@ -42,7 +43,7 @@ pub type Ticks = span.Ticks
 pub type BadPromise = promise.BadPromise
 pub type Verdict = verdict.Verdict
 pub type Shortfall = verdict.Shortfall
-pub type Breach = verdict.Breach
+pub type Breach = breaches.Breach
 pub type Gain = verdict.Gain
 pub type UnknownBreach = verdict.UnknownBreach
 
@@ -79,6 +80,22 @@ pub fn summarize(found: Report, rows: Size = 5) -> Text { summary.summarize(foun
 // Checks an audited trace against a promise. It fails only if the promise is malformed, and a
 // broken one gets a verdict like any other.
 pub fn check(found: Report, promised: Promise) -> Verdict fails BadPromise {
+  spec recorded = found.trace()
+
+  // A promise is refused just if it's malformed, and what the refusal says of it is true.
+  claim succeeds == promised.is_well_formed(recorded.clients)
+  claim if fails fault { promised.has_fault(recorded.clients, fault) }
+
+  claim if succeeds {
+    result.trace() == recorded and are_worst_shortfalls(recorded, result.worst_shortfalls)
+  }
+
+  // It's kept just if nothing breaks it, and everything that does is listed once.
+  claim if succeeds { result.is_kept() == keeps(found, promised) }
+  claim if succeeds {
+    are_breaches(recorded, promised, result.breaches) and result.has_delays_of(found, promised)
+  }
+
   Verdict(found, promised)
 }
 

@@ -1,7 +1,8 @@
-import ./trace { Client }
+import ./tests/helpers { trace_of }
 
 fn limits_of(promise: Promise) -> List<Ticks?> {
-  shortfall_limits(promise, Roster([Client { name: "a" }, Client { name: "b" }], []))
+  trace = trace_of([Client { name: "a" }, Client { name: "b" }], "")
+  shortfall_limits(promise, Roster(trace.clients, trace.tasks), proof_only(trace))
 }
 
 fn limit_for(client: Str, shortfall: Int) -> ClientLimit { ClientLimit { client, shortfall } }

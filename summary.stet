@@ -1,9 +1,10 @@
 // Writes a report or a verdict as text, for a person to read.
 
 import unicode { Align, format_table }
+import ./breaches { Breach }
 import ./report { ClientReport, Report }
 import ./span { Span }
-import ./verdict { Breach, Verdict }
+import ./verdict { Verdict }
 import ./waits { Wait }
 
 const gap_headings: List<Text> = ["when", "ticks"]

@@ -1,32 +1,26 @@
 // Checks an audited trace against a promise.
 
+part proofs/verdict
+
+import ./breaches { Breach, are_breaches, ends_breach, find_breaches }
 import ./fraction { Fraction }
 import ./gains { find_gains }
+import ./ideal { entitlement_at, entitlements_add_up, lag_at, parts_per_tick, service_at }
+import ./meaning { client_named, end_of, is_valid_roster, start_of }
 import ./priorities { Priorities }
 import ./promise { BadPromise, Promise, shortfall_limits }
 import ./report { Report }
 import ./schedule { Schedule }
-import ./span { Span, Ticks }
-import ./spells { Spell, find_spells }
+import ./shortfall {
+  ends_spell, excess, last_of_spell, peak_so_far, shortfall_at, shortfall_is_excess, spell_peak,
+  spell_start, worst_shortfall, worst_time,
+}
+import ./span { Span }
+import ./spells { Spell, are_spells, are_spells_before, find_spells }
+import ./trace { Trace }
 import ./waits { Wait }
 
 pub data Shortfall { client: Text, amount: Fraction }
-
-// A spell whose peak is greater than its client's limit.
-pub type Breach {
-  pub readonly client: Text,
-  pub readonly limit: Ticks,
-  pub readonly peak: Fraction,
-
-  // From the spell's start to the first time of its peak.
-  pub readonly span: Span,
-
-  // When service had brought the shortfall back to 0. It's none if the shortfall was cleared
-  // instead, or the trace ended first.
-  pub readonly caught_up: Int?,
-}
-
-pub Breach is Equal
 
 // A client's service less its entitlement, in some stretch. It's negative if the client lost time.
 pub data Gain { client: Text, amount: Fraction }
@@ -57,18 +51,77 @@ pub type Verdict {
   // All of each client's spells, since `explain` may be given a breach of another promise.
   spells: List<List<Spell>>,
 }
+  claim @priorities.are_of(@schedule.trace) and are_spells(@schedule.trace, @spells)
+
+// The trace that was checked. A verdict only keeps it for proofs.
+pub spec fn Verdict.trace(self) -> Trace { @schedule.trace }
+
+pub spec fn are_worst_shortfalls(trace: Trace, shortfalls: [Shortfall]) -> Bool {
+  shortfalls.size == trace.clients.size and every client, worst in shortfalls {
+    worst.client == trace.clients[client].name
+      and worst.amount.is_ratio(
+        worst_shortfall(trace, client, end_of(trace)),
+        parts_per_tick(trace),
+      )
+  }
+}
+
+pub spec fn is_over(amount: Int, limit: Int?) -> Bool {
+  limit is some(allowed) and amount > allowed
+}
+
+// Returns true if the verdict has just the report's idle gaps and waits that break their limits.
+pub spec fn Verdict.has_delays_of(self, report: Report, promise: Promise) -> Bool {
+  is_permutation(
+    @idle_gaps,
+    report.idle_gaps.filter(gap => is_over(gap.end - gap.start, promise.idle_gap)),
+  )
+    and is_permutation(
+      @inversions,
+      report.waits.filter(wait => is_over(wait.causes.lower_priority, promise.lower_priority)),
+    )
+}
+
+// Returns true if no client's shortfall is ever over its limit. This says nothing of spells.
+pub spec fn keeps_shortfalls(trace: Trace, promise: Promise) -> Bool {
+  every client, listed in trace.clients {
+    if promise.limit_of(listed.name) is some(limit) {
+      worst_shortfall(trace, client, end_of(trace)) <= limit * parts_per_tick(trace)
+    }
+  }
+}
+
+pub spec fn keeps(report: Report, promise: Promise) -> Bool {
+  keeps_shortfalls(report.trace(), promise)
+    and (every gap in report.idle_gaps { not is_over(gap.end - gap.start, promise.idle_gap) })
+    and every wait in report.waits {
+      not is_over(wait.causes.lower_priority, promise.lower_priority)
+    }
+}
 
 internal fn Verdict.new(report: Report, promise: Promise) -> Verdict fails BadPromise {
+  spec trace = report.trace()
+  claim succeeds == promise.is_well_formed(trace.clients)
+  claim if fails fault { promise.has_fault(trace.clients, fault) }
+  claim if succeeds {
+    result.trace() == trace and are_worst_shortfalls(trace, result.worst_shortfalls)
+  }
+
+  claim if succeeds {
+    are_breaches(trace, promise, result.breaches) and result.has_delays_of(report, promise)
+  }
+
+  claim if succeeds { result.is_kept() == keeps(report, promise) }
+
   schedule = report.schedule
-  names = schedule.roster.client_names
-  limits = shortfall_limits(promise, schedule.roster)
+  limits = shortfall_limits(promise, schedule.roster, schedule.trace)
   priorities = Priorities(schedule.value)
   spells = find_spells(schedule.value, priorities)
+  breaches = find_breaches(schedule.value, spells, limits, proof_only(promise))
+  proof kept_without_breaches(trace, promise, breaches)
   Verdict {
-    worst_shortfalls: List.filled_by(names.size, client => {
-      Shortfall { client: names[client], amount: highest_peak(spells[client]) }
-    }),
-    breaches: ranked(find_breaches(names, limits, spells)),
+    worst_shortfalls: worst_shortfalls(schedule.value, spells),
+    breaches,
     idle_gaps: long_idle_gaps(report, promise.idle_gap),
     inversions: long_inversions(report, promise.lower_priority),
     schedule,
@@ -85,78 +138,116 @@ pub fn Verdict.is_kept(self) -> Bool {
 // Lists who got the time that a breach's client was owed: what each other client gained in the
 // breach's stretch, unless that's 0. The largest is first, with ties in the trace's order.
 pub fn Verdict.explain(self, breach: Breach) -> List<Gain> fails UnknownBreach {
+  spec trace = @trace()
+  spec parts = parts_per_tick(trace)
+  claim succeeds == breach.is_true_of(trace)
+  claim if succeeds { are_gains(trace, breach, result) }
+  claim if succeeds {
+    breach.peak.is_ratio(result.sum(gain => gain.amount.in_parts(parts)), parts)
+  }
+
   if not @has_breach(breach) {
     fail UnknownBreach { client: breach.client, span: breach.span }
   }
 
+  proof peak_is_excess(trace, breach)
   var gains = List<Gain>()
-  for at, amount in take find_gains(@schedule.value, @priorities, breach.span) {
-    client = @schedule.roster.client_names[at]
-    if client != breach.client and not amount.is_zero() { gains.push(Gain { client, amount }) }
+  for at, amount in find_gains(@schedule.value, @priorities, breach.span) {
+    invariant are_first_gains(trace, breach, gains, at)
+
+    gain = Gain { client: @schedule.roster.client_names[at], amount }
+    proof gains_after_client(trace, breach, gains, at, gain)
+    if gain.client != breach.client and not amount.is_zero() { gains.push(gain) }
   }
 
+  spec unsorted = gains
   gains.sort_with((a, b) => a.amount.compare(b.amount) > 0)
+  proof gains_in_any_order(trace, breach, unsorted, gains)
   gains
 }
 
-// This is a binary search, since a caller may explain every breach of a long trace.
-fn Verdict.has_breach(self, breach: Breach) -> Bool {
-  client = @schedule.roster.find_client(breach.client) else return false
-  spells = @spells[client]
-  at = spells.partition_point(spell => spell.rise.start < breach.span.start)
-  spell = spells.get(at) else return false
-  spell.rise == breach.span
-    and spell.peak.compare(breach.peak) == 0
-    and spell.caught_up() == breach.caught_up
+// Returns the parts by which a client's service exceeded its entitlement in a breach's stretch.
+pub spec fn gain_in(trace: Trace, breach: Breach, client: Int) -> Int {
+  -excess(trace, client, breach.span.start, breach.span.end)
 }
 
-fn highest_peak(spells: [Spell]) -> Fraction {
+pub spec fn Gain.is_true_of(self, trace: Trace, breach: Breach) -> Bool {
+  client = client_named(trace.clients, @client)
+  client >= 0
+    and @client != breach.client
+    and gain_in(trace, breach, client) != 0
+    and @amount.is_ratio(gain_in(trace, breach, client), parts_per_tick(trace))
+}
+
+// Returns true if these are the other clients' gains that aren't 0, each once.
+pub spec fn are_gains(trace: Trace, breach: Breach, gains: [Gain]) -> Bool {
+  (every gain in gains { gain.is_true_of(trace, breach) })
+    and gains.all_distinct(gain => gain.client)
+    and every client, listed in trace.clients {
+      listed.name == breach.client
+        or gain_in(trace, breach, client) == 0
+        or any gain in gains { gain.client == listed.name }
+    }
+}
+
+fn Verdict.has_breach(self, breach: Breach) -> Bool {
+  claim result == breach.is_true_of(@trace())
+
+  client = @schedule.roster.find_client(breach.client) else return false
+  breach.is_among(@spells[client], @schedule.trace)
+}
+
+fn worst_shortfalls(schedule: Schedule, spells: [List<Spell>]) -> List<Shortfall> {
+  proved require are_spells(schedule.trace, spells)
+  claim are_worst_shortfalls(schedule.trace, result)
+
+  var shortfalls = List<Shortfall>()
+  for client, name in schedule.roster.client_names {
+    amount = highest_peak(spells[client], schedule.trace, proof_only(client))
+    shortfalls.push(Shortfall { client: name, amount })
+  }
+
+  shortfalls
+}
+
+fn highest_peak(spells: [Spell], trace: ProofOnly<Trace>, client: ProofOnly<Int>) -> Fraction {
+  proved require start_of(trace) <= end_of(trace)
+    and are_spells_before(trace, client, spells, end_of(trace) + 1)
+  claim result.is_ratio(worst_shortfall(trace, client, end_of(trace)), parts_per_tick(trace))
+
+  proof worst_is_a_peak(trace, client, spells)
   var highest = Fraction(0)
-  for spell in spells {
+  for at, spell in spells {
+    invariant highest.is_ratio(highest_of_first(trace, client, spells, at), parts_per_tick(trace))
+
+    prove spell.is_true_of(trace, client)
+    proof order_in_parts(
+      spell.peak,
+      peak_so_far(trace, client, spell.last()),
+      highest,
+      highest_of_first(trace, client, spells, at),
+      parts_per_tick(trace),
+    )
     if spell.peak.compare(highest) > 0 { highest = spell.peak }
   }
 
   highest
 }
 
-// Returns the breaches by client, and then in order of time.
-fn find_breaches(names: [Text], limits: [Ticks?], spells: [List<Spell>]) -> List<Breach> {
-  var breaches = List<Breach>()
-  for client, name in names {
-    limit = limits[client] else continue
-    allowed = Fraction(limit)
-    for spell in spells[client] {
-      if spell.peak.compare(allowed) <= 0 { continue }
-      breaches.push(Breach {
-        client: name,
-        limit,
-        peak: spell.peak,
-        span: spell.rise,
-        caught_up: spell.caught_up(),
-      })
-    }
-  }
-
-  breaches
-}
-
-// The sort is stable, so breaches that tie stay in the order of their clients.
-fn ranked(take breaches: List<Breach>) -> List<Breach> {
-  var overs = breaches.map(breach => (breach.peak.sub(Fraction(breach.limit)), breach))
-  overs.sort_with(((a_over, a), (b_over, b)) => {
-    order = a_over.compare(b_over)
-    order > 0 or (order == 0 and a.span.start < b.span.start)
-  })
-
-  overs.map(((_, breach)) => breach)
-}
-
 fn long_idle_gaps(report: Report, limit: Int?) -> List<Span> {
+  claim is_permutation(result, report.idle_gaps.filter(gap => is_over(gap.end - gap.start, limit)))
+
   allowed = limit else return []
   report.worst_idle_gaps().filter(gap => gap.length() > allowed)
 }
 
 fn long_inversions(report: Report, limit: Int?) -> List<Wait> {
+  proved require (limit else 0) >= 0
+  claim is_permutation(
+    result,
+    report.waits.filter(wait => is_over(wait.causes.lower_priority, limit)),
+  )
+
   allowed = limit else return []
   report.worst_inversions().filter(wait => wait.causes.lower_priority > allowed)
 }

@@ -14,6 +14,20 @@ pub spec fn worst_time(trace: Trace, client: Int, now: Int) -> Int {
   if is_worst { now } else { worst_time(trace, client, now - 1) }
 }
 
+// Returns the last time with a shortfall of the spell that a client is in.
+pub spec fn last_of_spell(trace: Trace, client: Int, now: Int) -> Int {
+  claim if now <= end_of(trace) and shortfall_at(trace, client, now) > 0 {
+    now <= result
+      and ends_spell(trace, client, result)
+      and peak_so_far(trace, client, now) <= peak_so_far(trace, client, result)
+  }
+
+  decreases max(end_of(trace) - now, 0)
+
+  if now >= end_of(trace) or shortfall_at(trace, client, now + 1) == 0 { return now }
+  last_of_spell(trace, client, now + 1)
+}
+
 pub proof fn lag_after_tick(trace: Trace, client: Int, tick: Int) {
   require start_of(trace) <= tick
   claim lag_at(trace, client, tick + 1) == lag_at(trace, client, tick) + owed(trace, client, tick)

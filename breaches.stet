@@ -1,0 +1,184 @@
+// Finds the spells that break a promise.
+
+part proofs/breaches
+
+import ./fraction { Fraction }
+import ./ideal { parts_per_tick }
+import ./meaning { client_named, end_of, is_valid_roster, start_of }
+import ./promise { Promise }
+import ./schedule { Schedule }
+import ./shortfall { catches_up, ends_spell, peak_so_far, shortfall_at, spell_peak, spell_start }
+import ./span { Span, Ticks }
+import ./spells { Spell, are_spells, are_spells_before }
+import ./trace { Trace }
+
+// A spell whose peak is greater than its client's limit.
+pub type Breach {
+  pub readonly client: Text,
+  pub readonly limit: Ticks,
+  pub readonly peak: Fraction,
+
+  // From the spell's start to the first time of its peak.
+  pub readonly span: Span,
+
+  // When service had brought the shortfall back to 0. It's none if the shortfall was cleared
+  // instead, or the trace ended first.
+  pub readonly caught_up: Int?,
+
+  // The peak less the limit, so that sorting needn't keep working it out.
+  overrun: Fraction,
+}
+
+pub Breach is Equal
+
+// Returns true if this describes the client's spell that last has a shortfall at the time `last`.
+pub spec fn Breach.is_spell_until(self, trace: Trace, client: Int, last: Int) -> Bool {
+  ends_spell(trace, client, last)
+    and @span.start == spell_start(trace, client, last)
+    and @span.end == spell_peak(trace, client, last)
+    and @peak.is_ratio(peak_so_far(trace, client, last), parts_per_tick(trace))
+    and if catches_up(trace, client, last) { @caught_up == last + 1 } else { @caught_up is none }
+}
+
+// Returns true if the trace has this spell, whatever the limit.
+pub spec fn Breach.is_true_of(self, trace: Trace) -> Bool {
+  opaque
+
+  client = client_named(trace.clients, @client)
+  client >= 0
+    and any last in start_of(trace)..=end_of(trace) { @is_spell_until(trace, client, last) }
+}
+
+pub spec fn Breach.breaks(self, trace: Trace, promise: Promise) -> Bool {
+  @is_true_of(trace)
+    and promise.limit_of(@client) == @limit
+    and @peak.numerator.value() > @limit * @peak.denominator.value()
+}
+
+// Returns true if a spell that's over its client's limit last has a shortfall at this time.
+pub spec fn ends_breach(trace: Trace, promise: Promise, client: Int, last: Int) -> Bool {
+  trace.clients.get(client) is some(listed)
+    and promise.limit_of(listed.name) is some(limit)
+    and ends_spell(trace, client, last)
+    and peak_so_far(trace, client, last) > limit * parts_per_tick(trace)
+}
+
+// Returns true if these are all of the spells that break the promise, each once.
+pub spec fn are_breaches(trace: Trace, promise: Promise, breaches: [Breach]) -> Bool {
+  (every breach in breaches { breach.breaks(trace, promise) })
+    and breaches.all_distinct(breach => (breach.client, breach.span.start))
+    and every client, listed in trace.clients {
+      every last in start_of(trace)..=end_of(trace) {
+        if ends_breach(trace, promise, client, last) {
+          any breach in breaches {
+            breach.client == listed.name and breach.span.start == spell_start(trace, client, last)
+          }
+        }
+      }
+    }
+}
+
+// Returns the breaches, with the furthest over its limit first, then the earliest, and then in the
+// order of the trace's clients.
+pub fn find_breaches(
+  schedule: Schedule,
+  spells: [List<Spell>],
+  limits: [Ticks?],
+  promise: ProofOnly<Promise>,
+) -> List<Breach> {
+  spec trace = schedule.trace
+  proved require are_spells(trace, spells) and limits.size == trace.clients.size
+  proved require every i, limit in limits { limit == promise.limit_of(trace.clients[i].name) }
+  claim are_breaches(trace, promise, result)
+
+  var breaches = List<Breach>()
+  for client, name in schedule.roster.client_names {
+    invariant are_found(trace, promise, breaches, client)
+
+    limit = limits[client] else {
+      proof found_after_client(trace, promise, breaches, client, [])
+      continue
+    }
+
+    own = breaches_of(name, limit, spells[client], schedule.trace, promise)
+    proof found_after_client(trace, promise, breaches, client, own)
+    breaches.append(own)
+  }
+
+  // The sort is stable, so breaches that tie stay in the order of their clients.
+  spec unsorted = breaches
+  breaches.sort_with((a, b) => {
+    order = a.overrun.compare(b.overrun)
+    order > 0 or (order == 0 and a.span.start < b.span.start)
+  })
+
+  proof found_in_any_order(trace, promise, unsorted, breaches)
+  breaches
+}
+
+fn breaches_of(
+  name: Str,
+  limit: Ticks,
+  spells: [Spell],
+  trace: ProofOnly<Trace>,
+  promise: ProofOnly<Promise>,
+) -> List<Breach> {
+  spec client = client_named(trace.clients, name)
+  proved require client >= 0 and promise.limit_of(name) == limit
+  proved require are_spells_before(trace, client, spells, end_of(trace) + 1)
+  claim are_found_for(trace, promise, result, client)
+
+  proof spells_are_apart(trace, client, spells)
+  allowed = Fraction(limit)
+  var breaches = List<Breach>()
+  for at, spell in spells {
+    invariant every breach in breaches { breach.client == name and breach.breaks(trace, promise) }
+    invariant are_by_start(breaches) and every breach in breaches {
+      every later in at..spells.size { breach.span.start < spells[later].rise.start }
+    }
+
+    invariant every i in 0..at {
+      if ends_breach(trace, promise, client, spells[i].last()) {
+        any breach in breaches { breach.span.start == spells[i].rise.start }
+      }
+    }
+
+    prove spell.is_true_of(trace, client)
+    proof exceeds_in_parts(
+      spell.peak,
+      peak_so_far(trace, client, spell.last()),
+      allowed,
+      limit,
+      parts_per_tick(trace),
+    )
+    if spell.peak.compare(allowed) <= 0 { continue }
+    breach = Breach {
+      client: name,
+      limit,
+      peak: spell.peak,
+      span: spell.rise,
+      caught_up: spell.caught_up(),
+      overrun: spell.peak.sub(allowed),
+    }
+
+    prove breach.is_spell_until(trace, client, spell.last())
+    prove breach.is_true_of(trace)
+    breaches.push(breach)
+  }
+
+  breaches
+}
+
+// Returns true if this is one of its client's spells. It's a binary search, since a caller may
+// explain every breach of a long trace.
+internal fn Breach.is_among(self, spells: [Spell], trace: ProofOnly<Trace>) -> Bool {
+  spec client = client_named(trace.clients, @client)
+  proved require client >= 0 and are_spells_before(trace, client, spells, end_of(trace) + 1)
+  claim result == @is_true_of(trace)
+
+  proof spells_are_apart(trace, client, spells)
+  at = spells.partition_point(spell => spell.rise.start < @span.start)
+  proof true_if_matched(self, trace, spells)
+  spell = spells.get(at) else return false
+  spell.rise == @span and spell.peak.compare(@peak) == 0 and spell.caught_up() == @caught_up
+}

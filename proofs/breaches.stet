@@ -1,0 +1,151 @@
+// The invariants and lemmas that the proofs about breaches use.
+
+part of breaches
+
+spec fn are_by_start(breaches: [Breach]) -> Bool {
+  every j, later in breaches {
+    every i in 0..j { breaches[i].span.start < later.span.start }
+  }
+}
+
+spec fn lists_all_of(trace: Trace, promise: Promise, breaches: [Breach], client: Int) -> Bool {
+  every last in start_of(trace)..=end_of(trace) {
+    if ends_breach(trace, promise, client, last) {
+      any breach in breaches {
+        breach.client == trace.clients.get(client)?.name
+          and breach.span.start == spell_start(trace, client, last)
+      }
+    }
+  }
+}
+
+// Returns true if these are one client's breaches, in order of time.
+spec fn are_found_for(trace: Trace, promise: Promise, breaches: [Breach], client: Int) -> Bool {
+  (every breach in breaches {
+    breach.client == trace.clients.get(client)?.name and breach.breaks(trace, promise)
+  })
+    and are_by_start(breaches)
+    and lists_all_of(trace, promise, breaches, client)
+}
+
+// Returns true if these are the breaches of the first `count` clients, by client and then by time.
+spec fn are_found(trace: Trace, promise: Promise, breaches: [Breach], count: Int) -> Bool {
+  opaque
+
+  (every breach in breaches {
+    breach.breaks(trace, promise) and client_named(trace.clients, breach.client) < count
+  })
+    and (every j, later in breaches {
+      every i in 0..j { is_found_before(trace, breaches[i], later) }
+    })
+    and every client in 0..count { lists_all_of(trace, promise, breaches, client) }
+}
+
+spec fn is_found_before(trace: Trace, a: Breach, b: Breach) -> Bool {
+  (client_named(trace.clients, a.client), a.span.start)
+    < (client_named(trace.clients, b.client), b.span.start)
+}
+
+proof fn found_after_client(
+  trace: Trace,
+  promise: Promise,
+  earlier: [Breach],
+  client: Int,
+  own: [Breach],
+) {
+  require is_valid_roster(trace.clients, trace.tasks) and 0 <= client < trace.clients.size
+  require are_found(trace, promise, earlier, client) and are_found_for(trace, promise, own, client)
+  claim are_found(trace, promise, earlier + own, client + 1)
+
+  prove every breach in own { client_named(trace.clients, breach.client) == client }
+  prove every other in 0..=client { lists_all_of(trace, promise, earlier + own, other) } by {
+    listed_in_more(trace, promise, if other < client { earlier } else { own }, earlier + own, other)
+  }
+}
+
+proof fn listed_in_more(
+  trace: Trace,
+  promise: Promise,
+  fewer: [Breach],
+  more: [Breach],
+  client: Int,
+) {
+  require lists_all_of(trace, promise, fewer, client) and every breach in fewer { more.has(breach) }
+  claim lists_all_of(trace, promise, more, client)
+}
+
+proof fn found_in_any_order(trace: Trace, promise: Promise, found: [Breach], sorted: [Breach]) {
+  require are_found(trace, promise, found, trace.clients.size) and is_permutation(sorted, found)
+  claim are_breaches(trace, promise, sorted)
+
+  prove found.all_distinct(breach => (breach.client, breach.span.start))
+
+  permutation_distinct(sorted, found, breach => (breach.client, breach.span.start))
+  prove every client in 0..trace.clients.size { lists_all_of(trace, promise, sorted, client) } by {
+    listed_in_more(trace, promise, found, sorted, client)
+  }
+}
+
+// A spell starts after the one before it is over.
+proof fn spells_are_apart(trace: Trace, client: Int, spells: [Spell]) {
+  require are_spells_before(trace, client, spells, end_of(trace) + 1)
+  claim every j in 0..spells.size {
+    every i in 0..j { spells[i].rise.start < spells[j].rise.start }
+  } by {
+    later_spell_starts_later(trace, client, spells[i].last(), spells[j].last())
+  }
+}
+
+proof fn later_spell_starts_later(trace: Trace, client: Int, earlier: Int, later: Int) {
+  require ends_spell(trace, client, earlier)
+    and ends_spell(trace, client, later)
+    and earlier < later
+  claim spell_start(trace, client, earlier) < spell_start(trace, client, later)
+
+  prove shortfall_at(trace, client, earlier + 1) == 0
+}
+
+pub proof fn exceeds_in_parts(a: Fraction, a_parts: Int, b: Fraction, ticks: Int, per_tick: Int) {
+  require per_tick > 0 and a.is_ratio(a_parts, per_tick) and b.is_ratio(ticks, 1)
+  claim a.exceeds(b) == (a_parts > ticks * per_tick)
+  claim a.exceeds(b) == (a.numerator.value() > ticks * a.denominator.value())
+}
+
+spec fn Breach.matches(self, spell: Spell) -> Bool {
+  spell.rise == @span
+    and not spell.peak.exceeds(@peak)
+    and not @peak.exceeds(spell.peak)
+    and if spell.has_caught_up { @caught_up == spell.end } else { @caught_up is none }
+}
+
+proof fn true_if_matched(breach: Breach, trace: Trace, spells: [Spell]) {
+  spec client = client_named(trace.clients, breach.client)
+
+  require client >= 0 and are_spells_before(trace, client, spells, end_of(trace) + 1)
+
+  claim breach.is_true_of(trace) == any spell in spells { breach.matches(spell) }
+
+  prove every spell in spells {
+    breach.matches(spell) == breach.is_spell_until(trace, client, spell.last())
+  } by {
+    prove spell.is_true_of(trace, client)
+    same_in_parts(
+      spell.peak,
+      breach.peak,
+      peak_so_far(trace, client, spell.last()),
+      parts_per_tick(trace),
+    )
+  }
+
+  prove every spell in spells { start_of(trace) <= spell.last() <= end_of(trace) }
+  prove every last in start_of(trace)..=end_of(trace) {
+    if breach.is_spell_until(trace, client, last) {
+      any spell in spells { breach.matches(spell) }
+    }
+  }
+}
+
+proof fn same_in_parts(a: Fraction, b: Fraction, parts: Int, per_tick: Int) {
+  require per_tick > 0 and a.is_ratio(parts, per_tick)
+  claim b.is_ratio(parts, per_tick) == (not a.exceeds(b) and not b.exceeds(a))
+}
