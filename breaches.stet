@@ -28,6 +28,10 @@ pub type Breach {
   // The peak less the limit, so that sorting needn't keep working it out.
   overrun: Fraction,
 }
+  claim @overrun.is_ratio(
+    @peak.numerator.value() - @limit * @peak.denominator.value(),
+    @peak.denominator.value(),
+  )
 
 pub Breach is Equal
 
@@ -78,6 +82,28 @@ pub spec fn are_breaches(trace: Trace, promise: Promise, breaches: [Breach]) -> 
     }
 }
 
+spec fn is_worse(a: Breach, b: Breach) -> Bool {
+  a.overrun.exceeds(b.overrun) or (not b.overrun.exceeds(a.overrun) and a.span.start < b.span.start)
+}
+
+// Returns true if the furthest over its limit is first, then the earliest, and then the first
+// client. The condition only leaves out fractions that are too large to multiply in memory.
+pub spec fn are_ranked(trace: Trace, breaches: [Breach]) -> Bool {
+  if every a in breaches {
+    every b in breaches { a.overrun.compare(b.overrun) returns _ }
+  } {
+    every j, later in breaches {
+      every i in 0..j {
+        earlier = breaches[i]
+        is_worse(earlier, later)
+          or (not is_worse(later, earlier)
+            and client_named(trace.clients, earlier.client)
+              < client_named(trace.clients, later.client))
+      }
+    }
+  }
+}
+
 // Returns the breaches, with the furthest over its limit first, then the earliest, and then in the
 // order of the trace's clients.
 pub fn find_breaches(
@@ -89,7 +115,7 @@ pub fn find_breaches(
   spec trace = schedule.trace
   proved require are_spells(trace, spells) and limits.size == trace.clients.size
   proved require every i, limit in limits { limit == promise.limit_of(trace.clients[i].name) }
-  claim are_breaches(trace, promise, result)
+  claim are_breaches(trace, promise, result) and are_ranked(trace, result)
 
   var breaches = List<Breach>()
   for client, name in schedule.roster.client_names {
@@ -107,12 +133,26 @@ pub fn find_breaches(
 
   // The sort is stable, so breaches that tie stay in the order of their clients.
   spec unsorted = breaches
+  proof breaches_are_ordered(unsorted)
   breaches.sort_with((a, b) => {
     order = a.overrun.compare(b.overrun)
     order > 0 or (order == 0 and a.span.start < b.span.start)
   })
 
   proof found_in_any_order(trace, promise, unsorted, breaches)
+  prove if every a in breaches {
+    every b in breaches { a.overrun.compare(b.overrun) returns _ }
+  } {
+    are_ranked(trace, breaches)
+  } by {
+    prove every a in unsorted {
+      every b in unsorted { a.overrun.compare(b.overrun) returns _ }
+    }
+
+    prove breaches.sorted(is_worse) and keeps_ties(breaches, unsorted, is_worse)
+    ranked_by_stable_sort(trace, promise, unsorted, breaches)
+  }
+
   breaches
 }
 

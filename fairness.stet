@@ -3,7 +3,7 @@
 pub module
 
 import ./balance
-import ./breaches { are_breaches }
+import ./breaches { are_breaches, are_ranked }
 import ./causes
 import ./fraction
 import ./ideal { parts_per_tick }
@@ -95,6 +95,8 @@ pub fn check(found: Report, promised: Promise) -> Verdict fails BadPromise {
   claim if succeeds {
     are_breaches(recorded, promised, result.breaches) and result.has_delays_of(found, promised)
   }
+
+  claim if succeeds { are_ranked(recorded, result.breaches) }
 
   Verdict(found, promised)
 }

@@ -2,7 +2,7 @@
 
 part proofs/verdict
 
-import ./breaches { Breach, are_breaches, ends_breach, find_breaches }
+import ./breaches { Breach, are_breaches, are_ranked, ends_breach, find_breaches }
 import ./fraction { Fraction }
 import ./gains { find_gains }
 import ./ideal { entitlement_at, entitlements_add_up, lag_at, parts_per_tick, service_at }
@@ -111,6 +111,7 @@ internal fn Verdict.new(report: Report, promise: Promise) -> Verdict fails BadPr
     are_breaches(trace, promise, result.breaches) and result.has_delays_of(report, promise)
   }
 
+  claim if succeeds { are_ranked(trace, result.breaches) }
   claim if succeeds { result.is_kept() == keeps(report, promise) }
 
   schedule = report.schedule
@@ -141,7 +142,10 @@ pub fn Verdict.explain(self, breach: Breach) -> List<Gain> fails UnknownBreach {
   spec trace = @trace()
   spec parts = parts_per_tick(trace)
   claim succeeds == breach.is_true_of(trace)
-  claim if succeeds { are_gains(trace, breach, result) }
+  claim if succeeds {
+    are_gains(trace, breach, result) and are_largest_first(trace, result)
+  }
+
   claim if succeeds {
     breach.peak.is_ratio(result.sum(gain => gain.amount.in_parts(parts)), parts)
   }
@@ -161,8 +165,22 @@ pub fn Verdict.explain(self, breach: Breach) -> List<Gain> fails UnknownBreach {
   }
 
   spec unsorted = gains
+  proof gains_are_ordered(unsorted)
   gains.sort_with((a, b) => a.amount.compare(b.amount) > 0)
   proof gains_in_any_order(trace, breach, unsorted, gains)
+  prove if every a in gains {
+    every b in gains { a.amount.compare(b.amount) returns _ }
+  } {
+    are_largest_first(trace, gains)
+  } by {
+    prove every a in unsorted {
+      every b in unsorted { a.amount.compare(b.amount) returns _ }
+    }
+
+    prove gains.sorted(gained_more) and keeps_ties(gains, unsorted, gained_more)
+    largest_first_by_stable_sort(trace, breach, unsorted, gains)
+  }
+
   gains
 }
 
@@ -188,6 +206,26 @@ pub spec fn are_gains(trace: Trace, breach: Breach, gains: [Gain]) -> Bool {
         or gain_in(trace, breach, client) == 0
         or any gain in gains { gain.client == listed.name }
     }
+}
+
+spec fn gained_more(a: Gain, b: Gain) -> Bool { a.amount.exceeds(b.amount) }
+
+// Returns true if the largest gain is first, with ties in the trace's order. The condition only
+// leaves out fractions that are too large to multiply in memory.
+pub spec fn are_largest_first(trace: Trace, gains: [Gain]) -> Bool {
+  if every a in gains {
+    every b in gains { a.amount.compare(b.amount) returns _ }
+  } {
+    every j, later in gains {
+      every i in 0..j {
+        earlier = gains[i]
+        gained_more(earlier, later)
+          or (not gained_more(later, earlier)
+            and client_named(trace.clients, earlier.client)
+              < client_named(trace.clients, later.client))
+      }
+    }
+  }
 }
 
 fn Verdict.has_breach(self, breach: Breach) -> Bool {

@@ -149,3 +149,37 @@ proof fn same_in_parts(a: Fraction, b: Fraction, parts: Int, per_tick: Int) {
   require per_tick > 0 and a.is_ratio(parts, per_tick)
   claim b.is_ratio(parts, per_tick) == (not a.exceeds(b) and not b.exceeds(a))
 }
+
+proof fn breaches_are_ordered(breaches: [Breach]) {
+  claim is_strict_weak_order(breaches, is_worse)
+
+  prove every a in breaches {
+    every b in breaches {
+      every c in breaches { not is_worse(a, c) or is_worse(a, b) or is_worse(b, c) }
+    }
+  } by {
+    exceeds_is_ordered(a.overrun, b.overrun, c.overrun)
+    exceeds_is_ordered(b.overrun, a.overrun, c.overrun)
+    exceeds_is_ordered(c.overrun, a.overrun, b.overrun)
+    exceeds_is_ordered(b.overrun, c.overrun, a.overrun)
+    exceeds_is_ordered(a.overrun, c.overrun, b.overrun)
+  }
+}
+
+proof fn exceeds_is_ordered(a: Fraction, b: Fraction, c: Fraction) {
+  claim not a.exceeds(c) or a.exceeds(b) or b.exceeds(c)
+}
+
+proof fn ranked_by_stable_sort(trace: Trace, promise: Promise, found: [Breach], sorted: [Breach]) {
+  require are_found(trace, promise, found, trace.clients.size)
+  require sorted.sorted(is_worse) and keeps_ties(sorted, found, is_worse)
+  claim are_ranked(trace, sorted)
+
+  prove every j in 0..sorted.size {
+    every i in 0..j {
+      is_worse(sorted[i], sorted[j]) or is_found_before(trace, sorted[i], sorted[j])
+    }
+  } by {
+    tied_items_kept_order(sorted, found, i, j, is_worse)
+  }
+}

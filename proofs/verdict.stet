@@ -185,3 +185,21 @@ proof fn gains_are_totals(trace: Trace, breach: Breach, count: Int) {
 
   if count > 0 { gains_are_totals(trace, breach, count - 1) }
 }
+
+proof fn gains_are_ordered(gains: [Gain]) { claim is_strict_weak_order(gains, gained_more) }
+
+proof fn largest_first_by_stable_sort(trace: Trace, breach: Breach, found: [Gain], sorted: [Gain]) {
+  require are_first_gains(trace, breach, found, trace.clients.size)
+  require sorted.sorted(gained_more) and keeps_ties(sorted, found, gained_more)
+  claim are_largest_first(trace, sorted)
+
+  prove every j in 0..sorted.size {
+    every i in 0..j {
+      gained_more(sorted[i], sorted[j])
+        or client_named(trace.clients, sorted[i].client)
+          < client_named(trace.clients, sorted[j].client)
+    }
+  } by {
+    tied_items_kept_order(sorted, found, i, j, gained_more)
+  }
+}
