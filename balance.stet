@@ -245,9 +245,6 @@ pub fn Balance.ticks_to_repay(
   lag = @lag(edit clock, edit scale, weight)
   ticks =
     lag.mul_int(total).div_rounded(@units.mul_int(gain), :ceiling) else panic("a gain isn't 0")
-  prove (ticks.value() - 1) * (@units.value() * gain)
-    < lag.value() * total
-    <= ticks.value() * (@units.value() * gain)
   proof worth_keeps_steps(
     lag.value(),
     @lag_on(clock, weight),

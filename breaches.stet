@@ -201,7 +201,6 @@ fn breaches_of(
       overrun: spell.peak.sub(allowed),
     }
 
-    prove breach.is_spell_until(trace, client, spell.last())
     prove breach.is_true_of(trace)
     breaches.push(breach)
   }

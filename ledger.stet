@@ -224,9 +224,7 @@ pub fn Ledger.serve(edit self, client: Size, span: Span) {
     if (old self).has_top(top) { @has_served(old self, client, span, top) }
   }
 
-  top = @top()
-  prove @levels.has(top) and weight_at(@accounts, top) > 0
-  @share_out(client, span, top)
+  @share_out(client, span, @top())
 }
 
 // Returns the highest priority at which a client has work. There has to be one.
@@ -237,7 +235,6 @@ pub fn Ledger.top(self) -> Int {
 
   top = @priorities.last()?.key else panic("a client with work is at some level")
   prove @levels.has(top) and weight_at(@accounts, top) > 0
-  prove @has_top(top)
   top
 }
 
@@ -271,16 +268,7 @@ pub fn Ledger.catch_up_time(edit self, client: Size, span: Span) -> Int? {
   needed = account.balance.ticks_to_repay(edit clock, edit @scale, account.weight, gain, total)
   spec step = @per_tick() / total * gain
   prove step > 0
-  prove if needed.value() > span.end - span.start {
-    (span.end - span.start) * step <= (needed.value() - 1) * step
-  }
-
   prove if (old self).standing(client).lag >= 0 { needed.value() >= 0 }
-  prove every other: Int {
-    if (old self).has_top(other) { other == top }
-  }
-
-  prove @per_tick() - (old self).rate(client, top) == step
   spec lag = (old self).standing(client).lag
   prove (needed.value() - 1) * step < lag <= needed.value() * step
   prove if needed.value() > span.end - span.start { is_catch_up(none, span, lag, step) }

@@ -81,9 +81,7 @@ pub fn Priorities.of(self, client: Size, tick: Int) -> Int? {
   claim result == @at(client, tick)
 
   moves = @moves[client]
-  count = moves.partition_point(move => move.at <= tick)
-  proof latest_of_first(moves, count, tick)
-  moves.get(count - 1)?.priority
+  moves.get(moves.partition_point(move => move.at <= tick) - 1)?.priority
 }
 
 // Moves a ledger's clients from their priorities before a phase to those in it.
@@ -96,7 +94,6 @@ pub fn Priorities.enter(self, schedule: Schedule, phase: Phase, edit ledger: Led
 
   proof changes_name_movers(trace, phase)
   for done, change in phase.changes {
-    invariant ledger.stands_as(old ledger)
     invariant every client in 0..ledger.size() {
       ledger.priority(client) == priority_at(trace, client, now)
         or concerns(trace, phase.changes[done..], client)

@@ -93,7 +93,6 @@ pub fn shortfall_limits(promise: Promise, roster: Roster, trace: ProofOnly<Trace
   for at, own in promise.clients {
     spec done = promise.clients[..at]
 
-    invariant Promise { clients: done }.is_well_formed(trace.clients)
     invariant own_limits.size == trace.clients.size and every i, limit in own_limits {
       limit == done.first_where(each => each.client == trace.clients[i].name)?.shortfall
     }

@@ -73,11 +73,8 @@ pub fn find_spells(schedule: Schedule, priorities: Priorities) -> List<List<Spel
     invariant watch.trace == trace and watch.is_right_at(now) and watch.knows_work(now - 1)
 
     proof phase_is_inside(schedule, at)
-    proof runs_throughout(schedule, at)
-    prove phase.follows(trace)
     watch.enter(schedule, priorities, phase)
     if phase.running is some(task) {
-      proof job_is_task(schedule, task)
       served = schedule.job(task).client
       watch.start_spells(priorities, served, phase.span.start)
       watch.serve(priorities, served, phase.span)
@@ -89,6 +86,7 @@ pub fn find_spells(schedule: Schedule, priorities: Priorities) -> List<List<Spel
   }
 
   for client in 0..watch.histories.size {
+    // The trace's end closes each open spell, just as clearing it would.
     invariant watch.trace == trace and watch.is_right_at(schedule.span.end)
     invariant every other in 0..client { watch.since(other) is none }
 
@@ -199,7 +197,6 @@ fn Watch.serve(edit self, priorities: Priorities, client: Size, span: Span) {
   spec ready = self
   spec before = @ledger.standing(client)
   prove is_catch_up(caught_up, span, before.lag, -owed(trace, client, span.start))
-  prove ready.is_ready_to_serve(client, span.start)
   @ledger.serve(client, span)
   proof others_after_service(ready, @ledger, client, span)
   spec served = @ledger.standing(client)
@@ -220,7 +217,6 @@ fn Watch.serve(edit self, priorities: Priorities, client: Size, span: Span) {
     proof tracked_after_span(trace, client, @histories[client], before, served, span)
   }
 
-  prove @is_right_at(span.end)
   priority = priorities.of(client, span.start) else panic("a client that's served has work")
   @list_if_even(client, priority)
 }

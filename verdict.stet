@@ -256,9 +256,6 @@ fn highest_peak(spells: [Spell], trace: ProofOnly<Trace>, client: ProofOnly<Int>
   proof worst_is_a_peak(trace, client, spells)
   var highest = Fraction(0)
   for at, spell in spells {
-    invariant highest.is_ratio(highest_of_first(trace, client, spells, at), parts_per_tick(trace))
-
-    prove spell.is_true_of(trace, client)
     proof order_in_parts(
       spell.peak,
       peak_so_far(trace, client, spell.last()),

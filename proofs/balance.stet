@@ -27,13 +27,4 @@ proof fn worth_keeps_steps(
   require units > 0 and per_tick > 0 and total > 0 and per_tick / total * total == per_tick
   require is_worth(count, units, parts, per_tick)
   claim (count * total > steps * (units * gain)) == (parts > steps * (per_tick / total * gain))
-
-  worth_keeps_order(
-    count * total,
-    parts,
-    steps * (units * gain),
-    steps * (per_tick / total * gain),
-    units,
-    per_tick / total,
-  )
 }

@@ -56,34 +56,11 @@ proof fn found_after_client(
   require is_valid_roster(trace.clients, trace.tasks) and 0 <= client < trace.clients.size
   require are_found(trace, promise, earlier, client) and are_found_for(trace, promise, own, client)
   claim are_found(trace, promise, earlier + own, client + 1)
-
-  prove every breach in own { client_named(trace.clients, breach.client) == client }
-  prove every other in 0..=client { lists_all_of(trace, promise, earlier + own, other) } by {
-    listed_in_more(trace, promise, if other < client { earlier } else { own }, earlier + own, other)
-  }
-}
-
-proof fn listed_in_more(
-  trace: Trace,
-  promise: Promise,
-  fewer: [Breach],
-  more: [Breach],
-  client: Int,
-) {
-  require lists_all_of(trace, promise, fewer, client) and every breach in fewer { more.has(breach) }
-  claim lists_all_of(trace, promise, more, client)
 }
 
 proof fn found_in_any_order(trace: Trace, promise: Promise, found: [Breach], sorted: [Breach]) {
   require are_found(trace, promise, found, trace.clients.size) and is_permutation(sorted, found)
   claim are_breaches(trace, promise, sorted)
-
-  prove found.all_distinct(breach => (breach.client, breach.span.start))
-
-  permutation_distinct(sorted, found, breach => (breach.client, breach.span.start))
-  prove every client in 0..trace.clients.size { lists_all_of(trace, promise, sorted, client) } by {
-    listed_in_more(trace, promise, found, sorted, client)
-  }
 }
 
 // A spell starts after the one before it is over.
@@ -91,18 +68,7 @@ proof fn spells_are_apart(trace: Trace, client: Int, spells: [Spell]) {
   require are_spells_before(trace, client, spells, end_of(trace) + 1)
   claim every j in 0..spells.size {
     every i in 0..j { spells[i].rise.start < spells[j].rise.start }
-  } by {
-    later_spell_starts_later(trace, client, spells[i].last(), spells[j].last())
   }
-}
-
-proof fn later_spell_starts_later(trace: Trace, client: Int, earlier: Int, later: Int) {
-  require ends_spell(trace, client, earlier)
-    and ends_spell(trace, client, later)
-    and earlier < later
-  claim spell_start(trace, client, earlier) < spell_start(trace, client, later)
-
-  prove shortfall_at(trace, client, earlier + 1) == 0
 }
 
 pub proof fn exceeds_in_parts(a: Fraction, a_parts: Int, b: Fraction, ticks: Int, per_tick: Int) {
@@ -127,17 +93,8 @@ proof fn true_if_matched(breach: Breach, trace: Trace, spells: [Spell]) {
 
   prove every spell in spells {
     breach.matches(spell) == breach.is_spell_until(trace, client, spell.last())
-  } by {
-    prove spell.is_true_of(trace, client)
-    same_in_parts(
-      spell.peak,
-      breach.peak,
-      peak_so_far(trace, client, spell.last()),
-      parts_per_tick(trace),
-    )
   }
 
-  prove every spell in spells { start_of(trace) <= spell.last() <= end_of(trace) }
   prove every last in start_of(trace)..=end_of(trace) {
     if breach.is_spell_until(trace, client, last) {
       any spell in spells { breach.matches(spell) }
@@ -145,41 +102,10 @@ proof fn true_if_matched(breach: Breach, trace: Trace, spells: [Spell]) {
   }
 }
 
-proof fn same_in_parts(a: Fraction, b: Fraction, parts: Int, per_tick: Int) {
-  require per_tick > 0 and a.is_ratio(parts, per_tick)
-  claim b.is_ratio(parts, per_tick) == (not a.exceeds(b) and not b.exceeds(a))
-}
-
-proof fn breaches_are_ordered(breaches: [Breach]) {
-  claim is_strict_weak_order(breaches, is_worse)
-
-  prove every a in breaches {
-    every b in breaches {
-      every c in breaches { not is_worse(a, c) or is_worse(a, b) or is_worse(b, c) }
-    }
-  } by {
-    exceeds_is_ordered(a.overrun, b.overrun, c.overrun)
-    exceeds_is_ordered(b.overrun, a.overrun, c.overrun)
-    exceeds_is_ordered(c.overrun, a.overrun, b.overrun)
-    exceeds_is_ordered(b.overrun, c.overrun, a.overrun)
-    exceeds_is_ordered(a.overrun, c.overrun, b.overrun)
-  }
-}
-
-proof fn exceeds_is_ordered(a: Fraction, b: Fraction, c: Fraction) {
-  claim not a.exceeds(c) or a.exceeds(b) or b.exceeds(c)
-}
+proof fn breaches_are_ordered(breaches: [Breach]) { claim is_strict_weak_order(breaches, is_worse) }
 
 proof fn ranked_by_stable_sort(trace: Trace, promise: Promise, found: [Breach], sorted: [Breach]) {
   require are_found(trace, promise, found, trace.clients.size)
   require sorted.sorted(is_worse) and keeps_ties(sorted, found, is_worse)
   claim are_ranked(trace, sorted)
-
-  prove every j in 0..sorted.size {
-    every i in 0..j {
-      is_worse(sorted[i], sorted[j]) or is_found_before(trace, sorted[i], sorted[j])
-    }
-  } by {
-    tied_items_kept_order(sorted, found, i, j, is_worse)
-  }
 }

@@ -33,15 +33,11 @@ proof fn excesses_after_span(trace: Trace, before: Ledger, after: Ledger, start:
 
   if running_at(trace, span.start) is some(task) {
     serves_the_ideal(trace, before, after, span, task)
-  } else {
-    prove every client in 0..after.size() { owed(trace, client, span.start) == 0 }
   }
 
-  prove states_at(trace, span.end - 1) == states
   prove every client in 0..after.size() {
     after.standing(client).lag == excess(trace, client, start, span.end)
   } by {
-    steady_while_unchanged(trace, client, span.start, span.end)
     lag_after_steady(
       trace,
       client,

@@ -44,14 +44,6 @@ spec fn are_in_order(moves: [Move]) -> Bool {
   }
 }
 
-proof fn latest_of_first(moves: [Move], count: Int, tick: Int) {
-  require 0 <= count <= moves.size
-  require every i, move in moves { (move.at <= tick) == (i < count) }
-  claim latest(moves, tick) == moves.get(count - 1)?.priority
-
-  if count < moves.size { latest_of_first(moves[..moves.size - 1], count, tick) }
-}
-
 // Returns true if the backlogs count the work in these states, and each last move has the top of
 // that.
 spec fn counts_work(
@@ -86,11 +78,6 @@ spec fn are_right_until(trace: Trace, moves: [List<Move>], now: Int) -> Bool {
 proof fn right_after_move(trace: Trace, client: Int, moves: [Move], move: Move) {
   require is_right_until(trace, client, moves, move.at)
   claim is_right_until(trace, client, moves + [move], move.at)
-
-  prove (moves + [move])[..moves.size] == moves
-  prove every tick in start_of(trace)..move.at {
-    latest(moves + [move], tick) == latest(moves, tick)
-  }
 }
 
 proof fn right_after_phase(trace: Trace, phase: Phase, backlogs: [Backlog], moves: [List<Move>]) {
@@ -101,22 +88,6 @@ proof fn right_after_phase(trace: Trace, phase: Phase, backlogs: [Backlog], move
 
   claim every client, own in moves { is_right_until(trace, client, own, phase.span.end) } by {
     top_of_backlog(trace, states, client, backlogs[client], own.last()?.priority)
-    right_while_unchanged(trace, client, own, phase.span)
-  }
-}
-
-proof fn right_while_unchanged(trace: Trace, client: Int, moves: [Move], span: Span) {
-  require is_right_until(trace, client, moves, span.start)
-  require every tick in span.start..span.end {
-    states_at(trace, tick) == states_at(trace, span.start)
-  }
-
-  require moves.last()?.priority == priority_at(trace, client, span.start)
-  claim is_right_until(trace, client, moves, span.end)
-
-  prove every tick in span.start..span.end { latest(moves, tick) == moves.last()?.priority }
-  prove every tick in span.start..span.end {
-    priority_at(trace, client, tick) == priority_at(trace, client, span.start)
   }
 }
 
@@ -130,14 +101,6 @@ proof fn top_of_backlog(trace: Trace, states: [State], client: Int, backlog: Bac
 
   if priority_in(trace, states, client, states.size) is some(priority) {
     prove backlog_size(trace, states, client, priority) > 0
-  }
-
-  if top is some(priority) {
-    prove any task in 0..states.size {
-      has_work_in(states, task)
-        and owner_of(trace, task) == client
-        and priority_of(trace, task) == priority
-    }
   }
 }
 
@@ -167,13 +130,6 @@ pub proof fn changes_name_movers(trace: Trace, phase: Phase) {
   } by {
     if not concerns(trace, phase.changes, client) {
       others_changes(trace, states_at(trace, now - 1), phase.changes, client)
-      same_priority(
-        trace,
-        states_at(trace, now - 1),
-        states_at(trace, now),
-        client,
-        trace.tasks.size,
-      )
     }
   }
 }
@@ -187,17 +143,6 @@ proof fn others_changes(trace: Trace, states: [State], changes: [Change], client
   if changes.size > 0 {
     others_changes(trace, states, changes[..changes.size - 1], client)
   }
-}
-
-proof fn same_priority(trace: Trace, before: [State], after: [State], client: Int, count: Int) {
-  require 0 <= count <= before.size == after.size
-  require every task in 0..before.size {
-    if owner_of(trace, task) == client { after[task] == before[task] }
-  }
-
-  claim priority_in(trace, after, client, count) == priority_in(trace, before, client, count)
-
-  if count > 0 { same_priority(trace, before, after, client, count - 1) }
 }
 
 // While a task runs, a ledger with the right priorities pays each client at the ideal's rate.
@@ -218,7 +163,6 @@ pub proof fn pays_the_ideal(trace: Trace, ledger: Ledger, tick: Int, running: In
     (ledger.rate(client, top) > 0) == (ledger.priority(client) == top)
   }
 
-  prove has_work_in(states, running)
   prove every task in 0..states.size {
     if has_work_in(states, task) {
       0 <= owner_of(trace, task) < ledger.size()
@@ -249,9 +193,7 @@ pub proof fn pays_the_ideal(trace: Trace, ledger: Ledger, tick: Int, running: In
   }
 
   prove ledger.total_weight_at(top) == total_stake(trace, states)
-  prove ledger.total_weight_at(top) > 0
   tick_divides(trace, states)
-  prove ledger.per_tick() / ledger.total_weight_at(top) > 0
   prove every client in 0..ledger.size() { earned(trace, client, tick) == ledger.rate(client, top) }
 }
 

@@ -46,12 +46,6 @@ pub proof fn phases_are_in_order(schedule: Schedule) {
   claim every j, later in schedule.phases {
     every i in 0..j { schedule.phases[i].span.end <= later.span.end }
   }
-
-  prove every j in 0..schedule.phases.size {
-    every i in 0..j { schedule.phases[i].span.end <= schedule.phases[j].span.end }
-  } by {
-    time_advances(schedule, i + 1, j + 1)
-  }
 }
 
 proof fn time_advances(schedule: Schedule, earlier: Int, later: Int) {

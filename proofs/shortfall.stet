@@ -39,10 +39,7 @@ proof fn shortfall_covers_excess(trace: Trace, client: Int, from: Int, to: Int) 
 
   decreases to - from
 
-  if from < to {
-    shortfall_covers_excess(trace, client, from, to - 1)
-    lag_after_tick(trace, client, to - 1)
-  }
+  if from < to { shortfall_covers_excess(trace, client, from, to - 1) }
 }
 
 // Within a spell, the client always has work, and its shortfall is its excess since the start.
@@ -82,12 +79,7 @@ pub proof fn steady_while_unchanged(trace: Trace, client: Int, from: Int, to: In
 
   decreases to - from
 
-  if from < to {
-    steady_while_unchanged(trace, client, from, to - 1)
-    prove states_at(trace, to - 1) == states_at(trace, from)
-    prove is_busy(trace, client, to - 1) == is_busy(trace, client, from)
-    prove owed(trace, client, to - 1) == owed(trace, client, from)
-  }
+  if from < to { steady_while_unchanged(trace, client, from, to - 1) }
 }
 
 pub proof fn lag_after_steady(
@@ -124,15 +116,7 @@ pub proof fn stays_behind(trace: Trace, client: Int, from: Int, to: Int, slope: 
 
   decreases to - from
 
-  prove shortfall_at(trace, client, from) <= shortfall_at(trace, client, earlier)
-  if from < to {
-    spec before = shortfall_at(trace, client, from) + (to - 1 - from) * slope
-    prove last == before + slope
-    prove before > 0 or from == to - 1
-    prove if slope <= 0 { before <= shortfall_at(trace, client, from) }
-    stays_behind(trace, client, from, to - 1, slope)
-    prove shortfall_at(trace, client, to) == last
-  }
+  if from < to { stays_behind(trace, client, from, to - 1, slope) }
 }
 
 pub proof fn stays_even(trace: Trace, client: Int, from: Int, to: Int, busy: Bool, slope: Int) {
@@ -142,8 +126,5 @@ pub proof fn stays_even(trace: Trace, client: Int, from: Int, to: Int, busy: Boo
 
   decreases to - from
 
-  if from < to {
-    stays_even(trace, client, from, to - 1, busy, slope)
-    prove shortfall_at(trace, client, to) == 0
-  }
+  if from < to { stays_even(trace, client, from, to - 1, busy, slope) }
 }

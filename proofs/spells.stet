@@ -149,25 +149,14 @@ proof fn who_falls_behind(trace: Trace, ledger: Ledger, served: Int, now: Int) {
       } else {
         owed(trace, client, now) == 0
       }
-  } by {
-    busy_has_priority(trace, client, now)
   }
 
-  busy_has_priority(trace, served, now)
   if running_at(trace, now) is some(task) { pays_the_ideal(trace, ledger, now, task) }
-}
-
-proof fn no_spell_ends(trace: Trace, client: Int, spells: [Spell], from: Int, to: Int) {
-  require are_spells_before(trace, client, spells, from) and from <= to
-  require every time in from..to { not ends_spell(trace, client, time) }
-  claim are_spells_before(trace, client, spells, to)
 }
 
 proof fn one_spell_ends(trace: Trace, client: Int, spells: [Spell], spell: Spell) {
   require are_spells_before(trace, client, spells, spell.last()) and spell.is_true_of(trace, client)
   claim are_spells_before(trace, client, spells + [spell], spell.last() + 1)
-
-  prove (spells + [spell])[spells.size] == spell
 }
 
 proof fn tracked_after_start(
@@ -182,12 +171,6 @@ proof fn tracked_after_start(
     if started.ended == history.ended and started.since == (history.since else now) {
       is_tracked(trace, client, started, standing, now)
     }
-  }
-
-  if history.since is none {
-    prove shortfall_at(trace, client, now) == 0
-    prove every spell in history.ended { spell.last() < now }
-    prove are_spells_before(trace, client, history.ended, now)
   }
 }
 
@@ -204,10 +187,6 @@ proof fn tracked_after_clearing(
   require now <= end_of(trace) and not catches_up(trace, client, now)
   require closed.closes(open, before.behind, parts_per_tick(trace), now, false) and is_even(after)
   claim is_tracked(trace, client, closed, after, now)
-
-  prove ends_spell(trace, client, now)
-
-  if closed.ended.last() is some(spell) { one_spell_ends(trace, client, open.ended, spell) }
 }
 
 // A client stays in its spell, or out of one, unless it catches up.
@@ -231,13 +210,9 @@ proof fn tracked_after_span(
 
   steady_while_unchanged(trace, client, span.start, span.end)
   if history.since is none {
-    prove slope == 0
     stays_even(trace, client, span.start, span.end, busy, slope)
-    no_spell_ends(trace, client, history.ended, span.start + 1, span.end + 1)
   } else {
-    prove after.lag > 0
     stays_behind(trace, client, span.start, span.end, slope)
-    no_spell_ends(trace, client, history.ended, span.start, span.end)
   }
 }
 
@@ -265,20 +240,13 @@ proof fn tracked_after_catching_up(
   steady_while_unchanged(trace, client, span.start, span.end)
   if open.since is none {
     stays_even(trace, client, span.start, span.end, true, slope)
-    no_spell_ends(trace, client, open.ended, span.start + 1, span.end + 1)
   } else {
     // The spell goes on until the tick before `end`, and there's no shortfall from then on.
     prove before.lag > 0 and span.start < end
     prove served.lag <= before.lag <= before.behind.amount
     stays_behind(trace, client, span.start, end - 1, slope)
-    prove shortfall_at(trace, client, end - 1) <= before.lag
-    prove spell_peak(trace, client, end - 1) == spell_peak(trace, client, span.start)
-    prove is_busy(trace, client, end - 1) and owed(trace, client, end - 1) == slope
-    prove shortfall_at(trace, client, end) == 0
     stays_even(trace, client, end, span.end, true, slope)
-    no_spell_ends(trace, client, open.ended, span.start, end - 1)
     if closed.ended.last() is some(spell) { one_spell_ends(trace, client, open.ended, spell) }
-    no_spell_ends(trace, client, closed.ended, end, span.end + 1)
   }
 }
 
@@ -325,9 +293,6 @@ proof fn right_after_idling(watch: Watch, span: Span) {
     is_tracked(trace, client, history, watch.ledger.standing(client), span.end)
   } by {
     spec standing = watch.ledger.standing(client)
-    busy_has_priority(trace, client, span.start)
-    prove owed(trace, client, span.start) == 0
-    prove standing.lag <= standing.behind.amount
     tracked_after_span(trace, client, history, standing, standing, span)
   }
 }
@@ -335,6 +300,4 @@ proof fn right_after_idling(watch: Watch, span: Span) {
 proof fn work_after_phase(watch: Watch, span: Span) {
   require is_unchanged(watch.trace, span) and watch.knows_work(span.start)
   claim watch.knows_work(span.end - 1)
-
-  prove states_at(watch.trace, span.end - 1) == states_at(watch.trace, span.start)
 }

@@ -72,9 +72,7 @@ proof fn breach_is_unkept(trace: Trace, promise: Promise, breach: Breach) {
 
   spec client = client_named(trace.clients, breach.client)
   peak_is_excess(trace, breach)
-  prove trace.clients[client].name == breach.client
   prove shortfall_at(trace, client, breach.span.end) > breach.limit * parts_per_tick(trace)
-  prove worst_shortfall(trace, client, end_of(trace)) > breach.limit * parts_per_tick(trace)
 }
 
 proof fn peak_is_excess(trace: Trace, breach: Breach) {
@@ -94,7 +92,6 @@ proof fn peak_is_excess(trace: Trace, breach: Breach) {
         and peak == -gain_in(trace, breach, client)
     }
   } by {
-    prove shortfall_at(trace, client, last) <= peak
     shortfall_is_excess(trace, client, breach.span.start, breach.span.end)
   }
 }
@@ -161,15 +158,14 @@ proof fn gains_in_any_order(trace: Trace, breach: Breach, found: [Gain], sorted:
   claim are_gains(trace, breach, sorted)
   claim breach.peak.is_ratio(sorted.sum(gain => gain.amount.in_parts(parts)), parts)
 
-  // All of the gains add up to 0, since the entitlements add up to the service at both ends.
   peak_is_excess(trace, breach)
   entitlements_add_up(trace, breach.span.start)
   entitlements_add_up(trace, breach.span.end)
   gains_are_totals(trace, breach, trace.clients.size)
+
+  // All of the gains add up to 0, since the entitlements add up to the service at both ends.
   prove gained_by_first(trace, breach, trace.clients.size) == 0
   permutation_sum(sorted, found, gain => gain.amount.in_parts(parts))
-  prove found.all_distinct(gain => gain.client)
-  permutation_distinct(sorted, found, gain => gain.client)
 }
 
 spec fn total_lag(trace: Trace, count: Int, now: Int) -> Int {
@@ -192,14 +188,4 @@ proof fn largest_first_by_stable_sort(trace: Trace, breach: Breach, found: [Gain
   require are_first_gains(trace, breach, found, trace.clients.size)
   require sorted.sorted(gained_more) and keeps_ties(sorted, found, gained_more)
   claim are_largest_first(trace, sorted)
-
-  prove every j in 0..sorted.size {
-    every i in 0..j {
-      gained_more(sorted[i], sorted[j])
-        or client_named(trace.clients, sorted[i].client)
-          < client_named(trace.clients, sorted[j].client)
-    }
-  } by {
-    tied_items_kept_order(sorted, found, i, j, gained_more)
-  }
 }
