@@ -110,9 +110,9 @@ client's second. One report can be checked against many promises.
 `summarize_verdict(verdict)` returns a verdict as text, with shortfalls rounded up.
 
 ## What's proved
-meaning.stet says what a trace means, and ideal.stet what each client is owed, both one tick at a
-time and without the audit's code. These are proved against those two files, for every trace, of
-what a caller gets back.
+meaning.stet says what a trace means, ideal.stet what each client is owed, and shortfall.stet what a
+shortfall and a spell are, all one tick at a time and without the audit's code. These are proved
+against those files, for every trace, of what a caller gets back.
 
 Of `audit`:
 - It refuses a trace just if it's malformed. What the `Problem` says is true of the client, task or
@@ -139,6 +139,24 @@ Of a report:
   other, worst first, with ties in the report's order. The order of `worst_lags` supposes that any
   two of the lags can be multiplied out in memory.
 
+Of `check`:
+- It refuses a promise just if it's malformed, and what the `BadPromise` says is true of it.
+- A client's worst shortfall is exactly the most by which its entitlement exceeded its service, over
+  any stretch throughout which it had work, or 0.
+- A promise is kept just if no client's worst shortfall, no idle gap and no wait's time lost to
+  lower-priority work is greater than its limit.
+- Each spell that breaks its client's limit is listed once, with its true limit, peak, span and time
+  of catching up. So is each idle gap and wait that breaks its limit. Nothing else is listed.
+- The breaches are in the order given above.
+
+Of a verdict's `explain`:
+- It answers for each breach that the trace has, and fails for any other.
+- It lists each other client whose service differed from its entitlement in the span, once, with
+  that difference, largest first and with ties in the trace's order. These add up to exactly the
+  peak.
+
+Like that of `worst_lags`, those two orders suppose that the fractions can be multiplied out.
+
 A `Fraction`'s sums, differences and comparisons are exact.
 
 The proofs cover calls that return or fail. They rely on the claims of Stet's `big` and `sorted`
@@ -150,18 +168,21 @@ fault out, and changing a fraction's denominator is checked on every call to los
 check would panic. That no trace makes one fail is only tested.
 
 ## What's only tested
-- The summary: each row, column and count is compared with a plain version (tests/rankings.tests).
-- The messages of refusals, by examples (tests/refusals.tests).
+- The summary and a verdict's text: each row, column and count is compared with a plain version
+  (tests/rankings.tests).
+- The order of a verdict's idle gaps and waits (tests/model.tests).
+- The messages of refusals, by examples.
 - That a `Fraction` is in lowest terms, which `==` relies on, and its printing and rounding.
-- The cost of an audit, and of asking a report about each finding (test/cost.stet).
+- The cost of an audit, and of asking a report about each finding (test/cost.stet), and of
+  checking a promise and explaining its breaches (test/promises.stet).
 
-The proved parts of a report are also compared with a slow model that walks through generated traces
-of up to 7 clients and 20 tasks, one tick at a time (tests/model.tests). Shares with large weights
-are compared with a plain ledger of fractions (ledger.tests).
+The proved parts of a report and a verdict are also compared with a slow model that walks through
+generated traces of up to 7 clients and 20 tasks, one tick at a time (tests/model.tests). Shares and
+spells with large weights are compared with plain fractions (ledger.tests, spells.tests).
 
 ## Size
-`client`, `service` and `explain` don't go through the whole report, so they can be called for each
-finding.
+A report's `client`, `service` and `explain` don't go through all of it, so they can be called for
+each finding.
 
 Each event costs time in proportion to the size of the exact fractions. A client's fractions grow
 with the number of different total weights that it competed among, and reducing them at the end
@@ -178,10 +199,10 @@ all have work at once.
 | 10,000 clients that are all ready at the start, and finish one by one | 5 s |
 | 20,000 such clients | 30 s, and 900 MB |
 
-A check replays the trace, and costs about two to four times what its audit did. With limits of 0,
-300,000 events among 100 clients with weights up to 10 take about 1 s, and so does explaining 10,000
-short breaches. Explaining one takes time for each event in its span, and a little for each client
-of the trace. A report keeps the replayed events for this, at about 100 bytes each.
+A check replays the trace, which a report keeps for that. It took up to five times as long as the
+audit on the traces that were timed. With limits of 0, 300,000 events among 100 clients with weights
+up to 10 take about 1 s, and explaining 10,000 short breaches takes less. An explanation costs time
+for each event in the breach's span, and a little for every client of the trace: 70 ms with 300,000.
 
 There's no limit on any of this, so audit and check a trace that you don't trust inside
 `tasks.isolated`.
