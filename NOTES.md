@@ -44,7 +44,8 @@ None.
   the order of the report's own lists.
 - The summary shows five rows of each table unless it's given another number, and rounds to two
   places. So a client that was behind by a tiny amount is listed with a worst lag of 0.00.
-- A client that service brings back to 0 has caught up, even if its work or the trace ends just then.
+- A client that service brings back to 0 has caught up, even if its work or the trace ends just
+  then.
 - A promise with several faults is refused for just one.
 - A verdict explains any breach that its trace has, even one that another promise found. The client,
   stretch, peak and time of catching up all have to match.

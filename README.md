@@ -79,9 +79,9 @@ isn't equal to one of that report's own.
 
 ## Checking a promise
 A lag is never forgiven, so even a fair queue's worst lag grows with the trace. A promise is about a
-client's **shortfall** instead. That starts at 0, and each tick adds what the client earned and takes
-off the service that it got, stopping at 0. It's cleared for any tick in which the client has no task
-ready or running, but not by idling or more urgent work.
+client's **shortfall** instead. That starts at 0, and each tick adds what the client earned and
+takes off the service that it got, stopping at 0. It's cleared for any tick in which the client has
+no task ready or running, but not by idling or more urgent work.
 
 A **spell** starts with the tick that lifts a shortfall above 0. It lasts until service brings that
 back to 0 (the client has **caught up**), it's cleared, or the trace ends. Its **peak** is its
