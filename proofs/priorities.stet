@@ -92,6 +92,8 @@ proof fn right_after_phase(trace: Trace, phase: Phase, backlogs: [Backlog], move
 }
 
 proof fn top_of_backlog(trace: Trace, states: [State], client: Int, backlog: Backlog, top: Int?) {
+  // A lemma's numbers have no limit, but a backlog's priorities do.
+  require Int.min_value() <= (top else 0) <= Int.max_value()
   require states.size == trace.tasks.size and backlog.has_top(top)
   require every priority: Int {
     backlog.count(priority) == backlog_size(trace, states, client, priority)
