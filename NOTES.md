@@ -1,13 +1,18 @@
 # Notes
 
 ## Open questions about the spec
-None.
+- Should a statement's shares add up to the service? Its ticket asks for each to be rounded to the
+  nearest tick, and doesn't mention rule 3, which that can break: three equals who share 10 ticks
+  would be owed 3 each. Rule 3 is kept, so they're owed 4, 3 and 3. The price is that a share can be
+  more than half a tick from its entitlement, and that equal entitlements can get unequal shares. If
+  rule 3 is only meant for exact entitlements, a share can just be `Fraction.nearest_int`.
 
 ## Rules that must always hold
 1. A client earns no entitlement while it has nothing ready to run, or while a more urgent client
    has.
 2. Ready clients of the top priority earn in exact proportion to their weights.
-3. The clients' shares add up to exactly the service that was given.
+3. The clients' shares add up to exactly the service that was given. That holds of their exact
+   entitlements, and of the whole shares in a statement.
 4. A client's worst lag is the furthest that it ever fell behind, even if it caught up later.
 5. Every wait is divided among its causes, with no time missing or counted twice.
 6. Every wait and every needless idle gap is reported, including one that the trace ends in.
@@ -17,6 +22,9 @@ None.
 9. A promise is kept just if nothing in the trace breaks it, and everything that does is listed
    once.
 10. A breach's explanation adds up to exactly its peak.
+11. A share in a statement is less than one tick from the client's exact entitlement, so an
+    entitlement that's already whole is unchanged.
+12. A statement's line has its client's true service, and a balance of exactly its share less that.
 
 ## Other rules
 - A task may override its client's priority. A client competes at the priority of its most urgent
@@ -27,7 +35,7 @@ None.
   so a client that waits 100 ticks behind an equal, to run for 1, is entitled to 51.
 - A lag is never forgiven, and nor is a lead. Only a shortfall is, in a tick in which its client has
   no task ready or running. So it isn't cleared if one task finishes just as another becomes ready.
-- Shares stay exact at any size, whatever that costs.
+- Entitlements stay exact at any size, whatever that costs.
 - Only the states after the last event of an instant count. A run that takes no time doesn't end a
   wait, an idle gap or starvation, and a wait that takes no time isn't reported.
 - An event that repeats a task's state changes nothing, except that a task can't finish twice.
@@ -51,3 +59,7 @@ None.
   stretch, peak and time of catching up all have to match.
 - A verdict's text ranks the worst shortfalls as the summary ranks the worst lags: worst first, with
   ties in the trace's order, and without the clients that had none. It rounds them up to two places.
+- A statement's shares are the entitlements rounded to the nearest tick, with a half going to the
+  even number, whenever those add up to the service. If they don't, as few as possible are rounded
+  the other way: those nearest to a half, and of equals the first in the trace's order, whether that
+  gains it a tick or loses it one.
