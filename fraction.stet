@@ -29,6 +29,14 @@ pub spec fn Fraction.in_parts(self, parts: Int) -> Int {
   @numerator.value() * parts / @denominator.value()
 }
 
+// Returns the nearest whole number, or the even one of two that are as near.
+pub spec fn Fraction.nearest(self) -> Int {
+  below = @numerator.value().floor_div(@denominator.value())
+  twice_rest = 2 * (@numerator.value() - below * @denominator.value())
+  is_tie = twice_rest == @denominator.value()
+  if twice_rest < @denominator.value() or (is_tie and below % 2 == 0) { below } else { below + 1 }
+}
+
 pub fn Fraction.new(numerator: Int, denominator: Int = 1) -> Fraction {
   require denominator > 0
   claim result.is_ratio(numerator, denominator)
@@ -68,6 +76,14 @@ pub fn Fraction.sub(self, other: Fraction) -> Fraction {
   @add(other.neg())
 }
 
+// Taking off a whole number leaves a fraction in lowest terms, so this is far cheaper than `sub`.
+internal fn Fraction.sub_int(self, whole: Int) -> Fraction {
+  claim result.numerator.value() == @numerator.value() - whole * @denominator.value()
+  claim result.denominator == @denominator
+
+  Fraction { numerator: @numerator.sub(@denominator.mul_int(whole)), denominator: @denominator }
+}
+
 pub fn Fraction.neg(self) -> Fraction {
   claim result.is_ratio(-@numerator.value(), @denominator.value())
 
@@ -86,6 +102,15 @@ pub fn Fraction.is_zero(self) -> Bool { @numerator.is_zero() }
 
 // Returns the nearest F64, or none if that would be infinite.
 pub fn Fraction.to_float(self) -> F64? { @numerator.divide_to_float(@denominator) }
+
+// Rounds to the nearest, and a half to the even number. Returns none if that doesn't fit an Int.
+internal fn Fraction.nearest_int(self) -> Int? {
+  claim if result is some(whole) { whole == @nearest() }
+  claim (result is not none) == (Int.min_value() <= @nearest() <= Int.max_value())
+
+  rounded = @numerator.div_rounded(@denominator, :half_even) else panic("a denominator isn't 0")
+  rounded.to_int()
+}
 
 // Writes the number with this many decimal places. By default it's rounded to the nearest, and a
 // tie to the even digit.

@@ -48,3 +48,15 @@ test "a rounded fraction is the nearest, and even at a tie" (a: i16, b: Denomina
     expect 2 * error < b or (2 * error == b and written % 2 == 0)
   }
 }
+
+expect [-3, -1, 1, 3, 5].map(halves => Fraction(halves, 2).nearest_int()) == [-2, 0, 0, 2, 2]
+expect Fraction(Int.max_value()).nearest_int() == Int.max_value()
+expect Fraction(Int.max_value()).add(Fraction(1, 2)).nearest_int() is none
+
+test "the nearest Int is the one that the text shows" (a: i16, b: Denominator) {
+  expect Fraction(a, b).nearest_int() == Fraction(a, b).to_fixed(0).to_int()
+}
+
+test "taking off an Int is like taking off any fraction" (a: Int, b: Denominator, whole: Int) {
+  expect Fraction(a, b).sub_int(whole) == Fraction(a, b).sub(Fraction(whole))
+}
