@@ -32,6 +32,7 @@ pub type Problem = trace.Problem
 pub type UnknownWait = report.UnknownWait
 pub type Report = report.Report
 pub type ClientReport = report.ClientReport
+pub type StatementLine = report.StatementLine
 pub type Peak = balance.Peak
 pub type Wait = waits.Wait
 pub type Causes = causes.Causes

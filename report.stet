@@ -13,6 +13,7 @@ import ./meaning {
   are_idle_gaps, end_of, is_longest_starvation, is_valid_roster, start_of, task_named,
 }
 import ./roster { Roster }
+import ./rounding { round_to_total }
 import ./schedule { Schedule }
 import ./shares { find_shares, is_peak_of }
 import ./span { Span, Ticks }
@@ -40,6 +41,18 @@ pub data ClientReport {
   // The longest stretch in which it had a task ready and got no service, whatever the reason. A
   // client that more urgent work shuts out has no lag, so this is where that shows.
   longest_starvation: Span?,
+}
+
+// What a client was owed and what it got, in whole ticks.
+pub data StatementLine {
+  name: Text,
+
+  // Its entitlement, rounded as `Report.statement` says.
+  share: Ticks,
+  service: Ticks,
+
+  // Its share less its service, which is negative if it got more than its share.
+  balance: Int,
 }
 
 // Returns true if these are the trace's clients, with the amounts that the ideal gives at its end.
@@ -132,6 +145,20 @@ pub fn Report.client(self, name: Str) -> read ClientReport? {
   claim if result is some(found) { found.name == name and @clients.has(found) }
 
   @clients[try @timeline.roster.find_client(name)]
+}
+
+// Returns a line for each client, in the trace's order. A share is the client's entitlement,
+// rounded to the nearest tick, and a half to the even one. But the shares always add up to the
+// service, so where those wouldn't, as few as possible are rounded the other way.
+pub fn Report.statement(self) -> List<StatementLine> {
+  shares = round_to_total(@clients.map(client => client.entitlement), @total_service)
+  var lines = List<StatementLine>()
+  for at, client in @clients {
+    (share, service) = (shares[at], client.service)
+    lines.push(StatementLine { name: client.name, share, service, balance: share - service })
+  }
+
+  lines
 }
 
 // Returns the clients that ever fell behind, with the one that fell furthest first.

@@ -150,6 +150,34 @@ fn World.expect_shares(self, report: fairness.Report) {
   expect report.clients.sum(found => parts(found.entitlement)) == given * parts_per_tick
 }
 
+// Rounds each client's earnings, and then moves one share at a time until they add up.
+fn World.whole_shares(self) -> List<Int> {
+  clients = List.filled_by(@plan.clients.size, client => client)
+  earned = clients.map(client => @ticks.sum(states => @earned(client, states)))
+  var shares = earned.map(amount => {
+    (below, twice_rest) = (amount / parts_per_tick, 2 * (amount % parts_per_tick))
+    below + Int(twice_rest > parts_per_tick or (twice_rest == parts_per_tick and below % 2 == 1))
+  })
+
+  given = @ticks.count(states => states.has(:running))
+  while shares.sum() != given {
+    step = if shares.sum() < given { 1 } else { -1 }
+    errors = clients.map(client => (shares[client] + step) * parts_per_tick - earned[client])
+    closest = errors.find_min_by(error => error.abs()) else panic("someone was served")
+    shares[closest] += step
+  }
+
+  shares
+}
+
+fn World.expect_statement(self, report: fairness.Report) {
+  shares = @whole_shares()
+  expect report.statement() == List.filled_by(shares.size, client => {
+    (share, service) = (shares[client], @ticks.count(states => @is_served(client, states)))
+    fairness.StatementLine { name: "c{client}", share, service, balance: share - service }
+  })
+}
+
 fn World.expect_peaks(self, report: fairness.Report) {
   for client, found in report.clients {
     var lag = 0, behind = (0, @plan.start), ahead = (0, @plan.start)
@@ -382,6 +410,7 @@ fn expect_agreement(plan: Plan) {
   expect report.clients.map(found => (found.name, found.weight))
     == world.trace.clients.map(client => (client.name, client.weight))
   world.expect_shares(report)
+  world.expect_statement(report)
   world.expect_peaks(report)
   world.expect_gaps(report)
   world.expect_waits(report)

@@ -19,7 +19,7 @@ fn breaches(verdict: Verdict) -> List<Text> {
 
 fn a_and_b() -> List<Client> { [Client { name: "a" }, Client { name: "b" }] }
 
-fn shop_and_blog() -> Report {
+pub fn shop_and_blog() -> Report {
   clients = [Client { name: "shop", weight: 2 }, Client { name: "blog" }]
   first = "0 shop ready, 0 blog ready, 0 blog running, 10 blog finished"
   audit(trace_of(clients, "{first}, 12 shop running, 20 shop finished"))
@@ -45,7 +45,7 @@ test "an idle gap alone can break a promise" {
 }
 
 // In each of 100 bursts, a and then b run a new task for one tick.
-fn bursts(period: Int) -> Report {
+pub fn bursts(period: Int) -> Report {
   var tasks = List<Task>(), script = List<Text>()
   for k in 0..100 {
     at = period * k
@@ -106,7 +106,7 @@ test "breaches that tie in everything else are in the trace's order of clients" 
   expect check(report, Promise { shortfall: 0 }).breaches.map(breach => breach.client) == ["z", "x"]
 }
 
-fn three_tiers() -> Report {
+pub fn three_tiers() -> Report {
   clients = [
     Client { name: "gold", weight: 4 },
     Client { name: "silver", weight: 2 },
