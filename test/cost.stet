@@ -104,6 +104,15 @@ fn Queue.trace(self, edit rng: random.Rng) -> Trace {
   Trace { clients, tasks: arrivals, events }
 }
 
+fn is_statement_affordable(queue: Queue, edit rng: random.Rng) -> Bool {
+  report = fairness.audit(queue.trace(edit rng))
+  is_affordable("statement of {queue}", queue.clients, () => {
+    lines = report.statement()
+    if lines.sum(line => line.share) != report.service() { panic("the shares don't add up") }
+    lines.size
+  })
+}
+
 fn main() -> u8 {
   var failures = 0, rng = random.new(1)
   var queues: List<Queue> = [Queue { clients: 20_000, max_weight: 10_000, depth: 3 }]
@@ -119,6 +128,9 @@ fn main() -> u8 {
 
     if not is_quick { failures += 1 }
   }
+
+  long_queue = Queue { clients: 300_000, max_weight: 1_000_000_000, depth: 3 }
+  if not is_statement_affordable(long_queue, edit rng) { failures += 1 }
 
   for crowd in crowds {
     // Asking two copies in turn stops the optimizer from moving a call out of the loop.

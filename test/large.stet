@@ -75,6 +75,19 @@ fn check_totals(report: Report) {
   }
 }
 
+fn check_statement(report: Report) {
+  start = Clock.monotonic()
+  lines = report.statement()
+  Console.print("  a statement in {Clock.monotonic() - start}")
+
+  if lines.sum(line => line.share) != report.service() { fail Mismatch { what: "the shares" } }
+  for at, client in report.clients {
+    is_near = client.entitlement.compare(Fraction(lines[at].share - 1)) > 0
+      and client.entitlement.compare(Fraction(lines[at].share + 1)) < 0
+    if not is_near { fail Mismatch { what: "the share of {client.name}" } }
+  }
+}
+
 fn check_promise(report: Report) {
   start = Clock.monotonic()
   verdict = fairness.check(report, Promise { shortfall: 0, idle_gap: 0, lower_priority: 0 })
@@ -108,6 +121,7 @@ fn main() {
       "{workload}: audit {audited - start}, {lines} lines {Clock.monotonic() - audited}"
     )
     check_totals(report)
+    check_statement(report)
     check_promise(report)
   }
 
