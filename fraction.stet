@@ -37,6 +37,11 @@ pub spec fn Fraction.nearest(self) -> Int {
   if twice_rest < @denominator.value() or (is_tie and below % 2 == 0) { below } else { below + 1 }
 }
 
+// Returns true if this is less than 1 from `whole`.
+pub spec fn Fraction.is_near(self, whole: Int) -> Bool {
+  (whole - 1) * @denominator.value() < @numerator.value() < (whole + 1) * @denominator.value()
+}
+
 pub fn Fraction.new(numerator: Int, denominator: Int = 1) -> Fraction {
   require denominator > 0
   claim result.is_ratio(numerator, denominator)

@@ -13,7 +13,7 @@ import ./meaning {
   are_idle_gaps, end_of, is_longest_starvation, is_valid_roster, start_of, task_named,
 }
 import ./roster { Roster }
-import ./rounding { round_to_total }
+import ./rounding { round_to_total, total_is_reachable }
 import ./schedule { Schedule }
 import ./shares { find_shares, is_peak_of }
 import ./span { Span, Ticks }
@@ -151,9 +151,33 @@ pub fn Report.client(self, name: Str) -> read ClientReport? {
 // rounded to the nearest tick, and a half to the even one. But the shares always add up to the
 // service, so where those wouldn't, as few as possible are rounded the other way.
 pub fn Report.statement(self) -> List<StatementLine> {
-  shares = round_to_total(@clients.map(client => client.entitlement), @total_service)
+  claim result.size == @clients.size
+  claim every i, line in result {
+    line.name == @clients[i].name
+      and @clients[i].entitlement.is_near(line.share)
+      and line.service == service_at(@trace(), i, end_of(@trace()))
+      and line.balance == line.share - line.service
+  }
+
+  // No tick is lost or invented, so what some clients are owed is just what the others got extra.
+  claim result.sum(line => line.share) == @service() and result.sum(line => line.balance) == 0
+
+  // A share only differs from the nearest tick to make up the total, so none does if those add up.
+  spec missing = @service() - @clients.sum(client => client.entitlement.nearest())
+  claim every i, line in result {
+    nearest = @clients[i].entitlement.nearest()
+    line.share == nearest or line.share == nearest + missing.sign()
+  }
+
+  entitlements = @clients.map(client => client.entitlement)
+  proof clients_add_up(@trace(), @clients)
+  proof total_is_reachable(entitlements, @total_service, parts_per_tick(@trace()))
+  shares = round_to_total(entitlements, @total_service)
   var lines = List<StatementLine>()
   for at, client in @clients {
+    invariant lines.sum(line => line.balance)
+      == shares[..at].sum() - @clients[..at].sum(done => done.service)
+
     (share, service) = (shares[at], client.service)
     lines.push(StatementLine { name: client.name, share, service, balance: share - service })
   }
