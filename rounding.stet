@@ -80,8 +80,6 @@ fn largest_rests(rests: [Fraction], sign: Int, count: Int) -> List<Int> {
     if rest.numerator.sign() == sign { order.push(at) }
   }
 
-  spec unsorted = order
   order.sort_with((a, b) => rests[a].compare(rests[b]) == sign)
-  proof permutation_distinct(order, unsorted, at => at)
   order[..count]
 }

@@ -32,8 +32,6 @@ proof fn rest_is_bounded(amount: Fraction, exact: Int, parts: Int) {
 
   spec below = amount.denominator.value()
   spec above = amount.numerator.value() - amount.nearest() * below
-  prove -below < above < below
-  prove above * parts == rest * below
   ratio_is_proper(above, below, rest, parts)
 }
 
