@@ -24,6 +24,11 @@ fn main() {
     ],
   })
 
+  // This prints "shop was owed 15 and got 8", and then "blog was owed 3 and got 10".
+  for line in report.statement() {
+    Console.print("{line.name} was owed {line.share} and got {line.service}")
+  }
+
   // The promise is that no client with work falls more than 6 ticks behind, and that the worker
   // never idles needlessly for more than 2.
   verdict = fairness.check(report, Promise { shortfall: 6, idle_gap: 2 })
@@ -64,6 +69,7 @@ owed, and its **lag** is that less the service that it got. Both are exact `Frac
 | In a `Report` | What it has |
 |-|-|
 | `clients`, `client(name)` | Each client's service, entitlement, final lag, worst lag, worst lead and longest starvation |
+| `statement()` | Each client's share, service and balance, in whole ticks |
 | `worst_lags()` | The clients that ever fell behind, worst first |
 | `idle_gaps`, `worst_idle_gaps()` | When the worker was idle while a task was ready, by time or by length |
 | `waits` | Every stretch in which a task was ready and didn't run, with its `causes` |
@@ -76,6 +82,25 @@ the task's `own_client`. `summarize(report)` returns the worst findings as text.
 
 Ask the report that a wait came from to explain it. `explain` fails with `UnknownWait` if the wait
 isn't equal to one of that report's own.
+
+## The statement
+`report.statement()` gives what each client was owed and what it got as ordinary Ints. It never
+fails, and has a line for each client in the trace's order, even one that never had work.
+
+| In a `StatementLine` | What it is |
+|-|-|
+| `name` | The client's name |
+| `share` | Its entitlement for the whole trace, rounded to the nearest tick, with a half going to the even number. There's one exception, below |
+| `service` | Its service, as in the report |
+| `balance` | Its share less its service, which is negative if it got more than its share |
+
+**The shares always add up to the service that was given,** so the balances add up to 0. Where the
+nearest ticks wouldn't, as few shares as possible are rounded the other way: those whose
+entitlements are nearest to a half, and of equals the first in the trace. So three equals who share
+10 ticks are owed 4, 3 and 3, and if they share 11, they're owed 3, 4 and 4. A share is always less
+than one tick from its entitlement.
+
+Promises are checked against the exact amounts, so a client with a balance of 0 can have a breach.
 
 ## Checking a promise
 A lag is never forgiven, so even a fair queue's worst lag grows with the trace. A promise is about a
@@ -139,6 +164,14 @@ Of a report:
   other, worst first, with ties in the report's order. The order of `worst_lags` supposes that any
   two of the lags can be multiplied out in memory.
 
+Of a report's `statement`:
+- It has a line for each client, in order, with its name, its true service, and a balance of exactly
+  its share less that.
+- Each share is less than one tick from the client's exact entitlement.
+- The shares add up to exactly the service, and the balances to 0.
+- If the nearest ticks, with a half going to the even number, add up to the service, they're the
+  shares. Otherwise just one share differs from them for each tick that they're off by.
+
 Of `check`:
 - It refuses a promise just if it's malformed, and what the `BadPromise` says is true of it.
 - A client's worst shortfall is exactly the most by which its entitlement exceeded its service, over
@@ -171,9 +204,10 @@ check would panic. That no trace makes one fail is only tested.
 - The summary and a verdict's text: each row, column and count is compared with a plain version
   (tests/rankings.tests).
 - The order of a verdict's idle gaps and waits (tests/model.tests).
+- Which shares a statement rounds the other way (rounding.tests, tests/model.tests).
 - The messages of refusals, by examples.
 - That a `Fraction` is in lowest terms, which `==` relies on, and its printing and rounding.
-- The cost of an audit, and of asking a report about each finding (test/cost.stet), and of
+- The cost of an audit, a statement, and asking a report about each finding (test/cost.stet), and of
   checking a promise and explaining its breaches (test/promises.stet).
 
 The proved parts of a report and a verdict are also compared with a slow model that walks through
@@ -198,6 +232,9 @@ all have work at once.
 | 100,000 events among 100 such clients | 18 s |
 | 10,000 clients that are all ready at the start, and finish one by one | 5 s |
 | 20,000 such clients | 30 s, and 900 MB |
+
+A statement is worked out each time it's asked for, and adds nothing to an audit. It takes 0.3 s for
+those 300,000 clients, and 2 s for the last 20,000.
 
 A check replays the trace, which a report keeps for that. It took up to five times as long as the
 audit on the traces that were timed. With limits of 0, 300,000 events among 100 clients with weights
