@@ -137,19 +137,21 @@ client's second. One report can be checked against many promises.
 ## What's proved
 meaning.stet says what a trace means, ideal.stet what each client is owed, and shortfall.stet what a
 shortfall and a spell are, all one tick at a time and without the audit's code. These are proved
-against those files, for every trace, of what a caller gets back.
+against those files, for every trace, of what a caller gets back. They don't say that a call will
+finish without a panic, or how much time or memory it will need.
 
 Of `audit`:
-- It refuses a trace just if it's malformed. What the `Problem` says is true of the client, task or
-  event that it names. Of several impossible events, or several that are out of order, it names the
-  first.
+- It refuses every malformed trace, and no other. What the `Problem` says is true of the client,
+  task or event that it names. Of several impossible events, or several that are out of order, it
+  names the first.
 - The report has the trace's clients, in order, with their names and weights. Each one's service,
   entitlement and final lag are exactly the ideal's. In that ideal, a client earns nothing while it
   has no work or a more urgent client has some, and those at the top earn in proportion to weight.
 - The entitlements add up to exactly the clients' service.
 - A worst lag is the largest lag that the client had at any time, even if it caught up, with the
-  first time that it had it. So is a worst lead.
-- A client's longest starvation is the first of the longest that it had, or none if it had none.
+  first time that it had it. A worst lead is the same for being ahead.
+- A client's longest starvation is the longest stretch, if any, in which it had a task ready and
+  none running. Of equal stretches, it's the first.
 - Every wait and every needless idle gap is reported once, in order, and from its true start to its
   true end, including one that the trace ends in. Nothing else is reported as one.
 - A wait has its task's client, priority and outcome. Each of its five causes is exactly the number
@@ -161,23 +163,22 @@ Of a report:
   the wait with no gap or overlap, end only where the worker switched, have each tick's true cause
   and running task, add up to each of the wait's `causes`, and never blame the waiting task itself.
 - `worst_lags`, `worst_idle_gaps` and `worst_inversions` have every finding of their kind and no
-  other, worst first, with ties in the report's order. The order of `worst_lags` supposes that any
-  two of the lags can be multiplied out in memory.
+  other, worst first, with ties in the report's order.
 
 Of a report's `statement`:
 - It has a line for each client, in order, with its name, its true service, and a balance of exactly
   its share less that.
 - Each share is less than one tick from the client's exact entitlement.
 - The shares add up to exactly the service, and the balances to 0.
-- If the nearest ticks, with a half going to the even number, add up to the service, they're the
-  shares. Otherwise just one share differs from them for each tick that they're off by.
+- Each share is its entitlement's nearest tick, with a half going to the even number, unless those
+  wouldn't add up to the service. Then as few shares as possible are rounded the other way.
 
 Of `check`:
-- It refuses a promise just if it's malformed, and what the `BadPromise` says is true of it.
+- It refuses every malformed promise, and no other. What the `BadPromise` says is true of it.
 - A client's worst shortfall is exactly the most by which its entitlement exceeded its service, over
   any stretch throughout which it had work, or 0.
-- A promise is kept just if no client's worst shortfall, no idle gap and no wait's time lost to
-  lower-priority work is greater than its limit.
+- A promise is broken if a client's worst shortfall, an idle gap or a wait's time lost to
+  lower-priority work is greater than its limit. Otherwise it's kept.
 - Each spell that breaks its client's limit is listed once, with its true limit, peak, span and time
   of catching up. So is each idle gap and wait that breaks its limit. Nothing else is listed.
 - The breaches are in the order given above.
@@ -188,12 +189,10 @@ Of a verdict's `explain`:
   that difference, largest first and with ties in the trace's order. These add up to exactly the
   peak.
 
-Like that of `worst_lags`, those two orders suppose that the fractions can be multiplied out.
+A `Fraction`'s `add`, `sub` and `compare` are exact. Comparing with `==` is only tested.
 
-A `Fraction`'s sums, differences and comparisons are exact.
-
-The proofs cover calls that return or fail. They rely on the claims of Stet's `big` and `sorted`
-packages.
+The proofs rely on the claims of Stet's `big` and `sorted` packages. Those about the order of lags,
+breaches and gains assume that no two fractions are too large to compare in memory.
 
 ## What's checked as it runs
 Indexes, overflow and the ranges of `Ticks` and `Span` are guarded where the compiler can't rule a
@@ -206,7 +205,7 @@ check would panic. That no trace makes one fail is only tested.
 - The order of a verdict's idle gaps and waits (tests/model.tests).
 - Which shares a statement rounds the other way (rounding.tests, tests/model.tests).
 - The messages of refusals, by examples.
-- That a `Fraction` is in lowest terms, which `==` relies on, and its printing and rounding.
+- That a `Fraction` is in lowest terms, which `==` relies on, and its text, including `to_fixed`.
 - The cost of an audit, a statement, and asking a report about each finding (test/cost.stet), and of
   checking a promise and explaining its breaches (test/promises.stet).
 
