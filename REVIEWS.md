@@ -71,3 +71,72 @@ These follow README.md and NOTES.md, but could hurt a user.
 - **Explaining every breach is quadratic.** A queue of 300,000 has 299,999 breaches of a limit of 0.
   One explanation with five gains took 61 ms, so the loop in README's example would take about five
   hours.
+
+## 2027-01-08, of 6dc49cf
+I found no wrong answer and no panic, and two more bugs of cost. The code hasn't changed since the
+review above, so its two bugs are still open, and I didn't run them again.
+
+### What I tried
+All of it went through a separate project that imports the package. Times are from `stet build`.
+- One workload after another, in both orders, and the same workload many times over. That found both
+  bugs. Stride schedulers near and over full load, a round robin of 5,000 clients, and 300,000 tasks
+  that each have their own priority were all audited and checked in 5 s or so at most.
+- 400 random traces of up to 151 clients, 128 priorities and 3,000 events. Entitlements, worst lags
+  and leads, and breaches' peaks stayed the same with the weights tripled, the times and priorities
+  shifted and the roster shuffled. Playing a trace twice doubled its entitlements, waits and
+  breaches, and left its worst shortfalls and 7,429 explanations as they were.
+- `Fraction` as a caller sees it, including `==`, `to_float` and `to_fixed`. On 50,000 pairs, with
+  negatives, ties and up to 1,260 bits, it agreed with Python's fractions.
+- Reports and verdicts returned from `tasks.isolated`, one report checked from several tasks, a name
+  with terminal escapes in the summary, and `stet prove deps` in the importing project. All worked.
+
+### Bugs
+**1. After a busy period, clients that had no part in it make an audit run out of memory.**
+
+Input: two parts that share no client, with 10 empty ticks between them. All priorities are 0.
+- **A busy period** has C clients, each with one task and a random weight from 1 to 10,000. In each
+  tick, one is picked at random. If it's blocked it becomes ready, and otherwise it runs (3 times in
+  4) or blocks. At the end they all finish. Both sizes below are in README's table.
+- **Visitors** are 300,000 clients of weight 1, with one task each. One at a time, each becomes
+  ready, runs at once for a tick, and finishes.
+
+Right: about the same cost in either order. A visitor never meets another client, and is entitled to
+exactly 1. README says "Many clients are cheap if each meets few others".
+
+| Busy period | Then, or before | `audit` if it's last | `audit` if it's first |
+|-|-|-|-|
+| 30 clients, 50,000 events | visitors | 1.2 s, 0.5 GB | 14 s, **10.6 GB** |
+| 100 clients, 100,000 events | visitors | 16 s, 0.5 GB | **killed, at all of the machine's 24 GB** |
+| 100 clients, 100,000 events | two new equals take a million turns | 15 s, 0.5 GB | 48 s, 0.5 GB |
+
+README's 10,000 clients that are all ready at the start do it too. They need 0.26 GB, and 3 GB when
+the visitors follow. Unlike in the last review's bugs, no earlier client still has work.
+
+**2. Checking a repeated batch takes minutes, where its audit takes seconds.**
+
+Input: N clients of priority 0, with one task each. In each round they all become ready at once, and
+then each in order runs for a tick and blocks. There are 10 empty ticks between rounds. Every trace
+below has 900,000 events.
+
+Right: seconds. README says that a check took "up to five times as long as the audit", and these
+take up to 50 times as long. A promise that's kept gives a verdict of just N fractions, the same as
+for a single round, which is checked in 0.1 s for the first row's clients.
+
+| Clients | Weights | Rounds | Promise | `audit` | `check` |
+|-|-|-|-|-|-|
+| 1,000 | up to 10,000 | 300 | `idle_gap: 0` alone, kept | 1.8 s | **51 s** |
+| 1,000 | up to 10,000 | 300 | every limit 0, broken | 1.9 to 3 s | **120 s**, 2.2 GB |
+| 1,000 | up to a million | 300 | `shortfall: 1_000_000_000_000`, kept | 3.9 s | **93 s** |
+| 5,000 | 1 | 60 | every limit 0, broken | 2 s | **55 s**, 1.8 GB |
+
+Each further promise costs that again, though README offers checking one report against many.
+
+### For the owner to decide
+- **A client that gives up and retries can get nothing, under a promise that's kept.** b runs
+  throughout. Its equal, a, is ready for 10 ticks and then blocked for 1, 100,000 times over. a is
+  entitled to 500,000 ticks and gets 0, yet `Promise { shortfall: 5 }` is kept, and its longest
+  starvation is 10. Only its lag and its statement show it. That follows README's rule that one tick
+  without work clears a shortfall, but any client with a timeout behaves like this.
+- **README's advice on a trace that you don't trust leaves out the limits.** `tasks.isolated` sets
+  none by default, and let an audit run for 43 s. Given `tasks.Limits` on `cpu` or on `memory`, it
+  stopped the same audit promptly.
