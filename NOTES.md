@@ -1,11 +1,7 @@
 # Notes
 
 ## Open questions about the spec
-- Should a statement's shares add up to the service? Its ticket asks for each to be rounded to the
-  nearest tick, and doesn't mention rule 3, which that can break: three equals who share 10 ticks
-  would be owed 3 each. Rule 3 is kept, so they're owed 4, 3 and 3. The price is that a share can be
-  more than half a tick from its entitlement, and that equal entitlements can get unequal shares. If
-  rule 3 is only meant for exact entitlements, a share can just be `Fraction.nearest_int`.
+None.
 
 ## Rules that must always hold
 1. A client earns no entitlement while it has nothing ready to run, or while a more urgent client
