@@ -282,3 +282,52 @@ test "the text rounds up, so that no breach looks equal to its limit" {
   expect text.contains("\na                  1.01\n")
   expect text.contains("\na       1.01      1  0..1002      never\n")
 }
+
+test "a client that comes back keeps its past" {
+  clients = [
+    Client { name: "a" },
+    Client { name: "b", weight: 2 },
+    Client { name: "c", weight: 4 },
+    Client { name: "visitor" },
+  ]
+
+  first = "0 a ready, 0 b ready, 0 b running, 1 a blocked, 1 b finished"
+  visit = "11 visitor ready, 11 visitor running, 12 visitor finished"
+  second = "20 a ready, 20 c ready, 20 c running, 21 a running"
+  report = audit(trace_of(clients, "{first}, {visit}, {second}", end: 22))
+  a = report.clients[0]
+  expect "{a.entitlement}" == "11/15"
+  expect "{a.worst_lag.amount} at {a.worst_lag.at}" == "8/15 at 21"
+  expect "{a.worst_lead.amount} at {a.worst_lead.at}" == "4/15 at 22"
+  expect worst(check(report, Promise {})).starts_with("a 1/3, ")
+}
+
+test "a client that never runs earns from each group that passes through a queue" {
+  clients =
+    List.filled_by(6, i => Client { name: "{i}", weight: i + 1 }) + [Client { name: "stays" }]
+  first = "0 stays ready, 0 0 ready, 0 1 ready, 0 2 ready, 0 3 ready, 0 0 running, 1 0 finished"
+  rest = "1 4 ready, 1 1 running, 2 1 finished, 2 5 ready, 2 2 running, 3 2 finished"
+  report = audit(trace_of(clients, "{first}, {rest}"))
+  expect "{report.clients[6].entitlement}" == "659/3135"
+
+  found = breaches(check(report, Promise { shortfall: 0 }))
+  expect found.has("stays 0..3 659/3135 over 0, never caught up")
+  last = found.find("5 2..3 6/19 over 0, never caught up") else panic("client 5 has that breach")
+  expect explanations(report, 0)[last] == "2 16/19, stays -1/19, 3 -4/19, 4 -5/19"
+}
+
+test "a kept promise's verdict explains a stricter one's breach of a repeated batch" {
+  rounds = [0, 13].map(at => {
+    ready = "{at} a ready, {at} b ready, {at} c ready, {at} a running, {at + 1} a blocked"
+    "{ready}, {at + 1} b running, {at + 2} b blocked, {at + 2} c running, {at + 3} c blocked"
+  })
+
+  report = audit(among_equals(rounds.join(", ")))
+  kept = check(report, Promise { shortfall: 1 })
+  expect kept.is_kept() and worst(kept) == "a 0, b 1/3, c 5/6"
+
+  broken = check(report, Promise { shortfall: 0 })
+  expect broken.breaches.size == 4 and breaches(broken)[1] == "c 13..15 5/6 over 0, never caught up"
+  expect kept.explain(broken.breaches[1]).map(gain => "{gain.client} {gain.amount}")
+    == ["a 2/3", "b 1/6"]
+}
