@@ -32,3 +32,10 @@ pub fn audit_and_check(trace: Trace) -> (Report, Verdict) {
 pub fn insist(what: Str, is_right: Bool) {
   if not is_right { panic("wrong answer for {what}") }
 }
+
+// Returns what `work` does, and how long it took.
+pub fn timed<T: Owned>(work: fn() -> T) -> (T, Duration) {
+  start = Clock.monotonic()
+  done = work()
+  (done, Clock.monotonic() - start)
+}
