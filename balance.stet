@@ -1,7 +1,7 @@
 // The ledger's exact arithmetic.
 //
 // Reducing a fraction is slow, so an amount is a whole number of units, with many units to a tick.
-// A balance or a clock keeps its own units until it's next used, and only then moves to the shared
+// A balance or a clock keeps its own units until it's next used, and only then moves to a shared
 // scale. So when that scale grows, nothing else has to be visited.
 //
 // Claims count in the ideal's parts instead, of which a tick always has the same number.
@@ -28,27 +28,21 @@ pub spec fn is_peak(found: Peak, peak: PeakInParts, per_tick: Int) -> Bool {
   found.amount.is_ratio(peak.amount, per_tick) and found.at == peak.at
 }
 
-pub spec data ScaleParts { per_tick: Int }
+pub spec data TickParts { per_tick: Int }
 
 // `units` is how many make a tick, and `growths` counts the times that it has grown.
-pub type Scale {
-  units: Integer,
-  pub readonly growths: Size,
-  pub readonly parts: ProofOnly<ScaleParts>,
-}
-  claim @units.value() > 0 and @parts.per_tick > 0
+pub type Scale { units: Integer, pub readonly growths: Size }
+  claim @units.value() > 0
 
-pub fn Scale.new(parts: ProofOnly<ScaleParts>) -> Scale {
-  proved require parts.per_tick > 0
-  claim result.parts == parts
+pub fn Scale.new() -> Scale { Scale { units: one(), growths: 0 } }
 
-  Scale { units: Integer.from_int(1), growths: 0, parts }
-}
+// Returns how many 64-bit words a tick takes.
+pub fn Scale.words(self) -> Size { @units.magnitude.limbs.size }
 
 // Grows the scale until it's a multiple of `divisor`, and returns the scale divided by that.
 fn Scale.make_divisible(edit self, divisor: Integer) -> Integer {
   proved require divisor.value() > 0
-  claim result.value() * divisor.value() == @units.value() and @parts == old @parts
+  claim result.value() * divisor.value() == @units.value()
 
   division = @units.div_rem_floor(divisor) else panic("a divisor isn't 0")
   if division.remainder.is_zero() { return division.quotient }
@@ -72,11 +66,12 @@ pub type Clock {
   claim @units.value() > 0 and @parts.per_tick > 0
   claim is_worth(@earned.value(), @units.value(), @parts.earned, @parts.per_tick)
 
-pub fn Clock.new(scale: Scale) -> Clock {
-  claim result.parts == ClockParts { per_tick: scale.parts.per_tick } and result.ticked_at is none
+pub fn Clock.new(tick: ProofOnly<TickParts>) -> Clock {
+  proved require tick.per_tick > 0
+  claim result.parts == ClockParts { per_tick: tick.per_tick } and result.ticked_at is none
 
-  parts: ProofOnly<ClockParts> = proof_only(ClockParts { per_tick: scale.parts.per_tick })
-  Clock { units: scale.units, earned: zero(), ticked_at: none, parts }
+  parts: ProofOnly<ClockParts> = proof_only(ClockParts { per_tick: tick.per_tick })
+  Clock { units: one(), earned: zero(), ticked_at: none, parts }
 }
 
 // Divides a span among this much weight.
@@ -85,7 +80,7 @@ pub fn Clock.advance(edit self, edit scale: Scale, span: Span, weight: Int) {
 
   spec step = old @parts.per_tick / weight * (span.end - span.start)
   claim @parts == ClockParts { ..old @parts, earned: old @parts.earned + step }
-  claim @ticked_at == span.end and scale.parts == old scale.parts
+  claim @ticked_at == span.end
 
   each = scale.make_divisible(Integer.from_int(weight))
   @rescale(scale)
@@ -141,13 +136,14 @@ pub spec fn Balance.behind_on(self, clock: Clock, weight: Int) -> PeakInParts {
   @behind().raised(@lag_on(clock, weight), at)
 }
 
-pub fn Balance.new(scale: Scale, start: Int) -> Balance {
-  claim result.parts == BalanceParts { per_tick: scale.parts.per_tick }
+pub fn Balance.new(tick: ProofOnly<TickParts>, start: Int) -> Balance {
+  proved require tick.per_tick > 0
+  claim result.parts == BalanceParts { per_tick: tick.per_tick }
   claim result.behind().at == start and result.ahead().at == start
 
   even = Mark { at: start }
-  parts: ProofOnly<BalanceParts> = proof_only(BalanceParts { per_tick: scale.parts.per_tick })
-  Balance { units: Integer.from_int(1), base: zero(), highest: even, lowest: even, parts }
+  parts: ProofOnly<BalanceParts> = proof_only(BalanceParts { per_tick: tick.per_tick })
+  Balance { units: one(), base: zero(), highest: even, lowest: even, parts }
 }
 
 // Adds a clock's reading, times a weight, to the base. A client joins a clock by passing the
@@ -157,7 +153,10 @@ pub fn Balance.add_clock(edit self, edit clock: Clock, edit scale: Scale, weight
   proved require clock.parts.per_tick == @parts.per_tick
   claim @parts == BalanceParts { ..old @parts, base: (old self).lag_on(old clock, weight) }
   claim @behind() == (old self).behind() and @ahead() == (old self).ahead()
-  claim clock.reads_as(old clock) and scale.parts == old scale.parts
+  claim clock.reads_as(old clock)
+
+  // So a client that only waits behind more urgent work never takes on the scale's units.
+  if clock.earned.is_zero() { return }
 
   lag = @lag(edit clock, edit scale, weight)
   @parts = proof_only(BalanceParts { ..@parts, base: @lag_on(clock, weight) })
@@ -174,7 +173,7 @@ pub fn Balance.mark_highest(edit self, edit clock: Clock, edit scale: Scale, wei
   proved require clock.parts.per_tick == @parts.per_tick
   claim @parts == BalanceParts { ..old @parts, highest: @parts.highest }
   claim @behind() == (old self).behind_on(old clock, weight) and @ahead() == (old self).ahead()
-  claim clock.reads_as(old clock) and scale.parts == old scale.parts
+  claim clock.reads_as(old clock)
 
   at = clock.ticked_at else return
   lag = @lag(edit clock, edit scale, weight)
@@ -201,7 +200,7 @@ pub fn Balance.charge(edit self, edit clock: Clock, edit scale: Scale, weight: W
   claim @parts.base == old @parts.base - @parts.per_tick * (span.end - span.start)
   claim @behind() == (old self).behind()
   claim @ahead() == (old self).ahead().raised(-@lag_on(clock, weight), span.end)
-  claim clock.reads_as(old clock) and scale.parts == old scale.parts
+  claim clock.reads_as(old clock)
 
   @base = @base.sub(@units.mul_int(span.length()))
   @parts = proof_only(
@@ -240,7 +239,7 @@ pub fn Balance.ticks_to_repay(
   spec step = old @parts.per_tick / total * gain
   claim (result.value() - 1) * step < (old self).lag_on(old clock, weight) <= result.value() * step
   claim @parts == old @parts and @behind() == (old self).behind() and @ahead() == (old self).ahead()
-  claim clock.reads_as(old clock) and scale.parts == old scale.parts
+  claim clock.reads_as(old clock)
 
   lag = @lag(edit clock, edit scale, weight)
   ticks =
@@ -304,7 +303,7 @@ fn Balance.lag(edit self, edit clock: Clock, edit scale: Scale, weight: Int) -> 
   proved require clock.parts.per_tick == @parts.per_tick
   claim is_worth(result.value(), @units.value(), @lag_on(clock, weight), @parts.per_tick)
   claim @parts == old @parts and @behind() == (old self).behind() and @ahead() == (old self).ahead()
-  claim clock.reads_as(old clock) and scale.parts == old scale.parts
+  claim clock.reads_as(old clock)
 
   @rescale(edit scale)
   clock.rescale(scale)
@@ -312,7 +311,7 @@ fn Balance.lag(edit self, edit clock: Clock, edit scale: Scale, weight: Int) -> 
 }
 
 fn Balance.rescale(edit self, edit scale: Scale) {
-  claim @units.value() == scale.units.value() and scale.parts == old scale.parts
+  claim @units.value() == scale.units.value()
   claim @parts == old @parts and @behind() == (old self).behind() and @ahead() == (old self).ahead()
 
   if @units == scale.units { return }
@@ -326,3 +325,5 @@ fn Balance.rescale(edit self, edit scale: Scale) {
 fn gcd(a: Integer, b: Integer) -> Integer { a.magnitude.gcd(b.magnitude).to_integer() }
 
 fn zero() -> Integer { Integer.from_int(0) }
+
+fn one() -> Integer { Integer.from_int(1) }

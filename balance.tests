@@ -1,10 +1,10 @@
 import ./tests/helpers { span }
 
-fn new_scale() -> Scale { Scale(proof_only(ScaleParts { per_tick: 210 })) }
+fn tick() -> ProofOnly<TickParts> { proof_only(TickParts { per_tick: 210 }) }
 
 test "a balance earns its weight's part of what a clock counts while it's on it" {
-  var scale = new_scale()
-  var clock = Clock(scale), balance = Balance(scale, 0)
+  var scale = Scale()
+  var clock = Clock(tick()), balance = Balance(tick(), 0)
   clock.advance(edit scale, span(0, 4), 7)
   balance.add_clock(edit clock, edit scale, -2)
   clock.advance(edit scale, span(4, 5), 3)
@@ -19,8 +19,8 @@ test "a balance earns its weight's part of what a clock counts while it's on it"
 }
 
 test "a reduced balance brings only its own units to a new scale" {
-  var scale = new_scale()
-  var clock = Clock(scale), balance = Balance(scale, 0)
+  var scale = Scale()
+  var clock = Clock(tick()), balance = Balance(tick(), 0)
   clock.advance(edit scale, span(0, 1), 7)
   balance.add_clock(edit clock, edit scale, -1)
   clock.advance(edit scale, span(1, 3), 6)
@@ -28,8 +28,9 @@ test "a reduced balance brings only its own units to a new scale" {
   expect balance.units.to_int() == 42 and scale.growths == 2
 
   balance.reduce()
-  scale = new_scale()
-  clock = Clock(scale)
-  balance.add_clock(edit clock, edit scale, -1)
+  scale = Scale()
+  clock = Clock(tick())
+  clock.advance(edit scale, span(3, 4), 1)
+  balance.mark_highest(edit clock, edit scale, 1)
   expect scale.units.to_int() == 3 and balance.base_plus(0) == Fraction(1, 3)
 }

@@ -1,20 +1,22 @@
 // The ideal: each tick of service is owed to the clients of the top priority that have work, in
 // proportion to their weights. A client's lag is what it's owed, less the service that it got.
 //
-// Serving doesn't visit every client. Each priority has a clock, which counts what one unit of
-// weight has earned there, and a client's lag is worked out from that clock when it's needed.
+// Serving doesn't visit every client. A clock counts what one unit of weight has earned at some
+// priority, and a client's lag is worked out from its clock when it's needed.
 //
-// The scale grows whenever service has to be divided by a total weight that it isn't a multiple of.
+// A scale grows whenever service has to be divided by a total weight that it isn't a multiple of.
 // It's restarted now and then, so that it doesn't carry the weights of clients that are long gone.
+// Each tier of clients has its own scale and clocks, so that small amounts stay small.
 
 part proofs/ledger
 
 import sorted { SortedMap }
-import ./balance { Balance, Clock, Peak, PeakInParts, Scale, ScaleParts, is_peak }
+import ./balance { Balance, Clock, Peak, PeakInParts, Scale, TickParts, is_peak }
 import ./fraction { Fraction }
 import ./ideal { divides_factorial, factorial }
 import ./roster { Weight }
 import ./span { Span, Ticks }
+import ./tiers { Tier, tier_for }
 
 // How a client fared. Its lag is its entitlement less its service, so a negative lag is a lead.
 pub data Share {
@@ -54,49 +56,56 @@ pub spec fn Share.is_standing(self, standing: Standing, per_tick: Int) -> Bool {
     and is_peak(@worst_lead, standing.ahead, per_tick)
 }
 
-// `priority` is none while the client has no work. Otherwise its balance is on that level's clock.
-type Account { weight: Weight, service: Ticks = 0, priority: Int? = none, balance: Balance }
+// `priority` is none while the client has no work. Otherwise its balance is on its group's clock.
+type Account {
+  weight: Weight,
+  service: Ticks = 0,
+  priority: Int? = none,
+  tier: Size = 0,
+  balance: Balance,
+}
 
-// The clients that have work at one priority. `weight` is their total.
-type Level { weight: Int = 0, clock: Clock }
+// The clients of one tier that have work at one priority.
+type Group { clock: Clock, members: Set<Size> = Set() }
 
-// A restart costs about as much as this many growths of the scale, for each word of the amounts.
-const growths_per_word = 4
-
-// A scale that has grown only this often is too small to be worth restarting.
-const free_growths = 64
+// The groups, by priority and tier.
+type Groups = Map<(Int, Size), Group>
 
 pub type Ledger {
   accounts: List<Account>,
-  levels: Map<Int, Level>,
 
-  // The keys of `levels`, in order.
-  priorities: SortedMap<Int, ()>,
+  // The total weight of the clients that have work, at each priority.
+  levels: SortedMap<Int, Int>,
 
-  scale: Scale,
-
-  // The clients that have had work since the scale was started.
-  on_scale: Set<Size>,
-
-  // How many times the scale may grow before it's restarted.
-  growth_limit: Int,
+  groups: Groups,
+  tiers: List<Tier>,
+  parts: ProofOnly<TickParts>,
 }
-  claim @priorities.is_valid()
-  claim every priority: Int { @priorities.has(priority) == @levels.has(priority) }
-  claim every account in @accounts {
-    if account.priority is some(priority) { @levels.has(priority) }
+  claim @levels.is_valid()
+  claim every priority: Int {
+    match @levels.get(priority) {
+      some(weight) => 0 < weight == weight_at(@accounts, priority)
+      none => weight_at(@accounts, priority) == 0
+    }
   }
-  claim every priority, level in @levels { 0 < level.weight == weight_at(@accounts, priority) }
 
-  claim every client, account in @accounts { account.priority is none or @on_scale.has(client) }
+  claim every client, account in @accounts {
+    if account.priority is some(priority) {
+      @levels.has(priority)
+        and @groups.get((priority, account.tier)) is some(group)
+        and group.members.has(client)
+    }
+  }
+  claim every account in @accounts { account.tier < @tiers.size }
+  claim every key, _ in @groups { key.1 < @tiers.size }
 
   // Every amount is counted in the same parts, and any level can divide a tick's parts exactly.
-  claim @scale.parts.per_tick == factorial(@accounts.sum(account => account.weight))
-  claim every account in @accounts { account.balance.parts.per_tick == @scale.parts.per_tick }
-  claim every _, level in @levels { level.clock.parts.per_tick == @scale.parts.per_tick }
+  claim @parts.per_tick == factorial(@accounts.sum(account => account.weight))
+  claim every account in @accounts { account.balance.parts.per_tick == @parts.per_tick }
+  claim every _, group in @groups { group.clock.parts.per_tick == @parts.per_tick }
 
   // No lag is past its peaks.
-  claim every account in @accounts { standing_of(account, @levels).is_within_peaks() }
+  claim every account in @accounts { standing_of(account, @groups).is_within_peaks() }
 
 spec fn Standing.is_within_peaks(self) -> Bool { -@ahead.amount <= @lag <= @behind.amount }
 
@@ -104,7 +113,7 @@ spec fn weight_at(accounts: [Account], priority: Int) -> Int {
   accounts.sum(account => if account.priority == priority { Int(account.weight) } else { 0 })
 }
 
-spec fn standing_of(account: Account, levels: Map<Int, Level>) -> Standing {
+spec fn standing_of(account: Account, groups: Groups) -> Standing {
   balance = account.balance
   at_rest = Standing {
     weight: account.weight,
@@ -115,17 +124,17 @@ spec fn standing_of(account: Account, levels: Map<Int, Level>) -> Standing {
   }
 
   priority = account.priority else return at_rest
-  level = levels.get(priority) else return at_rest
+  group = groups.get((priority, account.tier)) else return at_rest
   Standing {
     ..at_rest,
-    lag: balance.lag_on(level.clock, account.weight),
-    behind: balance.behind_on(level.clock, account.weight),
+    lag: balance.lag_on(group.clock, account.weight),
+    behind: balance.behind_on(group.clock, account.weight),
   }
 }
 
 pub spec fn Ledger.size(self) -> Int { @accounts.size }
 
-pub spec fn Ledger.per_tick(self) -> Int { @scale.parts.per_tick }
+pub spec fn Ledger.per_tick(self) -> Int { @parts.per_tick }
 
 pub spec fn Ledger.priority(self, client: Int) -> Int? { @accounts.get(client)?.priority }
 
@@ -134,7 +143,7 @@ pub spec fn Ledger.weight(self, client: Int) -> Int { @accounts.get(client)?.wei
 pub spec fn Ledger.standing(self, client: Int) -> Standing {
   require 0 <= client < @accounts.size
 
-  standing_of(@accounts[client], @levels)
+  standing_of(@accounts[client], @groups)
 }
 
 // Returns true if a client has work at this priority, and none has any at a higher one.
@@ -190,15 +199,14 @@ pub fn Ledger.new(weights: [Weight], start: Int) -> Ledger {
       and result.standing(i) == Standing { weight, service: 0, lag: 0, behind: even, ahead: even }
   }
 
-  scale = Scale(proof_only(ScaleParts { per_tick: factorial(weights.sum()) }))
-  balance = Balance(scale, start)
+  parts: ProofOnly<TickParts> = proof_only(TickParts { per_tick: factorial(weights.sum()) })
+  balance = Balance(parts, start)
   Ledger {
     accounts: weights.map(weight => Account { weight, balance }),
-    levels: Map(),
-    priorities: SortedMap.new(),
-    scale,
-    on_scale: Set(),
-    growth_limit: free_growths,
+    levels: SortedMap.new(),
+    groups: Map(),
+    tiers: [Tier {}],
+    parts,
   }
 }
 
@@ -212,7 +220,7 @@ pub fn Ledger.set_priority(edit self, client: Size, priority: Int?) {
 
   if @accounts[client].priority == priority { return }
   @leave(client)
-  if @scale.growths > @growth_limit { @restart_scale() }
+  @restart_overgrown_scales()
   if priority is some(joined) { @join(client, joined) }
 }
 
@@ -225,6 +233,7 @@ pub fn Ledger.serve(edit self, client: Size, span: Span) {
   }
 
   @share_out(client, span, @top())
+  @restart_overgrown_scales()
 }
 
 // Returns the highest priority at which a client has work. There has to be one.
@@ -233,7 +242,7 @@ pub fn Ledger.top(self) -> Int {
     if @has_top(top) { result == top }
   }
 
-  top = @priorities.last()?.key else panic("a client with work is at some level")
+  top = @levels.last()?.key else panic("a client with work is at some level")
   prove @levels.has(top) and weight_at(@accounts, top) > 0
   top
 }
@@ -256,7 +265,7 @@ pub fn Ledger.catch_up_time(edit self, client: Size, span: Span) -> Int? {
 
   top = @top()
   proof level_divides_tick(self, top)
-  total = @levels[top].weight
+  total = @level_weight(top)
   edit account = @accounts[client]
   own = account.priority else panic("a client that's served has work")
   gain = if own == top { total - account.weight } else { total }
@@ -264,8 +273,9 @@ pub fn Ledger.catch_up_time(edit self, client: Size, span: Span) -> Int? {
   prove @per_tick() - (old self).rate(client, top) == @per_tick() / total * gain
   if gain == 0 { return none }
 
-  edit clock = @levels[own].clock
-  needed = account.balance.ticks_to_repay(edit clock, edit @scale, account.weight, gain, total)
+  edit clock = @groups[(own, account.tier)].clock
+  edit scale = @tiers[account.tier].scale
+  needed = account.balance.ticks_to_repay(edit clock, edit scale, account.weight, gain, total)
   spec step = @per_tick() / total * gain
   prove step > 0
   prove if (old self).standing(client).lag >= 0 { needed.value() >= 0 }
@@ -299,7 +309,7 @@ pub fn Ledger.forgive(edit self, client: Size, now: Int) -> Peak {
   priority = @accounts[client].priority
   @leave(client)
   worst = @accounts[client].balance.worst_lag()
-  @accounts[client].balance = Balance(@scale, now)
+  @accounts[client].balance = Balance(@parts, now)
   @set_priority(client, priority)
   worst
 }
@@ -314,7 +324,7 @@ pub fn Ledger.close(take self) -> List<Share> {
   for client in 0..@accounts.size {
     invariant @stands_as(old self) and every i in 0..client { @priority(i) is none }
 
-    @leave(client)
+    @set_priority(client, none)
   }
 
   List.filled_by(@accounts.size, client => @share(client))
@@ -343,67 +353,106 @@ fn Ledger.share(self, client: Size) -> Share {
   }
 }
 
+fn Ledger.level_weight(self, priority: Int) -> Int {
+  claim 0 < result == @total_weight_at(priority)
+
+  @levels.get(priority) else panic("a client has work at this priority")
+}
+
 fn Ledger.share_out(edit self, client: Size, span: Span, top: Int) {
   proved require @levels.has(top) and client < @accounts.size and span.start < span.end
   claim @has_served(old self, client, span, top)
 
   proof level_divides_tick(self, top)
+  total = @level_weight(top)
   edit account = @accounts[client]
-  own = account.priority else panic("a client that's served has work")
-  account.balance.mark_highest(edit @levels[own].clock, edit @scale, account.weight)
-  edit level = @levels[top]
-  level.clock.advance(edit @scale, span, level.weight)
-  account.balance.charge(edit @levels[own].clock, edit @scale, account.weight, span)
+  own = (account.priority else panic("a client that's served has work"), account.tier)
+  account.balance.mark_highest(edit @groups[own].clock, edit @tiers[own.1].scale, account.weight)
+  advance_clocks(edit @groups, edit @tiers, top, total, span)
+  account.balance.charge(edit @groups[own].clock, edit @tiers[own.1].scale, account.weight, span)
   account.service += span.length()
 
   spec ticks = span.end - span.start
-  spec step = @per_tick() / (old self).total_weight_at(top) * ticks
-  prove has_ticked(old @levels, @levels, top, span)
-  prove if own == top { account.weight <= (old self).total_weight_at(top) }
+  spec step = @per_tick() / total * ticks
+  prove if own.0 == top { account.weight <= total }
+  prove has_ticked(old @groups, @groups, top, step, span.end)
   prove every i, before in old @accounts {
     earned = if before.priority == top { step * before.weight } else { 0 }
     service = if i == client { ticks } else { 0 }
     @standing(i) == (old self).standing(i).after(earned, service, @per_tick(), span.end)
   } by {
     if i == client {
-      served_account(before, @accounts[i], old @levels, @levels, top, span)
+      served_account(before, @accounts[i], old @groups, @groups, top, step, span)
     } else {
-      waiting_account(before, old @levels, @levels, top, span)
+      waiting_account(before, old @groups, @groups, top, step, span.end)
     }
   }
 }
 
-// Reduces the balances that are on the scale, and starts a new one with just the clients that have
-// work. Each client leaves its level for that, since a clock can't outlive its scale.
-fn Ledger.restart_scale(edit self) {
-  claim @stands_as(old self) and every i in 0..@size() { @priority(i) == (old self).priority(i) }
+// Divides a span among the total weight at the top priority, on each of that priority's clocks.
+fn advance_clocks(edit groups: Groups, edit all_tiers: [Tier], top: Int, total: Int, span: Span) {
+  proved require total > 0 and every key, group in groups {
+    key.1 < all_tiers.size
+      and group.clock.parts.per_tick / total * total == group.clock.parts.per_tick
+  }
 
-  clients = @on_scale.keys()
+  claim has_advanced_below(all_tiers.size, old groups, groups, top, total, span)
+
+  for at, edit tier in all_tiers {
+    invariant has_advanced_below(at, old groups, groups, top, total, span)
+
+    edit group = groups.get((top, at)) else continue
+    growths = tier.scale.growths
+    group.clock.advance(edit tier.scale, span, total)
+    if tier.scale.growths > growths { tier.new_totals += 1 }
+    tier.most_sharing = max(tier.most_sharing, group.members.size)
+  }
+}
+
+fn Ledger.restart_overgrown_scales(edit self) {
+  claim @stands_as(old self) and @has_priorities_of(old self)
+
+  for tier in 0..@tiers.size {
+    invariant @stands_as(old self) and @has_priorities_of(old self)
+
+    if @tiers[tier].is_overgrown(tier) { @restart_scale(tier) }
+  }
+}
+
+// Reduces the balances that are on a tier's scale, and starts a new one. Each client leaves its
+// group for that, since a clock can't outlive its scale.
+fn Ledger.restart_scale(edit self, tier: Size) {
+  claim @stands_as(old self) and @has_priorities_of(old self)
+
+  clients = @tiers[tier].clients.keys()
   priorities = clients.map(client => @accounts[client].priority)
-  var words = 0
   for at, client in clients {
     invariant @stands_as(old self) and every i in 0..@size() {
       @priority(i) == if clients[..at].has(i) { none } else { (old self).priority(i) }
     }
 
     @leave(client)
-    edit balance = @accounts[client].balance
-    balance.reduce()
-    words = max(words, balance.words())
+    @reduce(client)
   }
 
-  @scale = Scale(@scale.parts)
-  @on_scale.clear()
+  @tiers[tier] = Tier {}
   for at, client in clients {
     invariant @stands_as(old self) and every i in 0..@size() {
-      @priority(i) == if clients[..at].has(i) { (old self).priority(i) } else { none }
+      @priority(i) == if clients[at..].has(i) { none } else { (old self).priority(i) }
     }
 
     if priorities[at] is some(priority) { @join(client, priority) }
   }
+}
 
-  // If the amounts really are large, a restart costs much and gains little, so the next one waits.
-  @growth_limit = @scale.growths + free_growths + growths_per_word * words + @on_scale.size
+// Reduces the balance of a client that has no work, and moves it to the lowest tier that it fits.
+fn Ledger.reduce(edit self, client: Size) {
+  claim @stands_as(old self) and @has_priorities_of(old self)
+
+  edit account = @accounts[client]
+  account.balance.reduce()
+  account.tier = tier_for(account.balance.words())
+  while @tiers.size <= account.tier { @tiers.push(Tier {}) }
 }
 
 fn Ledger.leave(edit self, client: Size) {
@@ -414,19 +463,17 @@ fn Ledger.leave(edit self, client: Size) {
 
   edit account = @accounts[client]
   priority = account.priority else return
-  edit level = @levels[priority]
-  account.balance.mark_highest(edit level.clock, edit @scale, account.weight)
-  account.balance.add_clock(edit level.clock, edit @scale, account.weight)
+  edit group = @groups[(priority, account.tier)]
+  edit tier = @tiers[account.tier]
+  account.balance.mark_highest(edit group.clock, edit tier.scale, account.weight)
+  account.balance.add_clock(edit group.clock, edit tier.scale, account.weight)
   account.priority = none
-  level.weight -= account.weight
-  if level.weight == 0 {
-    _ = @levels.swap_remove(priority)
-    _ = @priorities.remove(priority)
-  }
+  _ = group.members.swap_remove(client)
+  if group.members.is_empty() { _ = @groups.swap_remove((priority, account.tier)) }
 
-  prove every other in @accounts {
-    if other.priority == priority { @levels.has(priority) }
-  }
+  edit total = @levels.get(priority) else panic("a client with work is at some level")
+  total -= account.weight
+  if total == 0 { _ = @levels.remove(priority) }
 }
 
 fn Ledger.join(edit self, client: Size, priority: Int) {
@@ -436,15 +483,15 @@ fn Ledger.join(edit self, client: Size, priority: Int) {
     @priority(i) == if i == client { some(priority) } else { (old self).priority(i) }
   }
 
-  if not @levels.has(priority) {
-    @levels[priority] = Level { clock: Clock(@scale) }
-    _ = @priorities.put(priority, ())
-  }
-
   edit account = @accounts[client]
-  edit level = @levels[priority]
-  account.balance.add_clock(edit level.clock, edit @scale, -account.weight)
+  edit tier = @tiers[account.tier]
+  key = (priority, account.tier)
+  if not @groups.has(key) { @groups[key] = Group { clock: Clock(@parts) } }
+
+  edit group = @groups[key]
+  account.balance.add_clock(edit group.clock, edit tier.scale, -account.weight)
   account.priority = priority
-  level.weight += account.weight
-  @on_scale.add(client)
+  group.members.add(client)
+  tier.clients.add(client)
+  @levels.get_or_insert(priority, 0) += account.weight
 }

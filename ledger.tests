@@ -83,6 +83,18 @@ test "a client that's forgiven starts again, and keeps earning" {
   expect ledger.forgive(1, 6) == Peak { amount: Fraction(1, 2), at: 6 }
 }
 
+test "a client whose amounts outgrow its tier moves up, and leaves the others behind" {
+  var ledger = Ledger(List.filled_by(500, i => Weight(1_000_000_000 + i)), 0)
+  ledger.set_priority(0, 0)
+  for visitor in 1..500 {
+    ledger.set_priority(visitor, 0)
+    ledger.serve(visitor, span(visitor, visitor + 1))
+    ledger.set_priority(visitor, none)
+  }
+
+  expect ledger.accounts[0].tier > 1 and ledger.accounts[1..].all(account => account.tier == 0)
+}
+
 // A client as a plain ledger would keep it, in reduced fractions that are updated at every step.
 data PlainAccount { weight: Weight, priority: Int? = none, share: Share }
 
@@ -108,7 +120,7 @@ fn serve_plainly(edit accounts: [PlainAccount], served: Int, during: Span) {
 }
 
 // The weights in tests/model.tests are too small for a scale to take several words, or to restart.
-test "heavy clients get a plain ledger's shares, whenever the scale restarts" (seed: u32) {
+test "heavy clients get a plain ledger's shares, whenever a scale restarts" (seed: u32) {
   var rng = random.new(seed)
   weights = List.filled_by(8, _ => Weight(1 + rng.below(1 << 40)))
   even = Peak { amount: Fraction(0), at: 0 }
@@ -127,7 +139,7 @@ test "heavy clients get a plain ledger's shares, whenever the scale restarts" (s
     priority: Int? = if rng.below(3) == 0 { none } else { Int(rng.below(2)) }
     ledger.set_priority(client, priority)
     plain[client].priority = priority
-    if rng.below(8) == 0 { ledger.growth_limit = 0 }
+    if rng.below(8) == 0 { ledger.restart_scale(rng.below(ledger.tiers.size)) }
     if priority is none { continue }
 
     during = span(now, now + 1 + rng.below(1000))

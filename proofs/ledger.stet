@@ -5,27 +5,48 @@ part of ledger
 proof fn level_divides_tick(ledger: Ledger, priority: Int) {
   require ledger.levels.has(priority)
 
-  spec weight = ledger.levels[priority].weight
+  spec weight = ledger.total_weight_at(priority)
   claim ledger.per_tick() / weight * weight == ledger.per_tick()
 
   divides_factorial(weight, ledger.accounts.sum(account => account.weight))
 }
 
-// Returns the parts that one unit of a level's weight earns in a span.
-spec fn step_of(level: Level, span: Span) -> Int {
-  level.clock.parts.per_tick / max(level.weight, 1) * (span.end - span.start)
+// Returns true if a group's clock has counted `step` more parts, up to the time `end`.
+spec fn Group.has_advanced(self, before: Group, step: Int, end: Int) -> Bool {
+  identical(@members, before.members)
+    and @clock.parts.per_tick == before.clock.parts.per_tick
+    and @clock.parts.earned == before.clock.parts.earned + step
+    and @clock.ticked_at == end
 }
 
-// Returns true if the clock at `top` has advanced through the span, and no other has.
-spec fn has_ticked(before: Map<Int, Level>, after: Map<Int, Level>, top: Int, span: Span) -> Bool {
-  before.has(top) and after.has(top) and every priority, level in before {
-    after.get(priority) is some(later)
-      and if priority == top {
-        step_of(level, span) > 0
-          and later.clock.parts.earned == level.clock.parts.earned + step_of(level, span)
-          and later.clock.ticked_at == span.end
+// Returns true if the clocks at `top` have advanced like that, and no other has.
+spec fn has_ticked(before: Groups, after: Groups, top: Int, step: Int, end: Int) -> Bool {
+  step > 0 and every key, group in before {
+    after.get(key) is some(later)
+      and if key.0 == top {
+        later.has_advanced(group, step, end)
       } else {
-        later.clock.reads_as(level.clock)
+        later.clock.reads_as(group.clock)
+      }
+  }
+}
+
+// Returns true if the groups at `top` in the first few tiers have shared a span, and that's all.
+spec fn has_advanced_below(
+  tier: Int,
+  before: Groups,
+  after: Groups,
+  top: Int,
+  total: Int,
+  span: Span,
+) -> Bool {
+  (every key, _ in after { before.has(key) }) and every key, group in before {
+    step = group.clock.parts.per_tick / max(total, 1) * (span.end - span.start)
+    after.get(key) is some(later)
+      and if key.0 == top and key.1 < tier {
+        later.has_advanced(group, step, span.end)
+      } else {
+        identical(later, group)
       }
   }
 }
@@ -33,50 +54,42 @@ spec fn has_ticked(before: Map<Int, Level>, after: Map<Int, Level>, top: Int, sp
 // An account that isn't touched earns through its clock, and can only fall further behind.
 proof fn waiting_account(
   account: Account,
-  before: Map<Int, Level>,
-  after: Map<Int, Level>,
+  before: Groups,
+  after: Groups,
   top: Int,
-  span: Span,
+  step: Int,
+  end: Int,
 ) {
-  require has_ticked(before, after, top, span) and standing_of(account, before).is_within_peaks()
-  require if account.priority is some(priority) { before.has(priority) }
+  require has_ticked(before, after, top, step, end)
+    and standing_of(account, before).is_within_peaks()
+  require if account.priority is some(priority) { before.has((priority, account.tier)) }
 
-  spec earned = if account.priority == top {
-    step_of(before[top], span) * account.weight
-  } else {
-    0
-  }
-
-  claim standing_of(account, after) == standing_of(account, before).after(earned, 0, 0, span.end)
+  spec earned = if account.priority == top { step * account.weight } else { 0 }
+  claim standing_of(account, after) == standing_of(account, before).after(earned, 0, 0, end)
 }
 
 // No client earns more than all of the service, so the one that's served can't fall behind.
 proof fn served_account(
   account: Account,
   served: Account,
-  before: Map<Int, Level>,
-  after: Map<Int, Level>,
+  before: Groups,
+  after: Groups,
   top: Int,
+  step: Int,
   span: Span,
 ) {
   spec (ticks, per_tick) = (span.end - span.start, account.balance.parts.per_tick)
   spec standing = standing_of(account, before)
+  spec earned = if account.priority == top { step * account.weight } else { 0 }
 
-  require has_ticked(before, after, top, span) and standing.is_within_peaks()
-  require account.priority is some(own) and before.has(own)
-  require before[top].clock.parts.per_tick == per_tick
-  require if account.priority == top { account.weight <= before[top].weight }
+  require has_ticked(before, after, top, step, span.end) and standing.is_within_peaks()
+  require account.priority is some(own) and before.has((own, account.tier))
+  require earned <= per_tick * ticks
   require served.weight == account.weight and served.priority == account.priority
-  require served.service == account.service + ticks
+  require served.tier == account.tier and served.service == account.service + ticks
   require served.balance.parts.base == account.balance.parts.base - per_tick * ticks
   require served.balance.behind() == standing.behind
   require served.balance.ahead() == standing.ahead.raised(-standing_of(served, after).lag, span.end)
-
-  spec earned = if account.priority == top {
-    step_of(before[top], span) * account.weight
-  } else {
-    0
-  }
 
   claim standing_of(served, after) == standing.after(earned, ticks, per_tick, span.end)
 
