@@ -56,7 +56,7 @@ fn Scale.make_divisible(edit self, divisor: Integer) -> Integer {
 pub spec data ClockParts { per_tick: Int, earned: Int = 0 }
 
 // Counts what one unit of weight has earned at some priority. `ticked_at` is the time when it last
-// stopped advancing. A clock can only be used with the scale that it was made on.
+// stopped advancing.
 pub type Clock {
   units: Integer,
   earned: Integer,
@@ -82,16 +82,36 @@ pub fn Clock.advance(edit self, edit scale: Scale, span: Span, weight: Int) {
   claim @parts == ClockParts { ..old @parts, earned: old @parts.earned + step }
   claim @ticked_at == span.end
 
+  @rescale(edit scale)
   each = scale.make_divisible(Integer.from_int(weight))
-  @rescale(scale)
+  @follow(scale)
   @earned = @earned.add(each.mul_int(span.length()))
   @ticked_at = span.end
   @parts = proof_only(ClockParts { ..@parts, earned: @parts.earned + step })
 }
 
-fn Clock.rescale(edit self, scale: Scale) {
-  claim @units.value() == scale.units.value()
-  claim @parts == old @parts and @ticked_at == old @ticked_at
+// Moves to the fewest units that hold its reading exactly.
+pub fn Clock.reduce(edit self) {
+  claim @reads_as(old self)
+
+  common = gcd(@units, @earned)
+  @units = divide_exactly(@units, common)
+  @earned = divide_exactly(@earned, common)
+}
+
+pub fn Clock.words(self) -> Size { @units.magnitude.limbs.size }
+
+fn Clock.rescale(edit self, edit scale: Scale) {
+  claim @units.value() == scale.units.value() and @reads_as(old self)
+
+  if @units == scale.units { return }
+  @earned = @earned.mul(scale.make_divisible(@units))
+  @units = scale.units
+}
+
+// The same, for a scale that has grown from the clock's own units.
+fn Clock.follow(edit self, scale: Scale) {
+  claim @units.value() == scale.units.value() and @reads_as(old self)
 
   if @units == scale.units { return }
   @earned = @earned.mul(divide_exactly(scale.units, @units))
@@ -305,8 +325,9 @@ fn Balance.lag(edit self, edit clock: Clock, edit scale: Scale, weight: Int) -> 
   claim @parts == old @parts and @behind() == (old self).behind() and @ahead() == (old self).ahead()
   claim clock.reads_as(old clock)
 
+  clock.rescale(edit scale)
   @rescale(edit scale)
-  clock.rescale(scale)
+  clock.follow(scale)
   @base.add(clock.earned.mul_int(weight))
 }
 

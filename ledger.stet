@@ -16,7 +16,7 @@ import ./fraction { Fraction }
 import ./ideal { divides_factorial, factorial }
 import ./roster { Weight }
 import ./span { Span, Ticks }
-import ./tiers { Tier, tier_for }
+import ./tiers { Tier, capacity, tier_for }
 
 // How a client fared. Its lag is its entitlement less its service, so a negative lag is a lead.
 pub data Share {
@@ -61,8 +61,11 @@ type Account {
   weight: Weight,
   service: Ticks = 0,
   priority: Int? = none,
-  tier: Size = 0,
   balance: Balance,
+  tier: Size = 0,
+
+  // Whether it has to change its tier, which it can only do when it leaves its group.
+  has_outgrown_tier: Bool = false,
 }
 
 // The clients of one tier that have work at one priority.
@@ -220,6 +223,7 @@ pub fn Ledger.set_priority(edit self, client: Size, priority: Int?) {
 
   if @accounts[client].priority == priority { return }
   @leave(client)
+  if @accounts[client].has_outgrown_tier { @reduce(client) }
   @restart_overgrown_scales()
   if priority is some(joined) { @join(client, joined) }
 }
@@ -274,8 +278,9 @@ pub fn Ledger.catch_up_time(edit self, client: Size, span: Span) -> Int? {
   if gain == 0 { return none }
 
   edit clock = @groups[(own, account.tier)].clock
-  edit scale = @tiers[account.tier].scale
-  needed = account.balance.ticks_to_repay(edit clock, edit scale, account.weight, gain, total)
+  edit tier = @tiers[account.tier]
+  tier.record_service(client, own)
+  needed = account.balance.ticks_to_repay(edit clock, edit tier.scale, account.weight, gain, total)
   spec step = @per_tick() / total * gain
   prove step > 0
   prove if (old self).standing(client).lag >= 0 { needed.value() >= 0 }
@@ -344,10 +349,11 @@ fn Ledger.share(self, client: Size) -> Share {
   claim result.is_standing(@standing(client), @per_tick())
 
   account = @accounts[client]
+  entitlement = account.balance.base_plus(account.service)
   Share {
     service: account.service,
-    entitlement: account.balance.base_plus(account.service),
-    lag: account.balance.base_plus(0),
+    lag: entitlement.sub_int(account.service),
+    entitlement,
     worst_lag: account.balance.worst_lag(),
     worst_lead: account.balance.worst_lead(),
   }
@@ -371,6 +377,7 @@ fn Ledger.share_out(edit self, client: Size, span: Span, top: Int) {
   advance_clocks(edit @groups, edit @tiers, top, total, span)
   account.balance.charge(edit @groups[own].clock, edit @tiers[own.1].scale, account.weight, span)
   account.service += span.length()
+  @tiers[own.1].record_service(client, own.0)
 
   spec ticks = span.end - span.start
   spec step = @per_tick() / total * ticks
@@ -402,10 +409,7 @@ fn advance_clocks(edit groups: Groups, edit all_tiers: [Tier], top: Int, total: 
     invariant has_advanced_below(at, old groups, groups, top, total, span)
 
     edit group = groups.get((top, at)) else continue
-    growths = tier.scale.growths
-    group.clock.advance(edit tier.scale, span, total)
-    if tier.scale.growths > growths { tier.new_totals += 1 }
-    tier.most_sharing = max(tier.most_sharing, group.members.size)
+    tier.advance(edit group.clock, top, span, total)
   }
 }
 
@@ -419,40 +423,65 @@ fn Ledger.restart_overgrown_scales(edit self) {
   }
 }
 
-// Reduces the balances that are on a tier's scale, and starts a new one. Each client leaves its
-// group for that, since a clock can't outlive its scale.
+// Reduces the amounts that have used a tier's scale, and starts a new one. A client that has only
+// waited isn't visited, unless its clock has outgrown the tier. Then its whole group starts again.
 fn Ledger.restart_scale(edit self, tier: Size) {
   claim @stands_as(old self) and @has_priorities_of(old self)
 
-  clients = @tiers[tier].clients.keys()
-  priorities = clients.map(client => @accounts[client].priority)
-  for at, client in clients {
+  movers = @reduce_clocks(tier)
+  priorities = movers.map(client => @accounts[client].priority)
+  for at, client in movers {
     invariant @stands_as(old self) and every i in 0..@size() {
-      @priority(i) == if clients[..at].has(i) { none } else { (old self).priority(i) }
+      @priority(i) == if movers[..at].has(i) { none } else { (old self).priority(i) }
     }
 
     @leave(client)
+  }
+
+  spec apart = self
+  for client in replace(edit @tiers[tier], Tier {}).clients {
+    invariant @stands_as(old self) and @has_priorities_of(apart)
+
     @reduce(client)
   }
 
-  @tiers[tier] = Tier {}
-  for at, client in clients {
+  for at, client in movers {
     invariant @stands_as(old self) and every i in 0..@size() {
-      @priority(i) == if clients[at..].has(i) { none } else { (old self).priority(i) }
+      @priority(i) == (old self).priority(i) or (@priority(i) is none and movers[at..].has(i))
     }
 
-    if priorities[at] is some(priority) { @join(client, priority) }
+    if priorities[at] is some(priority) and @accounts[client].priority is none {
+      @join(client, priority)
+    }
   }
 }
 
-// Reduces the balance of a client that has no work, and moves it to the lowest tier that it fits.
+// Reduces the clocks that have used a tier's scale. Returns the members of those still too large.
+fn Ledger.reduce_clocks(edit self, tier: Size) -> List<Size> {
+  claim @stands_as(old self) and @has_priorities_of(old self)
+
+  var members = List<Size>()
+  for priority in @tiers[tier].priorities.keys() {
+    invariant @stands_as(old self) and @has_priorities_of(old self)
+
+    edit group = @groups.get((priority, tier)) else continue
+    group.clock.reduce()
+    if group.clock.words() > capacity(tier) { members.append(group.members.keys()) }
+  }
+
+  members
+}
+
+// Reduces a client's balance. If it has no work, it moves to the lowest tier that it fits.
 fn Ledger.reduce(edit self, client: Size) {
   claim @stands_as(old self) and @has_priorities_of(old self)
 
   edit account = @accounts[client]
   account.balance.reduce()
-  account.tier = tier_for(account.balance.words())
-  while @tiers.size <= account.tier { @tiers.push(Tier {}) }
+  tier = tier_for(account.balance.words())
+  if tier >= @tiers.size { @tiers.grow_to(tier + 1, Tier {}) }
+  if account.priority is none { account.tier = tier }
+  account.has_outgrown_tier = account.tier < tier
 }
 
 fn Ledger.leave(edit self, client: Size) {
@@ -468,6 +497,7 @@ fn Ledger.leave(edit self, client: Size) {
   account.balance.mark_highest(edit group.clock, edit tier.scale, account.weight)
   account.balance.add_clock(edit group.clock, edit tier.scale, account.weight)
   account.priority = none
+  tier.record_leaving(client, priority)
   _ = group.members.swap_remove(client)
   if group.members.is_empty() { _ = @groups.swap_remove((priority, account.tier)) }
 
@@ -492,6 +522,6 @@ fn Ledger.join(edit self, client: Size, priority: Int) {
   account.balance.add_clock(edit group.clock, edit tier.scale, -account.weight)
   account.priority = priority
   group.members.add(client)
-  tier.clients.add(client)
+  tier.record_use(client, priority)
   @levels.get_or_insert(priority, 0) += account.weight
 }

@@ -95,6 +95,17 @@ test "a client whose amounts outgrow its tier moves up, and leaves the others be
   expect ledger.accounts[0].tier > 1 and ledger.accounts[1..].all(account => account.tier == 0)
 }
 
+test "a client moves up even if each clock that it's on stays small" {
+  var ledger = Ledger(List.filled_by(500, i => Weight(1_000_000_000 + i)), 0)
+  for visitor in 1..500 {
+    for client in [0, visitor] { ledger.set_priority(client, 0) }
+    ledger.serve(visitor, span(visitor, visitor + 1))
+    for client in [0, visitor] { ledger.set_priority(client, none) }
+  }
+
+  expect ledger.accounts[0].tier > 1 and ledger.tiers[0].scale.words() < 30
+}
+
 // A client as a plain ledger would keep it, in reduced fractions that are updated at every step.
 data PlainAccount { weight: Weight, priority: Int? = none, share: Share }
 

@@ -3,7 +3,8 @@
 // Every amount on a scale is as large as the scale. So clients are put in tiers by the size of
 // their reduced amounts, and each tier has its own scale.
 
-import ./balance { Scale }
+import ./balance { Clock, Scale }
+import ./span { Span }
 
 // A scale that has grown only this often is too small to be worth restarting.
 const free_growths = 32
@@ -15,14 +16,16 @@ const growths_per_word = 4
 pub data Tier {
   scale: Scale = Scale(),
 
-  // The clients whose balances may be in the scale's units.
+  // The clients whose balances may be in the scale's units, and the priorities whose clocks may be.
   clients: Set<Size> = Set(),
+  priorities: Set<Int> = Set(),
 
   // How many of the scale's growths were for a total weight, and not for a client's past.
   new_totals: Size = 0,
 
-  // The most clients that have shared a tick.
-  most_sharing: Size = 0,
+  // The clients that have been served and still have work, and the most that there have been.
+  taking_turns: Set<Size> = Set(),
+  most_taking_turns: Size = 0,
 }
 
 // Returns the most words that a tier is meant for, in each of a client's reduced amounts.
@@ -35,11 +38,38 @@ pub fn tier_for(words: Size) -> Size {
   tier
 }
 
+// Records that the scale is used for this client's balance, and the clock at this priority.
+pub fn Tier.record_use(edit self, client: Size, priority: Int) {
+  @clients.add(client)
+  @priorities.add(priority)
+}
+
+pub fn Tier.record_service(edit self, client: Size, priority: Int) {
+  if @taking_turns.has(client) { return }
+  @record_use(client, priority)
+  @taking_turns.add(client)
+  @most_taking_turns = max(@most_taking_turns, @taking_turns.size)
+}
+
+pub fn Tier.record_leaving(edit self, client: Size, priority: Int) {
+  if not @taking_turns.swap_remove(client) { @record_use(client, priority) }
+}
+
+// Divides a span among the total weight at a priority, on this tier's clock there.
+pub fn Tier.advance(edit self, edit clock: Clock, priority: Int, span: Span, total: Int) {
+  proved require total > 0 and clock.parts.per_tick / total * total == clock.parts.per_tick
+
+  growths = @scale.growths
+  clock.advance(edit @scale, span, total)
+  if @scale.growths > growths { @new_totals += 1 }
+  @priorities.add(priority)
+}
+
 // Returns true if the scale is so much larger than its clients need that a restart would pay.
 pub fn Tier.is_overgrown(self, tier: Size) -> Bool {
   limit = free_growths + growths_per_word * capacity(tier)
   if @scale.words() <= 2 * capacity(tier) or @scale.growths <= limit { return false }
 
-  // Clients that share with each other would only bring their pasts straight back.
-  @new_totals > limit or @clients.size > 2 * @most_sharing
+  // Clients that take turns would only bring their pasts straight back.
+  @new_totals > limit or @clients.size > 2 * @most_taking_turns
 }
