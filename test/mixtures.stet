@@ -6,8 +6,8 @@ import random
 import ./support/budget { Budget, audit_and_check, timed }
 import ./support/recorder { Recorder }
 
-// These have few clients, with large fractions.
-type Costly = busy_period | batch | deep_queue
+// These give a few clients large fractions.
+type Costly = busy_period | shuffled_batches | wait_through_a_queue
 
 // These have many clients or events, with small fractions.
 type Cheap = visitors | turns | short_queue | returning_queue
@@ -24,15 +24,27 @@ type Waiters =
 
 data Mixture { costly: Costly, cheap: Cheap, waiters: Waiters, max_weight: Size }
 
-const crowd = 40_000
+const crowd = 30_000
 
 // Records the costly workload, and returns its clients.
 fn Mixture.record_costly(self, edit recorder: Recorder) -> List<Text> {
-  names = recorder.clients("costly", if @costly is :busy_period { 20 } else { 800 }, @max_weight)
+  var names =
+    recorder.clients("costly", if @costly is :wait_through_a_queue { 2 } else { 12 }, @max_weight)
   match @costly {
     :busy_period => recorder.busy_period(names, 5000)
-    :batch => recorder.batch(names, rounds: 2)
-    :deep_queue => recorder.queue(names, depth: 300)
+    :shuffled_batches => {
+      var rng = random.new(1)
+      for _ in 0..200 {
+        rng.shuffle(edit names)
+        recorder.batch(names, rounds: 1)
+      }
+    }
+    :wait_through_a_queue => {
+      recorder.set_all(names, :ready)
+      queued = recorder.clients("queued", 3000, @max_weight)
+      recorder.queue(queued)
+      recorder.set_all(queued, :blocked)
+    }
   }
 
   recorder.set_all(names, :blocked)
