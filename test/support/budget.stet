@@ -1,6 +1,6 @@
 // Audits and checks traces within limits on CPU time and memory.
 
-import fairness { Promise, Report, Trace, Verdict }
+import fairness { Breach, Gain, Promise, Report, Trace, Verdict }
 import tasks
 
 pub data Budget { cpu: Duration, megabytes: Size }
@@ -20,6 +20,10 @@ pub fn audit(trace: Trace) -> Report {
 
 pub fn check(report: Report, promise: Promise) -> Verdict {
   fairness.check(report, promise) catch refusal { panic("{refusal}") }
+}
+
+pub fn explain(verdict: Verdict, breach: Breach) -> List<Gain> {
+  verdict.explain(breach) catch unknown { panic("{unknown}") }
 }
 
 // Returns a trace's report, and its verdict for a shortfall limit of 0.
