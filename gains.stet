@@ -3,84 +3,195 @@
 part proofs/gains
 
 import ./fraction { Fraction }
-import ./ideal { lag_at, parts_per_tick, top_of }
-import ./ledger { Ledger }
-import ./meaning { end_of, is_valid_roster, owner_of, running_at, start_of, states_at }
-import ./priorities { Priorities, has_priorities, pays_the_ideal, priority_at, serves_the_ideal }
-import ./schedule {
-  Schedule, job_is_task, phase_is_inside, phases_are_in_order, reached, runs_throughout,
+import ./ideal {
+  earned, is_served, is_sharing, lag_at, parts_per_tick, stake, tick_divides, top_of, total_stake,
 }
+import ./ledger { Ledger, TotalWeight, weight_of_first }
+import ./meaning {
+  end_of, is_valid_roster, owner_of, running_at, start_of, states_at, total_weight,
+}
+import ./priorities { Priorities, changes_name_movers, concerns, priority_at, top_priority_shares }
+import ./schedule {
+  Phase, Schedule, job_is_task, phase_is_inside, phases_are_in_order, reached, runs_throughout,
+}
+import ./sharers { Sharers, has_sharers }
 import ./shortfall { excess, is_busy, lag_after_steady, owed, steady_while_unchanged }
 import ./span { Span }
 import ./trace { Trace }
 
-// Returns each client's service less its entitlement in the stretch. Only that stretch is replayed,
-// in a new ledger, so a short one has small fractions.
-pub fn find_gains(schedule: Schedule, priorities: Priorities, stretch: Span) -> List<Fraction> {
-  spec trace = schedule.trace
-  proved require priorities.are_of(trace)
-    and start_of(trace) <= stretch.start < stretch.end <= end_of(trace)
-  claim result.size == trace.clients.size
-  claim every client, gain in result {
-    gain.is_ratio(-excess(trace, client, stretch.start, stretch.end), parts_per_tick(trace))
-  }
+// Some clients, in the trace's order, and each one's service less its entitlement.
+pub data Gains { clients: List<Size>, amounts: List<Fraction> }
 
-  var ledger = open_ledger(schedule, priorities, stretch.start), now = stretch.start
+// Returns true if these are the gains in a stretch, and every other client's is 0.
+pub spec fn Gains.are_of(self, trace: Trace, stretch: Span) -> Bool {
+  are_in_order(@clients, trace)
+    and @amounts.size == @clients.size
+    and (every i, client in @clients {
+      @amounts[i].is_ratio(
+        -excess(trace, client, stretch.start, stretch.end),
+        parts_per_tick(trace),
+      )
+    })
+    and every client in 0..trace.clients.size {
+      @clients.has(client) or excess(trace, client, stretch.start, stretch.end) == 0
+    }
+}
+
+// Only the stretch is replayed, in a new ledger of the clients that took part in it. So a short one
+// has small fractions, and costs nothing for the other clients.
+pub fn find_gains(
+  schedule: Schedule,
+  priorities: Priorities,
+  sharers: Sharers,
+  stretch: Span,
+) -> Gains {
+  spec trace = schedule.trace
+  proved require priorities.are_of(trace) and sharers.are_of(schedule)
+  proved require start_of(trace) <= stretch.start < stretch.end <= end_of(trace)
+  claim result.are_of(trace, stretch)
+
   proof phases_are_in_order(schedule)
-  var next = schedule.phases.partition_point(phase => phase.span.end <= stretch.start)
+  first = schedule.phases.partition_point(phase => phase.span.end <= stretch.start)
+  clients = participants(schedule, sharers, first, stretch.end)
+  var ledger = open_ledger(schedule, priorities, clients, stretch.start)
+  var now = stretch.start, next = first
   while now < stretch.end {
     decreases schedule.phases.size - next
-    invariant stretch.start <= now <= stretch.end
-      and has_excesses(ledger, trace, stretch.start, now)
-    invariant has_priorities(ledger, trace, max(now - 1, stretch.start))
+    invariant first <= next and stretch.start <= now <= stretch.end
+    invariant has_excesses(ledger, clients, trace, stretch.start, now)
+    invariant has_clients(ledger, clients, trace, max(now - 1, stretch.start))
     invariant now == stretch.end or is_next(schedule, next, stretch.start, now)
 
     phase = schedule.phases[next]
     proof runs_throughout(schedule, next)
-    prove phase.follows(trace)
-    if now > stretch.start { priorities.enter(schedule, phase, edit ledger) }
+    prove phase.follows(trace) and has_participants(clients, trace, now)
+    if now > stretch.start { enter(schedule, priorities, clients, phase, edit ledger) }
     span = Span { start: now, end: min(phase.span.end, stretch.end) }
     spec before = ledger
     if phase.running is some(task) {
       proof job_is_task(schedule, task)
-      proof pays_the_ideal(trace, ledger, now, task)
-      ledger.serve(schedule.job(task).client, span)
+      served =
+        place_of(schedule.job(task).client, clients) else panic("a client that ran took part")
+      proof pays_participants(trace, ledger, clients, now, task)
+      ledger.serve(served, span)
+      proof excesses_after_span(trace, before, ledger, clients, served, stretch.start, span)
+    } else {
+      proof excesses_after_span(trace, before, ledger, clients, 0, stretch.start, span)
     }
 
-    proof excesses_after_span(trace, before, ledger, stretch.start, span)
     now = span.end
     next += 1
   }
 
   spec replayed = ledger
-  var gains = List<Fraction>()
-  for client in 0..schedule.roster.weights.size {
-    invariant ledger.stands_as(replayed) and gains.size == client
-    invariant every i, gain in gains {
+  var amounts = List<Fraction>()
+  for place in 0..clients.size {
+    invariant ledger.stands_as(replayed) and amounts.size == place
+    invariant every i, gain in amounts {
       gain.is_ratio(-replayed.standing(i).lag, parts_per_tick(trace))
     }
 
-    gains.push(ledger.settle(client).neg())
+    amounts.push(ledger.settle(place).neg())
   }
 
-  gains
+  Gains { clients, amounts }
 }
 
-// Returns a ledger with no lags, in which each client has its priority at this time.
-fn open_ledger(schedule: Schedule, priorities: Priorities, now: Int) -> Ledger {
+// Returns all the clients that earned or ran from the phase `first` until `end`, and a few others.
+fn participants(schedule: Schedule, sharers: Sharers, first: Size, end: Int) -> List<Size> {
+  spec trace = schedule.trace
+  proved require sharers.are_of(schedule)
+  claim are_in_order(result, trace)
+  claim every at in first..schedule.phases.size {
+    start = schedule.phases[at].span.start
+    if start < end { has_participants(result, trace, start) }
+  }
+
+  var clients = Set<Size>(), rolls = Set<Size>()
+  for at in first..schedule.phases.size {
+    invariant every client in clients { client < trace.clients.size }
+    invariant every roll in rolls {
+      roll < sharers.rolls.size and every client in sharers.rolls[roll] { clients.has(client) }
+    }
+
+    invariant every done in first..at {
+      if schedule.phases[done].running is some(task) {
+        clients.has(owner_of(trace, task)) and rolls.has(sharers.roll_of_phase[done])
+      }
+    }
+
+    phase = schedule.phases[at]
+    if phase.span.start >= end { break }
+    task = phase.running else continue
+    proof runs_throughout(schedule, at)
+    proof job_is_task(schedule, task)
+    clients.add(schedule.job(task).client)
+    roll = sharers.roll_of_phase[at]
+    if rolls.add(roll) { clients.extend(sharers.rolls[roll]) }
+  }
+
+  proof phases_are_in_order(schedule)
+  clients.keys().sorted()
+}
+
+// Returns a ledger of these clients with no lags, in which each has its priority at this time.
+fn open_ledger(schedule: Schedule, priorities: Priorities, clients: [Size], now: Int) -> Ledger {
   spec trace = schedule.trace
   proved require priorities.are_of(trace) and start_of(trace) <= now < end_of(trace)
-  claim has_priorities(result, trace, now) and has_excesses(result, trace, now, now)
+  proved require are_in_order(clients, trace)
+  claim has_clients(result, clients, trace, now) and has_excesses(result, clients, trace, now, now)
 
-  weights = schedule.roster.weights
-  var ledger = Ledger(weights, now)
+  weights = clients.map(client => schedule.roster.weights[client])
+  proof weight_of_some(trace, clients, weights)
+  var ledger =
+    Ledger.among(weights, now, proof_only(TotalWeight { value: total_weight(trace.clients) }))
   spec empty = ledger
-  for client in 0..weights.size {
+  for place, client in clients {
     invariant ledger.stands_as(empty)
-    invariant every i in 0..client { ledger.priority(i) == priority_at(trace, i, now) }
+    invariant every i in 0..place { ledger.priority(i) == priority_at(trace, clients[i], now) }
 
-    ledger.set_priority(client, priorities.of(client, now))
+    ledger.set_priority(place, priorities.of(client, now))
   }
 
   ledger
+}
+
+// Moves a ledger of these clients from their priorities before a phase to those in it.
+fn enter(
+  schedule: Schedule,
+  priorities: Priorities,
+  clients: [Size],
+  phase: Phase,
+  edit ledger: Ledger,
+) {
+  spec trace = schedule.trace
+  spec now = phase.span.start
+  proved require priorities.are_of(trace)
+    and phase.follows(trace)
+    and start_of(trace) <= now < end_of(trace)
+  proved require has_clients(ledger, clients, trace, now - 1)
+  claim has_clients(ledger, clients, trace, now) and ledger.stands_as(old ledger)
+
+  proof changes_name_movers(trace, phase)
+  for done, change in phase.changes {
+    invariant ledger.stands_as(old ledger)
+    invariant every i, client in clients {
+      ledger.priority(i) == priority_at(trace, client, now)
+        or concerns(trace, phase.changes[done..], client)
+    }
+
+    proof job_is_task(schedule, change.task)
+    client = schedule.job(change.task).client
+    place = place_of(client, clients) else continue
+    ledger.set_priority(place, priorities.of(client, phase.span.start))
+  }
+}
+
+// Returns a client's index in a ledger of these clients.
+fn place_of(client: Size, clients: [Size]) -> Size? {
+  proved require are_rising(clients)
+  claim if result is some(place) { clients.get(place) == client } else { not clients.has(client) }
+
+  place = clients.partition_point(other => other < client)
+  if clients.get(place) == client { place } else { none }
 }

@@ -74,6 +74,9 @@ type Group { clock: Clock, members: Set<Size> = Set() }
 // The groups, by priority and tier.
 type Groups = Map<(Int, Size), Group>
 
+// The weight of all of a trace's clients, which decides the parts that claims count in.
+pub spec data TotalWeight { value: Int }
+
 pub type Ledger {
   accounts: List<Account>,
 
@@ -82,6 +85,7 @@ pub type Ledger {
 
   groups: Groups,
   tiers: List<Tier>,
+  whole: ProofOnly<TotalWeight>,
   parts: ProofOnly<TickParts>,
 }
   claim @levels.is_valid()
@@ -103,7 +107,8 @@ pub type Ledger {
   claim every key, _ in @groups { key.1 < @tiers.size }
 
   // Every amount is counted in the same parts, and any level can divide a tick's parts exactly.
-  claim @parts.per_tick == factorial(@accounts.sum(account => account.weight))
+  claim @parts.per_tick == factorial(@whole.value)
+    and @accounts.sum(account => account.weight) <= @whole.value
   claim every account in @accounts { account.balance.parts.per_tick == @parts.per_tick }
   claim every _, group in @groups { group.clock.parts.per_tick == @parts.per_tick }
 
@@ -193,22 +198,35 @@ pub spec fn Ledger.has_served(self, before: Ledger, client: Int, span: Span, top
     }
 }
 
+// Returns true if the clients have these weights, and no work, service or lag since `start`.
+pub spec fn Ledger.is_new(self, weights: [Weight], start: Int) -> Bool {
+  @size() == weights.size and every i, weight in weights {
+    even = PeakInParts { amount: 0, at: start }
+    @priority(i) is none
+      and @standing(i) == Standing { weight, service: 0, lag: 0, behind: even, ahead: even }
+  }
+}
+
 // Clients are indexes into `weights`. At `start`, none of them has work.
 pub fn Ledger.new(weights: [Weight], start: Int) -> Ledger {
-  claim result.size() == weights.size and result.per_tick() == factorial(weights.sum())
-  claim every i, weight in weights {
-    even = PeakInParts { amount: 0, at: start }
-    result.priority(i) is none
-      and result.standing(i) == Standing { weight, service: 0, lag: 0, behind: even, ahead: even }
-  }
+  claim result.is_new(weights, start) and result.per_tick() == factorial(weights.sum())
 
-  parts: ProofOnly<TickParts> = proof_only(TickParts { per_tick: factorial(weights.sum()) })
+  Ledger.among(weights, start, proof_only(TotalWeight { value: weights.sum() }))
+}
+
+// The same, for just some of a trace's clients.
+pub fn Ledger.among(weights: [Weight], start: Int, whole: ProofOnly<TotalWeight>) -> Ledger {
+  proved require weights.sum() <= whole.value
+  claim result.is_new(weights, start) and result.per_tick() == factorial(whole.value)
+
+  parts: ProofOnly<TickParts> = proof_only(TickParts { per_tick: factorial(whole.value) })
   balance = Balance(parts, start)
   Ledger {
     accounts: weights.map(weight => Account { weight, balance }),
     levels: SortedMap.new(),
     groups: Map(),
     tiers: [Tier {}],
+    whole,
     parts,
   }
 }
@@ -340,7 +358,7 @@ pub fn Ledger.settle(edit self, client: Size) -> Fraction {
   require client < @accounts.size
   claim @stands_as(old self) and result.is_ratio(@standing(client).lag, @per_tick())
 
-  @leave(client)
+  @set_priority(client, none)
   @accounts[client].balance.base_plus(0)
 }
 

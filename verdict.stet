@@ -4,13 +4,14 @@ part proofs/verdict
 
 import ./breaches { Breach, are_breaches, are_ranked, ends_breach, find_breaches }
 import ./fraction { Fraction }
-import ./gains { find_gains }
+import ./gains { Gains, find_gains }
 import ./ideal { entitlement_at, entitlements_add_up, lag_at, parts_per_tick, service_at }
 import ./meaning { client_named, end_of, is_valid_roster, start_of }
 import ./priorities { Priorities }
 import ./promise { BadPromise, Promise, shortfall_limits }
 import ./report { Report }
 import ./schedule { Schedule }
+import ./sharers { Sharers }
 import ./shortfall {
   ends_spell, excess, last_of_spell, peak_so_far, shortfall_at, shortfall_is_excess, spell_peak,
   spell_start, worst_shortfall, worst_time,
@@ -47,11 +48,13 @@ pub type Verdict {
 
   schedule: Frozen<Schedule>,
   priorities: Priorities,
+  sharers: Sharers,
 
   // All of each client's spells, since `explain` may be given a breach of another promise.
   spells: List<List<Spell>>,
 }
-  claim @priorities.are_of(@schedule.trace) and are_spells(@schedule.trace, @spells)
+  claim @priorities.are_of(@schedule.trace) and @sharers.are_of(@schedule.value)
+  claim are_spells(@schedule.trace, @spells)
 
 // The trace that was checked. A verdict only keeps it for proofs.
 pub spec fn Verdict.trace(self) -> Trace { @schedule.trace }
@@ -125,6 +128,7 @@ internal fn Verdict.new(report: Report, promise: Promise) -> Verdict fails BadPr
     breaches,
     idle_gaps: long_idle_gaps(report, promise.idle_gap),
     inversions: long_inversions(report, promise.lower_priority),
+    sharers: Sharers(schedule.value, priorities),
     schedule,
     priorities,
     spells,
@@ -155,15 +159,8 @@ pub fn Verdict.explain(self, breach: Breach) -> List<Gain> fails UnknownBreach {
   }
 
   proof peak_is_excess(trace, breach)
-  var gains = List<Gain>()
-  for at, amount in find_gains(@schedule.value, @priorities, breach.span) {
-    invariant are_first_gains(trace, breach, gains, at)
-
-    gain = Gain { client: @schedule.roster.client_names[at], amount }
-    proof gains_after_client(trace, breach, gains, at, gain)
-    if gain.client != breach.client and not amount.is_zero() { gains.push(gain) }
-  }
-
+  found = find_gains(@schedule.value, @priorities, @sharers, breach.span)
+  var gains = gains_of_others(@schedule.value, breach, found)
   spec unsorted = gains
   proof gains_are_ordered(unsorted)
   gains.sort_with((a, b) => a.amount.compare(b.amount) > 0)
@@ -226,6 +223,34 @@ pub spec fn are_largest_first(trace: Trace, gains: [Gain]) -> Bool {
       }
     }
   }
+}
+
+// Names the gains in a breach's stretch, and leaves out its own client's and any that are 0.
+fn gains_of_others(schedule: Schedule, breach: Breach, found: Gains) -> List<Gain> {
+  spec trace = schedule.trace
+  proved require found.are_of(trace, breach.span)
+  claim are_first_gains(trace, breach, result, trace.clients.size)
+
+  var gains = List<Gain>()
+  for at, client in found.clients {
+    spec done = (found.clients.get(at - 1) else -1) + 1
+
+    invariant are_first_gains(trace, breach, gains, done)
+
+    gain = Gain { client: schedule.roster.client_names[client], amount: found.amounts[at] }
+    proof gains_after_zeros(trace, breach, gains, done, client)
+    proof gains_after_client(trace, breach, gains, client, gain)
+    if gain.client != breach.client and not gain.amount.is_zero() { gains.push(gain) }
+  }
+
+  proof gains_after_zeros(
+    trace,
+    breach,
+    gains,
+    (found.clients.last() else -1) + 1,
+    trace.clients.size,
+  )
+  gains
 }
 
 fn Verdict.has_breach(self, breach: Breach) -> Bool {

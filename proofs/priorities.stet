@@ -147,6 +147,39 @@ proof fn others_changes(trace: Trace, states: [State], changes: [Change], client
   }
 }
 
+// The clients that are sharing are those with the highest priority, and there's one if a task runs.
+pub proof fn top_priority_shares(trace: Trace, tick: Int) {
+  require is_valid_roster(trace.clients, trace.tasks)
+
+  spec states = states_at(trace, tick)
+  spec top = top_of(trace, states)
+  claim every client in 0..trace.clients.size {
+    (priority_at(trace, client, tick) else top) <= top
+      and (priority_at(trace, client, tick) == top) == is_sharing(trace, states, client)
+  }
+
+  claim running_at(trace, tick) is none
+    or any client in 0..trace.clients.size { is_sharing(trace, states, client) }
+
+  prove every task in 0..states.size {
+    if has_work_in(states, task) {
+      0 <= owner_of(trace, task) < trace.clients.size
+        and priority_at(trace, owner_of(trace, task), tick) is some(priority)
+        and priority_of(trace, task) <= priority
+    }
+  }
+
+  prove every client in 0..trace.clients.size {
+    if priority_at(trace, client, tick) is some(priority) {
+      any task in 0..states.size {
+        has_work_in(states, task)
+          and owner_of(trace, task) == client
+          and priority_of(trace, task) == priority
+      }
+    }
+  }
+}
+
 // While a task runs, a ledger with the right priorities pays each client at the ideal's rate.
 pub proof fn pays_the_ideal(trace: Trace, ledger: Ledger, tick: Int, running: Int) {
   require is_valid_roster(trace.clients, trace.tasks) and has_priorities(ledger, trace, tick)
@@ -165,24 +198,7 @@ pub proof fn pays_the_ideal(trace: Trace, ledger: Ledger, tick: Int, running: In
     (ledger.rate(client, top) > 0) == (ledger.priority(client) == top)
   }
 
-  prove every task in 0..states.size {
-    if has_work_in(states, task) {
-      0 <= owner_of(trace, task) < ledger.size()
-        and ledger.priority(owner_of(trace, task)) is some(priority)
-        and priority_of(trace, task) <= priority
-    }
-  }
-
-  prove every client in 0..ledger.size() {
-    if ledger.priority(client) is some(priority) {
-      any task in 0..states.size {
-        has_work_in(states, task)
-          and owner_of(trace, task) == client
-          and priority_of(trace, task) == priority
-      }
-    }
-  }
-
+  top_priority_shares(trace, tick)
   prove ledger.has_top(top)
   prove every client in 0..ledger.size() {
     (ledger.priority(client) == top) == is_sharing(trace, states, client)

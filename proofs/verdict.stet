@@ -148,6 +148,19 @@ proof fn gains_after_client(trace: Trace, breach: Breach, gains: [Gain], client:
   prove (gains + [gain])[gains.size] == gain
 }
 
+proof fn gains_after_zeros(trace: Trace, breach: Breach, gains: [Gain], from: Int, to: Int) {
+  require 0 <= from <= to and are_first_gains(trace, breach, gains, from)
+  require every client in from..to { gain_in(trace, breach, client) == 0 }
+  claim are_first_gains(trace, breach, gains, to)
+
+  decreases to - from
+
+  if from < to {
+    gains_after_zeros(trace, breach, gains, from, to - 1)
+    prove gained_by_first(trace, breach, to) == gained_by_first(trace, breach, to - 1)
+  }
+}
+
 proof fn gains_in_any_order(trace: Trace, breach: Breach, found: [Gain], sorted: [Gain]) {
   spec parts = parts_per_tick(trace)
 
