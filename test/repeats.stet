@@ -1,6 +1,7 @@
 // Checks promises about workloads that repeat, in a few times what their audits take.
 
 import fairness { Fraction, Promise, Report, Span, Trace }
+import random
 import ./support/budget { Budget, audit, check, insist, timed }
 import ./support/recorder { Recorder }
 
@@ -39,7 +40,56 @@ fn a_batch_of_equals() {
   }
 }
 
+// What happens in each round.
+type Shape = batch | batch_beside_a_waiter | shuffled_batch_of_equals | deep_queue | two_turns_each
+
+data Workload { shape: Shape, clients: Size, max_weight: Size }
+
+fn Workload.trace(self, edit rng: random.Rng) -> Trace {
+  var recorder = Recorder()
+  var names = recorder.clients("", @clients, @max_weight)
+  if @shape is :batch_beside_a_waiter { recorder.set_all(recorder.clients("waiter", 1), :ready) }
+  for _ in 0..80_000 / @clients {
+    match @shape {
+      :batch | :batch_beside_a_waiter => recorder.batch(names, rounds: 1)
+      :shuffled_batch_of_equals => {
+        rng.shuffle(edit names)
+        recorder.batch(names, rounds: 1)
+      }
+      :deep_queue => {
+        recorder.queue(names, depth: @clients / 2)
+        recorder.set_all(names, :blocked)
+        recorder.pause(1)
+      }
+      :two_turns_each => {
+        recorder.turns(names, @clients)
+        recorder.batch(names, rounds: 1)
+      }
+    }
+  }
+
+  recorder.trace
+}
+
+// A verdict that's kept has one fraction for each client, however many spells there were.
+fn a_kept_promise_costs_about_an_audit(workload: Workload, edit rng: random.Rng) {
+  (report, allowed) = audit_with_budget(workload.trace(edit rng))
+  promise = Promise { shortfall: report.span.length() }
+  insist("{workload}", allowed.spend("{workload}", () => check(report, promise).is_kept()))
+}
+
 fn main() {
+  var rng = random.new(1)
+  for shape in Shape.all {
+    workload = if shape is :shuffled_batch_of_equals {
+      Workload { shape, clients: 2000 + rng.below(2000), max_weight: 1 }
+    } else {
+      Workload { shape, clients: 200 + rng.below(300), max_weight: 1 << (10 + rng.below(30)) }
+    }
+
+    a_kept_promise_costs_about_an_audit(workload, edit rng)
+  }
+
   a_batch_of_unequals()
   a_batch_of_equals()
 }
