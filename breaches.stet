@@ -24,14 +24,7 @@ pub type Breach {
   // When service had brought the shortfall back to 0. It's none if the shortfall was cleared
   // instead, or the trace ended first.
   pub readonly caught_up: Int?,
-
-  // The peak less the limit, so that sorting needn't keep working it out.
-  overrun: Fraction,
 }
-  claim @overrun.is_ratio(
-    @peak.numerator.value() - @limit * @peak.denominator.value(),
-    @peak.denominator.value(),
-  )
 
 pub Breach is Equal
 
@@ -82,15 +75,30 @@ pub spec fn are_breaches(trace: Trace, promise: Promise, breaches: [Breach]) -> 
     }
 }
 
+// Returns the numerator of the peak less the limit, over the peak's own denominator.
+spec fn Breach.overrun(self) -> Int { @peak.numerator.value() - @limit * @peak.denominator.value() }
+
+spec fn is_further_over(a: Breach, b: Breach) -> Bool {
+  a.overrun() * b.peak.denominator.value() > b.overrun() * a.peak.denominator.value()
+}
+
 spec fn is_worse(a: Breach, b: Breach) -> Bool {
-  a.overrun.exceeds(b.overrun) or (not b.overrun.exceeds(a.overrun) and a.span.start < b.span.start)
+  is_further_over(a, b) or (not is_further_over(b, a) and a.span.start < b.span.start)
+}
+
+// Compares how far two breaches are over their limits.
+fn compare_overruns(a: Breach, b: Breach) -> Int {
+  claim (result > 0) == is_further_over(a, b) and (result < 0) == is_further_over(b, a)
+
+  if a.limit == b.limit { return a.peak.compare(b.peak) }
+  a.peak.sub_int(a.limit).compare(b.peak.sub_int(b.limit))
 }
 
 // Returns true if the furthest over its limit is first, then the earliest, and then the first
 // client. The condition only leaves out fractions that are too large to multiply in memory.
 pub spec fn are_ranked(trace: Trace, breaches: [Breach]) -> Bool {
   if every a in breaches {
-    every b in breaches { a.overrun.compare(b.overrun) returns _ }
+    every b in breaches { compare_overruns(a, b) returns _ }
   } {
     every j, later in breaches {
       every i in 0..j {
@@ -135,18 +143,18 @@ pub fn find_breaches(
   spec unsorted = breaches
   proof breaches_are_ordered(unsorted)
   breaches.sort_with((a, b) => {
-    order = a.overrun.compare(b.overrun)
+    order = compare_overruns(a, b)
     order > 0 or (order == 0 and a.span.start < b.span.start)
   })
 
   proof found_in_any_order(trace, promise, unsorted, breaches)
   prove if every a in breaches {
-    every b in breaches { a.overrun.compare(b.overrun) returns _ }
+    every b in breaches { compare_overruns(a, b) returns _ }
   } {
     are_ranked(trace, breaches)
   } by {
     prove every a in unsorted {
-      every b in unsorted { a.overrun.compare(b.overrun) returns _ }
+      every b in unsorted { compare_overruns(a, b) returns _ }
     }
 
     prove breaches.sorted(is_worse) and keeps_ties(breaches, unsorted, is_worse)
@@ -198,7 +206,6 @@ fn breaches_of(
       peak: spell.peak,
       span: spell.rise,
       caught_up: spell.caught_up(),
-      overrun: spell.peak.sub(allowed),
     }
 
     prove breach.is_true_of(trace)

@@ -2,6 +2,7 @@
 // that the worker was divided by, which outgrows an Int even with a few dozen clients.
 
 import big { Integer }
+import ./ratio { compare_quotients }
 
 // It's kept in lowest terms, so `==` compares values.
 pub type Fraction { pub readonly numerator: Integer, pub readonly denominator: Integer }
@@ -100,7 +101,7 @@ pub fn Fraction.compare(self, other: Fraction) -> Int {
   claim (result > 0) == @exceeds(other) and (result < 0) == other.exceeds(self)
   claim -1 <= result <= 1
 
-  @numerator.mul(other.denominator).compare(other.numerator.mul(@denominator))
+  compare_quotients(@numerator, @denominator, other.numerator, other.denominator)
 }
 
 pub fn Fraction.is_zero(self) -> Bool { @numerator.is_zero() }
