@@ -10,11 +10,15 @@ part proofs/balance
 
 import big { Integer }
 import ./fraction { Fraction, divide_exactly }
+import ./ratio { Ratio }
 import ./roster { Weight }
 import ./span { Span, Ticks }
 
 // The furthest that a client was behind or ahead, and the first time that it was that far.
 pub data Peak { amount: Fraction, at: Int }
+
+// The same, before it's been reduced.
+pub data RawPeak { amount: Ratio, at: Int }
 
 // A peak, in parts.
 pub spec data PeakInParts { amount: Int, at: Int }
@@ -310,6 +314,13 @@ pub fn Balance.worst_lag(self) -> Peak {
   claim is_peak(result, @behind(), @parts.per_tick)
 
   Peak { amount: Fraction.of_integers(@highest.lag, @units), at: @highest.at }
+}
+
+pub fn Balance.into_worst_lag(take self) -> RawPeak {
+  claim result.amount.is_ratio((old self).behind().amount, (old self).parts.per_tick)
+  claim result.at == (old self).behind().at
+
+  RawPeak { at: @highest.at, amount: Ratio(@highest.lag, @units) }
 }
 
 pub fn Balance.worst_lead(self) -> Peak {

@@ -7,9 +7,12 @@ import ./ideal { parts_per_tick }
 import ./meaning { client_named, end_of, is_valid_roster, start_of }
 import ./promise { Promise }
 import ./schedule { Schedule }
-import ./shortfall { catches_up, ends_spell, peak_so_far, shortfall_at, spell_peak, spell_start }
+import ./shortfall {
+  catches_up, ends_spell, excess, peak_so_far, shortfall_at, shortfall_is_excess, spell_peak,
+  spell_start,
+}
 import ./span { Span, Ticks }
-import ./spells { Spell, are_spells, are_spells_before }
+import ./spells { Spell, are_spells, are_spells_before, keep_peaks_over }
 import ./trace { Trace }
 
 // A spell whose peak is greater than its client's limit.
@@ -44,6 +47,12 @@ pub spec fn Breach.is_true_of(self, trace: Trace) -> Bool {
   client = client_named(trace.clients, @client)
   client >= 0
     and any last in start_of(trace)..=end_of(trace) { @is_spell_until(trace, client, last) }
+}
+
+// Returns true if its peak is what its client's entitlement exceeded its service by, in its span.
+pub spec fn Breach.has_true_peak(self, trace: Trace) -> Bool {
+  client = client_named(trace.clients, @client)
+  @peak.is_ratio(excess(trace, client, @span.start, @span.end), parts_per_tick(trace))
 }
 
 pub spec fn Breach.breaks(self, trace: Trace, promise: Promise) -> Bool {
@@ -123,6 +132,7 @@ pub fn find_breaches(
   spec trace = schedule.trace
   proved require are_spells(trace, spells) and limits.size == trace.clients.size
   proved require every i, limit in limits { limit == promise.limit_of(trace.clients[i].name) }
+  proved require every i, own in spells { keep_peaks_over(own, limits[i], parts_per_tick(trace)) }
   claim are_breaches(trace, promise, result) and are_ranked(trace, result)
 
   var breaches = List<Breach>()
@@ -174,10 +184,10 @@ fn breaches_of(
   spec client = client_named(trace.clients, name)
   proved require client >= 0 and promise.limit_of(name) == limit
   proved require are_spells_before(trace, client, spells, end_of(trace) + 1)
+  proved require keep_peaks_over(spells, limit, parts_per_tick(trace))
   claim are_found_for(trace, promise, result, client)
 
   proof spells_are_apart(trace, client, spells)
-  allowed = Fraction(limit)
   var breaches = List<Breach>()
   for at, spell in spells {
     invariant every breach in breaches { breach.client == name and breach.breaks(trace, promise) }
@@ -192,18 +202,12 @@ fn breaches_of(
     }
 
     prove spell.is_true_of(trace, client)
-    proof exceeds_in_parts(
-      spell.peak,
-      peak_so_far(trace, client, spell.last()),
-      allowed,
-      limit,
-      parts_per_tick(trace),
-    )
-    if spell.peak.compare(allowed) <= 0 { continue }
+    peak = spell.peak else continue
+    proof exceeds_in_parts(peak.value, spell.height.parts, limit, parts_per_tick(trace))
     breach = Breach {
       client: name,
       limit,
-      peak: spell.peak,
+      peak: peak.value,
       span: spell.rise,
       caught_up: spell.caught_up(),
     }
@@ -215,16 +219,18 @@ fn breaches_of(
   breaches
 }
 
-// Returns true if this is one of its client's spells. It's a binary search, since a caller may
-// explain every breach of a long trace.
-internal fn Breach.is_among(self, spells: [Spell], trace: ProofOnly<Trace>) -> Bool {
+// Returns true if one of its client's spells has these times, so that only its peak can be wrong.
+// It's a binary search, since a caller may explain every breach of a long trace.
+internal fn Breach.has_times_among(self, spells: [Spell], trace: ProofOnly<Trace>) -> Bool {
   spec client = client_named(trace.clients, @client)
   proved require client >= 0 and are_spells_before(trace, client, spells, end_of(trace) + 1)
-  claim result == @is_true_of(trace)
+  claim @is_true_of(trace) == (result and @has_true_peak(trace))
+  claim if result { start_of(trace) <= @span.start < @span.end <= end_of(trace) }
 
   proof spells_are_apart(trace, client, spells)
   at = spells.partition_point(spell => spell.rise.start < @span.start)
   proof true_if_matched(self, trace, spells)
   spell = spells.get(at) else return false
-  spell.rise == @span and spell.peak.compare(@peak) == 0 and spell.caught_up() == @caught_up
+  proof rise_of_spell(trace, client, spell)
+  spell.rise == @span and spell.caught_up() == @caught_up
 }

@@ -37,6 +37,14 @@ pub spec fn Gains.are_of(self, trace: Trace, stretch: Span) -> Bool {
     }
 }
 
+pub fn Gains.of(self, client: Size, trace: ProofOnly<Trace>, stretch: ProofOnly<Span>) -> Fraction {
+  proved require @are_of(trace, stretch) and client < trace.clients.size
+  claim result.is_ratio(-excess(trace, client, stretch.start, stretch.end), parts_per_tick(trace))
+
+  place = place_of(client, @clients) else return Fraction(0)
+  @amounts[place]
+}
+
 // Only the stretch is replayed, in a new ledger of the clients that took part in it. So a short one
 // has small fractions, and costs nothing for the other clients.
 pub fn find_gains(

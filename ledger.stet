@@ -11,7 +11,7 @@
 part proofs/ledger
 
 import sorted { SortedMap }
-import ./balance { Balance, Clock, Peak, PeakInParts, Scale, TickParts, is_peak }
+import ./balance { Balance, Clock, Peak, PeakInParts, RawPeak, TickParts, is_peak }
 import ./fraction { Fraction }
 import ./ideal { divides_factorial, factorial }
 import ./roster { Weight }
@@ -322,19 +322,19 @@ pub spec fn is_catch_up(found: Int?, span: Span, lag: Int, gain: Int) -> Bool {
 }
 
 // Drops a client's lag or lead, and its peaks. Returns its worst lag since that was last done.
-pub fn Ledger.forgive(edit self, client: Size, now: Int) -> Peak {
+pub fn Ledger.forgive(edit self, client: Size, now: Int) -> RawPeak {
   require client < @accounts.size
-  claim is_peak(result, (old self).standing(client).behind, @per_tick())
+  spec behind = (old self).standing(client).behind
+  claim result.amount.is_ratio(behind.amount, @per_tick()) and result.at == behind.at
   claim @has_priorities_of(old self)
   claim @standing(client).lag == 0 and @standing(client).behind.amount == 0
   claim every i in 0..@size() { i == client or @standing(i) == (old self).standing(i) }
 
   priority = @accounts[client].priority
   @leave(client)
-  worst = @accounts[client].balance.worst_lag()
-  @accounts[client].balance = Balance(@parts, now)
+  dropped = replace(edit @accounts[client].balance, Balance(@parts, now))
   @set_priority(client, priority)
-  worst
+  dropped.into_worst_lag()
 }
 
 // Returns each client's share.

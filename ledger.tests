@@ -73,14 +73,16 @@ test "a client doesn't catch up if that takes more ticks than an Int holds" {
   expect ledger.catch_up_time(0, span(2, Int.max_value())) is none
 }
 
+fn reduced(peak: RawPeak) -> Peak { Peak { amount: Fraction.of_ratio(peak.amount), at: peak.at } }
+
 test "a client that's forgiven starts again, and keeps earning" {
   var ledger = Ledger([1, 1], 0)
   for client in 0..2 { ledger.set_priority(client, 0) }
   ledger.serve(0, span(0, 5))
-  expect ledger.forgive(1, 5) == Peak { amount: Fraction(5, 2), at: 5 }
+  expect reduced(ledger.forgive(1, 5)) == Peak { amount: Fraction(5, 2), at: 5 }
   ledger.serve(0, span(5, 6))
   expect ledger.close().map(share => share.lag) == [Fraction(-3), Fraction(1, 2)]
-  expect ledger.forgive(1, 6) == Peak { amount: Fraction(1, 2), at: 6 }
+  expect reduced(ledger.forgive(1, 6)) == Peak { amount: Fraction(1, 2), at: 6 }
 }
 
 test "a client whose amounts outgrow its tier moves up, and leaves the others behind" {

@@ -5,11 +5,12 @@
 
 part proofs/spells
 
-import ./balance { PeakInParts }
+import ./balance { PeakInParts, TickParts }
 import ./fraction { Fraction }
 import ./ideal { parts_per_tick, top_of }
 import ./ledger { Ledger, Standing, is_catch_up }
 import ./meaning { end_of, is_valid_roster, owner_of, running_at, start_of, states_at }
+import ./peaks { Height, Peaks, is_kept_peak }
 import ./priorities {
   Priorities, busy_has_priority, changes_name_movers, concerns, has_priorities, pays_the_ideal,
   priority_at, serves_the_ideal,
@@ -19,11 +20,23 @@ import ./shortfall {
   catches_up, ends_spell, is_busy, is_steady, owed, peak_so_far, shortfall_at, spell_peak,
   spell_start, stays_behind, stays_even, steady_while_unchanged,
 }
-import ./span { Span }
+import ./span { Span, Ticks }
 import ./trace { Trace }
 
-// `rise` is from the spell's start to the first time of its peak.
-pub data Spell { rise: Span, peak: Fraction, end: Int, has_caught_up: Bool }
+pub data Spell {
+  // From the spell's start to the first time of its peak.
+  rise: Span,
+
+  // The peak is only kept if it breaks the client's limit.
+  peak: Frozen<Fraction>?,
+  height: ProofOnly<Height>,
+
+  end: Int,
+  has_caught_up: Bool,
+}
+
+// Each client's spells, in order of time, and the highest of their peaks.
+pub data Findings { spells: List<List<Spell>>, worst: List<Fraction> }
 
 pub fn Spell.caught_up(self) -> Int? {
   if @has_caught_up { @end } else { none }
@@ -36,7 +49,7 @@ pub spec fn Spell.is_true_of(self, trace: Trace, client: Int) -> Bool {
   ends_spell(trace, client, @last())
     and @rise.start == spell_start(trace, client, @last())
     and @rise.end == spell_peak(trace, client, @last())
-    and @peak.is_ratio(peak_so_far(trace, client, @last()), parts_per_tick(trace))
+    and @height.parts == peak_so_far(trace, client, @last())
     and @has_caught_up == catches_up(trace, client, @last())
 }
 
@@ -60,17 +73,37 @@ pub spec fn are_spells(trace: Trace, spells: [List<Spell>]) -> Bool {
     and every client, own in spells { are_spells_before(trace, client, own, end_of(trace) + 1) }
 }
 
-// Returns each client's spells, in order of time.
-pub fn find_spells(schedule: Schedule, priorities: Priorities) -> List<List<Spell>> {
-  spec trace = schedule.trace
-  proved require priorities.are_of(trace)
-  claim are_spells(trace, result)
+pub spec fn keep_peaks_over(spells: [Spell], limit: Ticks?, per_tick: Int) -> Bool {
+  every spell in spells { is_kept_peak(spell.peak, spell.height, limit, per_tick) }
+}
 
-  var watch = Watch(schedule)
+// Returns the highest of these spells' peaks, in parts, or 0.
+pub spec fn highest_of(spells: [Spell]) -> Int {
+  claim result >= 0 and every spell in spells { spell.height.parts <= result }
+  claim result == 0 or any spell in spells { spell.height.parts == result }
+
+  last = spells.last() else return 0
+  max(highest_of(spells[..spells.size - 1]), last.height.parts)
+}
+
+pub spec fn Findings.have_peaks(self, limits: [Ticks?], per_tick: Int) -> Bool {
+  @worst.size == @spells.size <= limits.size and every client, own in @spells {
+    keep_peaks_over(own, limits[client], per_tick)
+      and @worst[client].is_ratio(highest_of(own), per_tick)
+  }
+}
+
+pub fn find_spells(schedule: Schedule, priorities: Priorities, limits: [Ticks?]) -> Findings {
+  spec trace = schedule.trace
+  proved require priorities.are_of(trace) and limits.size == trace.clients.size
+  claim are_spells(trace, result.spells) and result.have_peaks(limits, parts_per_tick(trace))
+
+  var watch = Watch(schedule, limits)
+  spec fresh = watch
   for at, phase in schedule.phases {
     spec now = reached(schedule.phases, at, schedule.span.start)
 
-    invariant watch.trace == trace and watch.is_right_at(now) and watch.knows_work(now - 1)
+    invariant watch.has_terms_of(fresh) and watch.is_right_at(now) and watch.knows_work(now - 1)
 
     proof phase_is_inside(schedule, at)
     watch.enter(schedule, priorities, phase)
@@ -87,25 +120,29 @@ pub fn find_spells(schedule: Schedule, priorities: Priorities) -> List<List<Spel
 
   for client in 0..watch.histories.size {
     // The trace's end closes each open spell, just as clearing it would.
-    invariant watch.trace == trace and watch.is_right_at(schedule.span.end)
+    invariant watch.has_terms_of(fresh) and watch.is_right_at(schedule.span.end)
     invariant every other in 0..client { watch.since(other) is none }
 
     watch.clear(client, schedule.span.end)
   }
 
-  var spells = List<List<Spell>>()
+  var found = Findings { spells: [], worst: [] }
   spec histories = watch.histories
   for client, history in take watch.histories {
-    invariant spells.size == client and every i, own in spells { own == histories[i].ended }
+    invariant found.spells.size == client and found.have_peaks(limits, parts_per_tick(trace))
+    invariant every i, own in found.spells { own == histories[i].ended }
 
-    spells.push(history.ended)
+    found.worst.push(history.peaks.worst())
+    found.spells.push(history.ended)
   }
 
-  spells
+  found
 }
 
 // `since` is the start of the spell that the client is in, if any.
-type History { since: Int? = none, ended: List<Spell> = [] }
+type History { since: Int? = none, ended: List<Spell> = [], peaks: Peaks }
+  claim keep_peaks_over(@ended, @peaks.limit, @peaks.tick.per_tick)
+  claim @peaks.height.parts == highest_of(@ended)
 
 type Watch {
   trace: ProofOnly<Trace>,
@@ -117,17 +154,19 @@ type Watch {
   even: Map<Int, List<Size>>,
 }
 
-fn Watch.new(schedule: Schedule) -> Watch {
+fn Watch.new(schedule: Schedule, limits: [Ticks?]) -> Watch {
   spec start = schedule.span.start
+  proved require limits.size == schedule.trace.clients.size
+  claim every client, limit in limits { result.histories[client].peaks.limit == limit }
   claim result.trace == schedule.trace
     and result.is_right_at(start)
     and result.knows_work(start - 1)
 
-  weights = schedule.roster.weights
+  tick: ProofOnly<TickParts> = proof_only(TickParts { per_tick: parts_per_tick(schedule.trace) })
   Watch {
     trace: schedule.trace,
-    ledger: Ledger(weights, schedule.span.start),
-    histories: List.filled(weights.size, History {}),
+    ledger: Ledger(schedule.roster.weights, schedule.span.start),
+    histories: limits.map(limit => History { peaks: Peaks(limit, tick) }),
     even: Map(),
   }
 }
@@ -139,12 +178,12 @@ fn Watch.enter(edit self, schedule: Schedule, priorities: Priorities, phase: Pha
   proved require @trace == trace and priorities.are_of(trace)
   proved require phase.follows(trace) and start_of(trace) <= now < end_of(trace)
   proved require @is_right_at(now) and @knows_work(now - 1)
-  claim @trace == trace and @is_right_at(now) and @knows_work(now)
+  claim @has_terms_of(old self) and @is_right_at(now) and @knows_work(now)
 
   proof changes_name_movers(trace, phase)
   priorities.enter(schedule, phase, edit @ledger)
   for done, change in phase.changes {
-    invariant @trace == trace and @is_right_at(now) and has_priorities(@ledger, trace, now)
+    invariant @has_terms_of(old self) and @is_right_at(now) and has_priorities(@ledger, trace, now)
     invariant every client in 0..trace.clients.size {
       @is_placed(client, now) or concerns(trace, phase.changes[done..], client)
     }
@@ -164,13 +203,13 @@ fn Watch.start_spells(edit self, priorities: Priorities, served: Size, now: Int)
   spec trace = old @trace
   proved require priorities.are_of(@trace) and serves(@trace, served, now)
   proved require @is_right_at(now) and @knows_work(now)
-  claim @trace == trace and @is_ready_to_serve(served, now)
+  claim @has_terms_of(old self) and @is_ready_to_serve(served, now)
 
   proof who_falls_behind(trace, @ledger, served, now)
   top = @ledger.top()
   listed = @even.swap_remove(top) else []
   for done, client in listed {
-    invariant @is_right_at(now)
+    invariant @has_terms_of(old self) and @is_right_at(now)
     invariant every other in 0..trace.clients.size {
       if other != served and @ledger.priority(other) == top {
         @since(other) is not none or listed[done..].has(other)
@@ -190,7 +229,7 @@ fn Watch.serve(edit self, priorities: Priorities, client: Size, span: Span) {
   spec trace = old @trace
   proved require priorities.are_of(@trace) and serves(@trace, client, span.start)
   proved require is_unchanged(@trace, span) and @is_ready_to_serve(client, span.start)
-  claim @trace == trace and @is_right_at(span.end) and @knows_work(span.start)
+  claim @has_terms_of(old self) and @is_right_at(span.end) and @knows_work(span.start)
 
   proof who_falls_behind(trace, @ledger, client, span.start)
   caught_up = @ledger.catch_up_time(client, span)
@@ -253,18 +292,20 @@ fn Watch.clear(edit self, client: Size, now: Int) {
 // Brings the client's lag to 0, and ends its spell if it's in one.
 fn Watch.forgive(edit self, client: Size, end: Int, has_caught_up: Bool) {
   proved require client < @histories.size == @ledger.size()
+  proved require @histories[client].peaks.tick.per_tick == @ledger.per_tick()
   claim @differs_only_in(client, old self) and is_even(@ledger.standing(client))
   claim @histories[client].closes(
     (old @histories)[client],
     (old @ledger).standing(client).behind,
-    @ledger.per_tick(),
     end,
     has_caught_up,
   )
 
+  height: ProofOnly<Height> = proof_only(Height { parts: @ledger.standing(client).behind.amount })
   worst = @ledger.forgive(client, end)
   edit history = @histories[client]
   start = history.since.take() else return
   rise = Span { start, end: worst.at }
-  history.ended.push(Spell { rise, peak: worst.amount, end, has_caught_up })
+  peak = history.peaks.add(worst.amount, height)
+  history.ended.push(Spell { rise, peak, height, end, has_caught_up })
 }

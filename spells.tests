@@ -2,11 +2,24 @@ import random
 import ./tests/helpers { among_equals, trace_of }
 import ./trace { Client, Trace }
 
-fn spells_of_b(trace: Trace) -> List<Text> {
+// Returns each client's spells, with a limit of 0 so that all of their peaks are kept.
+fn all_spells(trace: Trace) -> List<List<Spell>> {
   schedule = Schedule(trace)
-  find_spells(schedule, Priorities(schedule))[1].map(spell => {
+  limits: List<Ticks?> = List.filled(trace.clients.size, 0)
+  find_spells(schedule, Priorities(schedule), limits).spells
+}
+
+data PlainSpell { rise: Span, peak: Fraction, end: Int, has_caught_up: Bool }
+
+fn Spell.plain(self) -> PlainSpell {
+  peak = @peak else panic("every peak is over 0")
+  PlainSpell { rise: @rise, peak: peak.value, end: @end, has_caught_up: @has_caught_up }
+}
+
+fn spells_of_b(trace: Trace) -> List<Text> {
+  all_spells(trace)[1].map(spell => {
     ending = if spell.has_caught_up { "caught up at" } else { "until" }
-    "{spell.rise} {spell.peak} {ending} {spell.end}"
+    "{spell.rise} {spell.plain().peak} {ending} {spell.end}"
   })
 }
 
@@ -53,8 +66,8 @@ test "only a whole tick without work clears a shortfall" {
 
 // Returns a client's spells, by adding up reduced fractions one tick at a time. In each tick, the
 // first of `ticks`' clients is served, and they all have work.
-fn plain_spells(client: Int, weights: [Int], ticks: [List<Int>]) -> List<Spell> {
-  var spells = List<Spell>(), shortfall = Fraction(0)
+fn plain_spells(client: Int, weights: [Int], ticks: [List<Int>]) -> List<PlainSpell> {
+  var spells = List<PlainSpell>(), shortfall = Fraction(0)
   for now, busy in ticks {
     total = busy.sum(other => weights[other])
     owed = Fraction(weights[client] - if busy[0] == client { total } else { 0 }, total)
@@ -65,7 +78,7 @@ fn plain_spells(client: Int, weights: [Int], ticks: [List<Int>]) -> List<Spell> 
 
     if not was_behind {
       rise = Span { start: now, end: now + 1 }
-      spells.push(Spell { rise, peak: shortfall, end: now, has_caught_up: false })
+      spells.push(PlainSpell { rise, peak: shortfall, end: now, has_caught_up: false })
     }
 
     edit spell = spells[spells.size - 1]
@@ -99,7 +112,7 @@ test "heavy clients have the spells that plain fractions give" (seed: u32) {
   }
 
   clients = List.filled_by(10, i => Client { name: "c{i}", weight: weights[i] })
-  schedule = Schedule(trace_of(clients, script.join(", "), end: 200))
-  expect find_spells(schedule, Priorities(schedule))
+  found = all_spells(trace_of(clients, script.join(", "), end: 200))
+  expect found.map(own => own.map(spell => spell.plain()))
     == List.filled_by(10, client => plain_spells(client, weights, ticks))
 }

@@ -16,8 +16,8 @@ import ./shortfall {
   ends_spell, excess, last_of_spell, peak_so_far, shortfall_at, shortfall_is_excess, spell_peak,
   spell_start, worst_shortfall, worst_time,
 }
-import ./span { Span }
-import ./spells { Spell, are_spells, are_spells_before, find_spells }
+import ./span { Span, Ticks }
+import ./spells { Findings, Spell, are_spells, are_spells_before, find_spells, highest_of }
 import ./trace { Trace }
 import ./waits { Wait }
 
@@ -120,18 +120,18 @@ internal fn Verdict.new(report: Report, promise: Promise) -> Verdict fails BadPr
   schedule = report.schedule
   limits = shortfall_limits(promise, schedule.roster, schedule.trace)
   priorities = Priorities(schedule.value)
-  spells = find_spells(schedule.value, priorities)
-  breaches = find_breaches(schedule.value, spells, limits, proof_only(promise))
+  found = find_spells(schedule.value, priorities, limits)
+  breaches = find_breaches(schedule.value, found.spells, limits, proof_only(promise))
   proof kept_without_breaches(trace, promise, breaches)
   Verdict {
-    worst_shortfalls: worst_shortfalls(schedule.value, spells),
+    worst_shortfalls: worst_shortfalls(schedule.value, found, proof_only(limits)),
     breaches,
     idle_gaps: long_idle_gaps(report, promise.idle_gap),
     inversions: long_inversions(report, promise.lower_priority),
     sharers: Sharers(schedule.value, priorities),
     schedule,
     priorities,
-    spells,
+    spells: found.spells,
   }
 }
 
@@ -154,12 +154,7 @@ pub fn Verdict.explain(self, breach: Breach) -> List<Gain> fails UnknownBreach {
     breach.peak.is_ratio(result.sum(gain => gain.amount.in_parts(parts)), parts)
   }
 
-  if not @has_breach(breach) {
-    fail UnknownBreach { client: breach.client, span: breach.span }
-  }
-
-  proof peak_is_excess(trace, breach)
-  found = find_gains(@schedule.value, @priorities, @sharers, breach.span)
+  found = @replay(breach) else fail UnknownBreach { client: breach.client, span: breach.span }
   var gains = gains_of_others(@schedule.value, breach, found)
   spec unsorted = gains
   proof gains_are_ordered(unsorted)
@@ -253,45 +248,42 @@ fn gains_of_others(schedule: Schedule, breach: Breach, found: Gains) -> List<Gai
   gains
 }
 
-fn Verdict.has_breach(self, breach: Breach) -> Bool {
-  claim result == breach.is_true_of(@trace())
+// Returns the gains in a breach's stretch, or none if the trace doesn't have that breach. Most
+// spells' peaks aren't kept, so the breach's is compared with what its client lost.
+fn Verdict.replay(self, breach: Breach) -> Gains? {
+  claim (result is not none) == breach.is_true_of(@trace())
+  claim if result is some(found) { found.are_of(@trace(), breach.span) }
 
-  client = @schedule.roster.find_client(breach.client) else return false
-  breach.is_among(@spells[client], @schedule.trace)
+  client = try @schedule.roster.find_client(breach.client)
+  if not breach.has_times_among(@spells[client], @schedule.trace) { return none }
+
+  gains = find_gains(@schedule.value, @priorities, @sharers, breach.span)
+  loss = gains.of(client, @schedule.trace, proof_only(breach.span)).neg()
+  proof equal_in_parts(
+    loss,
+    breach.peak,
+    excess(@trace(), client, breach.span.start, breach.span.end),
+    parts_per_tick(@trace()),
+  )
+  if loss.compare(breach.peak) == 0 { gains } else { none }
 }
 
-fn worst_shortfalls(schedule: Schedule, spells: [List<Spell>]) -> List<Shortfall> {
-  proved require are_spells(schedule.trace, spells)
-  claim are_worst_shortfalls(schedule.trace, result)
+fn worst_shortfalls(
+  schedule: Schedule,
+  found: Findings,
+  limits: ProofOnly<List<Ticks?>>,
+) -> List<Shortfall> {
+  spec trace = schedule.trace
+  proved require are_spells(trace, found.spells) and found.have_peaks(limits, parts_per_tick(trace))
+  claim are_worst_shortfalls(trace, result)
 
   var shortfalls = List<Shortfall>()
   for client, name in schedule.roster.client_names {
-    amount = highest_peak(spells[client], schedule.trace, proof_only(client))
-    shortfalls.push(Shortfall { client: name, amount })
+    proof worst_is_a_peak(trace, client, found.spells[client])
+    shortfalls.push(Shortfall { client: name, amount: found.worst[client] })
   }
 
   shortfalls
-}
-
-fn highest_peak(spells: [Spell], trace: ProofOnly<Trace>, client: ProofOnly<Int>) -> Fraction {
-  proved require start_of(trace) <= end_of(trace)
-    and are_spells_before(trace, client, spells, end_of(trace) + 1)
-  claim result.is_ratio(worst_shortfall(trace, client, end_of(trace)), parts_per_tick(trace))
-
-  proof worst_is_a_peak(trace, client, spells)
-  var highest = Fraction(0)
-  for at, spell in spells {
-    proof order_in_parts(
-      spell.peak,
-      peak_so_far(trace, client, spell.last()),
-      highest,
-      highest_of_first(trace, client, spells, at),
-      parts_per_tick(trace),
-    )
-    if spell.peak.compare(highest) > 0 { highest = spell.peak }
-  }
-
-  highest
 }
 
 fn long_idle_gaps(report: Report, limit: Int?) -> List<Span> {

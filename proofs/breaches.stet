@@ -71,16 +71,21 @@ proof fn spells_are_apart(trace: Trace, client: Int, spells: [Spell]) {
   }
 }
 
-pub proof fn exceeds_in_parts(a: Fraction, a_parts: Int, b: Fraction, ticks: Int, per_tick: Int) {
-  require per_tick > 0 and a.is_ratio(a_parts, per_tick) and b.is_ratio(ticks, 1)
-  claim a.exceeds(b) == (a_parts > ticks * per_tick)
-  claim a.exceeds(b) == (a.numerator.value() > ticks * a.denominator.value())
+proof fn exceeds_in_parts(peak: Fraction, parts: Int, ticks: Int, per_tick: Int) {
+  require per_tick > 0 and peak.is_ratio(parts, per_tick) and parts > ticks * per_tick
+  claim peak.numerator.value() > ticks * peak.denominator.value()
 }
 
-spec fn Breach.matches(self, spell: Spell) -> Bool {
+proof fn rise_of_spell(trace: Trace, client: Int, spell: Spell) {
+  require spell.is_true_of(trace, client)
+  claim start_of(trace) <= spell.rise.start < spell.rise.end <= end_of(trace)
+  claim spell.height.parts == excess(trace, client, spell.rise.start, spell.rise.end)
+
+  shortfall_is_excess(trace, client, spell.rise.start, spell.rise.end)
+}
+
+spec fn Breach.has_times_of(self, spell: Spell) -> Bool {
   spell.rise == @span
-    and not spell.peak.exceeds(@peak)
-    and not @peak.exceeds(spell.peak)
     and if spell.has_caught_up { @caught_up == spell.end } else { @caught_up is none }
 }
 
@@ -89,15 +94,19 @@ proof fn true_if_matched(breach: Breach, trace: Trace, spells: [Spell]) {
 
   require client >= 0 and are_spells_before(trace, client, spells, end_of(trace) + 1)
 
-  claim breach.is_true_of(trace) == any spell in spells { breach.matches(spell) }
+  claim breach.is_true_of(trace)
+    == (breach.has_true_peak(trace) and any spell in spells { breach.has_times_of(spell) })
 
   prove every spell in spells {
-    breach.matches(spell) == breach.is_spell_until(trace, client, spell.last())
+    (breach.has_times_of(spell) and breach.has_true_peak(trace))
+      == breach.is_spell_until(trace, client, spell.last())
+  } by {
+    rise_of_spell(trace, client, spell)
   }
 
   prove every last in start_of(trace)..=end_of(trace) {
     if breach.is_spell_until(trace, client, last) {
-      any spell in spells { breach.matches(spell) }
+      breach.has_true_peak(trace) and any spell in spells { breach.has_times_of(spell) }
     }
   }
 }

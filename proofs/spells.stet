@@ -45,6 +45,7 @@ spec fn Watch.is_right_at(self, now: Int) -> Bool {
     and @ledger.per_tick() == parts_per_tick(@trace)
     and every client, history in @histories {
       is_tracked(@trace, client, history, @ledger.standing(client), now)
+        and history.peaks.tick.per_tick == parts_per_tick(@trace)
     }
 }
 
@@ -77,8 +78,18 @@ spec fn Watch.is_ready_to_serve(self, served: Int, now: Int) -> Bool {
     }
 }
 
-spec fn Watch.differs_only_in(self, client: Int, before: Watch) -> Bool {
+// Returns true if it watches the same trace as before, with the same limits.
+spec fn Watch.has_terms_of(self, before: Watch) -> Bool {
   @trace == before.trace
+    and @histories.size == before.histories.size
+    and every client, history in @histories {
+      history.peaks.limit == before.histories[client].peaks.limit
+        and history.peaks.tick == before.histories[client].peaks.tick
+    }
+}
+
+spec fn Watch.differs_only_in(self, client: Int, before: Watch) -> Bool {
+  @has_terms_of(before)
     and identical(@even, before.even)
     and @ledger.has_priorities_of(before.ledger)
     and @histories.size == before.histories.size == @ledger.size()
@@ -94,7 +105,6 @@ spec fn History.closes(
   self,
   before: History,
   peak: PeakInParts,
-  per_tick: Int,
   end: Int,
   has_caught_up: Bool,
 ) -> Bool {
@@ -104,7 +114,7 @@ spec fn History.closes(
       and @ended == before.ended + [spell]
       and spell.rise.start == start
       and spell.rise.end == peak.at
-      and spell.peak.is_ratio(peak.amount, per_tick)
+      and spell.height.parts == peak.amount
       and spell.end == end
       and spell.has_caught_up == has_caught_up
   }
@@ -185,7 +195,7 @@ proof fn tracked_after_clearing(
 ) {
   require is_tracked(trace, client, open, before, now) and open.since is not none
   require now <= end_of(trace) and not catches_up(trace, client, now)
-  require closed.closes(open, before.behind, parts_per_tick(trace), now, false) and is_even(after)
+  require closed.closes(open, before.behind, now, false) and is_even(after)
   claim is_tracked(trace, client, closed, after, now)
 }
 
@@ -233,7 +243,7 @@ proof fn tracked_after_catching_up(
   require is_tracked(trace, client, open, before, span.start)
     and has_moved(trace, client, before, served, span)
   require is_catch_up(end, span, before.lag, -slope)
-  require closed.closes(open, served.behind, parts_per_tick(trace), end, true) and is_even(after)
+  require closed.closes(open, served.behind, end, true) and is_even(after)
 
   claim is_tracked(trace, client, closed, after, span.end)
 

@@ -2,31 +2,15 @@
 
 part of verdict
 
-spec fn highest_of_first(trace: Trace, client: Int, spells: [Spell], count: Int) -> Int {
-  claim result >= 0
-  claim every i in 0..min(count, spells.size) {
-    count > spells.size or peak_so_far(trace, client, spells[i].last()) <= result
-  }
-
-  spell = spells.get(count - 1) else return 0
-  max(highest_of_first(trace, client, spells, count - 1), peak_so_far(trace, client, spell.last()))
-}
-
-proof fn no_peak_is_worse(trace: Trace, client: Int, spells: [Spell], count: Int) {
-  require every spell in spells { spell.is_true_of(trace, client) }
-  claim highest_of_first(trace, client, spells, count)
-    <= worst_shortfall(trace, client, end_of(trace))
-
-  if 0 < count <= spells.size { no_peak_is_worse(trace, client, spells, count - 1) }
-}
-
 proof fn worst_is_a_peak(trace: Trace, client: Int, spells: [Spell]) {
   require start_of(trace) <= end_of(trace)
     and are_spells_before(trace, client, spells, end_of(trace) + 1)
-  claim highest_of_first(trace, client, spells, spells.size)
-    == worst_shortfall(trace, client, end_of(trace))
+  claim highest_of(spells) == worst_shortfall(trace, client, end_of(trace))
 
-  no_peak_is_worse(trace, client, spells, spells.size)
+  prove every spell in spells {
+    spell.height.parts <= worst_shortfall(trace, client, end_of(trace))
+  }
+
   spec time = worst_time(trace, client, end_of(trace))
   if shortfall_at(trace, client, time) > 0 {
     spec last = last_of_spell(trace, client, time)
@@ -36,9 +20,9 @@ proof fn worst_is_a_peak(trace: Trace, client: Int, spells: [Spell]) {
   }
 }
 
-proof fn order_in_parts(a: Fraction, a_parts: Int, b: Fraction, b_parts: Int, per_tick: Int) {
-  require per_tick > 0 and a.is_ratio(a_parts, per_tick) and b.is_ratio(b_parts, per_tick)
-  claim a.exceeds(b) == (a_parts > b_parts)
+proof fn equal_in_parts(a: Fraction, b: Fraction, parts: Int, per_tick: Int) {
+  require per_tick > 0 and a.is_ratio(parts, per_tick)
+  claim b.is_ratio(parts, per_tick) == (not a.exceeds(b) and not b.exceeds(a))
 }
 
 proof fn kept_without_breaches(trace: Trace, promise: Promise, breaches: [Breach]) {
