@@ -130,8 +130,8 @@ fn participants(schedule: Schedule, sharers: Sharers, first: Size, end: Int) -> 
 
     phase = schedule.phases[at]
     if phase.span.start >= end { break }
-    task = phase.running else continue
     proof runs_throughout(schedule, at)
+    task = phase.running else continue
     proof job_is_task(schedule, task)
     clients.add(schedule.job(task).client)
     roll = sharers.roll_of_phase[at]
@@ -139,7 +139,23 @@ fn participants(schedule: Schedule, sharers: Sharers, first: Size, end: Int) -> 
   }
 
   proof phases_are_in_order(schedule)
-  clients.keys().sorted()
+  in_order = clients.keys().sorted()
+  prove every client in clients { in_order.has(client) }
+  prove every at in first..schedule.phases.size {
+    start = schedule.phases[at].span.start
+    if start < end { has_participants(in_order, trace, start) }
+  } by {
+    runs_throughout(schedule, at)
+    spec phase = schedule.phases[at]
+    if phase.span.start < end and phase.running is some(task) {
+      spec roll = sharers.roll_of_phase[at]
+      prove rolls.has(roll) and in_order.has(owner_of(trace, task))
+      prove every client in sharers.rolls[roll] { in_order.has(client) }
+      prove has_sharers(sharers.rolls[roll], trace, phase.span.start)
+    }
+  }
+
+  in_order
 }
 
 // Returns a ledger of these clients with no lags, in which each has its priority at this time.

@@ -519,9 +519,7 @@ fn Ledger.leave(edit self, client: Size) {
   _ = group.members.swap_remove(client)
   if group.members.is_empty() { _ = @groups.swap_remove((priority, account.tier)) }
 
-  edit total = @levels.get(priority) else panic("a client with work is at some level")
-  total -= account.weight
-  if total == 0 { _ = @levels.remove(priority) }
+  add_weight(edit @levels, priority, -account.weight)
 }
 
 fn Ledger.join(edit self, client: Size, priority: Int) {
@@ -541,5 +539,18 @@ fn Ledger.join(edit self, client: Size, priority: Int) {
   account.priority = priority
   group.members.add(client)
   tier.record_use(client, priority)
-  @levels.get_or_insert(priority, 0) += account.weight
+  add_weight(edit @levels, priority, account.weight)
+}
+
+// Changes a level's total weight. There's no level for a total of 0.
+fn add_weight(edit levels: SortedMap<Int, Int>, priority: Int, weight: Int) {
+  proved require levels.is_valid()
+  claim levels.is_valid() and levels.get(priority) != 0
+  claim (levels.get(priority) else 0) == ((old levels).get(priority) else 0) + weight
+  claim every other: Int {
+    other == priority or levels.get(other) == (old levels).get(other)
+  }
+
+  total = (levels.get(priority) else 0) + weight
+  _ = if total == 0 { levels.remove(priority) } else { levels.put(priority, total) }
 }

@@ -4,7 +4,7 @@
 import big { Integer }
 
 // How many leading bits of each number are tried first.
-const rough_bits = 128
+const first_bits = 128
 
 pub type Ratio { pub readonly numerator: Integer, pub readonly denominator: Integer }
   claim @denominator.value() > 0
@@ -44,59 +44,55 @@ pub fn compare_quotients(a: Integer, b: Integer, c: Integer, d: Integer) -> Int 
   claim -1 <= result <= 1
 
   if b == d { return a.compare(c) }
-  if min(bits(a), bits(b)) > 4 * rough_bits
-      and min(bits(c), bits(d)) > 4 * rough_bits
-      and a.sign() > 0
-      and c.sign() > 0 {
-    if is_clearly_less(a, b, c, d) { return -1 }
-    if is_clearly_less(c, d, a, b) { return 1 }
+
+  // More and more leading bits are tried, while that's much cheaper than using them all. The loop
+  // also makes the proofs about sorting use the claims above, and they fail if they see this body.
+  shortest = min(min(bits(a), bits(b)), min(bits(c), bits(d)))
+  var kept = first_bits
+  while a.sign() > 0 and c.sign() > 0 and 4 * kept < shortest {
+    (left, right) = (Rough(a, b, kept), Rough(c, d, kept))
+    proof rough_order(left, a.value(), b.value(), right, c.value(), d.value())
+    proof rough_order(right, c.value(), d.value(), left, a.value(), b.value())
+    if left.is_below(right) { return -1 }
+    if right.is_below(left) { return 1 }
+    kept *= 16
   }
 
   a.mul(d).compare(c.mul(b))
 }
 
-// Returns true if their leading bits are enough to show that a/b is less than c/d.
-fn is_clearly_less(a: Integer, b: Integer, c: Integer, d: Integer) -> Bool {
-  proved require a.value() > 0 and b.value() > 0 and c.value() > 0 and d.value() > 0
-  claim if result { a.value() * d.value() < c.value() * b.value() }
-
-  left = max(min(bits(a), bits(b)) - rough_bits, 0)
-  right = max(min(bits(c), bits(d)) - rough_bits, 0)
-  (a_above, b_below) = (a.shr(left).add_int(1), b.shr(left))
-  (c_below, d_above) = (c.shr(right), d.shr(right).add_int(1))
-  proof less_by_bounds(
-    a.value(),
-    b.value(),
-    c.value(),
-    d.value(),
-    a_above.value(),
-    b_below.value(),
-    c_below.value(),
-    d_above.value(),
-    2.power(left),
-    2.power(right),
-  )
-  a_above.mul(d_above).compare(c_below.mul(b_below)) <= 0
-}
-
 fn bits(number: Integer) -> Int { number.magnitude.bit_length() }
 
-proof fn less_by_bounds(
-  a: Int,
-  b: Int,
-  c: Int,
-  d: Int,
-  a_above: Int,
-  b_below: Int,
-  c_below: Int,
-  d_above: Int,
-  left: Int,
-  right: Int,
-) {
-  require left > 0 and 0 < a < a_above * left and 0 <= b_below * left <= b
-  require right > 0 and 0 <= c_below * right <= c and 0 < d < d_above * right
-  claim if a_above * d_above <= c_below * b_below { a * d < c * b }
+// The leading bits of a positive quotient's two numbers.
+data Rough { top: Integer, bottom: Integer }
 
-  prove a * d < (a_above * left) * (d_above * right)
-  prove (c_below * right) * (b_below * left) <= c * b
+// Returns true if a/b is between top / (bottom + 1) and (top + 1) / bottom.
+spec fn Rough.bounds(self, a: Int, b: Int) -> Bool {
+  (top, bottom) = (@top.value(), @bottom.value())
+  top >= 0 and bottom >= 0 and top * b < a * (bottom + 1) and a * bottom < (top + 1) * b
+}
+
+fn Rough.new(a: Integer, b: Integer, kept: Int) -> Rough {
+  proved require a.value() > 0 and b.value() > 0
+  claim result.bounds(a.value(), b.value())
+
+  dropped = max(min(bits(a), bits(b)) - kept, 0)
+  Rough { top: a.shr(dropped), bottom: b.shr(dropped) }
+}
+
+// Returns true if the most that this can be is no more than the least that `other` can.
+fn Rough.is_below(self, other: Rough) -> Bool {
+  @top.add_int(1).mul(other.bottom.add_int(1)).compare(other.top.mul(@bottom)) <= 0
+}
+
+proof fn rough_order(left: Rough, a: Int, b: Int, right: Rough, c: Int, d: Int) {
+  require a > 0 and b > 0 and left.bounds(a, b) and c > 0 and d > 0 and right.bounds(c, d)
+
+  spec most = (left.top.value() + 1) * (right.bottom.value() + 1)
+  spec least = right.top.value() * left.bottom.value()
+  claim if most <= least { a * d < c * b }
+
+  prove (a * left.bottom.value()) * (right.top.value() * d)
+    < ((left.top.value() + 1) * b) * (c * (right.bottom.value() + 1))
+  prove (a * d) * least < (c * b) * most
 }

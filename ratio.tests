@@ -11,10 +11,11 @@ fn random_integer(edit rng: random.Rng, words: Size) -> Integer {
 test "quotients compare as their cross products do, however near they are" (seed: u32) {
   var rng = random.new(seed)
   for _ in 0..50 {
-    a = random_integer(edit rng, rng.below(30)).mul_int(rng.below(6) - 1)
-    b = random_integer(edit rng, rng.below(30))
+    most_words = 1 << rng.below(10)
+    a = random_integer(edit rng, rng.below(most_words)).mul_int(rng.below(6) - 1)
+    b = random_integer(edit rng, rng.below(most_words))
     factor = random_integer(edit rng, rng.below(4))
-    c = a.mul(factor).add(random_integer(edit rng, rng.below(30)).mul_int(rng.below(3) - 1))
+    c = a.mul(factor).add(random_integer(edit rng, rng.below(most_words)).mul_int(rng.below(3) - 1))
     d = b.mul(factor)
     expect compare_quotients(a, b, c, d) == a.mul(d).compare(c.mul(b))
   }

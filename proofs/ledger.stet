@@ -8,7 +8,7 @@ proof fn level_divides_tick(ledger: Ledger, priority: Int) {
   spec weight = ledger.total_weight_at(priority)
   claim ledger.per_tick() / weight * weight == ledger.per_tick()
 
-  divides_factorial(weight, ledger.accounts.sum(account => account.weight))
+  divides_factorial(weight, ledger.whole.value)
 }
 
 // Returns true if a group's clock has counted `step` more parts, up to the time `end`.
