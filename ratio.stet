@@ -77,7 +77,10 @@ fn Rough.new(a: Integer, b: Integer, kept: Int) -> Rough {
   claim result.bounds(a.value(), b.value())
 
   dropped = max(min(bits(a), bits(b)) - kept, 0)
-  Rough { top: a.shr(dropped), bottom: b.shr(dropped) }
+  (top, bottom) = (a.shr(dropped), b.shr(dropped))
+  spec unit = Integer.from_int(1).shl(dropped).value()
+  proof bounds_by_unit(a.value(), b.value(), top.value(), bottom.value(), unit)
+  Rough { top, bottom }
 }
 
 // Returns true if the most that this can be is no more than the least that `other` can.
@@ -95,4 +98,10 @@ proof fn rough_order(left: Rough, a: Int, b: Int, right: Rough, c: Int, d: Int) 
   prove (a * left.bottom.value()) * (right.top.value() * d)
     < ((left.top.value() + 1) * b) * (c * (right.bottom.value() + 1))
   prove (a * d) * least < (c * b) * most
+}
+
+proof fn bounds_by_unit(a: Int, b: Int, top: Int, bottom: Int, unit: Int) {
+  require a > 0 and top * unit <= a < (top + 1) * unit
+  require b > 0 and bottom * unit <= b < (bottom + 1) * unit
+  claim top >= 0 and bottom >= 0 and top * b < a * (bottom + 1) and a * bottom < (top + 1) * b
 }
