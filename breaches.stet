@@ -187,10 +187,8 @@ fn breaches_of(
   proved require keep_peaks_over(spells, limit, parts_per_tick(trace))
   claim are_found_for(trace, promise, result, client)
 
-  proof spells_are_apart(trace, client, spells)
   var breaches = List<Breach>()
   for at, spell in spells {
-    invariant every breach in breaches { breach.client == name and breach.breaks(trace, promise) }
     invariant are_by_start(breaches) and every breach in breaches {
       every later in at..spells.size { breach.span.start < spells[later].rise.start }
     }
@@ -212,7 +210,6 @@ fn breaches_of(
       caught_up: spell.caught_up(),
     }
 
-    prove breach.is_true_of(trace)
     breaches.push(breach)
   }
 
@@ -231,6 +228,5 @@ internal fn Breach.has_times_among(self, spells: [Spell], trace: ProofOnly<Trace
   at = spells.partition_point(spell => spell.rise.start < @span.start)
   proof true_if_matched(self, trace, spells)
   spell = spells.get(at) else return false
-  proof rise_of_spell(trace, client, spell)
   spell.rise == @span and spell.caught_up() == @caught_up
 }

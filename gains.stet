@@ -198,7 +198,6 @@ fn enter(
 
   proof changes_name_movers(trace, phase)
   for done, change in phase.changes {
-    invariant ledger.stands_as(old ledger)
     invariant every i, client in clients {
       ledger.priority(i) == priority_at(trace, client, now)
         or concerns(trace, phase.changes[done..], client)

@@ -435,8 +435,6 @@ fn Ledger.restart_overgrown_scales(edit self) {
   claim @stands_as(old self) and @has_priorities_of(old self)
 
   for tier in 0..@tiers.size {
-    invariant @stands_as(old self) and @has_priorities_of(old self)
-
     if @tiers[tier].is_overgrown(tier) { @restart_scale(tier) }
   }
 }

@@ -78,6 +78,8 @@ fn Rough.new(a: Integer, b: Integer, kept: Int) -> Rough {
 
   dropped = max(min(bits(a), bits(b)) - kept, 0)
   (top, bottom) = (a.shr(dropped), b.shr(dropped))
+
+  // Both were rounded down to the same unit. Without naming it, the proof takes a long search.
   spec unit = Integer.from_int(1).shl(dropped).value()
   proof bounds_by_unit(a.value(), b.value(), top.value(), bottom.value(), unit)
   Rough { top, bottom }
@@ -95,6 +97,7 @@ proof fn rough_order(left: Rough, a: Int, b: Int, right: Rough, c: Int, d: Int) 
   spec least = right.top.value() * left.bottom.value()
   claim if most <= least { a * d < c * b }
 
+  // Multiply the upper bound of a/b by the lower bound of c/d.
   prove (a * left.bottom.value()) * (right.top.value() * d)
     < ((left.top.value() + 1) * b) * (c * (right.bottom.value() + 1))
   prove (a * d) * least < (c * b) * most

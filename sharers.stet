@@ -55,7 +55,6 @@ pub fn Sharers.new(schedule: Schedule, priorities: Priorities) -> Sharers {
           or concerns(trace, phase.changes[done..], client)
       }
 
-      proof job_is_task(schedule, change.task)
       client = schedule.job(change.task).client
       register.set_priority(client, priorities.of(client, phase.span.start))
     }

@@ -114,8 +114,6 @@ pub fn find_spells(schedule: Schedule, priorities: Priorities, limits: [Ticks?])
     } else {
       proof right_after_idling(watch, phase.span)
     }
-
-    proof work_after_phase(watch, phase.span)
   }
 
   for client in 0..watch.histories.size {

@@ -103,12 +103,6 @@ proof fn true_if_matched(breach: Breach, trace: Trace, spells: [Spell]) {
   } by {
     rise_of_spell(trace, client, spell)
   }
-
-  prove every last in start_of(trace)..=end_of(trace) {
-    if breach.is_spell_until(trace, client, last) {
-      breach.has_true_peak(trace) and any spell in spells { breach.has_times_of(spell) }
-    }
-  }
 }
 
 proof fn breaches_are_ordered(breaches: [Breach]) { claim is_strict_weak_order(breaches, is_worse) }

@@ -137,7 +137,6 @@ proof fn excesses_after_span(
   prove every client in 0..trace.clients.size {
     excess(trace, client, span.start, span.end) == ticks * owed(trace, client, span.start)
   } by {
-    steady_while_unchanged(trace, client, span.start, span.end)
     lag_after_steady(
       trace,
       client,

@@ -168,16 +168,6 @@ pub proof fn top_priority_shares(trace: Trace, tick: Int) {
         and priority_of(trace, task) <= priority
     }
   }
-
-  prove every client in 0..trace.clients.size {
-    if priority_at(trace, client, tick) is some(priority) {
-      any task in 0..states.size {
-        has_work_in(states, task)
-          and owner_of(trace, task) == client
-          and priority_of(trace, task) == priority
-      }
-    }
-  }
 }
 
 // While a task runs, a ledger with the right priorities pays each client at the ideal's rate.

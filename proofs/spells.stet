@@ -306,8 +306,3 @@ proof fn right_after_idling(watch: Watch, span: Span) {
     tracked_after_span(trace, client, history, standing, standing, span)
   }
 }
-
-proof fn work_after_phase(watch: Watch, span: Span) {
-  require is_unchanged(watch.trace, span) and watch.knows_work(span.start)
-  claim watch.knows_work(span.end - 1)
-}

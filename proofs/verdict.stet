@@ -14,8 +14,6 @@ proof fn worst_is_a_peak(trace: Trace, client: Int, spells: [Spell]) {
   spec time = worst_time(trace, client, end_of(trace))
   if shortfall_at(trace, client, time) > 0 {
     spec last = last_of_spell(trace, client, time)
-    prove ends_spell(trace, client, last)
-      and shortfall_at(trace, client, time) <= peak_so_far(trace, client, last)
     prove any spell in spells { spell.last() == last }
   }
 }
@@ -139,10 +137,7 @@ proof fn gains_after_zeros(trace: Trace, breach: Breach, gains: [Gain], from: In
 
   decreases to - from
 
-  if from < to {
-    gains_after_zeros(trace, breach, gains, from, to - 1)
-    prove gained_by_first(trace, breach, to) == gained_by_first(trace, breach, to - 1)
-  }
+  if from < to { gains_after_zeros(trace, breach, gains, from, to - 1) }
 }
 
 proof fn gains_in_any_order(trace: Trace, breach: Breach, found: [Gain], sorted: [Gain]) {
@@ -157,7 +152,7 @@ proof fn gains_in_any_order(trace: Trace, breach: Breach, found: [Gain], sorted:
 
   peak_is_excess(trace, breach)
   entitlements_add_up(trace, breach.span.start)
-  entitlements_add_up(trace, breach.span.end)
+  entitlements_add_up(trace, breach.span.end)  // This is the other end that's meant below.
   gains_are_totals(trace, breach, trace.clients.size)
 
   // All of the gains add up to 0, since the entitlements add up to the service at both ends.
