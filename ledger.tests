@@ -108,6 +108,24 @@ test "a client moves up even if each clock that it's on stays small" {
   expect ledger.accounts[0].tier > 1 and ledger.tiers[0].scale.words() < 30
 }
 
+test "a scale is kept for a crowd that takes turns, but not for long after that has gone" {
+  var ledger = Ledger(List.filled_by(301, i => Weight(1_000_000_000 + i)), 0)
+  for first in 0..300 by 2 {
+    for client in [first, first + 1] { ledger.set_priority(client, 0) }
+    ledger.serve(first, span(first, first + 1))
+    for client in [first, first + 1] { ledger.set_priority(client, none) }
+  }
+
+  for client in 0..300 { ledger.set_priority(client, 0) }
+  for now in 300..1200 { ledger.serve(now % 300, span(now, now + 1)) }
+  for client in 0..300 { ledger.set_priority(client, none) }
+  expect ledger.tiers[0].scale.words() > 30
+
+  ledger.set_priority(300, 0)
+  for now in 1200..1500 { ledger.serve(300, span(now, now + 1)) }
+  expect ledger.tiers[0].scale.words() == 1
+}
+
 // A client as a plain ledger would keep it, in reduced fractions that are updated at every step.
 data PlainAccount { weight: Weight, priority: Int? = none, share: Share }
 
