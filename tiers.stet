@@ -23,9 +23,11 @@ pub data Tier {
   // How many of the scale's growths were for a total weight, and not for a client's past.
   new_totals: Size = 0,
 
-  // The clients that have been served and still have work, and the most that there have been.
+  // The clients that have been served and still have work.
   taking_turns: Set<Size> = Set(),
-  most_taking_turns: Size = 0,
+
+  // How many of those there were lately. It falls slowly, since a crowd may come back.
+  crowd: Size = 0,
 }
 
 // Returns the most words that a tier is meant for, in each of a client's reduced amounts.
@@ -48,7 +50,6 @@ pub fn Tier.record_service(edit self, client: Size, priority: Int) {
   if @taking_turns.has(client) { return }
   @record_use(client, priority)
   @taking_turns.add(client)
-  @most_taking_turns = max(@most_taking_turns, @taking_turns.size)
 }
 
 pub fn Tier.record_leaving(edit self, client: Size, priority: Int) {
@@ -63,6 +64,7 @@ pub fn Tier.advance(edit self, edit clock: Clock, priority: Int, span: Span, tot
   clock.advance(edit @scale, span, total)
   if @scale.growths > growths { @new_totals += 1 }
   @priorities.add(priority)
+  @crowd = max(@crowd - 1, @taking_turns.size)
 }
 
 // Returns true if the scale is so much larger than its clients need that a restart would pay.
@@ -71,5 +73,5 @@ pub fn Tier.is_overgrown(self, tier: Size) -> Bool {
   if @scale.words() <= 2 * capacity(tier) or @scale.growths <= limit { return false }
 
   // Clients that take turns would only bring their pasts straight back.
-  @new_totals > limit or @clients.size > 2 * @most_taking_turns
+  @new_totals > limit or @clients.size > 3 * @crowd
 }
