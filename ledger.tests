@@ -126,6 +126,26 @@ test "a scale is kept for a crowd that takes turns, but not for long after that 
   expect ledger.tiers[0].scale.words() == 1
 }
 
+test "many visitors don't keep the scale that any earlier workload left" (seed: u32) {
+  var rng = random.new(seed)
+  heavy = List.filled_by(40, _ => Weight(1 + rng.below(1 << 40)))
+  var ledger = Ledger(heavy + List.filled(1500, Weight(1)), 0)
+  for now in 0..rng.below(100) {
+    group = List.filled_by(3, _ => rng.below(40))
+    for client in group { ledger.set_priority(client, 0) }
+    ledger.serve(group[0], span(now, now + 1))
+    for client in group { ledger.set_priority(client, none) }
+  }
+
+  for visitor in 40..1540 {
+    ledger.set_priority(visitor, 0)
+    ledger.serve(visitor, span(100 + visitor, 101 + visitor))
+    ledger.set_priority(visitor, none)
+  }
+
+  expect ledger.accounts[40..].all(account => account.balance.words() <= 2 * capacity(0))
+}
+
 // A client as a plain ledger would keep it, in reduced fractions that are updated at every step.
 data PlainAccount { weight: Weight, priority: Int? = none, share: Share }
 
