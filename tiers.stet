@@ -12,6 +12,9 @@ const free_growths = 32
 // A restart costs about as much as this many growths of the scale, for each word of the amounts.
 const growths_per_word = 4
 
+// Every client starts in the first tier, and no more than this many should inherit a large scale.
+const most_newcomers = 1000
+
 // A tier's scale, and how it has been used since it was started.
 pub data Tier {
   scale: Scale = Scale(),
@@ -70,7 +73,8 @@ pub fn Tier.advance(edit self, edit clock: Clock, priority: Int, span: Span, tot
 // Returns true if the scale is so much larger than its clients need that a restart would pay.
 pub fn Tier.is_overgrown(self, tier: Size) -> Bool {
   limit = free_growths + growths_per_word * capacity(tier)
-  if @scale.words() <= 2 * capacity(tier) or @scale.growths <= limit { return false }
+  is_due = @scale.growths > limit or (tier == 0 and @clients.size > most_newcomers)
+  if not is_due or @scale.words() <= 2 * capacity(tier) { return false }
 
   // Clients that take turns would only bring their pasts straight back.
   @new_totals > limit or @clients.size > 3 * @crowd
