@@ -206,8 +206,9 @@ check would panic. That no trace makes one fail is only tested.
 - Which shares a statement rounds the other way (rounding.tests, tests/model.tests).
 - The messages of refusals, by examples.
 - That a `Fraction` is in lowest terms, which `==` relies on, and its text, including `to_fixed`.
-- The cost of an audit, a statement, and asking a report about each finding (test/cost.stet), and of
-  checking a promise and explaining its breaches (test/promises.stet).
+- Every cost: of an audit, a statement and asking a report about each finding (test/cost.stet), of
+  workloads that share a trace (test/mixtures.stet, test/bystanders.stet), of checking a promise
+  (test/promises.stet, test/repeats.stet) and of explaining its breaches (test/explanations.stet).
 
 The proved parts of a report and a verdict are also compared with a slow model that walks through
 generated traces of up to 7 clients and 20 tasks, one tick at a time (tests/model.tests). Shares and
@@ -217,28 +218,50 @@ spells with large weights are compared with plain fractions (ledger.tests, spell
 A report's `client`, `service` and `explain` don't go through all of it, so they can be called for
 each finding.
 
-Each event costs time in proportion to the size of the exact fractions. A client's fractions grow
-with the number of different total weights that it competed among, and reducing them at the end
-costs the square of their size. Many clients are cheap if each meets few others, and costly if they
-all have work at once.
+A client's exact fractions grow with the number of different total weights that it competed among.
+Each event costs time in proportion to the largest fractions among the clients that are then earning
+or running, and reducing a client's at the end costs the square of their size. So many clients are
+cheap if each meets few others, even after a costly workload or beside less urgent ones that wait.
 
-| Trace | Time |
-|-|-|
-| A million events among 100 clients | 1 s |
-| 300,000 clients with weights up to a billion, passing through a short queue | 2 s |
-| 200,000 events among 10,000 clients that all meet | 4 s |
-| 50,000 events among 30 clients with weights up to 10,000 | 1.5 s |
-| 100,000 events among 100 such clients | 18 s |
-| 10,000 clients that are all ready at the start, and finish one by one | 5 s |
-| 20,000 such clients | 30 s, and 900 MB |
+In a short queue, four clients have work at a time, and each runs once. In each round of a batch,
+all the clients become ready at once, and then run one by one. These times are from one machine.
+
+| Trace | Audit | Check |
+|-|-|-|
+| A million events among 100 clients | 1 s | 1.5 s, or 3 s with limits of 0 |
+| 300,000 clients with weights up to a billion, passing through a short queue | 2 s | 2 s |
+| The same, while 10,000 less urgent clients wait | 2.5 s | 2.5 s |
+| A queue of 50,000 such clients, while one of their own priority waits throughout | 4 s | 3.5 s |
+| 200,000 events among 10,000 clients that all meet | 4 s | 5 s with limits of 0 |
+| 50,000 events among 30 clients with weights up to 10,000 | 1 s | 0.4 s |
+| The same, before or after 300,000 clients that each come alone | 1.5 s | 0.7 s |
+| 100,000 events among 100 such clients | 10 s | 2 s |
+| 300 rounds of a batch of 1,000 such clients | 1.5 s | 3 s, or 4 s with limits of 0 |
+| 60 rounds of a batch of 5,000 equals | 2 s | 3 s, or 4.5 s with limits of 0 |
+| 10,000 clients that are all ready at the start, and finish one by one | 5 s | 2.5 s |
+| 20,000 such clients | 27 s | 12 s |
+
+None needs over 1 GB for both. A check replays the trace, which a report keeps for that. It took up
+to five times as long as the audit on the traces that were timed, unless it listed many large peaks.
 
 A statement is worked out each time it's asked for, and adds nothing to an audit. It takes 0.3 s for
-those 300,000 clients, and 2 s for the last 20,000.
+the queue of 300,000, and 2 s for the last 20,000.
 
-A check replays the trace, which a report keeps for that. It took up to five times as long as the
-audit on the traces that were timed. With limits of 0, 300,000 events among 100 clients with weights
-up to 10 take about 1 s, and explaining 10,000 short breaches takes less. An explanation costs time
-for each event in the breach's span, and a little for every client of the trace: 70 ms with 300,000.
+An explanation costs about as much as auditing just the breach's span, with the clients that earned
+or ran in it. Explaining all 299,999 breaches of that queue takes 4 s.
+
+These are still costly:
+- **A client that waits through very many different totals.** One that stays throughout the queue of
+  300,000 has fractions of about 600 KB, and makes an audit and a check take 70 s each, though
+  hardly more memory. A hundred that stay throughout a queue of 20,000 make its audit take 24 s.
+- **Many breaches with large peaks.** Each holds its own, so the two batches above need 0.8 GB with
+  limits of 0, and otherwise 0.2 GB. Each peak is also reduced, unless it repeats its client's worst
+  so far. If the 5,000 equals run in a new order in each round, that check takes 22 s and 1.2 GB.
+- **Explanations that list many clients with large fractions.** Explaining all 999 breaches in one
+  round of the batch of 1,000 gives a million such gains, and takes two minutes.
+- **Many clients that come back with different pasts.** If 10,000 clients with weights up to a
+  billion pass through a short queue, and then all take turns, the audit takes 16 s and 1 GB. If
+  2,000 with weights up to 10,000 pass through it 60 times, in a new order each time, it takes 15 s.
 
 There's no limit on any of this, so audit and check a trace that you don't trust inside
-`tasks.isolated`.
+`tasks.isolated`, and give that `tasks.Limits` on CPU time and memory.
