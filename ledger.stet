@@ -392,7 +392,11 @@ fn Ledger.share_out(edit self, client: Size, span: Span, top: Int) {
   edit account = @accounts[client]
   own = (account.priority else panic("a client that's served has work"), account.tier)
   account.balance.mark_highest(edit @groups[own].clock, edit @tiers[own.1].scale, account.weight)
+  spec marked = @groups
   advance_clocks(edit @groups, edit @tiers, top, total, span)
+
+  // Without this lemma, the proof takes a long search.
+  proof all_have_ticked(@tiers.size, marked, @groups, top, total, span, @per_tick())
   account.balance.charge(edit @groups[own].clock, edit @tiers[own.1].scale, account.weight, span)
   account.service += span.length()
   @tiers[own.1].record_service(client, own.0)

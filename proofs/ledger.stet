@@ -51,6 +51,24 @@ spec fn has_advanced_below(
   }
 }
 
+proof fn all_have_ticked(
+  tier_count: Int,
+  before: Groups,
+  after: Groups,
+  top: Int,
+  total: Int,
+  span: Span,
+  per_tick: Int,
+) {
+  require has_advanced_below(tier_count, before, after, top, total, span) and span.start < span.end
+  require total > 0 and per_tick > 0 and per_tick / total * total == per_tick
+  require every key, group in before {
+    key.1 < tier_count and group.clock.parts.per_tick == per_tick
+  }
+
+  claim has_ticked(before, after, top, per_tick / total * (span.end - span.start), span.end)
+}
+
 // An account that isn't touched earns through its clock, and can only fall further behind.
 proof fn waiting_account(
   account: Account,
