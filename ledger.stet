@@ -392,11 +392,7 @@ fn Ledger.share_out(edit self, client: Size, span: Span, top: Int) {
   edit account = @accounts[client]
   own = (account.priority else panic("a client that's served has work"), account.tier)
   account.balance.mark_highest(edit @groups[own].clock, edit @tiers[own.1].scale, account.weight)
-  spec marked = @groups
-  advance_clocks(edit @groups, edit @tiers, top, total, span)
-
-  // Without this lemma, the proof takes a long search.
-  proof all_have_ticked(@tiers.size, marked, @groups, top, total, span, @per_tick())
+  advance_clocks(edit @groups, edit @tiers, top, total, span, @parts)
   account.balance.charge(edit @groups[own].clock, edit @tiers[own.1].scale, account.weight, span)
   account.service += span.length()
   @tiers[own.1].record_service(client, own.0)
@@ -404,31 +400,40 @@ fn Ledger.share_out(edit self, client: Size, span: Span, top: Int) {
   spec ticks = span.end - span.start
   spec step = @per_tick() / total * ticks
   prove if own.0 == top { account.weight <= total }
+  prove fit_ledger(@groups, @tiers.size, @parts.per_tick)
   prove has_ticked(old @groups, @groups, top, step, span.end)
-  prove every i, before in old @accounts {
-    earned = if before.priority == top { step * before.weight } else { 0 }
-    service = if i == client { ticks } else { 0 }
-    @standing(i) == (old self).standing(i).after(earned, service, @per_tick(), span.end)
-  } by {
-    if i == client {
-      served_account(before, @accounts[i], old @groups, @groups, top, step, span)
-    } else {
-      waiting_account(before, old @groups, @groups, top, step, span.end)
-    }
-  }
+  prove if own.0 == top { step * account.weight <= @per_tick() * ticks }
+  proof served_account(
+    (old @accounts)[client],
+    @accounts[client],
+    old @groups,
+    @groups,
+    top,
+    step,
+    span,
+  )
+  proof all_accounts(old self, self, client, top, span)
 }
 
 // Divides a span among the total weight at the top priority, on each of that priority's clocks.
-fn advance_clocks(edit groups: Groups, edit all_tiers: [Tier], top: Int, total: Int, span: Span) {
-  proved require total > 0 and every key, group in groups {
-    key.1 < all_tiers.size
-      and group.clock.parts.per_tick / total * total == group.clock.parts.per_tick
-  }
+fn advance_clocks(
+  edit groups: Groups,
+  edit all_tiers: [Tier],
+  top: Int,
+  total: Int,
+  span: Span,
+  parts: ProofOnly<TickParts>,
+) {
+  proved require total > 0 and parts.per_tick / total * total == parts.per_tick
+  proved require fit_ledger(groups, all_tiers.size, parts.per_tick)
 
-  claim has_advanced_below(all_tiers.size, old groups, groups, top, total, span)
+  spec step = parts.per_tick / total * (span.end - span.start)
+  claim fit_ledger(groups, all_tiers.size, parts.per_tick)
+  claim has_advanced_below(all_tiers.size, old groups, groups, top, step, span.end)
 
   for at, edit tier in all_tiers {
-    invariant has_advanced_below(at, old groups, groups, top, total, span)
+    invariant fit_ledger(groups, all_tiers.size, parts.per_tick)
+    invariant has_advanced_below(at, old groups, groups, top, step, span.end)
 
     edit group = groups.get((top, at)) else continue
     tier.advance(edit group.clock, top, span, total)

@@ -31,42 +31,29 @@ spec fn has_ticked(before: Groups, after: Groups, top: Int, step: Int, end: Int)
   }
 }
 
-// Returns true if the groups at `top` in the first few tiers have shared a span, and that's all.
+// Returns true if the groups at `top` in the first few tiers have advanced, and no other has.
 spec fn has_advanced_below(
   tier: Int,
   before: Groups,
   after: Groups,
   top: Int,
-  total: Int,
-  span: Span,
+  step: Int,
+  end: Int,
 ) -> Bool {
-  (every key, _ in after { before.has(key) }) and every key, group in before {
-    step = group.clock.parts.per_tick / max(total, 1) * (span.end - span.start)
+  every key, group in before {
     after.get(key) is some(later)
       and if key.0 == top and key.1 < tier {
-        later.has_advanced(group, step, span.end)
+        later.has_advanced(group, step, end)
       } else {
         identical(later, group)
       }
   }
 }
 
-proof fn all_have_ticked(
-  tier_count: Int,
-  before: Groups,
-  after: Groups,
-  top: Int,
-  total: Int,
-  span: Span,
-  per_tick: Int,
-) {
-  require has_advanced_below(tier_count, before, after, top, total, span) and span.start < span.end
-  require total > 0 and per_tick > 0 and per_tick / total * total == per_tick
-  require every key, group in before {
+spec fn fit_ledger(groups: Groups, tier_count: Int, per_tick: Int) -> Bool {
+  every key, group in groups {
     key.1 < tier_count and group.clock.parts.per_tick == per_tick
   }
-
-  claim has_ticked(before, after, top, per_tick / total * (span.end - span.start), span.end)
 }
 
 // An account that isn't touched earns through its clock, and can only fall further behind.
@@ -112,6 +99,34 @@ proof fn served_account(
   claim standing_of(served, after) == standing.after(earned, ticks, per_tick, span.end)
 
   prove standing_of(served, after).lag == standing.lag + earned - per_tick * ticks
+}
+
+// So a ledger has served a client if its clocks have ticked, and that client's account is right.
+proof fn all_accounts(before: Ledger, after: Ledger, client: Int, top: Int, span: Span) {
+  require before.total_weight_at(top) > 0 and after.per_tick() == before.per_tick()
+  require 0 <= client < before.size() == after.size()
+
+  spec ticks = span.end - span.start
+  spec step = before.per_tick() / before.total_weight_at(top) * ticks
+  spec earned = if before.priority(client) == top { step * before.weight(client) } else { 0 }
+
+  require has_ticked(before.groups, after.groups, top, step, span.end)
+  require every i, account in before.accounts {
+    i == client or identical(after.accounts[i], account)
+  }
+
+  require after.priority(client) == before.priority(client)
+  require after.standing(client)
+    == before.standing(client).after(earned, ticks, before.per_tick(), span.end)
+
+  claim after.has_served(before, client, span, top)
+
+  prove every i, account in before.accounts {
+    share = if account.priority == top { step * account.weight } else { 0 }
+    i == client or after.standing(i) == before.standing(i).after(share, 0, 0, span.end)
+  } by {
+    waiting_account(account, before.groups, after.groups, top, step, span.end)
+  }
 }
 
 pub proof fn weight_of_first(ledger: Ledger, priority: Int, count: Int) {
