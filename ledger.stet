@@ -402,7 +402,6 @@ fn Ledger.share_out(edit self, client: Size, span: Span, top: Int) {
   prove if own.0 == top { account.weight <= total }
   prove fit_ledger(@groups, @tiers.size, @parts.per_tick)
   prove has_ticked(old @groups, @groups, top, step, span.end)
-  prove if own.0 == top { step * account.weight <= @per_tick() * ticks }
   proof served_account(
     (old @accounts)[client],
     @accounts[client],

@@ -78,9 +78,9 @@ fn Rough.new(a: Integer, b: Integer, kept: Int) -> Rough {
 
   dropped = max(min(bits(a), bits(b)) - kept, 0)
   (top, bottom) = (a.shr(dropped), b.shr(dropped))
+  spec unit = Integer.from_int(1).shl(dropped).value()
 
   // Both were rounded down to the same unit. Without naming it, the proof takes a long search.
-  spec unit = Integer.from_int(1).shl(dropped).value()
   proof bounds_by_unit(a.value(), b.value(), top.value(), bottom.value(), unit)
   Rough { top, bottom }
 }
