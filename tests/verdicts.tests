@@ -199,6 +199,21 @@ test "an explanation leaves out a client that got just its share, and keeps ties
   expect explanations(audit(trace_of(clients, "{ready}, {runs}", end: 8)), 1)[0] == "z 1, x 1"
 }
 
+test "an explanation has clients that left, arrived or were less urgent during the breach" {
+  clients = [
+    Client { name: "a" },
+    Client { name: "b", weight: 2 },
+    Client { name: "c", weight: 3 },
+    Client { name: "d", priority: -1 },
+  ]
+
+  first = "0 b ready, 0 d ready, 0 b running, 5 a ready, 8 b finished, 8 c ready, 8 c running"
+  report = audit(trace_of(clients, "{first}, 12 d running, 14 a running", end: 20))
+  expect breaches(check(report, Promise { shortfall: 2 }))
+    == ["c 12..20 6 over 2, never caught up", "a 5..14 5/2 over 2, caught up at 18"]
+  expect explanations(report, 2) == ["a 4, d 2", "d 2, b 1, c -1/2"]
+}
+
 test "a breach that the trace doesn't have isn't explained" {
   by_gold = check(three_tiers(), Promise { shortfall: 5 }).breaches[1]
   expect check(shop_and_blog(), Promise { shortfall: 0 }).explain(by_gold) fails UnknownBreach {
