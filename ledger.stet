@@ -42,8 +42,9 @@ type Account {
 // The clients of one tier that have work at one priority.
 type Group { clock: Clock, members: Set<Size> = Set() }
 
-// The groups, by priority and tier.
-type Groups = Map<(Int, Size), Group>
+data GroupKey { priority: Int, tier: Size }
+
+type Groups = Map<GroupKey, Group>
 
 pub type Ledger {
   accounts: List<Account>,
@@ -67,12 +68,12 @@ pub type Ledger {
   claim every client, account in @accounts {
     if account.priority is some(priority) {
       @levels.has(priority)
-        and @groups.get((priority, account.tier)) is some(group)
+        and @groups.get(GroupKey { priority, tier: account.tier }) is some(group)
         and group.members.has(client)
     }
   }
   claim every account in @accounts { account.tier < @tiers.size }
-  claim every key, _ in @groups { key.1 < @tiers.size }
+  claim every key, _ in @groups { key.tier < @tiers.size }
 
   // Every amount is counted in the same parts, and any level can divide a tick's parts exactly.
   claim @parts.per_tick == factorial(@whole.value)
@@ -171,7 +172,7 @@ pub fn Ledger.catch_up_time(edit self, client: Size, span: Span) -> Int? {
   prove @per_tick() - (old self).rate(client, top) == @per_tick() / total * gain
   if gain == 0 { return none }
 
-  edit clock = @groups[(own, account.tier)].clock
+  edit clock = @groups[GroupKey { priority: own, tier: account.tier }].clock
   edit tier = @tiers[account.tier]
   tier.record_service(client, own)
   needed = account.balance.ticks_to_repay(edit clock, edit tier.scale, account.weight, gain, total)
@@ -254,16 +255,17 @@ fn Ledger.share_out(edit self, client: Size, span: Span, top: Int) {
   proof level_divides_tick(self, top)
   total = @level_weight(top)
   edit account = @accounts[client]
-  own = (account.priority else panic("a client that's served has work"), account.tier)
-  account.balance.mark_highest(edit @groups[own].clock, edit @tiers[own.1].scale, account.weight)
+  priority = account.priority else panic("a client that's served has work")
+  key = GroupKey { priority, tier: account.tier }
+  account.balance.mark_highest(edit @groups[key].clock, edit @tiers[key.tier].scale, account.weight)
   advance_clocks(edit @groups, edit @tiers, top, total, span, @parts)
-  account.balance.charge(edit @groups[own].clock, edit @tiers[own.1].scale, account.weight, span)
+  account.balance.charge(edit @groups[key].clock, edit @tiers[key.tier].scale, account.weight, span)
   account.service += span.length()
-  @tiers[own.1].record_service(client, own.0)
+  @tiers[key.tier].record_service(client, priority)
 
   spec ticks = span.end - span.start
   spec step = @per_tick() / total * ticks
-  prove if own.0 == top { account.weight <= total }
+  prove if priority == top { account.weight <= total }
   prove fit_ledger(@groups, @tiers.size, @parts.per_tick)
   prove has_ticked(old @groups, @groups, top, step, span.end)
   proof served_account(
@@ -298,7 +300,7 @@ fn advance_clocks(
     invariant fit_ledger(groups, all_tiers.size, parts.per_tick)
     invariant has_advanced_below(at, old groups, groups, top, step, span.end)
 
-    edit group = groups.get((top, at)) else continue
+    edit group = groups.get(GroupKey { priority: top, tier: at }) else continue
     tier.advance(edit group.clock, top, span, total)
   }
 }
@@ -352,7 +354,7 @@ fn Ledger.reduce_clocks(edit self, tier: Size) -> List<Size> {
   for priority in @tiers[tier].priorities.keys() {
     invariant @stands_as(old self) and @has_priorities_of(old self)
 
-    edit group = @groups.get((priority, tier)) else continue
+    edit group = @groups.get(GroupKey { priority, tier }) else continue
     group.clock.reduce()
     if group.clock.words() > capacity(tier) { members.append(group.members.keys()) }
   }
@@ -380,14 +382,15 @@ fn Ledger.leave(edit self, client: Size) {
 
   edit account = @accounts[client]
   priority = account.priority else return
-  edit group = @groups[(priority, account.tier)]
+  key = GroupKey { priority, tier: account.tier }
+  edit group = @groups[key]
   edit tier = @tiers[account.tier]
   account.balance.mark_highest(edit group.clock, edit tier.scale, account.weight)
   account.balance.add_clock(edit group.clock, edit tier.scale, account.weight)
   account.priority = none
   tier.record_leaving(client, priority)
   _ = group.members.swap_remove(client)
-  if group.members.is_empty() { _ = @groups.swap_remove((priority, account.tier)) }
+  if group.members.is_empty() { _ = @groups.swap_remove(key) }
 
   add_weight(edit @levels, priority, -account.weight)
 }
@@ -401,7 +404,7 @@ fn Ledger.join(edit self, client: Size, priority: Int) {
 
   edit account = @accounts[client]
   edit tier = @tiers[account.tier]
-  key = (priority, account.tier)
+  key = GroupKey { priority, tier: account.tier }
   if not @groups.has(key) { @groups[key] = Group { clock: Clock(@parts) } }
 
   edit group = @groups[key]

@@ -23,7 +23,7 @@ spec fn Group.has_advanced(self, before: Group, step: Int, end: Int) -> Bool {
 spec fn has_ticked(before: Groups, after: Groups, top: Int, step: Int, end: Int) -> Bool {
   step > 0 and every key, group in before {
     after.get(key) is some(later)
-      and if key.0 == top {
+      and if key.priority == top {
         later.has_advanced(group, step, end)
       } else {
         later.clock.reads_as(group.clock)
@@ -42,7 +42,7 @@ spec fn has_advanced_below(
 ) -> Bool {
   every key, group in before {
     after.get(key) is some(later)
-      and if key.0 == top and key.1 < tier {
+      and if key.priority == top and key.tier < tier {
         later.has_advanced(group, step, end)
       } else {
         identical(later, group)
@@ -52,7 +52,7 @@ spec fn has_advanced_below(
 
 spec fn fit_ledger(groups: Groups, tier_count: Int, per_tick: Int) -> Bool {
   every key, group in groups {
-    key.1 < tier_count and group.clock.parts.per_tick == per_tick
+    key.tier < tier_count and group.clock.parts.per_tick == per_tick
   }
 }
 
@@ -67,7 +67,9 @@ proof fn waiting_account(
 ) {
   require has_ticked(before, after, top, step, end)
     and standing_of(account, before).is_within_peaks()
-  require if account.priority is some(priority) { before.has((priority, account.tier)) }
+  require if account.priority is some(priority) {
+    before.has(GroupKey { priority, tier: account.tier })
+  }
 
   spec earned = if account.priority == top { step * account.weight } else { 0 }
   claim standing_of(account, after) == standing_of(account, before).after(earned, 0, 0, end)
@@ -88,7 +90,8 @@ proof fn served_account(
   spec earned = if account.priority == top { step * account.weight } else { 0 }
 
   require has_ticked(before, after, top, step, span.end) and standing.is_within_peaks()
-  require account.priority is some(own) and before.has((own, account.tier))
+  require account.priority is some(own)
+    and before.has(GroupKey { priority: own, tier: account.tier })
   require earned <= per_tick * ticks
   require served.weight == account.weight and served.priority == account.priority
   require served.tier == account.tier and served.service == account.service + ticks
