@@ -4,19 +4,16 @@
 // Serving doesn't visit every client. A clock counts what one unit of weight has earned at some
 // priority, and a client's lag is worked out from its clock when it's needed.
 //
-// A scale grows whenever service has to be divided by a total weight that it isn't a multiple of.
-// It's restarted now and then, so that it doesn't carry the weights of clients that are long gone.
-// Each tier of clients has its own scale and clocks, so that small amounts stay small.
+// This file has the accounting. tiers.stet keeps its numbers small, without changing any amount.
 
-part standing, proofs/ledger
+part standing, tiers, proofs/ledger
 
 import sorted { SortedMap }
-import ./balance { Balance, Clock, Peak, PeakInParts, RawPeak, TickParts, is_peak }
+import ./balance { Balance, Clock, Peak, PeakInParts, RawPeak, Scale, TickParts, is_peak }
 import ./fraction { Fraction }
 import ./ideal { divides_factorial, factorial }
 import ./roster { Weight }
 import ./span { Span, Ticks }
-import ./tiers { Tier, capacity, tier_for }
 
 // How a client fared. Its lag is its entitlement less its service, so a negative lag is a lead.
 pub data Share {
@@ -33,10 +30,7 @@ type Account {
   service: Ticks = 0,
   priority: Int? = none,
   balance: Balance,
-  tier: Size = 0,
-
-  // Whether it has to change its tier, which it can only do when it leaves its group.
-  has_outgrown_tier: Bool = false,
+  seat: Seat = Seat {},
 }
 
 // The clients of one tier that have work at one priority.
@@ -68,11 +62,11 @@ pub type Ledger {
   claim every client, account in @accounts {
     if account.priority is some(priority) {
       @levels.has(priority)
-        and @groups.get(GroupKey { priority, tier: account.tier }) is some(group)
+        and @groups.get(GroupKey { priority, tier: account.seat.tier }) is some(group)
         and group.members.has(client)
     }
   }
-  claim every account in @accounts { account.tier < @tiers.size }
+  claim every account in @accounts { account.seat.tier < @tiers.size }
   claim every key, _ in @groups { key.tier < @tiers.size }
 
   // Every amount is counted in the same parts, and any level can divide a tick's parts exactly.
@@ -118,7 +112,7 @@ pub fn Ledger.set_priority(edit self, client: Size, priority: Int?) {
 
   if @accounts[client].priority == priority { return }
   @leave(client)
-  if @accounts[client].has_outgrown_tier { @reduce(client) }
+  @reseat_if_outgrown(client)
   @restart_overgrown_scales()
   if priority is some(joined) { @join(client, joined) }
 }
@@ -172,8 +166,8 @@ pub fn Ledger.catch_up_time(edit self, client: Size, span: Span) -> Int? {
   prove @per_tick() - (old self).rate(client, top) == @per_tick() / total * gain
   if gain == 0 { return none }
 
-  edit clock = @groups[GroupKey { priority: own, tier: account.tier }].clock
-  edit tier = @tiers[account.tier]
+  edit clock = @groups[GroupKey { priority: own, tier: account.seat.tier }].clock
+  edit tier = @tiers[account.seat.tier]
   tier.record_service(client, own)
   needed = account.balance.ticks_to_repay(edit clock, edit tier.scale, account.weight, gain, total)
   spec step = @per_tick() / total * gain
@@ -256,7 +250,7 @@ fn Ledger.share_out(edit self, client: Size, span: Span, top: Int) {
   total = @level_weight(top)
   edit account = @accounts[client]
   priority = account.priority else panic("a client that's served has work")
-  key = GroupKey { priority, tier: account.tier }
+  key = GroupKey { priority, tier: account.seat.tier }
   account.balance.mark_highest(edit @groups[key].clock, edit @tiers[key.tier].scale, account.weight)
   advance_clocks(edit @groups, edit @tiers, top, total, span, @parts)
   account.balance.charge(edit @groups[key].clock, edit @tiers[key.tier].scale, account.weight, span)
@@ -283,95 +277,26 @@ fn Ledger.share_out(edit self, client: Size, span: Span, top: Int) {
 // Divides a span among the total weight at the top priority, on each of that priority's clocks.
 fn advance_clocks(
   edit groups: Groups,
-  edit all_tiers: [Tier],
+  edit tiers: [Tier],
   top: Int,
   total: Int,
   span: Span,
   parts: ProofOnly<TickParts>,
 ) {
   proved require total > 0 and parts.per_tick / total * total == parts.per_tick
-  proved require fit_ledger(groups, all_tiers.size, parts.per_tick)
+  proved require fit_ledger(groups, tiers.size, parts.per_tick)
 
   spec step = parts.per_tick / total * (span.end - span.start)
-  claim fit_ledger(groups, all_tiers.size, parts.per_tick)
-  claim has_advanced_below(all_tiers.size, old groups, groups, top, step, span.end)
+  claim fit_ledger(groups, tiers.size, parts.per_tick)
+  claim has_advanced_below(tiers.size, old groups, groups, top, step, span.end)
 
-  for at, edit tier in all_tiers {
-    invariant fit_ledger(groups, all_tiers.size, parts.per_tick)
+  for at, edit tier in tiers {
+    invariant fit_ledger(groups, tiers.size, parts.per_tick)
     invariant has_advanced_below(at, old groups, groups, top, step, span.end)
 
     edit group = groups.get(GroupKey { priority: top, tier: at }) else continue
     tier.advance(edit group.clock, top, span, total)
   }
-}
-
-fn Ledger.restart_overgrown_scales(edit self) {
-  claim @stands_as(old self) and @has_priorities_of(old self)
-
-  for tier in 0..@tiers.size {
-    if @tiers[tier].is_overgrown(tier) { @restart_scale(tier) }
-  }
-}
-
-// Reduces the amounts that have used a tier's scale, and starts a new one. A client that has only
-// waited isn't visited, unless its clock has outgrown the tier. Then its whole group starts again.
-fn Ledger.restart_scale(edit self, tier: Size) {
-  claim @stands_as(old self) and @has_priorities_of(old self)
-
-  movers = @reduce_clocks(tier)
-  priorities = movers.map(client => @accounts[client].priority)
-  for at, client in movers {
-    invariant @stands_as(old self) and every i in 0..@size() {
-      @priority(i) == if movers[..at].has(i) { none } else { (old self).priority(i) }
-    }
-
-    @leave(client)
-  }
-
-  spec apart = self
-  for client in replace(edit @tiers[tier], Tier {}).clients {
-    invariant @stands_as(old self) and @has_priorities_of(apart)
-
-    @reduce(client)
-  }
-
-  for at, client in movers {
-    invariant @stands_as(old self) and every i in 0..@size() {
-      @priority(i) == (old self).priority(i) or (@priority(i) is none and movers[at..].has(i))
-    }
-
-    if priorities[at] is some(priority) and @accounts[client].priority is none {
-      @join(client, priority)
-    }
-  }
-}
-
-// Reduces the clocks that have used a tier's scale. Returns the members of those still too large.
-fn Ledger.reduce_clocks(edit self, tier: Size) -> List<Size> {
-  claim @stands_as(old self) and @has_priorities_of(old self)
-
-  var members = List<Size>()
-  for priority in @tiers[tier].priorities.keys() {
-    invariant @stands_as(old self) and @has_priorities_of(old self)
-
-    edit group = @groups.get(GroupKey { priority, tier }) else continue
-    group.clock.reduce()
-    if group.clock.words() > capacity(tier) { members.append(group.members.keys()) }
-  }
-
-  members
-}
-
-// Reduces a client's balance. If it has no work, it moves to the lowest tier that it fits.
-fn Ledger.reduce(edit self, client: Size) {
-  claim @stands_as(old self) and @has_priorities_of(old self)
-
-  edit account = @accounts[client]
-  account.balance.reduce()
-  tier = tier_for(account.balance.words())
-  if tier >= @tiers.size { @tiers.grow_to(tier + 1, Tier {}) }
-  if account.priority is none { account.tier = tier }
-  account.has_outgrown_tier = account.tier < tier
 }
 
 fn Ledger.leave(edit self, client: Size) {
@@ -382,9 +307,9 @@ fn Ledger.leave(edit self, client: Size) {
 
   edit account = @accounts[client]
   priority = account.priority else return
-  key = GroupKey { priority, tier: account.tier }
+  key = GroupKey { priority, tier: account.seat.tier }
   edit group = @groups[key]
-  edit tier = @tiers[account.tier]
+  edit tier = @tiers[account.seat.tier]
   account.balance.mark_highest(edit group.clock, edit tier.scale, account.weight)
   account.balance.add_clock(edit group.clock, edit tier.scale, account.weight)
   account.priority = none
@@ -403,8 +328,8 @@ fn Ledger.join(edit self, client: Size, priority: Int) {
   }
 
   edit account = @accounts[client]
-  edit tier = @tiers[account.tier]
-  key = GroupKey { priority, tier: account.tier }
+  edit tier = @tiers[account.seat.tier]
+  key = GroupKey { priority, tier: account.seat.tier }
   if not @groups.has(key) { @groups[key] = Group { clock: Clock(@parts) } }
 
   edit group = @groups[key]

@@ -51,7 +51,7 @@ spec fn standing_of(account: Account, groups: Groups) -> Standing {
   }
 
   priority = account.priority else return at_rest
-  group = groups.get(GroupKey { priority, tier: account.tier }) else return at_rest
+  group = groups.get(GroupKey { priority, tier: account.seat.tier }) else return at_rest
   Standing {
     ..at_rest,
     lag: balance.lag_on(group.clock, account.weight),

@@ -68,7 +68,7 @@ proof fn waiting_account(
   require has_ticked(before, after, top, step, end)
     and standing_of(account, before).is_within_peaks()
   require if account.priority is some(priority) {
-    before.has(GroupKey { priority, tier: account.tier })
+    before.has(GroupKey { priority, tier: account.seat.tier })
   }
 
   spec earned = if account.priority == top { step * account.weight } else { 0 }
@@ -91,10 +91,10 @@ proof fn served_account(
 
   require has_ticked(before, after, top, step, span.end) and standing.is_within_peaks()
   require account.priority is some(own)
-    and before.has(GroupKey { priority: own, tier: account.tier })
+    and before.has(GroupKey { priority: own, tier: account.seat.tier })
   require earned <= per_tick * ticks
   require served.weight == account.weight and served.priority == account.priority
-  require served.tier == account.tier and served.service == account.service + ticks
+  require served.seat.tier == account.seat.tier and served.service == account.service + ticks
   require served.balance.parts.base == account.balance.parts.base - per_tick * ticks
   require served.balance.behind() == standing.behind
   require served.balance.ahead() == standing.ahead.raised(-standing_of(served, after).lag, span.end)
