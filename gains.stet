@@ -3,19 +3,15 @@
 part proofs/gains
 
 import ./fraction { Fraction }
-import ./ideal {
-  earned, is_served, is_sharing, lag_at, parts_per_tick, stake, tick_divides, top_of, total_stake,
-}
+import ./ideal { earned, parts_per_tick, priority_at, stake, top_of, total_stake }
 import ./ledger { Ledger, TotalWeight, weight_of_first }
 import ./meaning {
   end_of, is_valid_roster, owner_of, running_at, start_of, states_at, total_weight,
 }
-import ./priorities { Priorities, changes_name_movers, concerns, priority_at, top_priority_shares }
-import ./schedule {
-  Phase, Schedule, job_is_task, phase_is_inside, phases_are_in_order, reached, runs_throughout,
-}
+import ./priorities { Priorities, changes_name_movers, concerns, top_priority_shares }
+import ./schedule { Phase, Schedule, job_is_task, phases_are_in_order, runs_throughout }
 import ./sharers { Sharers, has_sharers }
-import ./shortfall { excess, is_busy, lag_after_steady, owed, steady_while_unchanged }
+import ./shortfall { excess, is_busy, lag_after_steady, owed }
 import ./span { Span }
 import ./trace { Trace }
 

@@ -23,6 +23,33 @@ pub spec fn factorial(n: Int) -> Int {
   if n <= 1 { 1 } else { n * factorial(n - 1) }
 }
 
+// Returns the priority of the client's most urgent task with work in this tick, if it has one.
+pub spec fn priority_at(trace: Trace, client: Int, tick: Int) -> Int? {
+  priority_in(trace, states_at(trace, tick), client, trace.tasks.size)
+}
+
+// The same, among the first `count` tasks.
+pub spec fn priority_in(trace: Trace, states: [State], client: Int, count: Int) -> Int? {
+  claim every task in 0..count {
+    if has_work_in(states, task) and owner_of(trace, task) == client {
+      result is some(top) and priority_of(trace, task) <= top
+    }
+  }
+
+  claim if result is some(top) {
+    any task in 0..count {
+      has_work_in(states, task)
+        and owner_of(trace, task) == client
+        and priority_of(trace, task) == top
+    }
+  }
+
+  if count <= 0 { return none }
+  top = priority_in(trace, states, client, count - 1)
+  if not has_work_in(states, count - 1) or owner_of(trace, count - 1) != client { return top }
+  max(top else priority_of(trace, count - 1), priority_of(trace, count - 1))
+}
+
 // Returns true if the client has a task with work, and no task with work is more urgent than that.
 pub spec fn is_sharing(trace: Trace, states: [State], client: Int) -> Bool {
   any task in 0..states.size {

@@ -12,6 +12,7 @@ import sorted { SortedMap }
 import ./balance { Balance, Clock, Peak, PeakInParts, RawPeak, Scale, TickParts, is_peak }
 import ./fraction { Fraction }
 import ./ideal { divides_factorial, factorial }
+import ./moves { Move, priority_after }
 import ./roster { Weight }
 import ./span { Span, Ticks }
 
@@ -115,6 +116,21 @@ pub fn Ledger.set_priority(edit self, client: Size, priority: Int?) {
   @reseat_if_outgrown(client)
   @restart_overgrown_scales()
   if priority is some(joined) { @join(client, joined) }
+}
+
+pub fn Ledger.make_moves(edit self, moves: [Move]) {
+  claim @stands_as(old self)
+  claim every i in 0..@size() {
+    @priority(i) == priority_after(moves, i, (old self).priority(i))
+  }
+
+  for done, move in moves {
+    invariant @stands_as(old self) and every i in 0..@size() {
+      @priority(i) == priority_after(moves[..done], i, (old self).priority(i))
+    }
+
+    @set_priority(move.client, move.priority)
+  }
 }
 
 // Records that the worker served this client, which has to have work.

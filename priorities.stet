@@ -2,32 +2,30 @@
 
 part proofs/priorities
 
-import ./backlog { Backlog, backlog_size, backlogs_after_change }
+import ./backlog { Backlogs }
 import ./ideal {
-  earned, is_served, is_sharing, parts_per_tick, stake, tick_divides, top_of, total_stake,
+  earned, is_sharing, parts_per_tick, priority_at, stake, tick_divides, top_of, total_stake,
 }
+import ./ledger { Ledger, weight_of_first }
 import ./meaning {
   end_of, has_work_in, is_valid_roster, owner_of, priority_of, running_at, start_of, states_at,
 }
+import ./moves { priority_after }
+import ./schedule { Change, Phase, Schedule, changed, job_is_task, phase_is_inside, reached }
 import ./shortfall { is_busy, owed }
 import ./span { Span }
 import ./trace { State, Trace }
-import ./ledger { Ledger, weight_of_first }
-import ./schedule {
-  Change, Phase, Schedule, changed, has_work, job_is_task, phase_is_inside, reached,
-  runs_throughout,
-}
 
 // From the time `at`, a client competes at this priority, or has no work if that's none.
-type Move { at: Int, priority: Int? }
+type Entry { at: Int, priority: Int? }
 
-// Each client's moves are in order of time. Of several at one instant, only the last counts.
-pub type Priorities { moves: List<List<Move>> }
-  claim every moves in @moves { are_in_order(moves) }
+// Each client's entries are in order of time. Of several at one instant, only the last counts.
+pub type Priorities { entries: List<List<Entry>> }
+  claim every own in @entries { are_by_time(own) }
 
 // What `of` returns.
 pub spec fn Priorities.at(self, client: Int, tick: Int) -> Int? {
-  if 0 <= client < @moves.size { latest(@moves[client], tick) } else { none }
+  if 0 <= client < @entries.size { latest(@entries[client], tick) } else { none }
 }
 
 // Returns true if these are the priorities of the trace's clients, in each of its ticks.
@@ -43,45 +41,42 @@ pub fn Priorities.new(schedule: Schedule) -> Priorities {
   spec trace = schedule.trace
   claim result.are_of(trace)
 
-  var backlogs = List.filled_by(schedule.roster.weights.size, _ => Backlog())
-  var moves = List.filled(backlogs.size, List<Move>())
+  var backlogs = Backlogs(schedule)
+  var entries = List.filled(schedule.roster.weights.size, List<Entry>())
   for at, phase in schedule.phases {
     spec now = reached(schedule.phases, at, schedule.span.start)
-    spec before = states_at(trace, now - 1)
 
-    invariant counts_work(trace, before, backlogs, moves) and are_right_until(trace, moves, now)
+    invariant backlogs.are_at(trace, now - 1)
+    invariant are_right_until(trace, entries, now) and are_current(trace, entries, now - 1)
 
     proof phase_is_inside(schedule, at)
     prove phase.follows(trace)
-    for done, change in phase.changes {
-      spec states = changed(before, phase.changes[..done])
+    moves = backlogs.enter(schedule, phase)
+    for done, move in moves {
+      invariant are_right_until(trace, entries, now)
+      invariant every client, own in entries {
+        own.last()?.priority
+          == priority_after(moves[..done], client, priority_at(trace, client, now - 1))
+      }
 
-      invariant counts_work(trace, states, backlogs, moves) and are_right_until(trace, moves, now)
-
-      proof job_is_task(schedule, change.task)
-      proof backlogs_after_change(trace, states, change)
-      if has_work(change.from) == has_work(change.to) { continue }
-      job = schedule.job(change.task)
-      edit backlog = backlogs[job.client]
-      if has_work(change.to) { backlog.add(job.priority) } else { backlog.remove(job.priority) }
-      move = Move { at: phase.span.start, priority: backlog.top_priority() }
-      proof right_after_move(trace, job.client, moves[job.client], move)
-      moves[job.client].push(move)
+      entry = Entry { at: phase.span.start, priority: move.priority }
+      proof right_after_entry(trace, move.client, entries[move.client], entry)
+      entries[move.client].push(entry)
     }
 
-    proof right_after_phase(trace, phase, backlogs, moves)
+    proof right_after_phase(trace, phase, entries)
   }
 
-  Priorities { moves }
+  Priorities { entries }
 }
 
 // Returns the priority of the client's most urgent task that has work in this tick, if any has.
 pub fn Priorities.of(self, client: Size, tick: Int) -> Int? {
-  require client < @moves.size
+  require client < @entries.size
   claim result == @at(client, tick)
 
-  moves = @moves[client]
-  moves.get(moves.partition_point(move => move.at <= tick) - 1)?.priority
+  entries = @entries[client]
+  entries.get(entries.partition_point(entry => entry.at <= tick) - 1)?.priority
 }
 
 // Moves a ledger's clients from their priorities before a phase to those in it.

@@ -7,10 +7,10 @@
 part proofs/sharers
 
 import sorted { SortedMap }
-import ./ideal { is_sharing }
-import ./meaning { is_valid_roster, states_at }
-import ./priorities { Priorities, changes_name_movers, concerns, priority_at, top_priority_shares }
-import ./schedule { Phase, Schedule, job_is_task, phase_is_inside, reached }
+import ./ideal { is_sharing, priority_at }
+import ./meaning { states_at }
+import ./priorities { Priorities, changes_name_movers, concerns, top_priority_shares }
+import ./schedule { Schedule, phase_is_inside, reached }
 import ./trace { Trace }
 
 // A roll lasts for this many moves, and one more for every two clients that it begins with.

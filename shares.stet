@@ -2,19 +2,18 @@
 
 part proofs/shares
 
-import ./backlog { Backlog, backlog_size, backlogs_after_change }
+import ./backlog { Backlogs }
 import ./balance { Peak, PeakInParts }
 import ./ideal {
-  Side, distance_at, peak_time, steady_peak, entitlement_at, is_served, is_sharing, lag_at,
-  parts_per_tick, service_at, stake, steady_stretch, tick_divides, top_of, total_stake,
+  Side, distance_at, entitlement_at, is_served, lag_at, parts_per_tick, peak_time, service_at,
+  stake, steady_peak, steady_stretch, top_of, total_stake,
 }
-import ./ledger { Ledger, Share, Standing, weight_of_first }
-import ./meaning { end_of, has_work_in, owner_of, priority_of, running_at, start_of, states_at }
-import ./schedule {
-  Change, Schedule, changed, has_work, job_is_task, phase_is_inside, reached, runs_throughout,
-}
+import ./ledger { Ledger, Share, Standing }
+import ./meaning { end_of, owner_of, running_at, start_of, states_at }
+import ./priorities { has_priorities, pays_the_ideal }
+import ./schedule { Schedule, phase_is_inside, reached, runs_throughout }
 import ./span { Span }
-import ./trace { State, Trace }
+import ./trace { Trace }
 
 // Returns true if these are the client's amounts at the end of the trace.
 pub spec fn is_share_of(share: Share, trace: Trace, client: Int) -> Bool {
@@ -38,36 +37,21 @@ pub fn find_shares(schedule: Schedule) -> List<Share> {
   claim result.size == trace.clients.size
   claim every client, share in result { is_share_of(share, trace, client) }
 
-  weights = schedule.roster.weights
-  var ledger = Ledger(weights, schedule.span.start)
-  var backlogs = List.filled_by(weights.size, _ => Backlog())
-
+  var ledger = Ledger(schedule.roster.weights, schedule.span.start), backlogs = Backlogs(schedule)
   for at, phase in schedule.phases {
     spec now = reached(schedule.phases, at, schedule.span.start)
-    spec before = states_at(trace, now - 1)
 
-    invariant knows_work(trace, before, backlogs, ledger) and is_up_to_date(ledger, trace, now)
+    invariant backlogs.are_at(trace, now - 1) and has_priorities(ledger, trace, now - 1)
+    invariant is_up_to_date(ledger, trace, now)
 
     prove phase.follows(trace)
-    for done, change in phase.changes {
-      spec states = changed(before, phase.changes[..done])
-
-      invariant knows_work(trace, states, backlogs, ledger) and is_up_to_date(ledger, trace, now)
-
-      proof job_is_task(schedule, change.task)
-      proof backlogs_after_change(trace, states, change)
-      if has_work(change.from) == has_work(change.to) { continue }
-      job = schedule.job(change.task)
-      edit backlog = backlogs[job.client]
-      if has_work(change.to) { backlog.add(job.priority) } else { backlog.remove(job.priority) }
-      ledger.set_priority(job.client, backlog.top_priority())
-    }
-
+    ledger.make_moves(backlogs.enter(schedule, phase))
+    prove has_priorities(ledger, trace, now)
     spec earlier = ledger
     spec top = top_of(trace, states_at(trace, now))
     proof runs_throughout(schedule, at)
     if phase.running is some(task) {
-      proof top_is_sharing(schedule, states_at(trace, now), backlogs, ledger, task)
+      proof pays_the_ideal(trace, ledger, now, task)
       ledger.serve(schedule.job(task).client, phase.span)
       prove ledger.has_served(earlier, owner_of(trace, task), phase.span, top)
     }

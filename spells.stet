@@ -7,18 +7,18 @@ part proofs/spells
 
 import ./balance { PeakInParts, TickParts }
 import ./fraction { Fraction }
-import ./ideal { parts_per_tick, top_of }
+import ./ideal { parts_per_tick, priority_at, top_of }
 import ./ledger { Ledger, Standing, is_catch_up }
 import ./meaning { end_of, is_valid_roster, owner_of, running_at, start_of, states_at }
 import ./peaks { Height, Peaks, is_kept_peak }
 import ./priorities {
   Priorities, busy_has_priority, changes_name_movers, concerns, has_priorities, pays_the_ideal,
-  priority_at, serves_the_ideal,
+  serves_the_ideal,
 }
-import ./schedule { Phase, Schedule, job_is_task, phase_is_inside, reached, runs_throughout }
+import ./schedule { Phase, Schedule, job_is_task, phase_is_inside, reached }
 import ./shortfall {
-  catches_up, ends_spell, is_busy, is_steady, owed, peak_so_far, shortfall_at, spell_peak,
-  spell_start, stays_behind, stays_even, steady_while_unchanged,
+  catches_up, ends_spell, is_busy, owed, peak_so_far, shortfall_at, spell_peak, spell_start,
+  stays_behind, stays_even, steady_while_unchanged,
 }
 import ./span { Span, Ticks }
 import ./trace { Trace }

@@ -2,7 +2,7 @@
 
 part of backlog
 
-pub spec fn backlog_size(trace: Trace, states: [State], client: Int, priority: Int) -> Int {
+spec fn backlog_size(trace: Trace, states: [State], client: Int, priority: Int) -> Int {
   backlog_of_first(trace, states, client, priority, states.size)
 }
 
@@ -20,13 +20,40 @@ spec fn backlog_of_first(
   })
 }
 
-pub spec fn Backlog.has_top(self, top: Int?) -> Bool {
+spec fn Backlog.has_top(self, top: Int?) -> Bool {
   (if top is some(priority) { @count(priority) > 0 }) and every priority: Int {
     if @count(priority) > 0 { top is some(highest) and priority <= highest }
   }
 }
 
-pub proof fn backlogs_after_change(trace: Trace, states: [State], change: Change) {
+spec fn counts_work(trace: Trace, states: [State], backlogs: [Backlog]) -> Bool {
+  backlogs.size == trace.clients.size and every client, backlog in backlogs {
+    every priority: Int {
+      backlog.count(priority) == backlog_size(trace, states, client, priority)
+    }
+  }
+}
+
+proof fn tops_are_priorities(trace: Trace, tick: Int, backlogs: [Backlog]) {
+  require counts_work(trace, states_at(trace, tick), backlogs)
+  claim every client, backlog in backlogs { backlog.has_top(priority_at(trace, client, tick)) } by {
+    top_of_backlog(trace, states_at(trace, tick), client, backlog)
+  }
+}
+
+proof fn top_of_backlog(trace: Trace, states: [State], client: Int, backlog: Backlog) {
+  require every priority: Int {
+    backlog.count(priority) == backlog_size(trace, states, client, priority)
+  }
+
+  claim backlog.has_top(priority_in(trace, states, client, states.size))
+
+  if priority_in(trace, states, client, states.size) is some(priority) {
+    prove backlog_size(trace, states, client, priority) > 0
+  }
+}
+
+proof fn backlogs_after_change(trace: Trace, states: [State], change: Change) {
   require states.get(change.task) == change.from
 
   spec after = states.with_item_at(change.task, change.to)

@@ -2,108 +2,51 @@
 
 part of priorities
 
-// Returns the priority of the client's most urgent task with work in this tick, if it has one.
-pub spec fn priority_at(trace: Trace, client: Int, tick: Int) -> Int? {
-  priority_in(trace, states_at(trace, tick), client, trace.tasks.size)
-}
-
-// The same, among the first `count` tasks.
-spec fn priority_in(trace: Trace, states: [State], client: Int, count: Int) -> Int? {
-  claim every task in 0..count {
-    if has_work_in(states, task) and owner_of(trace, task) == client {
-      result is some(top) and priority_of(trace, task) <= top
-    }
-  }
-
-  claim if result is some(top) {
-    any task in 0..count {
-      has_work_in(states, task)
-        and owner_of(trace, task) == client
-        and priority_of(trace, task) == top
-    }
-  }
-
-  if count <= 0 { return none }
-  top = priority_in(trace, states, client, count - 1)
-  if not has_work_in(states, count - 1) or owner_of(trace, count - 1) != client { return top }
-  max(top else priority_of(trace, count - 1), priority_of(trace, count - 1))
-}
-
 pub proof fn busy_has_priority(trace: Trace, client: Int, tick: Int) {
   claim is_busy(trace, client, tick) == (priority_at(trace, client, tick) is not none)
 }
 
-spec fn latest(moves: [Move], tick: Int) -> Int? {
-  last = moves.last() else return none
-  if last.at <= tick { last.priority } else { latest(moves[..moves.size - 1], tick) }
+spec fn latest(entries: [Entry], tick: Int) -> Int? {
+  last = entries.last() else return none
+  if last.at <= tick { last.priority } else { latest(entries[..entries.size - 1], tick) }
 }
 
-spec fn are_in_order(moves: [Move]) -> Bool {
-  every j, later in moves {
-    every i in 0..j { moves[i].at <= later.at }
+spec fn are_by_time(entries: [Entry]) -> Bool {
+  every j, later in entries {
+    every i in 0..j { entries[i].at <= later.at }
   }
 }
 
-// Returns true if the backlogs count the work in these states, and each last move has the top of
-// that.
-spec fn counts_work(
-  trace: Trace,
-  states: [State],
-  backlogs: [Backlog],
-  moves: [List<Move>],
-) -> Bool {
-  backlogs.size == trace.clients.size
-    and moves.size == trace.clients.size
-    and every client, backlog in backlogs {
-      backlog.has_top(moves[client].last()?.priority) and every priority: Int {
-        backlog.count(priority) == backlog_size(trace, states, client, priority)
-      }
-    }
-}
-
-spec fn is_right_until(trace: Trace, client: Int, moves: [Move], now: Int) -> Bool {
+spec fn is_right_until(trace: Trace, client: Int, entries: [Entry], now: Int) -> Bool {
   opaque
 
-  are_in_order(moves)
-    and (every move in moves { move.at <= now })
+  are_by_time(entries)
+    and (every entry in entries { entry.at <= now })
     and every tick in start_of(trace)..now {
-      latest(moves, tick) == priority_at(trace, client, tick)
+      latest(entries, tick) == priority_at(trace, client, tick)
     }
 }
 
-spec fn are_right_until(trace: Trace, moves: [List<Move>], now: Int) -> Bool {
-  every client, own in moves { is_right_until(trace, client, own, now) }
+spec fn are_right_until(trace: Trace, entries: [List<Entry>], now: Int) -> Bool {
+  entries.size == trace.clients.size
+    and every client, own in entries { is_right_until(trace, client, own, now) }
 }
 
-proof fn right_after_move(trace: Trace, client: Int, moves: [Move], move: Move) {
-  require is_right_until(trace, client, moves, move.at)
-  claim is_right_until(trace, client, moves + [move], move.at)
+// Returns true if each client's last entry has its priority in this tick.
+spec fn are_current(trace: Trace, entries: [List<Entry>], tick: Int) -> Bool {
+  every client, own in entries { own.last()?.priority == priority_at(trace, client, tick) }
 }
 
-proof fn right_after_phase(trace: Trace, phase: Phase, backlogs: [Backlog], moves: [List<Move>]) {
-  spec states = states_at(trace, phase.span.start)
-
-  require phase.follows(trace) and are_right_until(trace, moves, phase.span.start)
-  require counts_work(trace, states, backlogs, moves)
-
-  claim every client, own in moves { is_right_until(trace, client, own, phase.span.end) } by {
-    top_of_backlog(trace, states, client, backlogs[client], own.last()?.priority)
-  }
+proof fn right_after_entry(trace: Trace, client: Int, entries: [Entry], entry: Entry) {
+  require is_right_until(trace, client, entries, entry.at)
+  claim is_right_until(trace, client, entries + [entry], entry.at)
 }
 
-proof fn top_of_backlog(trace: Trace, states: [State], client: Int, backlog: Backlog, top: Int?) {
-  // A lemma's numbers have no limit, but a backlog's priorities do.
-  require Int.min_value() <= (top else 0) <= Int.max_value()
-  require states.size == trace.tasks.size and backlog.has_top(top)
-  require every priority: Int {
-    backlog.count(priority) == backlog_size(trace, states, client, priority)
-  }
-
-  claim top == priority_in(trace, states, client, states.size)
-
-  if priority_in(trace, states, client, states.size) is some(priority) {
-    prove backlog_size(trace, states, client, priority) > 0
-  }
+proof fn right_after_phase(trace: Trace, phase: Phase, entries: [List<Entry>]) {
+  require phase.follows(trace) and are_right_until(trace, entries, phase.span.start)
+  require are_current(trace, entries, phase.span.start)
+  claim are_right_until(trace, entries, phase.span.end)
+  claim are_current(trace, entries, phase.span.end - 1)
 }
 
 // Returns true if the ledger has the trace's clients, at their priorities in this tick.
@@ -186,6 +129,12 @@ pub proof fn pays_the_ideal(trace: Trace, ledger: Ledger, tick: Int, running: In
 
   claim every client in 0..ledger.size() {
     (ledger.rate(client, top) > 0) == (ledger.priority(client) == top)
+  }
+
+  claim ledger.total_weight_at(top) == total_stake(trace, states)
+  claim every client in 0..ledger.size() {
+    stake(trace, states, client)
+      == if ledger.priority(client) == top { ledger.weight(client) } else { 0 }
   }
 
   top_priority_shares(trace, tick)
