@@ -28,7 +28,7 @@ pub fn Backlogs.enter(edit self, schedule: Schedule, phase: Phase) -> List<Move>
   spec trace = schedule.trace
   spec now = phase.span.start
   proved require phase.follows(trace) and @are_at(trace, now - 1)
-  claim @are_at(trace, phase.span.end - 1) and are_moves_at(result, trace, now)
+  claim @are_at(trace, phase.span.end - 1) and are_moves_at(result, trace, now, among: none)
 
   proof tops_are_priorities(trace, now - 1, @of_client)
   var moves = List<Move>()

@@ -8,8 +8,9 @@ import ./ledger { Ledger, TotalWeight, weight_of_first }
 import ./meaning {
   end_of, is_valid_roster, owner_of, running_at, start_of, states_at, total_weight,
 }
-import ./priorities { Priorities, changes_name_movers, concerns, top_priority_shares }
-import ./schedule { Phase, Schedule, job_is_task, phases_are_in_order, runs_throughout }
+import ./places { are_in_order, are_rising, place_of }
+import ./priorities { Priorities, top_priority_shares }
+import ./schedule { Schedule, job_is_task, phases_are_in_order, runs_throughout }
 import ./sharers { Sharers, has_sharers }
 import ./shortfall { excess, is_busy, lag_after_steady, owed }
 import ./span { Span }
@@ -69,7 +70,10 @@ pub fn find_gains(
     phase = schedule.phases[next]
     proof runs_throughout(schedule, next)
     prove phase.follows(trace) and has_participants(clients, trace, now)
-    if now > stretch.start { enter(schedule, priorities, clients, phase, edit ledger) }
+    if now > stretch.start {
+      ledger.make_moves(priorities.moves(schedule, phase, among: clients))
+    }
+
     span = Span { start: now, end: min(phase.span.end, stretch.end) }
     spec before = ledger
     if phase.running is some(task) {
@@ -174,43 +178,4 @@ fn open_ledger(schedule: Schedule, priorities: Priorities, clients: [Size], now:
   }
 
   ledger
-}
-
-// Moves a ledger of these clients from their priorities before a phase to those in it.
-fn enter(
-  schedule: Schedule,
-  priorities: Priorities,
-  clients: [Size],
-  phase: Phase,
-  edit ledger: Ledger,
-) {
-  spec trace = schedule.trace
-  spec now = phase.span.start
-  proved require priorities.are_of(trace)
-    and phase.follows(trace)
-    and start_of(trace) <= now < end_of(trace)
-  proved require has_clients(ledger, clients, trace, now - 1)
-  claim has_clients(ledger, clients, trace, now) and ledger.stands_as(old ledger)
-
-  proof changes_name_movers(trace, phase)
-  for done, change in phase.changes {
-    invariant every i, client in clients {
-      ledger.priority(i) == priority_at(trace, client, now)
-        or concerns(trace, phase.changes[done..], client)
-    }
-
-    proof job_is_task(schedule, change.task)
-    client = schedule.job(change.task).client
-    place = place_of(client, clients) else continue
-    ledger.set_priority(place, priorities.of(client, phase.span.start))
-  }
-}
-
-// Returns a client's index in a ledger of these clients.
-fn place_of(client: Size, clients: [Size]) -> Size? {
-  proved require are_rising(clients)
-  claim if result is some(place) { clients.get(place) == client } else { not clients.has(client) }
-
-  place = clients.partition_point(other => other < client)
-  if clients.get(place) == client { place } else { none }
 }

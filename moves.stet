@@ -1,25 +1,34 @@
 // How clients' priorities change at the start of a phase.
 //
 // Whatever follows the clients through a schedule does so by making each phase's moves, in order.
+// `Backlogs.enter` works them out, and has to begin at the first phase. `Priorities.moves` looks
+// them up for any phase, in a history that takes time and memory to keep. An audit only goes
+// through the schedule once, so it uses the first, and a check and its explanations share the
+// second.
 
 import ./ideal { priority_at }
+import ./places { client_at, place_count }
 import ./trace { Trace }
 
-// A client now competes at this priority, or has no work if that's none.
+// A client now competes at this priority, or has no work if that's none. Among just some
+// clients, `client` is its place (places.stet).
 pub data Move { client: Size, priority: Int? }
 
 // Returns the priority that these moves leave a client at. Only its last one counts.
 pub spec fn priority_after(moves: [Move], client: Int, before: Int?) -> Int? {
+  claim result == before or any move in moves { move.client == client }
+
   last = moves.last() else return before
   if last.client == client { return last.priority }
   priority_after(moves[..moves.size - 1], client, before)
 }
 
 // Returns true if these moves take each client from its priority before `now` to its priority then.
-pub spec fn are_moves_at(moves: [Move], trace: Trace, now: Int) -> Bool {
-  (every move in moves { move.client < trace.clients.size })
-    and every client in 0..trace.clients.size {
-      priority_after(moves, client, priority_at(trace, client, now - 1))
-        == priority_at(trace, client, now)
-    }
+pub spec fn are_moves_at(moves: [Move], trace: Trace, now: Int, among: [Size]?) -> Bool {
+  count = place_count(trace, among)
+  (every move in moves { move.client < count }) and every place in 0..count {
+    client = client_at(place, among)
+    priority_after(moves, place, priority_at(trace, client, now - 1))
+      == priority_at(trace, client, now)
+  }
 }

@@ -10,7 +10,8 @@ import ./ledger { Ledger, weight_of_first }
 import ./meaning {
   end_of, has_work_in, is_valid_roster, owner_of, priority_of, running_at, start_of, states_at,
 }
-import ./moves { priority_after }
+import ./moves { Move, are_moves_at, priority_after }
+import ./places { are_in_order, client_at, place_count, place_of }
 import ./schedule { Change, Phase, Schedule, changed, job_is_task, phase_is_inside, reached }
 import ./shortfall { is_busy, owed }
 import ./span { Span }
@@ -79,23 +80,44 @@ pub fn Priorities.of(self, client: Size, tick: Int) -> Int? {
   entries.get(entries.partition_point(entry => entry.at <= tick) - 1)?.priority
 }
 
-// Moves a ledger's clients from their priorities before a phase to those in it.
-pub fn Priorities.enter(self, schedule: Schedule, phase: Phase, edit ledger: Ledger) {
+// Returns a phase's moves, for all clients or for just some.
+pub fn Priorities.moves(
+  self,
+  schedule: Schedule,
+  phase: Phase,
+  among: [Size]? = none,
+) -> List<Move> {
   spec trace = schedule.trace
   spec now = phase.span.start
   proved require @are_of(trace) and phase.follows(trace) and start_of(trace) <= now < end_of(trace)
-  proved require has_priorities(ledger, trace, now - 1)
-  claim has_priorities(ledger, trace, now) and ledger.stands_as(old ledger)
+  proved require if among is some(clients) { are_in_order(clients, trace) }
+  claim are_moves_at(result, trace, now, among)
+
+  // A client may have several, but each has the priority that it ends up at.
+  claim every move in result {
+    move.priority == priority_at(trace, client_at(move.client, among), now)
+  }
 
   proof changes_name_movers(trace, phase)
+  var moves = List<Move>()
   for done, change in phase.changes {
-    invariant every client in 0..ledger.size() {
-      ledger.priority(client) == priority_at(trace, client, now)
-        or concerns(trace, phase.changes[done..], client)
+    invariant every move in moves {
+      move.client < place_count(trace, among)
+        and move.priority == priority_at(trace, client_at(move.client, among), now)
+    }
+
+    invariant every place in 0..place_count(trace, among) {
+      other = client_at(place, among)
+      priority_after(moves, place, priority_at(trace, other, now - 1))
+          == priority_at(trace, other, now)
+        or concerns(trace, phase.changes[done..], other)
     }
 
     proof job_is_task(schedule, change.task)
     client = schedule.job(change.task).client
-    ledger.set_priority(client, @of(client, phase.span.start))
+    place = place_of(client, among) else continue
+    moves.push(Move { client: place, priority: @of(client, phase.span.start) })
   }
+
+  moves
 }

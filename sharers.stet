@@ -9,7 +9,8 @@ part proofs/sharers
 import sorted { SortedMap }
 import ./ideal { is_sharing, priority_at }
 import ./meaning { states_at }
-import ./priorities { Priorities, changes_name_movers, concerns, top_priority_shares }
+import ./moves { priority_after }
+import ./priorities { Priorities, top_priority_shares }
 import ./schedule { Schedule, phase_is_inside, reached }
 import ./trace { Trace }
 
@@ -46,17 +47,15 @@ pub fn Sharers.new(schedule: Schedule, priorities: Priorities) -> Sharers {
     invariant roll_of_phase.size == at and are_rolls_of(schedule, register.rolls, roll_of_phase)
 
     proof phase_is_inside(schedule, at)
-    proof changes_name_movers(trace, phase)
-    for done, change in phase.changes {
+    moves = priorities.moves(schedule, phase)
+    for done, move in moves {
       invariant are_rolls_of(schedule, register.rolls, roll_of_phase)
       invariant register.priorities.size == trace.clients.size
       invariant every client, priority in register.priorities {
-        priority == priority_at(trace, client, now)
-          or concerns(trace, phase.changes[done..], client)
+        priority == priority_after(moves[..done], client, priority_at(trace, client, now - 1))
       }
 
-      client = schedule.job(change.task).client
-      register.set_priority(client, priorities.of(client, phase.span.start))
+      register.set_priority(move.client, move.priority)
     }
 
     proof top_priority_shares(trace, now)

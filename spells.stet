@@ -12,10 +12,9 @@ import ./ledger { Ledger, Standing, is_catch_up }
 import ./meaning { end_of, is_valid_roster, owner_of, running_at, start_of, states_at }
 import ./peaks { Height, Peaks, is_kept_peak }
 import ./priorities {
-  Priorities, busy_has_priority, changes_name_movers, concerns, has_priorities, pays_the_ideal,
-  serves_the_ideal,
+  Priorities, busy_has_priority, has_priorities, pays_the_ideal, serves_the_ideal,
 }
-import ./schedule { Phase, Schedule, job_is_task, phase_is_inside, reached }
+import ./schedule { Phase, Schedule, phase_is_inside, reached }
 import ./shortfall {
   catches_up, ends_spell, is_busy, owed, peak_so_far, shortfall_at, spell_peak, spell_start,
   stays_behind, stays_even, steady_while_unchanged,
@@ -178,20 +177,18 @@ fn Watch.enter(edit self, schedule: Schedule, priorities: Priorities, phase: Pha
   proved require @is_right_at(now) and @knows_work(now - 1)
   claim @has_terms_of(old self) and @is_right_at(now) and @knows_work(now)
 
-  proof changes_name_movers(trace, phase)
-  priorities.enter(schedule, phase, edit @ledger)
-  for done, change in phase.changes {
+  moves = priorities.moves(schedule, phase)
+  @ledger.make_moves(moves)
+  for done, move in moves {
     invariant @has_terms_of(old self) and @is_right_at(now) and has_priorities(@ledger, trace, now)
     invariant every client in 0..trace.clients.size {
-      @is_placed(client, now) or concerns(trace, phase.changes[done..], client)
+      @is_placed(client, now) or any later in moves[done..] { later.client == client }
     }
 
-    proof job_is_task(schedule, change.task)
-    client = schedule.job(change.task).client
-    proof busy_has_priority(trace, client, now)
-    match priorities.of(client, phase.span.start) {
-      some(priority) => @list_if_even(client, priority)
-      none => @clear(client, phase.span.start)
+    proof busy_has_priority(trace, move.client, now)
+    match move.priority {
+      some(priority) => @list_if_even(move.client, priority)
+      none => @clear(move.client, phase.span.start)
     }
   }
 }

@@ -2,17 +2,6 @@
 
 part of gains
 
-spec fn are_rising(clients: [Size]) -> Bool {
-  every j, later in clients {
-    every i in 0..j { clients[i] < later }
-  }
-}
-
-// Returns true if these are some of the trace's clients, each once, in its order.
-spec fn are_in_order(clients: [Size], trace: Trace) -> Bool {
-  are_rising(clients) and every client in clients { client < trace.clients.size }
-}
-
 // Returns true if no other client earns or is served in this tick.
 spec fn has_participants(clients: [Size], trace: Trace, tick: Int) -> Bool {
   if running_at(trace, tick) is some(task) {

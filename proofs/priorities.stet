@@ -60,12 +60,12 @@ pub spec fn has_priorities(ledger: Ledger, trace: Trace, tick: Int) -> Bool {
 }
 
 // Returns true if one of these changes is to a task of this client.
-pub spec fn concerns(trace: Trace, changes: [Change], client: Int) -> Bool {
+spec fn concerns(trace: Trace, changes: [Change], client: Int) -> Bool {
   any change in changes { owner_of(trace, change.task) == client }
 }
 
 // A client keeps its priority unless one of its tasks changes.
-pub proof fn changes_name_movers(trace: Trace, phase: Phase) {
+proof fn changes_name_movers(trace: Trace, phase: Phase) {
   require phase.follows(trace)
 
   spec now = phase.span.start
