@@ -3,13 +3,14 @@
 part proofs/gains
 
 import ./fraction { Fraction }
-import ./ideal { earned, parts_per_tick, priority_at, stake, top_of, total_stake }
-import ./ledger { Ledger, TotalWeight, weight_of_first }
+import ./ideal { parts_per_tick, priority_at, top_of }
+import ./ledger { Ledger, TotalWeight }
 import ./meaning {
   end_of, is_valid_roster, owner_of, running_at, start_of, states_at, total_weight,
 }
-import ./places { are_in_order, are_rising, place_of }
-import ./priorities { Priorities, top_priority_shares }
+import ./payout { has_priorities, pays_the_ideal, serves_the_ideal }
+import ./places { are_in_order, place_of, sum_of_some }
+import ./priorities { Priorities }
 import ./schedule { Schedule, job_is_task, phases_are_in_order, runs_throughout }
 import ./sharers { Sharers, has_sharers }
 import ./shortfall { excess, is_busy, lag_after_steady, owed }
@@ -64,7 +65,7 @@ pub fn find_gains(
     decreases schedule.phases.size - next
     invariant first <= next and stretch.start <= now <= stretch.end
     invariant has_excesses(ledger, clients, trace, stretch.start, now)
-    invariant has_clients(ledger, clients, trace, max(now - 1, stretch.start))
+    invariant has_priorities(ledger, trace, max(now - 1, stretch.start), among: clients)
     invariant now == stretch.end or is_next(schedule, next, stretch.start, now)
 
     phase = schedule.phases[next]
@@ -80,7 +81,7 @@ pub fn find_gains(
       proof job_is_task(schedule, task)
       served =
         place_of(schedule.job(task).client, clients) else panic("a client that ran took part")
-      proof pays_participants(trace, ledger, clients, now, task)
+      proof pays_the_ideal(trace, ledger, now, among: clients)
       ledger.serve(served, span)
       proof excesses_after_span(trace, before, ledger, clients, served, stretch.start, span)
     } else {
@@ -163,7 +164,8 @@ fn open_ledger(schedule: Schedule, priorities: Priorities, clients: [Size], now:
   spec trace = schedule.trace
   proved require priorities.are_of(trace) and start_of(trace) <= now < end_of(trace)
   proved require are_in_order(clients, trace)
-  claim has_clients(result, clients, trace, now) and has_excesses(result, clients, trace, now, now)
+  claim has_priorities(result, trace, now, among: clients)
+    and has_excesses(result, clients, trace, now, now)
 
   weights = clients.map(client => schedule.roster.weights[client])
   proof weight_of_some(trace, clients, weights)

@@ -37,3 +37,21 @@ pub fn place_of(client: Size, among: [Size]?) -> Size? {
   place = clients.partition_point(other => other < client)
   if clients.get(place) == client { place } else { none }
 }
+
+// Some of a list's amounts add up to no more than all of them, and to as much if the rest are 0.
+pub proof fn sum_of_some(amounts: [Int], places: [Size], chosen: [Int]) {
+  require are_rising(places) and chosen.size == places.size
+  require every i, place in places { place < amounts.size and chosen[i] == amounts[place] }
+  require every amount in amounts { amount >= 0 }
+  claim chosen.sum() <= amounts.sum()
+  claim if every place, amount in amounts { amount == 0 or places.has(place) } {
+    chosen.sum() == amounts.sum()
+  }
+
+  decreases amounts.size
+
+  if amounts.size > 0 {
+    spec count = places.size - Int(places.last() == amounts.size - 1)
+    sum_of_some(amounts[..amounts.size - 1], places[..count], chosen[..count])
+  }
+}

@@ -3,18 +3,14 @@
 part proofs/priorities
 
 import ./backlog { Backlogs }
-import ./ideal {
-  earned, is_sharing, parts_per_tick, priority_at, stake, tick_divides, top_of, total_stake,
-}
-import ./ledger { Ledger, weight_of_first }
+import ./ideal { is_sharing, priority_at, top_of }
 import ./meaning {
   end_of, has_work_in, is_valid_roster, owner_of, priority_of, running_at, start_of, states_at,
 }
 import ./moves { Move, are_moves_at, priority_after }
 import ./places { are_in_order, client_at, place_count, place_of }
 import ./schedule { Change, Phase, Schedule, changed, job_is_task, phase_is_inside, reached }
-import ./shortfall { is_busy, owed }
-import ./span { Span }
+import ./shortfall { is_busy }
 import ./trace { State, Trace }
 
 // From the time `at`, a client competes at this priority, or has no work if that's none.

@@ -10,7 +10,7 @@ import ./ideal {
 }
 import ./ledger { Ledger, Share, Standing }
 import ./meaning { end_of, owner_of, running_at, start_of, states_at }
-import ./priorities { has_priorities, pays_the_ideal }
+import ./payout { has_all_priorities, pays_the_ideal }
 import ./schedule { Schedule, phase_is_inside, reached, runs_throughout }
 import ./span { Span }
 import ./trace { Trace }
@@ -41,17 +41,17 @@ pub fn find_shares(schedule: Schedule) -> List<Share> {
   for at, phase in schedule.phases {
     spec now = reached(schedule.phases, at, schedule.span.start)
 
-    invariant backlogs.are_at(trace, now - 1) and has_priorities(ledger, trace, now - 1)
+    invariant backlogs.are_at(trace, now - 1) and has_all_priorities(ledger, trace, now - 1)
     invariant is_up_to_date(ledger, trace, now)
 
     prove phase.follows(trace)
     ledger.make_moves(backlogs.enter(schedule, phase))
-    prove has_priorities(ledger, trace, now)
+    prove has_all_priorities(ledger, trace, now)
     spec earlier = ledger
     spec top = top_of(trace, states_at(trace, now))
     proof runs_throughout(schedule, at)
     if phase.running is some(task) {
-      proof pays_the_ideal(trace, ledger, now, task)
+      proof pays_the_ideal(trace, ledger, now, among: none)
       ledger.serve(schedule.job(task).client, phase.span)
       prove ledger.has_served(earlier, owner_of(trace, task), phase.span, top)
     }

@@ -10,10 +10,9 @@ import ./fraction { Fraction }
 import ./ideal { parts_per_tick, priority_at, top_of }
 import ./ledger { Ledger, Standing, is_catch_up }
 import ./meaning { end_of, is_valid_roster, owner_of, running_at, start_of, states_at }
+import ./payout { has_all_priorities, pays_the_ideal, serves_the_ideal }
 import ./peaks { Height, Peaks, is_kept_peak }
-import ./priorities {
-  Priorities, busy_has_priority, has_priorities, pays_the_ideal, serves_the_ideal,
-}
+import ./priorities { Priorities, busy_has_priority }
 import ./schedule { Phase, Schedule, phase_is_inside, reached }
 import ./shortfall {
   catches_up, ends_spell, is_busy, owed, peak_so_far, shortfall_at, spell_peak, spell_start,
@@ -180,7 +179,9 @@ fn Watch.enter(edit self, schedule: Schedule, priorities: Priorities, phase: Pha
   moves = priorities.moves(schedule, phase)
   @ledger.make_moves(moves)
   for done, move in moves {
-    invariant @has_terms_of(old self) and @is_right_at(now) and has_priorities(@ledger, trace, now)
+    invariant @has_terms_of(old self)
+      and @is_right_at(now)
+      and has_all_priorities(@ledger, trace, now)
     invariant every client in 0..trace.clients.size {
       @is_placed(client, now) or any later in moves[done..] { later.client == client }
     }

@@ -9,17 +9,6 @@ spec fn has_participants(clients: [Size], trace: Trace, tick: Int) -> Bool {
   }
 }
 
-// Returns true if the ledger has these clients, at their priorities in this tick.
-spec fn has_clients(ledger: Ledger, clients: [Size], trace: Trace, tick: Int) -> Bool {
-  are_in_order(clients, trace)
-    and ledger.size() == clients.size
-    and ledger.per_tick() == parts_per_tick(trace)
-    and every i, client in clients {
-      ledger.weight(i) == trace.clients[client].weight
-        and ledger.priority(i) == priority_at(trace, client, tick)
-    }
-}
-
 // Returns true if each of these clients' lags is what the ideal adds to it between two times, and
 // the ideal adds nothing to any other's.
 spec fn has_excesses(ledger: Ledger, clients: [Size], trace: Trace, from: Int, to: Int) -> Bool {
@@ -37,24 +26,6 @@ spec fn is_next(schedule: Schedule, next: Int, start: Int, now: Int) -> Bool {
     and now < phase.span.end
 }
 
-// Some of a list's amounts add up to no more than all of them, and to as much if the rest are 0.
-proof fn sum_of_some(amounts: [Int], places: [Size], chosen: [Int]) {
-  require are_rising(places) and chosen.size == places.size
-  require every i, place in places { place < amounts.size and chosen[i] == amounts[place] }
-  require every amount in amounts { amount >= 0 }
-  claim chosen.sum() <= amounts.sum()
-  claim if every place, amount in amounts { amount == 0 or places.has(place) } {
-    chosen.sum() == amounts.sum()
-  }
-
-  decreases amounts.size
-
-  if amounts.size > 0 {
-    spec count = places.size - Int(places.last() == amounts.size - 1)
-    sum_of_some(amounts[..amounts.size - 1], places[..count], chosen[..count])
-  }
-}
-
 proof fn weight_of_some(trace: Trace, clients: [Size], weights: [Int]) {
   require is_valid_roster(trace.clients, trace.tasks) and are_in_order(clients, trace)
   require weights.size == clients.size
@@ -62,26 +33,6 @@ proof fn weight_of_some(trace: Trace, clients: [Size], weights: [Int]) {
   claim weights.sum() <= total_weight(trace.clients)
 
   sum_of_some(trace.clients.map(client => client.weight), clients, weights)
-}
-
-// While a task runs, a ledger that has all who are sharing pays its clients at the ideal's rate.
-proof fn pays_participants(trace: Trace, ledger: Ledger, clients: [Size], tick: Int, running: Int) {
-  require is_valid_roster(trace.clients, trace.tasks) and running_at(trace, tick) == running
-  require has_clients(ledger, clients, trace, tick) and has_participants(clients, trace, tick)
-
-  spec states = states_at(trace, tick)
-  spec top = top_of(trace, states)
-  claim ledger.has_top(top)
-  claim every i, client in clients { earned(trace, client, tick) == ledger.rate(i, top) }
-
-  top_priority_shares(trace, tick)
-  weight_of_first(ledger, top, ledger.size())
-  spec stakes = range_list(0, trace.clients.size).map(client => stake(trace, states, client))
-  spec own = range_list(0, ledger.size())
-    .map(i => if ledger.priority(i) == top { ledger.weight(i) } else { 0 })
-  sum_of_some(stakes, clients, own)
-  prove ledger.total_weight_at(top) == total_stake(trace, states)
-  prove ledger.has_top(top)
 }
 
 proof fn excesses_after_span(
@@ -98,7 +49,7 @@ proof fn excesses_after_span(
   require is_valid_roster(trace.clients, trace.tasks)
     and start_of(trace) <= span.start < span.end <= end_of(trace)
   require every tick in span.start..span.end { states_at(trace, tick) == states }
-  require has_clients(before, clients, trace, span.start)
+  require has_priorities(before, trace, span.start, among: clients)
     and has_participants(clients, trace, span.start)
   require has_excesses(before, clients, trace, start, span.start)
   require match running_at(trace, span.start) {
@@ -107,12 +58,12 @@ proof fn excesses_after_span(
     none => identical(after, before)
   }
 
-  claim has_clients(after, clients, trace, span.end - 1)
+  claim has_priorities(after, trace, span.end - 1, among: clients)
   claim has_excesses(after, clients, trace, start, span.end)
 
   spec ticks = span.end - span.start
-  if running_at(trace, span.start) is some(task) {
-    pays_participants(trace, before, clients, span.start, task)
+  if running_at(trace, span.start) is not none {
+    serves_the_ideal(trace, before, after, span, served, among: clients)
   }
 
   prove every i, client in clients {

@@ -1,4 +1,4 @@
-// What a client's priority is, and the lemmas that tie a ledger with those priorities to the ideal.
+// The invariants of a history of priorities, and lemmas about what a client's priority implies.
 
 part of priorities
 
@@ -47,16 +47,6 @@ proof fn right_after_phase(trace: Trace, phase: Phase, entries: [List<Entry>]) {
   require are_current(trace, entries, phase.span.start)
   claim are_right_until(trace, entries, phase.span.end)
   claim are_current(trace, entries, phase.span.end - 1)
-}
-
-// Returns true if the ledger has the trace's clients, at their priorities in this tick.
-pub spec fn has_priorities(ledger: Ledger, trace: Trace, tick: Int) -> Bool {
-  ledger.size() == trace.clients.size
-    and ledger.per_tick() == parts_per_tick(trace)
-    and every client in 0..ledger.size() {
-      ledger.weight(client) == trace.clients[client].weight
-        and ledger.priority(client) == priority_at(trace, client, tick)
-    }
 }
 
 // Returns true if one of these changes is to a task of this client.
@@ -111,71 +101,4 @@ pub proof fn top_priority_shares(trace: Trace, tick: Int) {
         and priority_of(trace, task) <= priority
     }
   }
-}
-
-// While a task runs, a ledger with the right priorities pays each client at the ideal's rate.
-pub proof fn pays_the_ideal(trace: Trace, ledger: Ledger, tick: Int, running: Int) {
-  require is_valid_roster(trace.clients, trace.tasks) and has_priorities(ledger, trace, tick)
-  require running_at(trace, tick) == running
-
-  spec states = states_at(trace, tick)
-  spec top = top_of(trace, states)
-  spec served = owner_of(trace, running)
-  claim ledger.has_top(top) and 0 <= served < ledger.size() and ledger.priority(served) is not none
-  claim every client in 0..ledger.size() {
-    owed(trace, client, tick)
-      == ledger.rate(client, top) - if client == served { ledger.per_tick() } else { 0 }
-  }
-
-  claim every client in 0..ledger.size() {
-    (ledger.rate(client, top) > 0) == (ledger.priority(client) == top)
-  }
-
-  claim ledger.total_weight_at(top) == total_stake(trace, states)
-  claim every client in 0..ledger.size() {
-    stake(trace, states, client)
-      == if ledger.priority(client) == top { ledger.weight(client) } else { 0 }
-  }
-
-  top_priority_shares(trace, tick)
-  prove ledger.has_top(top)
-  prove every client in 0..ledger.size() {
-    (ledger.priority(client) == top) == is_sharing(trace, states, client)
-  }
-
-  weight_of_first(ledger, top, ledger.size())
-  prove every client in 0..ledger.size() {
-    stake(trace, states, client)
-      == if ledger.priority(client) == top { ledger.weight(client) } else { 0 }
-  }
-
-  prove ledger.total_weight_at(top) == total_stake(trace, states)
-  tick_divides(trace, states)
-  prove every client in 0..ledger.size() { earned(trace, client, tick) == ledger.rate(client, top) }
-}
-
-// So serving it moves each lag by what the ideal owes that client.
-pub proof fn serves_the_ideal(
-  trace: Trace,
-  before: Ledger,
-  after: Ledger,
-  span: Span,
-  running: Int,
-) {
-  require is_valid_roster(trace.clients, trace.tasks) and has_priorities(before, trace, span.start)
-  require running_at(trace, span.start) == running
-  require after.has_served(
-    before,
-    owner_of(trace, running),
-    span,
-    top_of(trace, states_at(trace, span.start)),
-  )
-  claim after.has_priorities_of(before)
-  claim every client in 0..after.size() {
-    lag = before.standing(client).lag + (span.end - span.start) * owed(trace, client, span.start)
-    after.standing(client).lag == lag
-      and after.standing(client).behind == before.standing(client).behind.raised(lag, span.end)
-  }
-
-  pays_the_ideal(trace, before, span.start, running)
 }

@@ -36,18 +36,19 @@ proof fn ledger_after_phase(
   spec states = states_at(trace, span.start)
 
   require top == top_of(trace, states)
-  require is_up_to_date(earlier, trace, span.start) and has_priorities(earlier, trace, span.start)
+  require is_up_to_date(earlier, trace, span.start)
+    and has_all_priorities(earlier, trace, span.start)
   require match schedule.phases[at].running {
     some(task) => ledger.has_served(earlier, owner_of(trace, task), span, top)
     none => identical(ledger, earlier)
   }
 
-  claim is_up_to_date(ledger, trace, span.end) and has_priorities(ledger, trace, span.end - 1)
+  claim is_up_to_date(ledger, trace, span.end) and has_all_priorities(ledger, trace, span.end - 1)
 
   phase_is_inside(schedule, at)
   runs_throughout(schedule, at)
-  if schedule.phases[at].running is some(task) {
-    pays_the_ideal(trace, earlier, span.start, task)
+  if schedule.phases[at].running is not none {
+    pays_the_ideal(trace, earlier, span.start, among: none)
     prove every client in 0..ledger.size() {
       is_ideal(ledger.standing(client), trace, client, span.end)
     } by {

@@ -63,14 +63,14 @@ spec fn Watch.is_placed(self, client: Int, tick: Int) -> Bool {
 }
 
 spec fn Watch.knows_work(self, tick: Int) -> Bool {
-  has_priorities(@ledger, @trace, tick)
+  has_all_priorities(@ledger, @trace, tick)
     and every client in 0..@trace.clients.size { @is_placed(client, tick) }
 }
 
 // Returns true if every client that's about to fall behind is in a spell.
 spec fn Watch.is_ready_to_serve(self, served: Int, now: Int) -> Bool {
   @is_right_at(now)
-    and has_priorities(@ledger, @trace, now)
+    and has_all_priorities(@ledger, @trace, now)
     and every client in 0..@trace.clients.size {
       client == served
         or (@is_placed(client, now)
@@ -146,7 +146,7 @@ spec fn has_moved(
 }
 
 proof fn who_falls_behind(trace: Trace, ledger: Ledger, served: Int, now: Int) {
-  require serves(trace, served, now) and has_priorities(ledger, trace, now)
+  require serves(trace, served, now) and has_all_priorities(ledger, trace, now)
 
   spec top = top_of(trace, states_at(trace, now))
   claim ledger.has_top(top) and 0 <= served < ledger.size() and is_busy(trace, served, now)
@@ -161,7 +161,7 @@ proof fn who_falls_behind(trace: Trace, ledger: Ledger, served: Int, now: Int) {
       }
   }
 
-  if running_at(trace, now) is some(task) { pays_the_ideal(trace, ledger, now, task) }
+  pays_the_ideal(trace, ledger, now, among: none)
 }
 
 proof fn one_spell_ends(trace: Trace, client: Int, spells: [Spell], spell: Spell) {
@@ -286,9 +286,7 @@ proof fn others_after_service(watch: Watch, ledger: Ledger, served: Int, span: S
   }
 
   who_falls_behind(trace, watch.ledger, served, span.start)
-  if running_at(trace, span.start) is some(task) {
-    serves_the_ideal(trace, watch.ledger, ledger, span, task)
-  }
+  serves_the_ideal(trace, watch.ledger, ledger, span, served, among: none)
 }
 
 proof fn right_after_idling(watch: Watch, span: Span) {
