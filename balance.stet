@@ -10,29 +10,10 @@ part proofs/balance
 
 import big { Integer }
 import ./fraction { Fraction, divide_exactly }
-import ./ratio { Ratio }
+import ./ideal { TickParts, is_worth }
+import ./peak { Peak, PeakInParts, RawPeak, is_peak }
 import ./roster { Weight }
 import ./span { Span, Ticks }
-
-// The furthest that a client was behind or ahead, and the first time that it was that far.
-pub data Peak { amount: Fraction, at: Int }
-
-// The same, before it's been reduced.
-pub data RawPeak { amount: Ratio, at: Int }
-
-// A peak, in parts.
-pub spec data PeakInParts { amount: Int, at: Int }
-
-// Returns the peak after the client is this far behind or ahead, at a later time.
-pub spec fn PeakInParts.raised(self, amount: Int, at: Int) -> PeakInParts {
-  if amount > @amount { PeakInParts { amount, at } } else { self }
-}
-
-pub spec fn is_peak(found: Peak, peak: PeakInParts, per_tick: Int) -> Bool {
-  found.amount.is_ratio(peak.amount, per_tick) and found.at == peak.at
-}
-
-pub spec data TickParts { per_tick: Int }
 
 // `units` is how many make a tick, and `growths` counts the times that it has grown.
 pub type Scale { units: Integer, pub readonly growths: Size }
@@ -317,10 +298,11 @@ pub fn Balance.worst_lag(self) -> Peak {
 }
 
 pub fn Balance.into_worst_lag(take self) -> RawPeak {
-  claim result.amount.is_ratio((old self).behind().amount, (old self).parts.per_tick)
-  claim result.at == (old self).behind().at
+  claim result.parts == (old self).behind() and result.tick.per_tick == (old self).parts.per_tick
 
-  RawPeak { at: @highest.at, amount: Ratio(@highest.lag, @units) }
+  parts: ProofOnly<PeakInParts> = proof_only(@behind())
+  tick: ProofOnly<TickParts> = proof_only(TickParts { per_tick: @parts.per_tick })
+  RawPeak(@highest.lag, @units, @highest.at, parts, tick)
 }
 
 pub fn Balance.worst_lead(self) -> Peak {

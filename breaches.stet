@@ -12,7 +12,7 @@ import ./shortfall {
   spell_start,
 }
 import ./span { Span, Ticks }
-import ./spells { Spell, are_spells, are_spells_before, keep_peaks_over }
+import ./spells { Spell, are_spells, are_spells_before, have_breach_peaks }
 import ./trace { Trace }
 
 // A spell whose peak is greater than its client's limit.
@@ -132,7 +132,7 @@ pub fn find_breaches(
   spec trace = schedule.trace
   proved require are_spells(trace, spells) and limits.size == trace.clients.size
   proved require every i, limit in limits { limit == promise.limit_of(trace.clients[i].name) }
-  proved require every i, own in spells { keep_peaks_over(own, limits[i], parts_per_tick(trace)) }
+  proved require every i, own in spells { have_breach_peaks(own, limits[i], parts_per_tick(trace)) }
   claim are_breaches(trace, promise, result) and are_ranked(trace, result)
 
   var breaches = List<Breach>()
@@ -184,7 +184,7 @@ fn breaches_of(
   spec client = client_named(trace.clients, name)
   proved require client >= 0 and promise.limit_of(name) == limit
   proved require are_spells_before(trace, client, spells, end_of(trace) + 1)
-  proved require keep_peaks_over(spells, limit, parts_per_tick(trace))
+  proved require have_breach_peaks(spells, limit, parts_per_tick(trace))
   claim are_found_for(trace, promise, result, client)
 
   var breaches = List<Breach>()
@@ -200,8 +200,8 @@ fn breaches_of(
     }
 
     prove spell.is_true_of(trace, client)
-    peak = spell.peak else continue
-    proof exceeds_in_parts(peak.value, spell.height.parts, limit, parts_per_tick(trace))
+    peak = spell.breach_peak else continue
+    proof exceeds_in_parts(peak.value, spell.peak.amount, limit, parts_per_tick(trace))
     breach = Breach {
       client: name,
       limit,

@@ -2,12 +2,12 @@
 
 pub module
 
-import ./balance
 import ./breaches { are_breaches, are_ranked }
 import ./causes
 import ./fraction
 import ./ideal { parts_per_tick }
 import ./meaning { are_idle_gaps, end_of, has_problem, is_earliest, is_well_formed, start_of }
+import ./peak
 import ./promise
 import ./report { adds_up, are_clients }
 import ./schedule { Schedule }
@@ -33,7 +33,7 @@ pub type UnknownWait = report.UnknownWait
 pub type Report = report.Report
 pub type ClientReport = report.ClientReport
 pub type StatementLine = report.StatementLine
-pub type Peak = balance.Peak
+pub type Peak = peak.Peak
 pub type Wait = waits.Wait
 pub type Causes = causes.Causes
 pub type Delay = timeline.Delay

@@ -2,7 +2,7 @@
 // that the worker was divided by, which outgrows an Int even with a few dozen clients.
 
 import big { Integer }
-import ./ratio { Ratio, compare_quotients }
+import ./quotients { compare_quotients }
 
 // It's kept in lowest terms, so `==` compares values.
 pub type Fraction { pub readonly numerator: Integer, pub readonly denominator: Integer }
@@ -17,6 +17,7 @@ pub Fraction is Shown {
   }
 }
 
+// Returns true if this is the ratio of these two numbers, which needn't be in lowest terms.
 pub spec fn Fraction.is_ratio(self, numerator: Int, denominator: Int) -> Bool {
   @numerator.value() * denominator == numerator * @denominator.value()
 }
@@ -61,12 +62,6 @@ pub fn Fraction.of_integers(numerator: Integer, denominator: Integer) -> Fractio
     // It's already positive, but without `abs` the prover only sometimes finds that.
     denominator: divide_exactly(denominator, common).abs(),
   }
-}
-
-internal fn Fraction.of_ratio(amount: Ratio) -> Fraction {
-  claim result.is_ratio(amount.numerator.value(), amount.denominator.value())
-
-  Fraction.of_integers(amount.numerator, amount.denominator)
 }
 
 pub fn Fraction.add(self, other: Fraction) -> Fraction {

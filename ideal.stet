@@ -23,6 +23,14 @@ pub spec fn factorial(n: Int) -> Int {
   if n <= 1 { 1 } else { n * factorial(n - 1) }
 }
 
+// How many parts make a tick, for a value that keeps that for its claims.
+pub spec data TickParts { per_tick: Int }
+
+// Returns true if `count / units` and `parts / per_tick` are the same number of ticks.
+pub spec fn is_worth(count: Int, units: Int, parts: Int, per_tick: Int) -> Bool {
+  count * per_tick == parts * units
+}
+
 // Returns the priority of the client's most urgent task with work in this tick, if it has one.
 pub spec fn priority_at(trace: Trace, client: Int, tick: Int) -> Int? {
   priority_in(trace, states_at(trace, tick), client, trace.tasks.size)

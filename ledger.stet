@@ -9,10 +9,11 @@
 part standing, tiers, proofs/ledger
 
 import sorted { SortedMap }
-import ./balance { Balance, Clock, Peak, PeakInParts, RawPeak, Scale, TickParts, is_peak }
+import ./balance { Balance, Clock, Scale }
 import ./fraction { Fraction }
-import ./ideal { divides_factorial, factorial }
+import ./ideal { TickParts, divides_factorial, factorial }
 import ./moves { Move, priority_after }
+import ./peak { Peak, PeakInParts, RawPeak, is_peak }
 import ./roster { Weight }
 import ./span { Span, Ticks }
 
@@ -199,8 +200,7 @@ pub fn Ledger.catch_up_time(edit self, client: Size, span: Span) -> Int? {
 // Drops a client's lag or lead, and its peaks. Returns its worst lag since that was last done.
 pub fn Ledger.forgive(edit self, client: Size, now: Int) -> RawPeak {
   require client < @accounts.size
-  spec behind = (old self).standing(client).behind
-  claim result.amount.is_ratio(behind.amount, @per_tick()) and result.at == behind.at
+  claim result.parts == (old self).standing(client).behind and result.tick.per_tick == @per_tick()
   claim @has_priorities_of(old self)
   claim @standing(client).lag == 0 and @standing(client).behind.amount == 0
   claim every i in 0..@size() { i == client or @standing(i) == (old self).standing(i) }

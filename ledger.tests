@@ -73,7 +73,7 @@ test "a client doesn't catch up if that takes more ticks than an Int holds" {
   expect ledger.catch_up_time(0, span(2, Int.max_value())) is none
 }
 
-fn reduced(peak: RawPeak) -> Peak { Peak { amount: Fraction.of_ratio(peak.amount), at: peak.at } }
+fn reduced(peak: RawPeak) -> Peak { Peak { amount: peak.reduced(), at: peak.at } }
 
 test "a client that's forgiven starts again, and keeps earning" {
   var ledger = Ledger([1, 1], 0)

@@ -8,10 +8,10 @@ import ./gaps { find_idle_gaps, find_starvation }
 import ./ideal {
   distance_at, entitlement_at, entitlements_add_up, lag_at, parts_per_tick, service_at,
 }
-import ./balance { Peak }
 import ./meaning {
   are_idle_gaps, end_of, is_longest_starvation, is_valid_roster, start_of, task_named,
 }
+import ./peak { Peak }
 import ./roster { Roster }
 import ./rounding { round_to_total, total_is_reachable }
 import ./schedule { Schedule }

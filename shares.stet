@@ -3,7 +3,6 @@
 part proofs/shares
 
 import ./backlog { Backlogs }
-import ./balance { Peak, PeakInParts }
 import ./ideal {
   Side, distance_at, entitlement_at, is_served, lag_at, parts_per_tick, peak_time, service_at,
   stake, steady_peak, steady_stretch, top_of, total_stake,
@@ -11,6 +10,7 @@ import ./ideal {
 import ./ledger { Ledger, Share, Standing }
 import ./meaning { end_of, owner_of, running_at, start_of, states_at }
 import ./payout { has_all_priorities, pays_the_ideal }
+import ./peak { Peak, PeakInParts }
 import ./schedule { Schedule, phase_is_inside, reached, runs_throughout }
 import ./span { Span }
 import ./trace { Trace }

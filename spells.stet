@@ -5,13 +5,13 @@
 
 part proofs/spells
 
-import ./balance { PeakInParts, TickParts }
 import ./fraction { Fraction }
-import ./ideal { parts_per_tick, priority_at, top_of }
+import ./gauge { Gauge, is_breach_peak }
+import ./ideal { TickParts, parts_per_tick, priority_at, top_of }
 import ./ledger { Ledger, Standing, is_catch_up }
 import ./meaning { end_of, is_valid_roster, owner_of, running_at, start_of, states_at }
 import ./payout { has_all_priorities, pays_the_ideal, serves_the_ideal }
-import ./peaks { Height, Peaks, is_kept_peak }
+import ./peak { PeakInParts }
 import ./priorities { Priorities, busy_has_priority }
 import ./schedule { Phase, Schedule, phase_is_inside, reached }
 import ./shortfall {
@@ -25,9 +25,10 @@ pub data Spell {
   // From the spell's start to the first time of its peak.
   rise: Span,
 
-  // The peak is only kept if it breaks the client's limit.
-  peak: Frozen<Fraction>?,
-  height: ProofOnly<Height>,
+  peak: ProofOnly<PeakInParts>,
+
+  // The peak's amount, if it breaks the client's limit. The others would cost too much to store.
+  breach_peak: Frozen<Fraction>?,
 
   end: Int,
   has_caught_up: Bool,
@@ -47,7 +48,7 @@ pub spec fn Spell.is_true_of(self, trace: Trace, client: Int) -> Bool {
   ends_spell(trace, client, @last())
     and @rise.start == spell_start(trace, client, @last())
     and @rise.end == spell_peak(trace, client, @last())
-    and @height.parts == peak_so_far(trace, client, @last())
+    and @peak.amount == peak_so_far(trace, client, @last())
     and @has_caught_up == catches_up(trace, client, @last())
 }
 
@@ -71,22 +72,24 @@ pub spec fn are_spells(trace: Trace, spells: [List<Spell>]) -> Bool {
     and every client, own in spells { are_spells_before(trace, client, own, end_of(trace) + 1) }
 }
 
-pub spec fn keep_peaks_over(spells: [Spell], limit: Ticks?, per_tick: Int) -> Bool {
-  every spell in spells { is_kept_peak(spell.peak, spell.height, limit, per_tick) }
+pub spec fn have_breach_peaks(spells: [Spell], limit: Ticks?, per_tick: Int) -> Bool {
+  every spell in spells {
+    is_breach_peak(spell.breach_peak, spell.peak, limit, per_tick)
+  }
 }
 
 // Returns the highest of these spells' peaks, in parts, or 0.
 pub spec fn highest_of(spells: [Spell]) -> Int {
-  claim result >= 0 and every spell in spells { spell.height.parts <= result }
-  claim result == 0 or any spell in spells { spell.height.parts == result }
+  claim result >= 0 and every spell in spells { spell.peak.amount <= result }
+  claim result == 0 or any spell in spells { spell.peak.amount == result }
 
   last = spells.last() else return 0
-  max(highest_of(spells[..spells.size - 1]), last.height.parts)
+  max(highest_of(spells[..spells.size - 1]), last.peak.amount)
 }
 
 pub spec fn Findings.have_peaks(self, limits: [Ticks?], per_tick: Int) -> Bool {
   @worst.size == @spells.size <= limits.size and every client, own in @spells {
-    keep_peaks_over(own, limits[client], per_tick)
+    have_breach_peaks(own, limits[client], per_tick)
       and @worst[client].is_ratio(highest_of(own), per_tick)
   }
 }
@@ -128,7 +131,7 @@ pub fn find_spells(schedule: Schedule, priorities: Priorities, limits: [Ticks?])
     invariant found.spells.size == client and found.have_peaks(limits, parts_per_tick(trace))
     invariant every i, own in found.spells { own == histories[i].ended }
 
-    found.worst.push(history.peaks.worst())
+    found.worst.push(history.gauge.worst())
     found.spells.push(history.ended)
   }
 
@@ -136,9 +139,9 @@ pub fn find_spells(schedule: Schedule, priorities: Priorities, limits: [Ticks?])
 }
 
 // `since` is the start of the spell that the client is in, if any.
-type History { since: Int? = none, ended: List<Spell> = [], peaks: Peaks }
-  claim keep_peaks_over(@ended, @peaks.limit, @peaks.tick.per_tick)
-  claim @peaks.height.parts == highest_of(@ended)
+type History { since: Int? = none, ended: List<Spell> = [], gauge: Gauge }
+  claim have_breach_peaks(@ended, @gauge.limit, @gauge.per_tick())
+  claim @gauge.highest.parts.amount == highest_of(@ended)
 
 type Watch {
   trace: ProofOnly<Trace>,
@@ -153,7 +156,7 @@ type Watch {
 fn Watch.new(schedule: Schedule, limits: [Ticks?]) -> Watch {
   spec start = schedule.span.start
   proved require limits.size == schedule.trace.clients.size
-  claim every client, limit in limits { result.histories[client].peaks.limit == limit }
+  claim every client, limit in limits { result.histories[client].gauge.limit == limit }
   claim result.trace == schedule.trace
     and result.is_right_at(start)
     and result.knows_work(start - 1)
@@ -162,7 +165,7 @@ fn Watch.new(schedule: Schedule, limits: [Ticks?]) -> Watch {
   Watch {
     trace: schedule.trace,
     ledger: Ledger(schedule.roster.weights, schedule.span.start),
-    histories: limits.map(limit => History { peaks: Peaks(limit, tick) }),
+    histories: limits.map(limit => History { gauge: Gauge(limit, schedule.span.start, tick) }),
     even: Map(),
   }
 }
@@ -288,7 +291,7 @@ fn Watch.clear(edit self, client: Size, now: Int) {
 // Brings the client's lag to 0, and ends its spell if it's in one.
 fn Watch.forgive(edit self, client: Size, end: Int, has_caught_up: Bool) {
   proved require client < @histories.size == @ledger.size()
-  proved require @histories[client].peaks.tick.per_tick == @ledger.per_tick()
+  proved require @histories[client].gauge.per_tick() == @ledger.per_tick()
   claim @differs_only_in(client, old self) and is_even(@ledger.standing(client))
   claim @histories[client].closes(
     (old @histories)[client],
@@ -297,11 +300,10 @@ fn Watch.forgive(edit self, client: Size, end: Int, has_caught_up: Bool) {
     has_caught_up,
   )
 
-  height: ProofOnly<Height> = proof_only(Height { parts: @ledger.standing(client).behind.amount })
-  worst = @ledger.forgive(client, end)
+  peak = @ledger.forgive(client, end)
   edit history = @histories[client]
   start = history.since.take() else return
-  rise = Span { start, end: worst.at }
-  peak = history.peaks.add(worst.amount, height)
-  history.ended.push(Spell { rise, peak, height, end, has_caught_up })
+  rise = Span { start, end: peak.at }
+  breach_peak = history.gauge.measure(peak)
+  history.ended.push(Spell { rise, peak: peak.parts, breach_peak, end, has_caught_up })
 }

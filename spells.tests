@@ -2,7 +2,7 @@ import random
 import ./tests/helpers { among_equals, trace_of }
 import ./trace { Client, Trace }
 
-// Returns each client's spells, with a limit of 0 so that all of their peaks are kept.
+// Returns each client's spells, with a limit of 0 so that each is a breach and has its peak.
 fn all_spells(trace: Trace) -> List<List<Spell>> {
   schedule = Schedule(trace)
   limits: List<Ticks?> = List.filled(trace.clients.size, 0)
@@ -12,7 +12,7 @@ fn all_spells(trace: Trace) -> List<List<Spell>> {
 data PlainSpell { rise: Span, peak: Fraction, end: Int, has_caught_up: Bool }
 
 fn Spell.plain(self) -> PlainSpell {
-  peak = @peak else panic("every peak is over 0")
+  peak = @breach_peak else panic("every peak is over 0")
   PlainSpell { rise: @rise, peak: peak.value, end: @end, has_caught_up: @has_caught_up }
 }
 

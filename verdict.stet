@@ -249,7 +249,7 @@ fn gains_of_others(schedule: Schedule, breach: Breach, found: Gains) -> List<Gai
 }
 
 // Returns the gains in a breach's stretch, or none if the trace doesn't have that breach. Most
-// spells' peaks aren't kept, so the breach's is compared with what its client lost.
+// spells' peaks aren't stored, so the breach's is compared with what its client lost.
 fn Verdict.replay(self, breach: Breach) -> Gains? {
   claim (result is not none) == breach.is_true_of(@trace())
   claim if result is some(found) { found.are_of(@trace(), breach.span) }

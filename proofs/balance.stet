@@ -2,11 +2,6 @@
 
 part of balance
 
-// Returns true if `count / units` and `parts / per_tick` are the same number of ticks.
-spec fn is_worth(count: Int, units: Int, parts: Int, per_tick: Int) -> Bool {
-  count * per_tick == parts * units
-}
-
 proof fn worth_keeps_order(a: Int, a_parts: Int, b: Int, b_parts: Int, units: Int, per_tick: Int) {
   require units > 0 and per_tick > 0
   require is_worth(a, units, a_parts, per_tick) and is_worth(b, units, b_parts, per_tick)

@@ -79,7 +79,7 @@ proof fn exceeds_in_parts(peak: Fraction, parts: Int, ticks: Int, per_tick: Int)
 proof fn rise_of_spell(trace: Trace, client: Int, spell: Spell) {
   require spell.is_true_of(trace, client)
   claim start_of(trace) <= spell.rise.start < spell.rise.end <= end_of(trace)
-  claim spell.height.parts == excess(trace, client, spell.rise.start, spell.rise.end)
+  claim spell.peak.amount == excess(trace, client, spell.rise.start, spell.rise.end)
 
   shortfall_is_excess(trace, client, spell.rise.start, spell.rise.end)
 }

@@ -45,7 +45,7 @@ spec fn Watch.is_right_at(self, now: Int) -> Bool {
     and @ledger.per_tick() == parts_per_tick(@trace)
     and every client, history in @histories {
       is_tracked(@trace, client, history, @ledger.standing(client), now)
-        and history.peaks.tick.per_tick == parts_per_tick(@trace)
+        and history.gauge.per_tick() == parts_per_tick(@trace)
     }
 }
 
@@ -83,8 +83,8 @@ spec fn Watch.has_terms_of(self, before: Watch) -> Bool {
   @trace == before.trace
     and @histories.size == before.histories.size
     and every client, history in @histories {
-      history.peaks.limit == before.histories[client].peaks.limit
-        and history.peaks.tick == before.histories[client].peaks.tick
+      history.gauge.limit == before.histories[client].gauge.limit
+        and history.gauge.per_tick() == before.histories[client].gauge.per_tick()
     }
 }
 
@@ -114,7 +114,7 @@ spec fn History.closes(
       and @ended == before.ended + [spell]
       and spell.rise.start == start
       and spell.rise.end == peak.at
-      and spell.height.parts == peak.amount
+      and spell.peak.amount == peak.amount
       and spell.end == end
       and spell.has_caught_up == has_caught_up
   }

@@ -8,7 +8,7 @@ proof fn worst_is_a_peak(trace: Trace, client: Int, spells: [Spell]) {
   claim highest_of(spells) == worst_shortfall(trace, client, end_of(trace))
 
   prove every spell in spells {
-    spell.height.parts <= worst_shortfall(trace, client, end_of(trace))
+    spell.peak.amount <= worst_shortfall(trace, client, end_of(trace))
   }
 
   spec time = worst_time(trace, client, end_of(trace))

@@ -1,40 +1,10 @@
-// Exact amounts that aren't in lowest terms. Reducing or multiplying large ones costs about the
-// square of their size, so a comparison does neither unless it has to.
+// Compares two quotients of large numbers. Multiplying those costs about the square of their size,
+// so that's only done if their leading bits don't decide it.
 
 import big { Integer }
 
 // How many leading bits of each number are tried first.
 const first_bits = 128
-
-pub type Ratio { pub readonly numerator: Integer, pub readonly denominator: Integer }
-  claim @denominator.value() > 0
-
-pub spec fn Ratio.is_ratio(self, numerator: Int, denominator: Int) -> Bool {
-  @numerator.value() * denominator == numerator * @denominator.value()
-}
-
-pub spec fn Ratio.exceeds(self, other: Ratio) -> Bool {
-  @numerator.value() * other.denominator.value() > other.numerator.value() * @denominator.value()
-}
-
-pub fn Ratio.new(take numerator: Integer, take denominator: Integer) -> Ratio {
-  require denominator.sign() > 0
-
-  Ratio { numerator, denominator }
-}
-
-pub fn Ratio.whole(value: Int) -> Ratio {
-  claim result.is_ratio(value, 1)
-
-  Ratio(Integer.from_int(value), Integer.from_int(1))
-}
-
-// Returns -1, 0 or 1, as this is less than, equal to or greater than `other`.
-pub fn Ratio.compare(self, other: Ratio) -> Int {
-  claim (result > 0) == @exceeds(other) and (result < 0) == other.exceeds(self)
-
-  compare_quotients(@numerator, @denominator, other.numerator, other.denominator)
-}
 
 // Returns -1, 0 or 1, as a/b is less than, equal to or greater than c/d.
 pub fn compare_quotients(a: Integer, b: Integer, c: Integer, d: Integer) -> Int {
