@@ -2,7 +2,8 @@
 // share the trace with others that have large ones or only wait.
 
 import fairness { Fraction, Span }
-import ./support/budget { Budget, audit_and_check, insist }
+import ./support/answers { audit_and_check, insist }
+import ./support/budget { Budget }
 import ./support/recorder { Recorder }
 
 const modest = Budget { cpu: 20s, megabytes: 500 }

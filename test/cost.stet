@@ -1,22 +1,9 @@
 // Checks that work which should take time in proportion to a trace's size does.
 
-import fairness { Client, Event, Promise, Report, Task, Trace, Wait }
+import fairness { Client, Event, Report, Task, Trace, Wait }
 import random
-import tasks
-
-// Runs `work` with many times the CPU and memory that this many steps need, but far less than their
-// square would. It returns false if that wasn't enough.
-fn is_affordable(what: Str, steps: Size, work: concurrent fn() -> Int) -> Bool {
-  limits = tasks.Limits { cpu: :total(100us * steps), memory: 4000 * steps }
-  start = Clock.monotonic()
-  _ = tasks.isolated(limits, work) catch tasks.StopReport(stop) {
-    Log.line("{what}: {stop}")
-    return false
-  }
-
-  Console.print("{what}: {Clock.monotonic() - start}")
-  true
-}
+import ./support/answers { audit, check, insist, strictest }
+import ./support/budget { Budget }
 
 // Everything that a caller may ask a report again and again, once for each of its findings.
 type Question = client | unlisted_client | service | explanation
@@ -104,48 +91,39 @@ fn Queue.trace(self, edit rng: random.Rng) -> Trace {
   Trace { clients, tasks: arrivals, events }
 }
 
-fn is_statement_affordable(queue: Queue, edit rng: random.Rng) -> Bool {
-  report = fairness.audit(queue.trace(edit rng))
-  is_affordable("statement of {queue}", queue.clients, () => {
-    lines = report.statement()
-    if lines.sum(line => line.share) != report.service() { panic("the shares don't add up") }
-    lines.size
+fn audit_check_and_summarize(queue: Queue, edit rng: random.Rng) {
+  trace = queue.trace(edit rng)
+  _ = Budget.linear(trace.events.size).spend("{queue}", () => {
+    report = audit(trace)
+    fairness.summarize(report).size + fairness.summarize_verdict(check(report, strictest)).size
   })
 }
 
-fn main() -> u8 {
-  var failures = 0, rng = random.new(1)
+fn draw_up_a_statement(queue: Queue, edit rng: random.Rng) {
+  report = audit(queue.trace(edit rng))
+  total = Budget.linear(queue.clients)
+    .spend("statement of {queue}", () => { report.statement().sum(line => line.share) })
+
+  insist("the shares", total == report.service())
+}
+
+fn main() {
+  var rng = random.new(1)
   var queues: List<Queue> = [Queue { clients: 20_000, max_weight: 10_000, depth: 3 }]
   for _ in 0..10 { queues.push(random_queue(edit rng)) }
-  for queue in queues {
-    trace = queue.trace(edit rng)
-    is_quick = is_affordable("{queue}", trace.events.size, () => {
-      report = fairness.audit(trace) catch problem { panic("{problem}") }
-      promise = Promise { shortfall: 0, idle_gap: 0, lower_priority: 0 }
-      verdict = fairness.check(report, promise) catch refusal { panic("{refusal}") }
-      fairness.summarize(report).size + fairness.summarize_verdict(verdict).size
-    })
-
-    if not is_quick { failures += 1 }
-  }
-
-  long_queue = Queue { clients: 300_000, max_weight: 1_000_000_000, depth: 3 }
-  if not is_statement_affordable(long_queue, edit rng) { failures += 1 }
+  for queue in queues { audit_check_and_summarize(queue, edit rng) }
+  draw_up_a_statement(Queue { clients: 300_000, max_weight: 1_000_000_000, depth: 3 }, edit rng)
 
   for crowd in crowds {
     // Asking two copies in turn stops the optimizer from moving a call out of the loop.
-    reports = List.filled(2, fairness.audit(crowd.trace()))
+    reports = List.filled(2, audit(crowd.trace()))
     waits = reports[0].waits
     for question in Question.all {
-      is_quick = is_affordable("{question.name} in {crowd}", waits.size, () => {
+      _ = Budget.linear(waits.size).spend("{question.name} in {crowd}", () => {
         var total = 0
         for at, wait in waits { total += ask(reports[at % 2], question, wait) }
         total
       })
-
-      if not is_quick { failures += 1 }
     }
   }
-
-  u8(failures > 0)
 }

@@ -2,7 +2,8 @@
 
 import fairness { Fraction, Gain, Span, Verdict }
 import random
-import ./support/budget { Budget, audit_and_check, explain, insist, timed }
+import ./support/answers { audit_and_check, explain, insist }
+import ./support/budget { Budget, timed }
 import ./support/recorder { Recorder }
 
 fn a_long_queue_of_equals() {

@@ -1,12 +1,12 @@
 // Audits large generated traces, checks that each report adds up, and prints how long it took.
 
-import fairness { Client, Event, Fraction, Promise, Report, State, Task, Trace }
+import fairness { Client, Event, Fraction, Report, State, Task, Trace }
 import random
+import ./support/answers { audit, check, insist, insist_on_explanation, strictest }
+import ./support/budget { timed }
 
 // `priorities` is how many different ones the tasks draw from.
 data Workload { clients: Size, max_weight: Size, tasks: Size, priorities: Size, events: Size }
-
-data Mismatch { what: Text }
 
 const workloads: List<Workload> = [
   // A busy queue.
@@ -65,38 +65,33 @@ fn generate(workload: Workload) -> Trace {
 fn check_totals(report: Report) {
   var owed = Fraction(0)
   for client in report.clients { owed = owed.add(client.entitlement) }
-  if owed != Fraction(report.service()) { fail Mismatch { what: "the entitlements" } }
+  insist("the entitlements", owed == Fraction(report.service()))
 
   for wait in report.worst_inversions().first_items(3) {
     lower = report.explain(wait).filter(delay => delay.cause is :lower_priority)
-    if lower.sum(delay => delay.span.length()) != wait.causes.lower_priority {
-      fail Mismatch { what: "the time lost to lower priorities" }
-    }
+    lost = lower.sum(delay => delay.span.length())
+    insist("the time lost to lower priorities", lost == wait.causes.lower_priority)
   }
 }
 
 fn check_statement(report: Report) {
-  start = Clock.monotonic()
-  lines = report.statement()
-  Console.print("  a statement in {Clock.monotonic() - start}")
+  (lines, time) = timed(() => report.statement())
+  Console.print("  a statement in {time}")
 
-  if lines.sum(line => line.share) != report.service() { fail Mismatch { what: "the shares" } }
+  insist("the shares", lines.sum(line => line.share) == report.service())
   for at, client in report.clients {
     is_near = client.entitlement.compare(Fraction(lines[at].share - 1)) > 0
       and client.entitlement.compare(Fraction(lines[at].share + 1)) < 0
-    if not is_near { fail Mismatch { what: "the share of {client.name}" } }
+    insist("the share of {client.name}", is_near)
   }
 }
 
 fn check_promise(report: Report) {
-  start = Clock.monotonic()
-  verdict = fairness.check(report, Promise { shortfall: 0, idle_gap: 0, lower_priority: 0 })
-  Console.print("  {verdict.breaches.size} breaches in {Clock.monotonic() - start}")
+  (verdict, time) = timed(() => check(report, strictest))
+  Console.print("  {verdict.breaches.size} breaches in {time}")
 
-  worst = verdict.breaches.first() else fail Mismatch { what: "the breaches of an unfair schedule" }
-  var total = Fraction(0)
-  for gain in verdict.explain(worst) { total = total.add(gain.amount) }
-  if total != worst.peak { fail Mismatch { what: "the worst breach's explanation" } }
+  insist("the breaches of an unfair schedule", not verdict.breaches.is_empty())
+  insist_on_explanation(verdict, verdict.breaches[0])
 }
 
 // `explain` has to find each of these among all the others that began at the same instant.
@@ -107,19 +102,15 @@ fn explain_a_crowd() {
   start = Clock.monotonic()
   pieces = report.waits.sum(wait => report.explain(wait).size)
   Console.print("explained {report.waits.size} waits in {Clock.monotonic() - start}")
-  if pieces != tasks.size { fail Mismatch { what: "the pieces of the crowd's waits" } }
+  insist("the pieces of the crowd's waits", pieces == tasks.size)
 }
 
 fn main() {
   for workload in workloads {
     trace = generate(workload)
-    start = Clock.monotonic()
-    report = fairness.audit(trace)
-    audited = Clock.monotonic()
-    lines = fairness.summarize(report).lines().size
-    Console.print(
-      "{workload}: audit {audited - start}, {lines} lines {Clock.monotonic() - audited}"
-    )
+    (report, audit_time) = timed(() => audit(trace))
+    (summary, summary_time) = timed(() => fairness.summarize(report))
+    Console.print("{workload}: audit {audit_time}, {summary.lines().size} lines {summary_time}")
     check_totals(report)
     check_statement(report)
     check_promise(report)

@@ -3,7 +3,8 @@
 
 import fairness { Trace }
 import random
-import ./support/budget { Budget, audit_and_check, timed }
+import ./support/answers { audit_and_check }
+import ./support/budget { Budget, timed }
 import ./support/recorder { Recorder }
 
 // These give a few clients large fractions.

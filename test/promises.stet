@@ -1,8 +1,9 @@
 // Checks large traces against limits of 0 and explains their breaches, each within a CPU budget.
 
-import fairness { Breach, Client, Event, Fraction, Promise, State, Task, Trace, Verdict }
+import fairness { Client, Event, State, Task, Trace }
 import random
-import tasks
+import ./support/answers { audit, check, explain, insist_on_explanation, strictest }
+import ./support/budget { Budget }
 
 const event_count = 300_000
 
@@ -48,42 +49,23 @@ fn generate(policy: Policy) -> Trace {
 
 // Optimized, each piece of work takes a second or less. Scripts aren't optimized, which triples
 // that, and a machine may be slow or busy.
-fn within_budget<T: Copy + Owned>(what: Str, work: concurrent fn() -> T) -> T {
-  start = Clock.monotonic()
-  done = tasks.isolated(tasks.Limits { cpu: :total(15s) }, work)
-  Console.print("{what}: {Clock.monotonic() - start}")
-  done
-}
-
-fn explain(verdict: Verdict, breach: Breach) -> List<fairness.Gain> {
-  verdict.explain(breach) catch unknown { panic("{unknown}") }
-}
-
-data Mismatch { client: Text, start: Int }
+const allowed = Budget { cpu: 15s, megabytes: 1000 }
 
 fn main() {
   for policy in Policy.all {
-    report = fairness.audit(generate(policy))
-    verdict = within_budget("checking {policy.name}", () => {
-      strictest = Promise { shortfall: 0, idle_gap: 0, lower_priority: 0 }
-      fairness.check(report, strictest) catch refusal { panic("{refusal}") }
-    })
-
-    _ = within_budget("  the text of {verdict.breaches.size} breaches", () => {
+    report = audit(generate(policy))
+    verdict = allowed.spend("checking {policy.name}", () => check(report, strictest))
+    _ = allowed.spend("  the text of {verdict.breaches.size} breaches", () => {
       fairness.summarize_verdict(verdict)
     })
 
     by_length = verdict.breaches.sorted_by(breach => breach.span.length())
-    _ = within_budget("  explaining the 10,000 shortest", () => {
+    _ = allowed.spend("  explaining the 10,000 shortest", () => {
       by_length[..10_000].sum(breach => explain(verdict, breach).size)
     })
 
     for breach in by_length.first_items(100) + by_length.last_items(3) {
-      var total = Fraction(0)
-      for gain in explain(verdict, breach) { total = total.add(gain.amount) }
-      if total != breach.peak {
-        fail Mismatch { client: breach.client, start: breach.span.start }
-      }
+      insist_on_explanation(verdict, breach)
     }
   }
 }

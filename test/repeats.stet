@@ -2,7 +2,8 @@
 
 import fairness { Fraction, Promise, Report, Span, Trace }
 import random
-import ./support/budget { Budget, audit, check, insist, timed }
+import ./support/answers { audit, check, insist }
+import ./support/budget { Budget, timed }
 import ./support/recorder { Recorder }
 
 // Returns a trace's report, and a budget of five times as long as that took.
