@@ -206,7 +206,8 @@ check would panic. That no trace makes one fail is only tested.
 - Which shares a statement rounds the other way (rounding.tests, tests/model.tests).
 - The messages of refusals, by examples.
 - That a `Fraction` is in lowest terms, which `==` relies on, and its text, including `to_fixed`.
-- Every cost: of an audit, a statement and asking a report about each finding (test/cost.stet), of
+- Every cost: of an audit, a statement and asking a report about each finding (test/queues.stet,
+  test/questions.stet), of
   workloads that share a trace (test/mixtures.stet, test/bystanders.stet), of checking a promise
   (test/promises.stet, test/repeats.stet) and of explaining its breaches (test/explanations.stet).
 

@@ -1,12 +1,23 @@
 // Audits large generated traces, checks that each report adds up, and prints how long it took.
 
-import fairness { Client, Event, Fraction, Report, State, Task, Trace }
-import random
+import fairness { Fraction, Report, Trace }
 import ./support/answers { audit, check, insist, insist_on_explanation, strictest }
 import ./support/budget { timed }
+import ./support/recorder { Pace, Recorder }
 
 // `priorities` is how many different ones the tasks draw from.
-data Workload { clients: Size, max_weight: Size, tasks: Size, priorities: Size, events: Size }
+data Workload {
+  clients: Size,
+  max_weight: Size,
+  tasks: Size,
+  priorities: Size,
+  events: Size,
+
+  // Whether the nearest ticks add up to more than the service, which makes a statement costliest.
+  // The seed is chosen to make that so.
+  rounds_too_high: Bool = false,
+  seed: u32 = 1,
+}
 
 const workloads: List<Workload> = [
   // A busy queue.
@@ -22,44 +33,35 @@ const workloads: List<Workload> = [
   },
 
   // Many clients.
-  Workload { clients: 5000, max_weight: 1, tasks: 5000, priorities: 1, events: 200_000 },
+  Workload {
+    clients: 5000,
+    max_weight: 1,
+    tasks: 5000,
+    priorities: 1,
+    events: 200_000,
+    rounds_too_high: true,
+    seed: 3,
+  },
 
   // Weights that seldom have the same total twice, so the denominators are enormous.
-  Workload { clients: 30, max_weight: 10_000, tasks: 30, priorities: 1, events: 50_000 },
+  Workload {
+    clients: 30,
+    max_weight: 10_000,
+    tasks: 30,
+    priorities: 1,
+    events: 50_000,
+    rounds_too_high: true,
+    seed: 2,
+  },
 ]
 
 // Returns the trace of a scheduler that picks its tasks at random.
-fn generate(workload: Workload) -> Trace {
-  var rng = random.new(1)
-  clients = List.filled_by(workload.clients, i => {
-    Client { name: "c{i}", weight: 1 + rng.below(workload.max_weight) }
-  })
-
-  tasks = List.filled_by(workload.tasks, i => {
-    Task {
-      name: "t{i}",
-      client: "c{i % workload.clients}",
-      priority: rng.below(workload.priorities),
-    }
-  })
-
-  var is_blocked = List.filled(tasks.size, true), events = List<Event>(), now = 0
-  for _ in 0..workload.events {
-    task = rng.below(tasks.size)
-    state: State = if is_blocked[task] {
-      :ready
-    } else if rng.below(2) == 0 {
-      :running
-    } else {
-      :blocked
-    }
-
-    is_blocked[task] = state is :blocked
-    now += rng.below(1000)
-    events.push(Event { at: now, task: tasks[task].name, state })
-  }
-
-  Trace { clients, tasks, events }
+fn Workload.trace(self) -> Trace {
+  var recorder = Recorder(@seed)
+  clients = recorder.clients("c", @clients, @max_weight)
+  tasks = recorder.tasks("t", @tasks, clients, @priorities)
+  recorder.busy_period(tasks, @events, Pace { shortest: 0, longest: 999 }, blocks_one_in: 2)
+  recorder.trace
 }
 
 fn check_totals(report: Report) {
@@ -74,7 +76,7 @@ fn check_totals(report: Report) {
   }
 }
 
-fn check_statement(report: Report) {
+fn check_statement(report: Report, rounds_too_high: Bool) {
   (lines, time) = timed(() => report.statement())
   Console.print("  a statement in {time}")
 
@@ -83,6 +85,14 @@ fn check_statement(report: Report) {
     is_near = client.entitlement.compare(Fraction(lines[at].share - 1)) > 0
       and client.entitlement.compare(Fraction(lines[at].share + 1)) < 0
     insist("the share of {client.name}", is_near)
+  }
+
+  if rounds_too_high {
+    nearest = report.clients.sum(client => {
+      client.entitlement.to_fixed(0).to_int() else panic("an entitlement fits an Int")
+    })
+
+    insist("the nearest ticks", nearest > report.service())
   }
 }
 
@@ -94,27 +104,14 @@ fn check_promise(report: Report) {
   insist_on_explanation(verdict, verdict.breaches[0])
 }
 
-// `explain` has to find each of these among all the others that began at the same instant.
-fn explain_a_crowd() {
-  tasks = List.filled_by(200_000, i => Task { name: "t{i}", client: "c" })
-  events = tasks.map(task => Event { at: 0, task: task.name, state: :ready })
-  report = fairness.audit(Trace { clients: [Client { name: "c" }], tasks, events, end: 1 })
-  start = Clock.monotonic()
-  pieces = report.waits.sum(wait => report.explain(wait).size)
-  Console.print("explained {report.waits.size} waits in {Clock.monotonic() - start}")
-  insist("the pieces of the crowd's waits", pieces == tasks.size)
-}
-
 fn main() {
   for workload in workloads {
-    trace = generate(workload)
+    trace = workload.trace()
     (report, audit_time) = timed(() => audit(trace))
     (summary, summary_time) = timed(() => fairness.summarize(report))
     Console.print("{workload}: audit {audit_time}, {summary.lines().size} lines {summary_time}")
     check_totals(report)
-    check_statement(report)
+    check_statement(report, workload.rounds_too_high)
     check_promise(report)
   }
-
-  explain_a_crowd()
 }

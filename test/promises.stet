@@ -1,9 +1,9 @@
 // Checks large traces against limits of 0 and explains their breaches, each within a CPU budget.
 
-import fairness { Client, Event, State, Task, Trace }
-import random
+import fairness { Trace }
 import ./support/answers { audit, check, explain, insist_on_explanation, strictest }
 import ./support/budget { Budget }
+import ./support/recorder { Pace, Recorder }
 
 const event_count = 300_000
 
@@ -18,33 +18,21 @@ type Policy =
   // Everyone always has work and takes equal turns, so many breaches tie.
   | in_turn
 
-fn generate(policy: Policy) -> Trace {
-  var rng = random.new(1)
-  clients = List.filled_by(100, i => Client { name: "c{i}", weight: 1 + rng.below(10) })
-  jobs = clients.map(client => {
-    priority = if policy is :with_priorities { Int(rng.below(3)) } else { 0 }
-    Task { name: client.name, client: client.name, priority }
-  })
-
-  var has_work = List.filled(jobs.size, false), events = List<Event>(), now = 0
-  while events.size < event_count {
-    at = events.size
-    job = if policy is :in_turn { at % jobs.size } else { rng.below(jobs.size) }
-    tide = (at / 100 % 200 - 100).abs()
-    stays = match policy {
-      :at_random | :with_priorities => rng.below(4) > 0
-      :in_tides => rng.below(100) <= tide
-      :in_turn => true
+fn Policy.trace(self) -> Trace {
+  var recorder = Recorder()
+  names = recorder.clients("c", 100, max_weight: 10)
+  pace = Pace { longest: 1_000_000_000_000 }
+  match self {
+    :at_random => recorder.busy_period(names, event_count, pace)
+    :in_tides => recorder.tides(names, event_count, pace)
+    :with_priorities => {
+      tasks = recorder.tasks("t", names.size, names, priorities: 3)
+      recorder.busy_period(tasks, event_count, pace)
     }
-
-    if policy is :in_tides and not stays and not has_work[job] { continue }
-    state: State = if not has_work[job] { :ready } else if stays { :running } else { :blocked }
-    has_work[job] = state is not :blocked
-    now += if policy is :in_turn { 1_000_000_000_000 } else { 1 + rng.below(1_000_000_000_000) }
-    events.push(Event { at: now, task: jobs[job].name, state })
+    :in_turn => recorder.turns(names, event_count, ticks_each: pace.longest)
   }
 
-  Trace { clients, tasks: jobs, events }
+  recorder.trace
 }
 
 // Optimized, each piece of work takes a second or less. Scripts aren't optimized, which triples
@@ -53,7 +41,7 @@ const allowed = Budget { cpu: 15s, megabytes: 1000 }
 
 fn main() {
   for policy in Policy.all {
-    report = audit(generate(policy))
+    report = audit(policy.trace())
     verdict = allowed.spend("checking {policy.name}", () => check(report, strictest))
     _ = allowed.spend("  the text of {verdict.breaches.size} breaches", () => {
       fairness.summarize_verdict(verdict)
