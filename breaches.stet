@@ -215,18 +215,3 @@ fn breaches_of(
 
   breaches
 }
-
-// Returns true if one of its client's spells has these times, so that only its peak can be wrong.
-// It's a binary search, since a caller may explain every breach of a long trace.
-internal fn Breach.has_times_among(self, spells: [Spell], trace: ProofOnly<Trace>) -> Bool {
-  spec client = client_named(trace.clients, @client)
-  proved require client >= 0 and are_spells_before(trace, client, spells, end_of(trace) + 1)
-  claim @is_true_of(trace) == (result and @has_true_peak(trace))
-  claim if result { start_of(trace) <= @span.start < @span.end <= end_of(trace) }
-
-  proof spells_are_apart(trace, client, spells)
-  at = spells.partition_point(spell => spell.rise.start < @span.start)
-  proof true_if_matched(self, trace, spells)
-  spell = spells.get(at) else return false
-  spell.rise == @span and spell.caught_up() == @caught_up
-}

@@ -4,6 +4,7 @@ pub module
 
 import ./breaches { are_breaches, are_ranked }
 import ./causes
+import ./explanation
 import ./fraction
 import ./ideal { parts_per_tick }
 import ./meaning { are_idle_gaps, end_of, has_problem, is_earliest, is_well_formed, start_of }
@@ -45,8 +46,8 @@ pub type BadPromise = promise.BadPromise
 pub type Verdict = verdict.Verdict
 pub type Shortfall = verdict.Shortfall
 pub type Breach = breaches.Breach
-pub type Gain = verdict.Gain
-pub type UnknownBreach = verdict.UnknownBreach
+pub type Gain = explanation.Gain
+pub type UnknownBreach = explanation.UnknownBreach
 
 // Compares a trace with the ideal. It fails only if the trace is malformed, and an unfair schedule
 // gets a report like any other.

@@ -2,19 +2,17 @@
 
 part proofs/verdict
 
-import ./breaches { Breach, are_breaches, are_ranked, ends_breach, find_breaches }
+import ./breaches { Breach, are_breaches, are_ranked, ends_breach, find_breaches, peak_is_excess }
+import ./explanation { Explainer, Gain, UnknownBreach, are_gains, are_largest_first }
 import ./fraction { Fraction }
-import ./gains { Gains, find_gains }
-import ./ideal { entitlement_at, entitlements_add_up, lag_at, parts_per_tick, service_at }
-import ./meaning { client_named, end_of, is_valid_roster, start_of }
+import ./ideal { parts_per_tick }
+import ./meaning { client_named, end_of, start_of }
 import ./priorities { Priorities }
 import ./promise { BadPromise, Promise, shortfall_limits }
 import ./report { Report }
 import ./schedule { Schedule }
-import ./sharers { Sharers }
 import ./shortfall {
-  ends_spell, excess, last_of_spell, peak_so_far, shortfall_at, shortfall_is_excess, spell_peak,
-  spell_start, worst_shortfall, worst_time,
+  ends_spell, last_of_spell, peak_so_far, shortfall_at, worst_shortfall, worst_time,
 }
 import ./span { Span, Ticks }
 import ./spells { Findings, Spell, are_spells, are_spells_before, find_spells, highest_of }
@@ -22,16 +20,6 @@ import ./trace { Trace }
 import ./waits { Wait }
 
 pub data Shortfall { client: Text, amount: Fraction }
-
-// A client's service less its entitlement, in some stretch. It's negative if the client lost time.
-pub data Gain { client: Text, amount: Fraction }
-
-// `explain` was given a breach that its verdict's trace doesn't have.
-pub data UnknownBreach { client: Text, span: Span }
-
-UnknownBreach is Shown {
-  fn text(self) -> Text { "the breach of {@client} at {@span} is from another trace" }
-}
 
 pub type Verdict {
   // Each client's worst shortfall, in the trace's order, whatever the limits.
@@ -46,18 +34,11 @@ pub type Verdict {
   // The waits that lost too much time to lower-priority work, with the one that lost most first.
   pub readonly inversions: List<Wait>,
 
-  schedule: Frozen<Schedule>,
-  priorities: Priorities,
-  sharers: Sharers,
-
-  // All of each client's spells, since `explain` may be given a breach of another promise.
-  spells: List<List<Spell>>,
+  explainer: Explainer,
 }
-  claim @priorities.are_of(@schedule.trace) and @sharers.are_of(@schedule.value)
-  claim are_spells(@schedule.trace, @spells)
 
 // The trace that was checked. A verdict only keeps it for proofs.
-pub spec fn Verdict.trace(self) -> Trace { @schedule.trace }
+pub spec fn Verdict.trace(self) -> Trace { @explainer.trace() }
 
 pub spec fn are_worst_shortfalls(trace: Trace, shortfalls: [Shortfall]) -> Bool {
   shortfalls.size == trace.clients.size and every client, worst in shortfalls {
@@ -128,10 +109,7 @@ internal fn Verdict.new(report: Report, promise: Promise) -> Verdict fails BadPr
     breaches,
     idle_gaps: long_idle_gaps(report, promise.idle_gap),
     inversions: long_inversions(report, promise.lower_priority),
-    sharers: Sharers(schedule.value, priorities),
-    schedule,
-    priorities,
-    spells: found.spells,
+    explainer: Explainer(schedule, priorities, found.spells),
   }
 }
 
@@ -154,118 +132,7 @@ pub fn Verdict.explain(self, breach: Breach) -> List<Gain> fails UnknownBreach {
     breach.peak.is_ratio(result.sum(gain => gain.amount.in_parts(parts)), parts)
   }
 
-  found = @replay(breach) else fail UnknownBreach { client: breach.client, span: breach.span }
-  var gains = gains_of_others(@schedule.value, breach, found)
-  spec unsorted = gains
-  proof gains_are_ordered(unsorted)
-  gains.sort_with((a, b) => a.amount.compare(b.amount) > 0)
-  proof gains_in_any_order(trace, breach, unsorted, gains)
-  prove if every a in gains {
-    every b in gains { a.amount.compare(b.amount) returns _ }
-  } {
-    are_largest_first(trace, gains)
-  } by {
-    prove every a in unsorted {
-      every b in unsorted { a.amount.compare(b.amount) returns _ }
-    }
-
-    prove gains.sorted(gained_more) and keeps_ties(gains, unsorted, gained_more)
-    largest_first_by_stable_sort(trace, breach, unsorted, gains)
-  }
-
-  gains
-}
-
-// Returns the parts by which a client's service exceeded its entitlement in a breach's stretch.
-pub spec fn gain_in(trace: Trace, breach: Breach, client: Int) -> Int {
-  -excess(trace, client, breach.span.start, breach.span.end)
-}
-
-pub spec fn Gain.is_true_of(self, trace: Trace, breach: Breach) -> Bool {
-  client = client_named(trace.clients, @client)
-  client >= 0
-    and @client != breach.client
-    and gain_in(trace, breach, client) != 0
-    and @amount.is_ratio(gain_in(trace, breach, client), parts_per_tick(trace))
-}
-
-// Returns true if these are the other clients' gains that aren't 0, each once.
-pub spec fn are_gains(trace: Trace, breach: Breach, gains: [Gain]) -> Bool {
-  (every gain in gains { gain.is_true_of(trace, breach) })
-    and gains.all_distinct(gain => gain.client)
-    and every client, listed in trace.clients {
-      listed.name == breach.client
-        or gain_in(trace, breach, client) == 0
-        or any gain in gains { gain.client == listed.name }
-    }
-}
-
-spec fn gained_more(a: Gain, b: Gain) -> Bool { a.amount.exceeds(b.amount) }
-
-// Returns true if the largest gain is first, with ties in the trace's order. The condition only
-// leaves out fractions that are too large to multiply in memory.
-pub spec fn are_largest_first(trace: Trace, gains: [Gain]) -> Bool {
-  if every a in gains {
-    every b in gains { a.amount.compare(b.amount) returns _ }
-  } {
-    every j, later in gains {
-      every i in 0..j {
-        earlier = gains[i]
-        gained_more(earlier, later)
-          or (not gained_more(later, earlier)
-            and client_named(trace.clients, earlier.client)
-              < client_named(trace.clients, later.client))
-      }
-    }
-  }
-}
-
-// Names the gains in a breach's stretch, and leaves out its own client's and any that are 0.
-fn gains_of_others(schedule: Schedule, breach: Breach, found: Gains) -> List<Gain> {
-  spec trace = schedule.trace
-  proved require found.are_of(trace, breach.span)
-  claim are_first_gains(trace, breach, result, trace.clients.size)
-
-  var gains = List<Gain>()
-  for at, client in found.clients {
-    spec done = (found.clients.get(at - 1) else -1) + 1
-
-    invariant are_first_gains(trace, breach, gains, done)
-
-    gain = Gain { client: schedule.roster.client_names[client], amount: found.amounts[at] }
-    proof gains_after_zeros(trace, breach, gains, done, client)
-    proof gains_after_client(trace, breach, gains, client, gain)
-    if gain.client != breach.client and not gain.amount.is_zero() { gains.push(gain) }
-  }
-
-  proof gains_after_zeros(
-    trace,
-    breach,
-    gains,
-    (found.clients.last() else -1) + 1,
-    trace.clients.size,
-  )
-  gains
-}
-
-// Returns the gains in a breach's stretch, or none if the trace doesn't have that breach. Most
-// spells' peaks aren't stored, so the breach's is compared with what its client lost.
-fn Verdict.replay(self, breach: Breach) -> Gains? {
-  claim (result is not none) == breach.is_true_of(@trace())
-  claim if result is some(found) { found.are_of(@trace(), breach.span) }
-
-  client = try @schedule.roster.find_client(breach.client)
-  if not breach.has_times_among(@spells[client], @schedule.trace) { return none }
-
-  gains = find_gains(@schedule.value, @priorities, @sharers, breach.span)
-  loss = gains.of(client, @schedule.trace, proof_only(breach.span)).neg()
-  proof equal_in_parts(
-    loss,
-    breach.peak,
-    excess(@trace(), client, breach.span.start, breach.span.end),
-    parts_per_tick(@trace()),
-  )
-  if loss.compare(breach.peak) == 0 { gains } else { none }
+  @explainer.explain(breach)
 }
 
 fn worst_shortfalls(

@@ -63,46 +63,9 @@ proof fn found_in_any_order(trace: Trace, promise: Promise, found: [Breach], sor
   claim are_breaches(trace, promise, sorted)
 }
 
-// A spell starts after the one before it is over.
-proof fn spells_are_apart(trace: Trace, client: Int, spells: [Spell]) {
-  require are_spells_before(trace, client, spells, end_of(trace) + 1)
-  claim every j in 0..spells.size {
-    every i in 0..j { spells[i].rise.start < spells[j].rise.start }
-  }
-}
-
 proof fn exceeds_in_parts(peak: Fraction, parts: Int, ticks: Int, per_tick: Int) {
   require per_tick > 0 and peak.is_ratio(parts, per_tick) and parts > ticks * per_tick
   claim peak.numerator.value() > ticks * peak.denominator.value()
-}
-
-proof fn rise_of_spell(trace: Trace, client: Int, spell: Spell) {
-  require spell.is_true_of(trace, client)
-  claim start_of(trace) <= spell.rise.start < spell.rise.end <= end_of(trace)
-  claim spell.peak.amount == excess(trace, client, spell.rise.start, spell.rise.end)
-
-  shortfall_is_excess(trace, client, spell.rise.start, spell.rise.end)
-}
-
-spec fn Breach.has_times_of(self, spell: Spell) -> Bool {
-  spell.rise == @span
-    and if spell.has_caught_up { @caught_up == spell.end } else { @caught_up is none }
-}
-
-proof fn true_if_matched(breach: Breach, trace: Trace, spells: [Spell]) {
-  spec client = client_named(trace.clients, breach.client)
-
-  require client >= 0 and are_spells_before(trace, client, spells, end_of(trace) + 1)
-
-  claim breach.is_true_of(trace)
-    == (breach.has_true_peak(trace) and any spell in spells { breach.has_times_of(spell) })
-
-  prove every spell in spells {
-    (breach.has_times_of(spell) and breach.has_true_peak(trace))
-      == breach.is_spell_until(trace, client, spell.last())
-  } by {
-    rise_of_spell(trace, client, spell)
-  }
 }
 
 proof fn breaches_are_ordered(breaches: [Breach]) { claim is_strict_weak_order(breaches, is_worse) }
@@ -111,4 +74,26 @@ proof fn ranked_by_stable_sort(trace: Trace, promise: Promise, found: [Breach], 
   require are_found(trace, promise, found, trace.clients.size)
   require sorted.sorted(is_worse) and keeps_ties(sorted, found, is_worse)
   claim are_ranked(trace, sorted)
+}
+
+// A breach's peak is what its client's entitlement exceeded its service by, in its span.
+pub proof fn peak_is_excess(trace: Trace, breach: Breach) {
+  require breach.is_true_of(trace)
+
+  spec client = client_named(trace.clients, breach.client)
+  spec peak = shortfall_at(trace, client, breach.span.end)
+  claim 0 <= client < trace.clients.size
+    and start_of(trace) <= breach.span.start < breach.span.end <= end_of(trace)
+  claim breach.peak.is_ratio(peak, parts_per_tick(trace))
+    and peak == excess(trace, client, breach.span.start, breach.span.end)
+
+  prove every last in start_of(trace)..=end_of(trace) {
+    if breach.is_spell_until(trace, client, last) {
+      start_of(trace) <= breach.span.start < breach.span.end <= end_of(trace)
+        and breach.peak.is_ratio(peak, parts_per_tick(trace))
+        and peak == excess(trace, client, breach.span.start, breach.span.end)
+    }
+  } by {
+    shortfall_is_excess(trace, client, breach.span.start, breach.span.end)
+  }
 }

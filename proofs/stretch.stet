@@ -1,6 +1,6 @@
 // The invariants and lemmas of a stretch's replay.
 
-part of gains
+part of stretch
 
 // Returns true if no other client earns or is served in this tick.
 spec fn has_participants(clients: [Size], trace: Trace, tick: Int) -> Bool {

@@ -1,6 +1,6 @@
-// Finds who got more or less than their entitlement in one stretch of a schedule.
+// Replays one stretch of a schedule, to find who got more or less than their entitlement in it.
 
-part proofs/gains
+part proofs/stretch
 
 import ./fraction { Fraction }
 import ./ideal { parts_per_tick, priority_at, top_of }
@@ -17,11 +17,11 @@ import ./shortfall { excess, is_busy, lag_after_steady, owed }
 import ./span { Span }
 import ./trace { Trace }
 
-// Some clients, in the trace's order, and each one's service less its entitlement.
-pub data Gains { clients: List<Size>, amounts: List<Fraction> }
+// Some clients, in the trace's order, and each one's lead: its service less its entitlement.
+pub data Leads { clients: List<Size>, amounts: List<Fraction> }
 
-// Returns true if these are the gains in a stretch, and every other client's is 0.
-pub spec fn Gains.are_of(self, trace: Trace, stretch: Span) -> Bool {
+// Returns true if these are the leads in a stretch, and every other client's is 0.
+pub spec fn Leads.are_of(self, trace: Trace, stretch: Span) -> Bool {
   are_in_order(@clients, trace)
     and @amounts.size == @clients.size
     and (every i, client in @clients {
@@ -35,7 +35,7 @@ pub spec fn Gains.are_of(self, trace: Trace, stretch: Span) -> Bool {
     }
 }
 
-pub fn Gains.of(self, client: Size, trace: ProofOnly<Trace>, stretch: ProofOnly<Span>) -> Fraction {
+pub fn Leads.of(self, client: Size, trace: ProofOnly<Trace>, stretch: ProofOnly<Span>) -> Fraction {
   proved require @are_of(trace, stretch) and client < trace.clients.size
   claim result.is_ratio(-excess(trace, client, stretch.start, stretch.end), parts_per_tick(trace))
 
@@ -45,12 +45,12 @@ pub fn Gains.of(self, client: Size, trace: ProofOnly<Trace>, stretch: ProofOnly<
 
 // Only the stretch is replayed, in a new ledger of the clients that took part in it. So a short one
 // has small fractions, and costs nothing for the other clients.
-pub fn find_gains(
+pub fn find_leads(
   schedule: Schedule,
   priorities: Priorities,
   sharers: Sharers,
   stretch: Span,
-) -> Gains {
+) -> Leads {
   spec trace = schedule.trace
   proved require priorities.are_of(trace) and sharers.are_of(schedule)
   proved require start_of(trace) <= stretch.start < stretch.end <= end_of(trace)
@@ -96,14 +96,14 @@ pub fn find_gains(
   var amounts = List<Fraction>()
   for place in 0..clients.size {
     invariant ledger.stands_as(replayed) and amounts.size == place
-    invariant every i, gain in amounts {
-      gain.is_ratio(-replayed.standing(i).lag, parts_per_tick(trace))
+    invariant every i, lead in amounts {
+      lead.is_ratio(-replayed.standing(i).lag, parts_per_tick(trace))
     }
 
     amounts.push(ledger.settle(place).neg())
   }
 
-  Gains { clients, amounts }
+  Leads { clients, amounts }
 }
 
 // Returns all the clients that earned or ran from the phase `first` until `end`, and a few others.
