@@ -1,8 +1,5 @@
-import ./tests/helpers { among_equals, events, span, trace_of }
-
-fn entitlements(found: Report) -> Text {
-  found.clients.map(client => "{client.entitlement}").join(" ")
-}
+import ./tests/fixtures { coming_back }
+import ./tests/helpers { among_equals, entitlements, events, span, trace_of }
 
 test "a schedule that follows the weights leaves no lag" {
   clients = [Client { name: "a", weight: 2 }, Client { name: "b" }]
@@ -51,6 +48,13 @@ test "the worst lag is kept after a client catches up" {
   expect found.clients[1].worst_lag == Peak { amount: Fraction(7, 2), at: 7 }
   expect found.clients[0].worst_lead == Peak { amount: Fraction(7, 2), at: 7 }
   expect found.clients[0].worst_lag == Peak { amount: Fraction(0), at: 0 }
+}
+
+test "a client that comes back keeps its past" {
+  a = audit(coming_back()).clients[0]
+  expect a.entitlement == Fraction(11, 15)
+  expect a.worst_lag == Peak { amount: Fraction(8, 15), at: 21 }
+  expect a.worst_lead == Peak { amount: Fraction(4, 15), at: 22 }
 }
 
 test "a lag is dated to when it stopped growing" {

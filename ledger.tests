@@ -1,7 +1,7 @@
 import random
 import ./tests/helpers { span }
 
-fn Ledger.entitlements(self) -> Text { @close().map(share => "{share.entitlement}").join(" ") }
+fn Ledger.owed(self) -> List<Fraction> { @close().map(share => share.entitlement) }
 
 test "service is owed in proportion to the weights, whoever got it" {
   var ledger = Ledger([1, 2], 0)
@@ -17,15 +17,15 @@ test "a client earns nothing before it has work, or after" {
   var ledger = Ledger([1, 1, 1], 0)
   for client in 0..2 { ledger.set_priority(client, 0) }
   ledger.serve(0, span(0, 1))
-  expect ledger.entitlements() == "1/2 1/2 0"
+  expect ledger.owed() == [Fraction(1, 2), Fraction(1, 2), Fraction(0)]
 
   ledger.set_priority(2, 0)
   ledger.serve(0, span(1, 2))
-  expect ledger.entitlements() == "5/6 5/6 1/3"
+  expect ledger.owed() == [Fraction(5, 6), Fraction(5, 6), Fraction(1, 3)]
 
   ledger.set_priority(1, none)
   ledger.serve(0, span(2, 3))
-  expect ledger.entitlements() == "4/3 5/6 5/6"
+  expect ledger.owed() == [Fraction(4, 3), Fraction(5, 6), Fraction(5, 6)]
 }
 
 test "only the top priority earns, even while a lower one is served" {
@@ -33,11 +33,11 @@ test "only the top priority earns, even while a lower one is served" {
   ledger.set_priority(0, -5)
   ledger.set_priority(1, 3)
   ledger.serve(0, span(0, 4))
-  expect ledger.entitlements() == "0 4"
+  expect ledger.owed() == [Fraction(0), Fraction(4)]
 
   ledger.set_priority(1, -6)
   ledger.serve(0, span(4, 5))
-  expect ledger.entitlements() == "1 4"
+  expect ledger.owed() == [Fraction(1), Fraction(4)]
 }
 
 test "the largest weights and times stay exact" {

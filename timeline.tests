@@ -1,4 +1,5 @@
-import ./tests/helpers { among_equals, one_of_each_cause, span }
+import ./tests/fixtures { one_of_each_cause }
+import ./tests/helpers { among_equals, span }
 import ./waits { find_waits }
 
 test "each piece of a wait names the task that ran instead" {

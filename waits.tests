@@ -1,4 +1,5 @@
-import ./tests/helpers { among_equals, one_of_each_cause, span }
+import ./tests/fixtures { one_of_each_cause }
+import ./tests/helpers { among_equals, span }
 
 fn outline(script: Str, end: Int? = none) -> Text {
   waits = find_waits(Schedule(among_equals(script, end)))

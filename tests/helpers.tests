@@ -1,5 +1,7 @@
-// Short ways to write traces in tests.
+// Short ways to write traces and their answers in tests.
 
+import ../explanation { Gain }
+import ../report { Report }
 import ../span { Span }
 import ../trace { Client, Event, State, Task, Trace }
 
@@ -28,19 +30,12 @@ pub fn among_equals(script: Str, end: Int? = none) -> Trace {
 
 pub fn span(start: Int, end: Int) -> Span { Span { start, end } }
 
-// Returns a trace in which ann's task "waiter" waits from 0 to 15, for every cause in turn.
-pub fn one_of_each_cause() -> Trace {
-  ready = "0 waiter ready, 0 low ready, 0 peer ready, 0 own ready, 0 high ready"
-  runs = "1 low running, 3 peer running, 6 own running, 10 high running, 15 waiter running"
-  Trace {
-    clients: [Client { name: "ann" }, Client { name: "bob" }],
-    tasks: [
-      Task { name: "waiter", client: "ann" },
-      Task { name: "low", client: "ann", priority: Int.min_value() },
-      Task { name: "peer", client: "bob" },
-      Task { name: "own", client: "ann" },
-      Task { name: "high", client: "bob", priority: Int.max_value() },
-    ],
-    events: events("{ready}, {runs}"),
-  }
+// Returns the clients' entitlements, as in "44/3 10/3".
+pub fn entitlements(report: Report) -> Text {
+  report.clients.map(client => "{client.entitlement}").join(" ")
+}
+
+// Returns an explanation, as in "a 5, b -1/2".
+pub fn gains_text(gains: [Gain]) -> Text {
+  gains.map(gain => "{gain.client} {gain.amount}").join(", ")
 }

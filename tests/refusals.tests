@@ -57,7 +57,7 @@ fn event_faults(trace: Trace) -> List<Problem> {
   []
 }
 
-fn expect_verdict(trace: Trace) {
+fn expect_refusal_just_if_faulty(trace: Trace) {
   faults = roster_faults(trace) + time_faults(trace) + event_faults(trace)
   _ = audit(trace) catch problem {
     expect faults.has(problem)
@@ -114,13 +114,13 @@ test "a damaged trace is refused just if it has a fault, and for a fault that it
   for kind in Damage.all {
     var trace = copy sound
     damage(edit trace, kind, edit rng)
-    expect_verdict(trace)
+    expect_refusal_just_if_faulty(trace)
     damage(edit trace, Damage.all[rng.below(Damage.all.size)], edit rng)
-    expect_verdict(trace)
+    expect_refusal_just_if_faulty(trace)
   }
 }
 
-test "every history of four events gets the right verdict" {
+test "every history of four events is refused just if it has a fault" {
   // Each event is one of three tasks, of which z isn't listed, in one of four states.
   names: List<Text> = ["a", "b", "z"]
   empty = among_equals("")
@@ -130,7 +130,7 @@ test "every history of four events gets the right verdict" {
       Event { at: index / 2, task: names[choice / 4], state: State.all[choice % 4] }
     })
 
-    expect_verdict(Trace { ..empty, events })
+    expect_refusal_just_if_faulty(Trace { ..empty, events })
   }
 }
 

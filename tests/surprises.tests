@@ -1,7 +1,7 @@
 // Answers that are right, but that a user could easily misread.
 
 import fairness { Client, Fraction, Peak, Promise, StatementLine, Trace, audit, check }
-import ./helpers { among_equals, span, trace_of }
+import ./helpers { among_equals, gains_text, span, trace_of }
 
 const strictest = Promise { shortfall: 0, idle_gap: 0, lower_priority: 0 }
 
@@ -58,7 +58,7 @@ test "an urgent task that's only preempted has an inversion and a breach" {
   verdict = check(report, strictest)
   [breach] = verdict.breaches else panic("one breach")
   expect breach.client == "a" and breach.peak == Fraction(10) and breach.span == span(2, 12)
-  expect verdict.explain(breach).map(gain => "{gain.client} {gain.amount}") == ["b 10"]
+  expect gains_text(verdict.explain(breach)) == "b 10"
 }
 
 test "a share can fall as a trace goes on" {

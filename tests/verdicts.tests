@@ -1,10 +1,13 @@
 // Verdicts on small traces, with answers that were worked out by hand.
 
 import fairness {
-  Client, ClientLimit, Promise, Report, Task, Trace, UnknownBreach, Verdict, audit, check,
-  summarize_verdict,
+  Client, ClientLimit, Promise, Report, UnknownBreach, Verdict, audit, check, summarize_verdict,
 }
-import ./helpers { among_equals, events, span, trace_of }
+import ./fixtures {
+  barely_over_one, bursts, coming_back, gold_silver_and_free, shop_and_blog, taking_turns,
+  with_alerts,
+}
+import ./helpers { among_equals, events, gains_text, span, trace_of }
 
 fn worst(verdict: Verdict) -> Text {
   verdict.worst_shortfalls.map(found => "{found.client} {found.amount}").join(", ")
@@ -17,16 +20,8 @@ fn breaches(verdict: Verdict) -> List<Text> {
   })
 }
 
-fn a_and_b() -> List<Client> { [Client { name: "a" }, Client { name: "b" }] }
-
-pub fn shop_and_blog() -> Report {
-  clients = [Client { name: "shop", weight: 2 }, Client { name: "blog" }]
-  first = "0 shop ready, 0 blog ready, 0 blog running, 10 blog finished"
-  audit(trace_of(clients, "{first}, 12 shop running, 20 shop finished"))
-}
-
 test "a shortfall breaks a limit only if it's greater" {
-  report = shop_and_blog()
+  report = audit(shop_and_blog())
   for promise in [Promise {}, Promise { shortfall: 7 }] {
     expect check(report, promise).is_kept()
     expect worst(check(report, promise)) == "shop 20/3, blog 0"
@@ -38,27 +33,14 @@ test "a shortfall breaks a limit only if it's greater" {
 }
 
 test "an idle gap alone can break a promise" {
-  expect check(shop_and_blog(), Promise { shortfall: 7, idle_gap: 2 }).is_kept()
-  verdict = check(shop_and_blog(), Promise { shortfall: 7, idle_gap: 1 })
+  expect check(audit(shop_and_blog()), Promise { shortfall: 7, idle_gap: 2 }).is_kept()
+  verdict = check(audit(shop_and_blog()), Promise { shortfall: 7, idle_gap: 1 })
   expect not verdict.is_kept() and verdict.idle_gaps == [span(10, 12)]
   expect verdict.breaches.is_empty() and verdict.inversions.is_empty()
 }
 
-// In each of 100 bursts, a and then b run a new task for one tick.
-pub fn bursts(period: Int) -> Report {
-  var tasks = List<Task>(), script = List<Text>()
-  for k in 0..100 {
-    at = period * k
-    tasks.extend([Task { name: "a{k}", client: "a" }, Task { name: "b{k}", client: "b" }])
-    script.push("{at} a{k} ready, {at} b{k} ready, {at} a{k} running, {at + 1} a{k} finished")
-    script.push("{at + 1} b{k} running, {at + 2} b{k} finished")
-  }
-
-  audit(Trace { clients: a_and_b(), tasks, events: events(script.join(", ")) })
-}
-
 test "a tick without work clears a shortfall, though not a lag" {
-  report = bursts(3)
+  report = audit(bursts(3))
   expect "{report.clients[1].worst_lag.amount}" == "50"
   verdict = check(report, Promise { shortfall: 1 })
   expect verdict.is_kept() and worst(verdict) == "a 0, b 1/2"
@@ -67,17 +49,12 @@ test "a tick without work clears a shortfall, though not a lag" {
 }
 
 test "a shortfall adds up over bursts with no tick between them" {
-  expect breaches(check(bursts(2), Promise { shortfall: 1 }))
+  expect breaches(check(audit(bursts(2)), Promise { shortfall: 1 }))
     == ["b 0..199 50 over 1, never caught up"]
 }
 
-fn taking_turns() -> Report {
-  script = "0 a ready, 0 b ready, 0 a running, 10 b running, 20 a running, 30 b running"
-  audit(trace_of(a_and_b(), script, end: 36))
-}
-
 test "equal breaches are in order of time, and being ahead excuses none" {
-  report = taking_turns()
+  report = audit(taking_turns())
   expect report.clients[0].worst_lag.amount.is_zero()
   verdict = check(report, Promise { shortfall: 4 })
   expect worst(verdict) == "a 5, b 5"
@@ -90,14 +67,14 @@ test "equal breaches are in order of time, and being ahead excuses none" {
 
 test "breaches are ranked by how far over their own limits they are" {
   strict = Promise { shortfall: 4, clients: [ClientLimit { client: "b", shortfall: 2 }] }
-  expect breaches(check(taking_turns(), strict)) == [
+  expect breaches(check(audit(taking_turns()), strict)) == [
     "b 0..10 5 over 2, caught up at 20",
     "b 20..30 5 over 2, never caught up",
     "a 10..20 5 over 4, caught up at 30",
   ]
 
   only_a = Promise { clients: [ClientLimit { client: "a", shortfall: 5 }] }
-  expect check(taking_turns(), only_a).is_kept()
+  expect check(audit(taking_turns()), only_a).is_kept()
 }
 
 test "breaches that tie in everything else are in the trace's order of clients" {
@@ -106,32 +83,15 @@ test "breaches that tie in everything else are in the trace's order of clients" 
   expect check(report, Promise { shortfall: 0 }).breaches.map(breach => breach.client) == ["z", "x"]
 }
 
-pub fn three_tiers() -> Report {
-  clients = [
-    Client { name: "gold", weight: 4 },
-    Client { name: "silver", weight: 2 },
-    Client { name: "free" },
-  ]
-
-  ready = "0 gold ready, 0 silver ready, 0 free ready"
-  audit(trace_of(clients, "{ready}, 0 free running, 9 silver running, 10 gold running", end: 30))
-}
-
 test "a client has caught up at the first whole time with no shortfall" {
-  verdict = check(three_tiers(), Promise { shortfall: 5 })
+  verdict = check(audit(gold_silver_and_free()), Promise { shortfall: 5 })
   expect worst(verdict) == "gold 40/7, silver 53/7, free 3"
   expect breaches(verdict)
     == ["silver 0..30 53/7 over 5, never caught up", "gold 0..10 40/7 over 5, caught up at 24"]
 }
 
-fn with_alerts() -> Report {
-  clients = a_and_b() + [Client { name: "alerts", priority: 5 }]
-  first = "0 a ready, 0 b ready, 0 a running, 2 alerts ready, 4 alerts running, 9 alerts finished"
-  audit(trace_of(clients, "{first}, 10 a running, 14 b running", end: 24))
-}
-
 test "a spell lasts through idling and more urgent work" {
-  expect breaches(check(with_alerts(), Promise { shortfall: 1 })) == [
+  expect breaches(check(audit(with_alerts()), Promise { shortfall: 1 })) == [
     "a 14..24 5 over 1, never caught up",
     "b 0..14 3 over 1, caught up at 20",
     "alerts 2..4 2 over 1, never caught up",
@@ -139,26 +99,21 @@ test "a spell lasts through idling and more urgent work" {
 }
 
 test "a wait behind lower-priority work alone can break a promise" {
-  verdict = check(with_alerts(), Promise { lower_priority: 1 })
+  verdict = check(audit(with_alerts()), Promise { lower_priority: 1 })
   expect not verdict.is_kept()
   expect verdict.inversions.map(wait => "{wait.task} {wait.span}") == ["alerts 2..4"]
-  expect check(with_alerts(), Promise { lower_priority: 2 }).is_kept()
-}
-
-fn barely_over() -> Report {
-  clients = [Client { name: "a" }, Client { name: "b", weight: 1000 }]
-  audit(trace_of(clients, "0 a ready, 0 b ready, 0 b running", end: 1002))
+  expect check(audit(with_alerts()), Promise { lower_priority: 2 }).is_kept()
 }
 
 test "a peak is compared with its limit exactly" {
-  expect breaches(check(barely_over(), Promise { shortfall: 1 }))
+  expect breaches(check(audit(barely_over_one()), Promise { shortfall: 1 }))
     == ["a 0..1002 1002/1001 over 1, never caught up"]
 }
 
 test "a malformed promise gets no verdict" {
-  expect check(shop_and_blog(), Promise { idle_gap: -1 }) fails :negative_idle_gap
+  expect check(audit(shop_and_blog()), Promise { idle_gap: -1 }) fails :negative_idle_gap
   wiki = Promise { clients: [ClientLimit { client: "wiki", shortfall: 1 }] }
-  expect check(shop_and_blog(), wiki) fails :unlisted_client("wiki")
+  expect check(audit(shop_and_blog()), wiki) fails :unlisted_client("wiki")
 }
 
 test "a trace with no events keeps any promise" {
@@ -181,15 +136,14 @@ test "the longest trace and the heaviest weights are checked exactly" {
 
 fn explanations(report: Report, shortfall: Int) -> List<Text> {
   verdict = check(report, Promise { shortfall })
-  verdict.breaches.map(breach => {
-    verdict.explain(breach).map(gain => "{gain.client} {gain.amount}").join(", ")
-  })
+  verdict.breaches.map(breach => gains_text(verdict.explain(breach)))
 }
 
 test "an explanation says who got the time, and who else lost some" {
-  expect explanations(shop_and_blog(), 6) == ["blog 20/3"]
-  expect explanations(three_tiers(), 5) == ["free 33/7, gold 20/7", "free 53/7, silver -13/7"]
-  expect explanations(with_alerts(), 1) == ["b 5", "a 5, alerts -2", "a 2"]
+  expect explanations(audit(shop_and_blog()), 6) == ["blog 20/3"]
+  expect explanations(audit(gold_silver_and_free()), 5)
+    == ["free 33/7, gold 20/7", "free 53/7, silver -13/7"]
+  expect explanations(audit(with_alerts()), 1) == ["b 5", "a 5, alerts -2", "a 2"]
 }
 
 test "an explanation leaves out a client that got just its share, and keeps ties in order" {
@@ -215,11 +169,9 @@ test "an explanation has clients that left, arrived or were less urgent during t
 }
 
 test "a breach that the trace doesn't have isn't explained" {
-  by_gold = check(three_tiers(), Promise { shortfall: 5 }).breaches[1]
-  expect check(shop_and_blog(), Promise { shortfall: 0 }).explain(by_gold) fails UnknownBreach {
-    client: "gold",
-    ..,
-  }
+  by_gold = check(audit(gold_silver_and_free()), Promise { shortfall: 5 }).breaches[1]
+  expect check(audit(shop_and_blog()), Promise { shortfall: 0 })
+    .explain(by_gold) fails UnknownBreach { client: "gold", .. }
 }
 
 fn verdict_on(script: Str, shortfall: Int? = 0) -> Verdict {
@@ -243,14 +195,14 @@ test "a breach has to match the trace's in every part" {
 test "a breach that the trace has is explained, whichever promise or trace it came from" {
   breach = verdict_on("0 b ready, 0 a running, 4 b running").breaches[1]
   kept = verdict_on("0 a blocked, 0 b ready, 0 c ready, 0 c running, 4 b running", shortfall: none)
-  expect kept.explain(breach).map(gain => "{gain.client} {gain.amount}") == ["c 2"]
+  expect gains_text(kept.explain(breach)) == "c 2"
 }
 
 expect "{UnknownBreach { client: "a", span: span(0, 5) }}"
   == "the breach of a at 0..5 is from another trace"
 
 test "a broken promise's text has each kind of breaking" {
-  verdict = check(with_alerts(), Promise { shortfall: 1, idle_gap: 0, lower_priority: 1 })
+  verdict = check(audit(with_alerts()), Promise { shortfall: 1, idle_gap: 0, lower_priority: 1 })
   expect summarize_verdict(verdict, rows: 2) == """
     Promise broken
 
@@ -276,7 +228,7 @@ test "a broken promise's text has each kind of breaking" {
 }
 
 test "a kept promise's text still has the worst shortfalls" {
-  expect summarize_verdict(check(shop_and_blog(), Promise {})) == """
+  expect summarize_verdict(check(audit(shop_and_blog()), Promise {})) == """
     Promise kept
 
     Worst shortfalls
@@ -293,28 +245,13 @@ test "a kept promise's text still has the worst shortfalls" {
 }
 
 test "the text rounds up, so that no breach looks equal to its limit" {
-  text = summarize_verdict(check(barely_over(), Promise { shortfall: 1 }))
+  text = summarize_verdict(check(audit(barely_over_one()), Promise { shortfall: 1 }))
   expect text.contains("\na                  1.01\n")
   expect text.contains("\na       1.01      1  0..1002      never\n")
 }
 
-test "a client that comes back keeps its past" {
-  clients = [
-    Client { name: "a" },
-    Client { name: "b", weight: 2 },
-    Client { name: "c", weight: 4 },
-    Client { name: "visitor" },
-  ]
-
-  first = "0 a ready, 0 b ready, 0 b running, 1 a blocked, 1 b finished"
-  visit = "11 visitor ready, 11 visitor running, 12 visitor finished"
-  second = "20 a ready, 20 c ready, 20 c running, 21 a running"
-  report = audit(trace_of(clients, "{first}, {visit}, {second}", end: 22))
-  a = report.clients[0]
-  expect "{a.entitlement}" == "11/15"
-  expect "{a.worst_lag.amount} at {a.worst_lag.at}" == "8/15 at 21"
-  expect "{a.worst_lead.amount} at {a.worst_lead.at}" == "4/15 at 22"
-  expect worst(check(report, Promise {})).starts_with("a 1/3, ")
+test "a client that comes back starts a new shortfall" {
+  expect worst(check(audit(coming_back()), Promise {})).starts_with("a 1/3, ")
 }
 
 test "a client that never runs earns from each group that passes through a queue" {
@@ -343,6 +280,5 @@ test "a kept promise's verdict explains a stricter one's breach of a repeated ba
 
   broken = check(report, Promise { shortfall: 0 })
   expect broken.breaches.size == 4 and breaches(broken)[1] == "c 13..15 5/6 over 0, never caught up"
-  expect kept.explain(broken.breaches[1]).map(gain => "{gain.client} {gain.amount}")
-    == ["a 2/3", "b 1/6"]
+  expect gains_text(kept.explain(broken.breaches[1])) == "a 2/3, b 1/6"
 }
