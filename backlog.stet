@@ -23,15 +23,15 @@ pub fn Backlogs.new(schedule: Schedule) -> Backlogs {
   Backlogs { of_client: List.filled_by(schedule.roster.weights.size, _ => Backlog()) }
 }
 
-// Counts the next phase's changes, and returns its moves.
-pub fn Backlogs.enter(edit self, schedule: Schedule, phase: Phase) -> List<Move> {
+// Counts the next phase's changes, and replaces `moves` with its moves.
+pub fn Backlogs.enter(edit self, schedule: Schedule, phase: Phase, edit moves: List<Move>) {
   spec trace = schedule.trace
   spec now = phase.span.start
   proved require phase.follows(trace) and @are_at(trace, now - 1)
-  claim @are_at(trace, phase.span.end - 1) and are_moves_at(result, trace, now, among: none)
+  claim @are_at(trace, phase.span.end - 1) and are_moves_at(moves, trace, now, among: none)
 
   proof tops_are_priorities(trace, now - 1, @of_client)
-  var moves = List<Move>()
+  moves.clear()
   for done, change in phase.changes {
     spec states = changed(states_at(trace, now - 1), phase.changes[..done])
 
@@ -51,7 +51,6 @@ pub fn Backlogs.enter(edit self, schedule: Schedule, phase: Phase) -> List<Move>
   }
 
   proof tops_are_priorities(trace, now, @of_client)
-  moves
 }
 
 // How many of one client's tasks have work, at each priority.

@@ -1,10 +1,11 @@
 // How clients' priorities change at the start of a phase.
 //
 // Whatever follows the clients through a schedule does so by making each phase's moves, in order.
-// `Backlogs.enter` works them out, and has to begin at the first phase. `Priorities.moves` looks
-// them up for any phase, in a history that takes time and memory to keep. An audit only goes
-// through the schedule once, so it uses the first, and a check and its explanations share the
-// second.
+// `Backlogs.enter` works those out, and has to begin at the first phase. `Priorities.look_up_moves`
+// finds them for any phase, in a history that takes time and memory to keep. An audit goes through
+// the schedule just once, so it uses the first. A check and its explanations share the second.
+//
+// Both refill their caller's list, since a new one for each phase makes a replay slower.
 
 import ./ideal { priority_at }
 import ./places { client_at, place_count }

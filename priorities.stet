@@ -38,7 +38,7 @@ pub fn Priorities.new(schedule: Schedule) -> Priorities {
   spec trace = schedule.trace
   claim result.are_of(trace)
 
-  var backlogs = Backlogs(schedule)
+  var backlogs = Backlogs(schedule), moves = List<Move>()
   var entries = List.filled(schedule.roster.weights.size, List<Entry>())
   for at, phase in schedule.phases {
     spec now = reached(schedule.phases, at, schedule.span.start)
@@ -48,7 +48,7 @@ pub fn Priorities.new(schedule: Schedule) -> Priorities {
 
     proof phase_is_inside(schedule, at)
     prove phase.follows(trace)
-    moves = backlogs.enter(schedule, phase)
+    backlogs.enter(schedule, phase, edit moves)
     for done, move in moves {
       invariant are_right_until(trace, entries, now)
       invariant every client, own in entries {
@@ -76,26 +76,27 @@ pub fn Priorities.of(self, client: Size, tick: Int) -> Int? {
   entries.get(entries.partition_point(entry => entry.at <= tick) - 1)?.priority
 }
 
-// Returns a phase's moves, for all clients or for just some.
-pub fn Priorities.moves(
+// Replaces `moves` with a phase's moves, for all clients or for just some.
+pub fn Priorities.look_up_moves(
   self,
   schedule: Schedule,
   phase: Phase,
+  edit moves: List<Move>,
   among: [Size]? = none,
-) -> List<Move> {
+) {
   spec trace = schedule.trace
   spec now = phase.span.start
   proved require @are_of(trace) and phase.follows(trace) and start_of(trace) <= now < end_of(trace)
   proved require if among is some(clients) { are_in_order(clients, trace) }
-  claim are_moves_at(result, trace, now, among)
+  claim are_moves_at(moves, trace, now, among)
 
   // A client may have several, but each has the priority that it ends up at.
-  claim every move in result {
+  claim every move in moves {
     move.priority == priority_at(trace, client_at(move.client, among), now)
   }
 
   proof changes_name_movers(trace, phase)
-  var moves = List<Move>()
+  moves.clear()
   for done, change in phase.changes {
     invariant every move in moves {
       move.client < place_count(trace, among)
@@ -114,6 +115,4 @@ pub fn Priorities.moves(
     place = place_of(client, among) else continue
     moves.push(Move { client: place, priority: @of(client, phase.span.start) })
   }
-
-  moves
 }

@@ -9,7 +9,7 @@ part proofs/sharers
 import sorted { SortedMap }
 import ./ideal { is_sharing, priority_at }
 import ./meaning { states_at }
-import ./moves { priority_after }
+import ./moves { Move, priority_after }
 import ./priorities { Priorities, top_priority_shares }
 import ./schedule { Schedule, phase_is_inside, reached }
 import ./trace { Trace }
@@ -40,6 +40,7 @@ pub fn Sharers.new(schedule: Schedule, priorities: Priorities) -> Sharers {
   claim result.are_of(schedule)
 
   var register = Register(schedule.roster.weights.size), roll_of_phase = List<Size>()
+  var moves = List<Move>()
   for at, phase in schedule.phases {
     spec now = reached(schedule.phases, at, schedule.span.start)
 
@@ -47,7 +48,7 @@ pub fn Sharers.new(schedule: Schedule, priorities: Priorities) -> Sharers {
     invariant roll_of_phase.size == at and are_rolls_of(schedule, register.rolls, roll_of_phase)
 
     proof phase_is_inside(schedule, at)
-    moves = priorities.moves(schedule, phase)
+    priorities.look_up_moves(schedule, phase, edit moves)
     for done, move in moves {
       invariant are_rolls_of(schedule, register.rolls, roll_of_phase)
       invariant register.priorities.size == trace.clients.size

@@ -9,6 +9,7 @@ import ./ideal {
 }
 import ./ledger { Ledger, Share, Standing }
 import ./meaning { end_of, owner_of, running_at, start_of, states_at }
+import ./moves { Move }
 import ./payout { has_all_priorities, pays_the_ideal }
 import ./peak { Peak, PeakInParts }
 import ./schedule { Schedule, phase_is_inside, reached, runs_throughout }
@@ -37,7 +38,8 @@ pub fn find_shares(schedule: Schedule) -> List<Share> {
   claim result.size == trace.clients.size
   claim every client, share in result { is_share_of(share, trace, client) }
 
-  var ledger = Ledger(schedule.roster.weights, schedule.span.start), backlogs = Backlogs(schedule)
+  var ledger = Ledger(schedule.roster.weights, schedule.span.start)
+  var backlogs = Backlogs(schedule), moves = List<Move>()
   for at, phase in schedule.phases {
     spec now = reached(schedule.phases, at, schedule.span.start)
 
@@ -45,7 +47,8 @@ pub fn find_shares(schedule: Schedule) -> List<Share> {
     invariant is_up_to_date(ledger, trace, now)
 
     prove phase.follows(trace)
-    ledger.make_moves(backlogs.enter(schedule, phase))
+    backlogs.enter(schedule, phase, edit moves)
+    ledger.make_moves(moves)
     prove has_all_priorities(ledger, trace, now)
     spec earlier = ledger
     spec top = top_of(trace, states_at(trace, now))

@@ -10,10 +10,11 @@ import ./gauge { Gauge, is_breach_peak }
 import ./ideal { TickParts, parts_per_tick, priority_at, top_of }
 import ./ledger { Ledger, Standing, is_catch_up }
 import ./meaning { end_of, is_valid_roster, owner_of, running_at, start_of, states_at }
+import ./moves { Move, are_moves_at }
 import ./payout { has_all_priorities, pays_the_ideal, serves_the_ideal }
 import ./peak { PeakInParts }
 import ./priorities { Priorities, busy_has_priority }
-import ./schedule { Phase, Schedule, phase_is_inside, reached }
+import ./schedule { Schedule, phase_is_inside, reached }
 import ./shortfall {
   catches_up, ends_spell, is_busy, owed, peak_so_far, shortfall_at, spell_peak, spell_start,
   stays_behind, stays_even, steady_while_unchanged,
@@ -99,7 +100,7 @@ pub fn find_spells(schedule: Schedule, priorities: Priorities, limits: [Ticks?])
   proved require priorities.are_of(trace) and limits.size == trace.clients.size
   claim are_spells(trace, result.spells) and result.have_peaks(limits, parts_per_tick(trace))
 
-  var watch = Watch(schedule, limits)
+  var watch = Watch(schedule, limits), moves = List<Move>()
   spec fresh = watch
   for at, phase in schedule.phases {
     spec now = reached(schedule.phases, at, schedule.span.start)
@@ -107,7 +108,8 @@ pub fn find_spells(schedule: Schedule, priorities: Priorities, limits: [Ticks?])
     invariant watch.has_terms_of(fresh) and watch.is_right_at(now) and watch.knows_work(now - 1)
 
     proof phase_is_inside(schedule, at)
-    watch.enter(schedule, priorities, phase)
+    priorities.look_up_moves(schedule, phase, edit moves)
+    watch.make_moves(moves, phase.span.start)
     if phase.running is some(task) {
       served = schedule.job(task).client
       watch.start_spells(priorities, served, phase.span.start)
@@ -170,16 +172,14 @@ fn Watch.new(schedule: Schedule, limits: [Ticks?]) -> Watch {
   }
 }
 
-// Makes a phase's changes, which clears the shortfall of any client that they leave without work.
-fn Watch.enter(edit self, schedule: Schedule, priorities: Priorities, phase: Phase) {
-  spec trace = schedule.trace
-  spec now = phase.span.start
-  proved require @trace == trace and priorities.are_of(trace)
-  proved require phase.follows(trace) and start_of(trace) <= now < end_of(trace)
+// Makes a phase's moves, which clears the shortfall of any client that they leave without work.
+fn Watch.make_moves(edit self, moves: [Move], now: Int) {
+  spec trace = old @trace
+  proved require are_moves_at(moves, @trace, now, among: none)
+  proved require every move in moves { move.priority == priority_at(@trace, move.client, now) }
   proved require @is_right_at(now) and @knows_work(now - 1)
   claim @has_terms_of(old self) and @is_right_at(now) and @knows_work(now)
 
-  moves = priorities.moves(schedule, phase)
   @ledger.make_moves(moves)
   for done, move in moves {
     invariant @has_terms_of(old self)
@@ -192,7 +192,7 @@ fn Watch.enter(edit self, schedule: Schedule, priorities: Priorities, phase: Pha
     proof busy_has_priority(trace, move.client, now)
     match move.priority {
       some(priority) => @list_if_even(move.client, priority)
-      none => @clear(move.client, phase.span.start)
+      none => @clear(move.client, now)
     }
   }
 }

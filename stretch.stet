@@ -8,6 +8,7 @@ import ./ledger { Ledger, TotalWeight }
 import ./meaning {
   end_of, is_valid_roster, owner_of, running_at, start_of, states_at, total_weight,
 }
+import ./moves { Move }
 import ./payout { has_priorities, pays_the_ideal, serves_the_ideal }
 import ./places { are_in_order, place_of, sum_of_some }
 import ./priorities { Priorities }
@@ -60,7 +61,7 @@ pub fn find_leads(
   first = schedule.phases.partition_point(phase => phase.span.end <= stretch.start)
   clients = participants(schedule, sharers, first, stretch.end)
   var ledger = open_ledger(schedule, priorities, clients, stretch.start)
-  var now = stretch.start, next = first
+  var now = stretch.start, next = first, moves = List<Move>()
   while now < stretch.end {
     decreases schedule.phases.size - next
     invariant first <= next and stretch.start <= now <= stretch.end
@@ -72,7 +73,8 @@ pub fn find_leads(
     proof runs_throughout(schedule, next)
     prove phase.follows(trace) and has_participants(clients, trace, now)
     if now > stretch.start {
-      ledger.make_moves(priorities.moves(schedule, phase, among: clients))
+      priorities.look_up_moves(schedule, phase, edit moves, among: clients)
+      ledger.make_moves(moves)
     }
 
     span = Span { start: now, end: min(phase.span.end, stretch.end) }
