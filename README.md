@@ -1,11 +1,17 @@
 # fairness
 
-Was the scheduler fair? This package audits a recorded schedule on one worker against an ideal
-weighted sharing of the same work. It reports how far each client fell behind, who starved, when the
-worker idled needlessly, and which urgent tasks were stuck behind unimportant ones. It can then say
-whether the schedule kept a promise of fairness.
+Was the scheduler fair? This package is for the author of a job queue who wants to know whether its
+clients really get service in proportion to their weights. You give it a trace of when tasks became
+ready, ran, blocked and finished on one worker, and it compares that with an ideal sharing of the
+same work. Its report says how far each client fell behind, who starved, when the worker idled
+needlessly, and which urgent tasks were stuck behind unimportant ones. It can then say whether the
+schedule kept a promise of fairness.
 
-Add it to a project with `stet add DIR audit/fairness`, where DIR is this folder.
+## Getting started
+In your project, run `stet add DIR audit/fairness`, where DIR is this folder. Then describe what
+your scheduler did as a `Trace`, and pass that to `audit`.
+
+In this example the shop has twice the blog's weight, but the blog runs first.
 
 ```stet
 import audit/fairness { Client, Event, Promise, Task, Trace }
@@ -24,7 +30,7 @@ fn main() {
     ],
   })
 
-  // This prints "shop was owed 15 and got 8", and then "blog was owed 3 and got 10".
+  // A statement gives what each client was owed and what it got, in whole ticks.
   for line in report.statement() {
     Console.print("{line.name} was owed {line.share} and got {line.service}")
   }
@@ -32,23 +38,34 @@ fn main() {
   // The promise is that no client with work falls more than 6 ticks behind, and that the worker
   // never idles needlessly for more than 2.
   verdict = fairness.check(report, Promise { shortfall: 6, idle_gap: 2 })
-  Console.print(if verdict.is_kept() { "kept" } else { "broken" })
+  Console.print(if verdict.is_kept() { "The promise was kept" } else { "The promise was broken" })
 
-  // This prints "shop fell 20/3 ticks behind in 0..10", and then "blog gained 20/3".
+  // A breach is a time when a client fell too far behind. Its explanation says who gained by that.
   for breach in verdict.breaches {
     Console.print("{breach.client} fell {breach.peak} ticks behind in {breach.span}")
     for gain in verdict.explain(breach) { Console.print("{gain.client} gained {gain.amount}") }
   }
-
-  Console.print(fairness.summarize_verdict(verdict))
-  Console.print(fairness.summarize(report))
 }
 ```
 
-demo/main.stet is a longer example with priorities, and demo/main.tests has what it prints.
+It prints:
+
+```text
+shop was owed 15 and got 8
+blog was owed 3 and got 10
+The promise was broken
+shop fell 20/3 ticks behind in 0..10
+blog gained 20/3
+```
+
+For tables of the worst findings, print `fairness.summarize(report)` or
+`fairness.summarize_verdict(verdict)`. demo/main.stet is a longer example with priorities and a
+summary, and demo/main.tests has what it prints. Before you rely on a verdict or a statement, read
+[What's easy to misread](#whats-easy-to-misread).
 
 ## The trace
-- A **client** has a weight of 1 or more, and a priority. A larger priority is more urgent.
+- A **client** has a weight of 1 or more, and a priority, which are fixed for the whole trace. A
+  larger priority is more urgent.
 - A **task** belongs to a client, and has that client's priority unless it gives its own.
 - An **event** says that a task is now `ready`, `running`, `blocked` or `finished`. Times are whole
   ticks of any unit, and never go backward. A task that starts running preempts the one before it,
@@ -61,11 +78,17 @@ is below 1, the times are out of order, a task runs without having become ready,
 after it finished, or the total weight or the trace's length doesn't fit an Int.
 
 ## The ideal
-Each tick in which the worker ran something is owed to the clients of the top priority that had a
-task ready or running, in proportion to their weights. A client's **entitlement** is all that it was
-owed, and its **lag** is that less the service that it got. Both are exact `Fraction`s.
+A client has work while one of its tasks is ready or running, and it competes at the priority of the
+most urgent of those. Each tick in which the worker ran something is owed to the clients with work
+at the top priority, in proportion to their weights. Nobody earns anything while the worker idles.
+
+A client's **entitlement** is all that it was owed, and its **lag** is that less the service that it
+got. A negative lag is a **lead**. These are exact `Fraction`s, however large that makes them.
 
 ## The report
+A client is **starving** whenever it has a task ready and none running, even if the worker is idle
+or has more urgent work. An **inversion** is a wait in which lower-priority work ran.
+
 | In a `Report` | What it has |
 |-|-|
 | `clients`, `client(name)` | Each client's service, entitlement, final lag, worst lag, worst lead and longest starvation |
@@ -134,96 +157,110 @@ client's second. One report can be checked against many promises.
 `explain` fails with `UnknownBreach` if the verdict's trace doesn't have the breach.
 `summarize_verdict(verdict)` returns a verdict as text, with shortfalls rounded up.
 
+## What's easy to misread
+**A kept promise doesn't rule out starvation.** A promise limits how far a client falls behind what
+it earns while it has work, and that misses three ways of getting nothing. The report shows each.
+- More urgent work can shut a client out. It earns nothing meanwhile, so it can wait for 1,000 ticks
+  under a promise whose limits are all 0. Its `longest_starvation` shows this.
+- A client can give up and retry, as one with a timeout does, and each tick without work clears its
+  shortfall. One that waits behind an equal for 10 ticks at a time, 100 times over, is owed 500 and
+  gets 0. Yet a shortfall limit of 5 is kept, and its longest starvation is only 10 ticks. Its
+  `worst_lag` and its `balance` in the statement show this, since both are 500.
+- The worker can sit idle while tasks are ready. Nobody earns, so even a shortfall limit of 0 is
+  kept. The report's `idle_gaps` show this, and a promise only catches it with an `idle_gap` limit.
+
+**A wait on a lock isn't an inversion.** Only a task that's `ready` is waiting, and a trace doesn't
+say why a task is `blocked`. So if an urgent task is blocked while an unimportant one runs, it has
+no wait, starvation or shortfall for that time. Had it only been preempted, it would have all three.
+
+**Don't subtract one statement from another.** Each is rounded afresh, so a share can fall as a
+trace goes on. Three equals' shares are 1, 0 and 0 after one tick, and 0, 1 and 1 after two. To find
+what a client earned between two times, subtract its exact entitlements instead.
+
 ## What's proved
-meaning.stet says what a trace means, ideal.stet what each client is owed, and shortfall.stet what a
-shortfall and a spell are, all one tick at a time and without the audit's code. These are proved
-against those files, for every trace, of what a caller gets back. They don't say that a call will
-finish without a panic, or how much time or memory it will need.
+For every trace, the amounts and findings in a report or a verdict are proved to be the ones that
+this page describes, with none left out or made up. Their text, their cost and a few other things
+are [only tested](#whats-only-tested). The proofs cover the calls that return, so they don't say
+that a call will finish without a panic.
 
-Of `audit`:
-- It refuses every malformed trace, and no other. What the `Problem` says is true of the client,
-  task or event that it names. Of several impossible events, or several that are out of order, it
-  names the first.
-- The report has the trace's clients, in order, with their names and weights. Each one's service,
-  entitlement and final lag are exactly the ideal's. In that ideal, a client earns nothing while it
-  has no work or a more urgent client has some, and those at the top earn in proportion to weight.
-- The entitlements add up to exactly the clients' service.
-- A worst lag is the largest lag that the client had at any time, even if it caught up, with the
-  first time that it had it. A worst lead is the same for being ahead.
-- A client's longest starvation is the longest stretch, if any, in which it had a task ready and
-  none running. Of equal stretches, it's the first.
-- Every wait and every needless idle gap is reported once, in order, and from its true start to its
-  true end, including one that the trace ends in. Nothing else is reported as one.
-- A wait has its task's client, priority and outcome. Each of its five causes is exactly the number
-  of its ticks that had that cause, and they add up to its length.
+### An audit
+- `audit` refuses every malformed trace, and no other. What the `Problem` says is true. Of several
+  impossible events, or several that are out of order, it names the first.
+- The report has the trace's clients in order, and each one's service, entitlement and final lag are
+  exactly the ideal's.
+- In that ideal, a client earns nothing while it has no work or a more urgent client has some. The
+  others earn in proportion to their weights, and the entitlements add up to exactly the service.
+- A client's worst lag, worst lead and longest starvation are the largest that it ever had, even if
+  it caught up later. Of equal ones, the first is reported.
+- Every wait and every needless idle gap is reported once, in order, with its true start and end.
+  That includes one that the trace ends in. Nothing else is reported as one.
+- A wait has its task's client, priority and outcome. Each of its ticks is counted under its true
+  cause, so the five causes add up to its length.
 
-Of a report:
+### A report's methods
 - `client` finds the client with a name if there is one, and `service` is the clients' total.
 - `explain` answers for each of the report's own waits, and fails for any other. Its pieces cover
-  the wait with no gap or overlap, end only where the worker switched, have each tick's true cause
-  and running task, add up to each of the wait's `causes`, and never blame the waiting task itself.
-- `worst_lags`, `worst_idle_gaps` and `worst_inversions` have every finding of their kind and no
-  other, worst first, with ties in the report's order.
+  the wait with no gap or overlap, and end only where the worker switched.
+- Each piece has the true cause and the task that ran, which is never the waiting task. The pieces
+  add up to each of the wait's `causes`.
+- `worst_lags`, `worst_idle_gaps` and `worst_inversions` list every finding of their kind and no
+  other. The worst is first, and ties are in the report's order.
 
-Of a report's `statement`:
-- It has a line for each client, in order, with its name, its true service, and a balance of exactly
-  its share less that.
+### A statement
+- Each client has a line, in order, with its true service and a balance of its share less that.
 - Each share is less than one tick from the client's exact entitlement.
 - The shares add up to exactly the service, and the balances to 0.
 - Each share is its entitlement's nearest tick, with a half going to the even number, unless those
   wouldn't add up to the service. Then as few shares as possible are rounded the other way.
 
-Of `check`:
-- It refuses every malformed promise, and no other. What the `BadPromise` says is true of it.
+### A verdict
+- `check` refuses every malformed promise, and no other. What the `BadPromise` says is true.
 - A client's worst shortfall is exactly the most by which its entitlement exceeded its service, over
   any stretch throughout which it had work, or 0.
 - A promise is broken if a client's worst shortfall, an idle gap or a wait's time lost to
   lower-priority work is greater than its limit. Otherwise it's kept.
-- Each spell that breaks its client's limit is listed once, with its true limit, peak, span and time
-  of catching up. So is each idle gap and wait that breaks its limit. Nothing else is listed.
-- The breaches are in the order given above.
+- Each spell, idle gap and wait that breaks its limit is listed once, and nothing else is.
+- Each breach has its true limit, peak, span and time of catching up, and the breaches are in the
+  order given above.
+- `explain` answers for each breach that the trace has, and fails for any other.
+- An explanation lists each other client's true gain or loss once, unless that's 0, and these add up
+  to exactly the peak. The largest is first, and ties are in the trace's order.
 
-Of a verdict's `explain`:
-- It answers for each breach that the trace has, and fails for any other.
-- It lists each other client whose service differed from its entitlement in the span, once, with
-  that difference, largest first and with ties in the trace's order. These add up to exactly the
-  peak.
-
-A `Fraction`'s `add`, `sub` and `compare` are exact. Comparing with `==` is only tested.
+### What the proofs rest on
+The code is proved against meaning.stet, ideal.stet and shortfall.stet. Those define the terms on
+this page one tick at a time, and use none of the audit's code.
 
 The proofs rely on the claims of Stet's `big` and `sorted` packages. Those about the order of lags,
 breaches and gains assume that no two fractions are too large to compare in memory.
 
-## What's checked as it runs
-Indexes, overflow and the ranges of `Ticks` and `Span` are guarded where the compiler can't rule a
-fault out, and changing a fraction's denominator is checked on every call to lose nothing. A failed
-check would panic. That no trace makes one fail is only tested.
-
 ## What's only tested
-- The summary and a verdict's text: each row, column and count is compared with a plain version
+- No trace should cause a panic. Indexes, overflow and the ranges of `Ticks` and `Span` are guarded
+  where the compiler can't rule a fault out, and changing a fraction's denominator is checked on
+  every call to lose nothing. That none of those checks fails is only tested.
+- Each row, column and count of the summary and of a verdict's text is compared with a plain version
   (tests/rankings.tests).
-- The order of a verdict's idle gaps and waits (tests/model.tests).
-- Which shares a statement rounds the other way (rounding.tests, tests/model.tests).
-- The messages of refusals, by examples.
-- That a `Fraction` is in lowest terms, which `==` relies on, and its text, including `to_fixed`.
-- Every cost: of an audit, a statement and asking a report about each finding (test/queues.stet,
-  test/questions.stet), of
-  workloads that share a trace (test/mixtures.stet, test/bystanders.stet), of checking a promise
-  (test/promises.stet, test/repeats.stet) and of explaining its breaches (test/explanations.stet).
+- The order of a verdict's idle gaps and waits, and which shares a statement rounds the other way,
+  are compared with a slow model (tests/model.tests).
+- The messages of refusals are tested by examples.
+- A `Fraction`'s `add`, `sub` and `compare` are proved to be exact. But its text, `to_fixed`,
+  `to_float`, and that it's in lowest terms, which `==` relies on, are only tested.
+- Time and memory are tested on large traces, by the scripts in test/.
 
-The proved parts of a report and a verdict are also compared with a slow model that walks through
-generated traces of up to 7 clients and 20 tasks, one tick at a time (tests/model.tests). Shares and
-spells with large weights are compared with plain fractions (ledger.tests, spells.tests).
+The slow model also checks the proved answers, on generated traces of up to 7 clients and 20 tasks.
+Shares and spells with large weights are compared with plain fractions (ledger.tests, spells.tests).
 
 ## Size
-A report's `client`, `service` and `explain` don't go through all of it, so they can be called for
-each finding.
+A trace of a million events usually takes a few seconds to audit or check, and under 1 GB. But the
+fractions are exact, so a few shapes of trace cost far more, and the package sets no limit of its
+own. **Audit and check a trace that you don't trust inside `tasks.isolated`, and give that
+`tasks.Limits` on CPU time and memory,** since it has none by default.
 
-A client's exact fractions grow with the number of different total weights that it competed among.
-Each event costs time in proportion to the largest fractions among the clients that are then earning
-or running, and reducing a client's at the end costs the square of their size. So many clients are
-cheap if each meets few others, even after a costly workload or beside less urgent ones that wait.
+What matters most is how many different total weights a client competed among, because its fractions
+grow with that. Each event costs time in proportion to the largest fractions among the clients that
+are then earning or running, and reducing a client's at the end costs the square of their size. So
+many clients are cheap if each meets few others.
 
+### Typical costs
 In a short queue, four clients have work at a time, and each runs once. In each round of a batch,
 all the clients become ready at once, and then run one by one. These times are from one machine.
 
@@ -249,9 +286,10 @@ A statement is worked out each time it's asked for, and adds nothing to an audit
 the queue of 300,000, and 2 s for the last 20,000.
 
 An explanation costs about as much as auditing just the breach's span, with the clients that earned
-or ran in it. Explaining all 299,999 breaches of that queue takes 4 s.
+or ran in it. Explaining all 299,999 breaches of that queue takes 4 s. A report's `client`,
+`service` and `explain` don't go through the whole report, so they can be called for each finding.
 
-These are still costly:
+### Costly shapes
 - **A client that waits through very many different totals.** One that stays throughout the queue of
   300,000 has fractions of about 600 KB, and makes an audit and a check take 70 s each, though
   hardly more memory. A hundred that stay throughout a queue of 20,000 make its audit take 24 s.
@@ -264,5 +302,24 @@ These are still costly:
   billion pass through a short queue, and then all take turns, the audit takes 16 s and 1 GB. If
   2,000 with weights up to 10,000 pass through it 60 times, in a new order each time, it takes 15 s.
 
-There's no limit on any of this, so audit and check a trace that you don't trust inside
-`tasks.isolated`, and give that `tasks.Limits` on CPU time and memory.
+## A map of the source
+| Files | What they do |
+|-|-|
+| fairness.stet | It has all that a caller can use, and the main claims. Start here. |
+| trace.stet, promise.stet, span.stet | They define what a caller supplies. |
+| roster.stet, schedule.stet | They check a trace, and cut it into phases in which nothing changes. |
+| moves.stet, backlog.stet, priorities.stet | They follow each client's priority from phase to phase. |
+| ledger.stet, balance.stet, tiers.stet | They do the ideal's accounting, and tiers.stet keeps its numbers small. |
+| fraction.stet, quotients.stet, peak.stet | They hold and compare exact amounts. |
+| report.stet, shares.stet, gaps.stet, rounding.stet | They build a report, with its shares, idle gaps, starvation and statement. |
+| waits.stet, causes.stet, tally.stet, timeline.stet | They find each wait, and what caused it. |
+| verdict.stet, spells.stet, gauge.stet, breaches.stet | They check a promise. |
+| explanation.stet, stretch.stet, sharers.stet, places.stet | They explain a breach, by replaying its span with just the clients that took part. |
+| summary.stet | It writes a report or a verdict as text. |
+| meaning.stet, ideal.stet, shortfall.stet, standing.stet | They define the terms that claims use, and never run. |
+| payout.stet, proofs/ | They have the lemmas. |
+
+`stet test` runs the small tests. Those of one module are beside it, in NAME.tests, and **tests/**
+has those of the whole package, with their shared helpers and traces. **test/** has scripts, which
+are programs that check the cost and the answers of large traces. They take a few minutes, and only
+`stet test --scripts` runs them. `stet prove` proves the claims, and NOTES.md has the finer rules.
