@@ -3,7 +3,7 @@
 part proofs/backlog
 
 import sorted { SortedMap }
-import ./ideal { priority_at, priority_in }
+import ./ideal { priority_at }
 import ./meaning { has_work_in, owner_of, priority_of, states_at }
 import ./moves { Move, are_moves_at, priority_after }
 import ./schedule { Change, Phase, Schedule, changed, has_work, job_is_task }

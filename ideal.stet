@@ -37,7 +37,7 @@ pub spec fn priority_at(trace: Trace, client: Int, tick: Int) -> Int? {
 }
 
 // The same, among the first `count` tasks.
-pub spec fn priority_in(trace: Trace, states: [State], client: Int, count: Int) -> Int? {
+spec fn priority_in(trace: Trace, states: [State], client: Int, count: Int) -> Int? {
   claim every task in 0..count {
     if has_work_in(states, task) and owner_of(trace, task) == client {
       result is some(top) and priority_of(trace, task) <= top

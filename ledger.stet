@@ -125,13 +125,7 @@ pub fn Ledger.make_moves(edit self, moves: [Move]) {
     @priority(i) == priority_after(moves, i, (old self).priority(i))
   }
 
-  for done, move in moves {
-    invariant @stands_as(old self) and every i in 0..@size() {
-      @priority(i) == priority_after(moves[..done], i, (old self).priority(i))
-    }
-
-    @set_priority(move.client, move.priority)
-  }
+  for move in moves { @set_priority(move.client, move.priority) }
 }
 
 // Records that the worker served this client, which has to have work.

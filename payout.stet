@@ -48,7 +48,7 @@ proof fn has_the_top(trace: Trace, ledger: Ledger, tick: Int, among: [Size]?) {
   claim ledger.has_top(top) and has_stakes(ledger, trace, tick, top, among)
 
   top_priority_shares(trace, tick)
-  prove any place in 0..ledger.size() { ledger.priority(place) == top } by { cases among is none }
+  prove any place in 0..ledger.size() { ledger.priority(place) == top }
 }
 
 proof fn top_weight_is_total_stake(

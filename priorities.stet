@@ -9,7 +9,7 @@ import ./meaning {
 }
 import ./moves { Move, are_moves_at, priority_after }
 import ./places { are_in_order, client_at, place_count, place_of }
-import ./schedule { Change, Phase, Schedule, changed, job_is_task, phase_is_inside, reached }
+import ./schedule { Change, Phase, Schedule, changed, phase_is_inside, reached }
 import ./shortfall { is_busy }
 import ./trace { State, Trace }
 
@@ -110,7 +110,6 @@ pub fn Priorities.look_up_moves(
         or concerns(trace, phase.changes[done..], other)
     }
 
-    proof job_is_task(schedule, change.task)
     client = schedule.job(change.task).client
     place = place_of(client, among) else continue
     moves.push(Move { client: place, priority: @of(client, phase.span.start) })

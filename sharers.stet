@@ -11,7 +11,7 @@ import ./ideal { is_sharing, priority_at }
 import ./meaning { states_at }
 import ./moves { Move, priority_after }
 import ./priorities { Priorities, top_priority_shares }
-import ./schedule { Schedule, phase_is_inside, reached }
+import ./schedule { Schedule, reached }
 import ./trace { Trace }
 
 // A roll lasts for this many moves, and one more for every two clients that it begins with.
@@ -47,7 +47,6 @@ pub fn Sharers.new(schedule: Schedule, priorities: Priorities) -> Sharers {
     invariant register.is_right_at(trace, now - 1)
     invariant roll_of_phase.size == at and are_rolls_of(schedule, register.rolls, roll_of_phase)
 
-    proof phase_is_inside(schedule, at)
     priorities.look_up_moves(schedule, phase, edit moves)
     for done, move in moves {
       invariant are_rolls_of(schedule, register.rolls, roll_of_phase)

@@ -36,21 +36,7 @@ spec fn counts_work(trace: Trace, states: [State], backlogs: [Backlog]) -> Bool 
 
 proof fn tops_are_priorities(trace: Trace, tick: Int, backlogs: [Backlog]) {
   require counts_work(trace, states_at(trace, tick), backlogs)
-  claim every client, backlog in backlogs { backlog.has_top(priority_at(trace, client, tick)) } by {
-    top_of_backlog(trace, states_at(trace, tick), client, backlog)
-  }
-}
-
-proof fn top_of_backlog(trace: Trace, states: [State], client: Int, backlog: Backlog) {
-  require every priority: Int {
-    backlog.count(priority) == backlog_size(trace, states, client, priority)
-  }
-
-  claim backlog.has_top(priority_in(trace, states, client, states.size))
-
-  if priority_in(trace, states, client, states.size) is some(priority) {
-    prove backlog_size(trace, states, client, priority) > 0
-  }
+  claim every client, backlog in backlogs { backlog.has_top(priority_at(trace, client, tick)) }
 }
 
 proof fn backlogs_after_change(trace: Trace, states: [State], change: Change) {

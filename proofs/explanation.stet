@@ -118,14 +118,11 @@ proof fn gains_in_any_order(trace: Trace, breach: Breach, found: [Gain], sorted:
 
   peak_is_excess(trace, breach)
 
-  // All of the gains add up to 0, since the entitlements add up to the service both when the
-  // stretch starts and when it ends.
-  prove gained_by_first(trace, breach, trace.clients.size) == 0 by {
-    entitlements_add_up(trace, breach.span.start)
-    entitlements_add_up(trace, breach.span.end)
-    gains_are_totals(trace, breach, trace.clients.size)
-  }
-
+  // The gains add up to the fall in the total lag, from the stretch's start to its end.
+  gains_are_totals(trace, breach, trace.clients.size)
+  entitlements_add_up(trace, breach.span.start)  // The total lag is 0 at the start.
+  entitlements_add_up(trace, breach.span.end)    // It's 0 at the end too.
+  prove gained_by_first(trace, breach, trace.clients.size) == 0
   permutation_sum(sorted, found, gain => gain.amount.in_parts(parts))
 }
 
